@@ -1,0 +1,2 @@
+# checkorder
+Orders a record's checks to reach a verdict at low expected cost. SPEC.md describes it.
