@@ -1,0 +1,17 @@
+// The checks and lookups by number, which is how the rest of the package knows them.
+
+pub type Cost = Int where 0 <= it
+
+pub data Rule { cost: Cost, prerequisites: List<Size>, lookups: List<Size> }
+
+// A check's prerequisites have lower numbers than it does, so there are no cycles, and counting up
+// from 0 is always a valid order.
+pub type Rules { pub readonly checks: List<Rule>, pub readonly lookup_costs: List<Cost> }
+  where every check, rule in checks {
+    (every prerequisite in rule.prerequisites { prerequisite < check })
+      and every lookup in rule.lookups { lookup < lookup_costs.size }
+  }
+
+pub fn Rules.new(take checks: List<Rule>, take lookup_costs: List<Cost>) -> Rules {
+  Rules { checks, lookup_costs }
+}
