@@ -1,0 +1,29 @@
+// An order in which the checks may be run. Whatever proposes one, it's checked here.
+
+import ./rules { Rules }
+
+// Each check comes exactly once, and after its prerequisites.
+pub type Order {
+  pub readonly rules: Frozen<Rules>,
+  pub readonly checks: List<Size>,
+  // Where each check is in `checks`.
+  pub readonly places: List<Size>,
+}
+  where checks.size == rules.checks.size and places.size == checks.size,
+    every place, check in checks { check < places.size and places[check] == place },
+    every check, place in places { place < checks.size and checks[place] == check },
+    every check, rule in rules.checks {
+      every prerequisite in rule.prerequisites { places[prerequisite] < places[check] }
+    }
+
+// Panics unless the checks are in a valid order.
+pub fn Order.new(take rules: Frozen<Rules>, take checks: List<Size>) -> Order {
+  var places = List<Size>.filled(checks.size, 0)
+  for place, check in checks { places[check] = place }
+  Order { rules, checks, places }
+}
+
+pub fn Order.declared(take rules: Frozen<Rules>) -> Order {
+  checks = List<Size>.filled_by(rules.checks.size, check => check)
+  Order.new(rules, checks)
+}

@@ -1,0 +1,27 @@
+import sim
+import tasks
+import ./rules { Rule }
+
+// Check 1 needs check 0.
+fn is_accepted(checks: List<Size>) -> Bool {
+  rules = Rules.new(
+    [
+      Rule { cost: 1, prerequisites: [], lookups: [] },
+      Rule { cost: 1, prerequisites: [0], lookups: [] },
+      Rule { cost: 1, prerequisites: [], lookups: [] },
+    ],
+    [],
+  )
+
+  _ = tasks.isolated(() => Order.new(Frozen.of(rules), checks).checks.size) catch _ { return false }
+  true
+}
+
+test "an order can't drop a check, repeat one or put one before its prerequisite" {
+  sim.allow_panics(4)
+  expect is_accepted([0, 1, 2]) and is_accepted([2, 0, 1])
+  expect not is_accepted([0, 1])
+  expect not is_accepted([0, 1, 1])
+  expect not is_accepted([0, 1, 3])
+  expect not is_accepted([1, 0, 2])
+}

@@ -1,0 +1,59 @@
+import ./rules { Rule, Rules }
+
+// Check 1 needs check 0 and lookup 0. Check 2 needs both lookups, and check 3 needs check 1.
+fn start(checks: [Size], excluded: [Size] = []) -> Progress {
+  rules = Rules.new(
+    [
+      Rule { cost: 1, prerequisites: [], lookups: [] },
+      Rule { cost: 1, prerequisites: [0], lookups: [0] },
+      Rule { cost: 1, prerequisites: [], lookups: [1, 0] },
+      Rule { cost: 1, prerequisites: [1], lookups: [] },
+    ],
+    [10, 20],
+  )
+
+  order = Order.new(Frozen.of(rules), checks)
+  Progress.new(Frozen.of(order), List.filled_by(4, check => excluded.has(check)))
+}
+
+fn Progress.answer(edit self, outcome: Outcome) -> Request {
+  request = @next() else panic("the test expects another check")
+  @report(outcome)
+  request
+}
+
+test "a shared lookup is requested by whichever check comes first" {
+  var progress = start([0, 1, 2, 3])
+  expect progress.answer(:passed) == Request { check: 0, lookups: [] }
+  expect progress.answer(:passed) == Request { check: 1, lookups: [0] }
+  expect progress.answer(:passed) == Request { check: 2, lookups: [1] }
+  expect progress.answer(:passed) == Request { check: 3, lookups: [] }
+  expect progress.next() is none and progress.stage == :accepted
+
+  progress = start([2, 0, 1, 3])
+  expect progress.answer(:passed) == Request { check: 2, lookups: [1, 0] }
+  expect progress.answer(:passed) == Request { check: 0, lookups: [] }
+  expect progress.answer(:passed) == Request { check: 1, lookups: [] }
+}
+
+test "one failure rejects the record, and nothing more is handed out" {
+  var progress = start([2, 0, 1, 3])
+  _ = progress.answer(:failed)
+  expect progress.next() is none and progress.stage == :rejected and progress.current() == 2
+  expect progress.statuses == [:unreached, :unreached, :reported(:failed), :unreached]
+}
+
+test "a skipped check takes those that depend on it along" {
+  var progress = start([0, 1, 3, 2])
+  _ = progress.answer(:skipped)
+  expect progress.answer(:passed) == Request { check: 2, lookups: [1, 0] }
+  expect progress.next() is none and progress.stage == :accepted
+  expect progress.statuses == [:reported(:skipped), :left_out, :reported(:passed), :left_out]
+}
+
+test "an excluded check's lookups aren't requested" {
+  var progress = start([2, 0, 1, 3], excluded: [1, 2])
+  expect progress.answer(:passed).check == 0
+  expect progress.next() is none and progress.stage == :accepted
+  expect progress.is_requested == [false, false]
+}

@@ -1,0 +1,80 @@
+// Each call of the package, as a user sees it.
+
+import checkorder { Check, Checker, Lookup, Task }
+
+type Test = format | known | credit
+type Source = customer | bureau
+
+fn shop() -> Checker<Test, Source> {
+  Checker<Test, Source>.new(
+    [
+      Check { name: :format, cost: 1 },
+      Check { name: :known, cost: 1, prerequisites: [:format], lookups: [:customer] },
+      Check { name: :credit, cost: 1, prerequisites: [:known], lookups: [:customer, :bureau] },
+    ],
+    [Lookup { name: :customer, cost: 20 }, Lookup { name: :bureau, cost: 300 }],
+  )
+}
+
+test "a record is accepted when all of its checks have passed" {
+  var checker = shop(), run = checker.start()
+  expect checker.order() == [:format, :known, :credit]
+  expect run.next() == Task { check: :format, lookups: [] }
+  run.report(:format, :passed)
+  expect run.next() == Task { check: :known, lookups: [:customer] }
+  run.report(:known, :passed)
+  expect run.next() == Task { check: :credit, lookups: [:bureau] }
+  run.report(:credit, :passed)
+  expect run.next() is none
+  expect checker.finish(run) == :accepted
+}
+
+test "a rejection names the check that failed" {
+  var checker = shop(), run = checker.start()
+  while run.next() is some(task) {
+    run.report(task.check, if task.check is :known { :failed } else { :passed })
+  }
+
+  expect checker.finish(run) == :rejected(:known)
+}
+
+test "a check that's skipped from the start isn't handed out, nor those that depend on it" {
+  var checker = shop(), run = checker.start(skipping: [:known])
+  expect run.next()?.check == :format
+  run.report(:format, :passed)
+  expect run.next() is none
+  expect checker.finish(run) == :accepted
+}
+
+test "with no checks, every record is accepted" {
+  var checker = Checker<Text, Text>.new([]), run = checker.start()
+  expect run.next() is none
+  expect checker.finish(run) == :accepted
+}
+
+test "a call that's out of turn is refused, and the run can go on" {
+  var run = shop().start()
+  expect run.report(:format, :passed) fails :not_awaited("format")
+  _ = run.next()
+  expect run.next() fails :not_reported("format")
+  expect run.report(:known, :passed) fails :not_awaited("known")
+  run.report(:format, :passed)
+  expect run.next()?.check == :known
+  expect run.report(:format, :passed) fails :not_awaited("format")
+}
+
+test "there's no verdict while a check is still to pass" {
+  var checker = shop(), run = checker.start()
+  expect checker.finish(checker.start()) fails :unfinished
+  _ = run.next()
+  expect checker.finish(run) fails :unfinished
+}
+
+test "an unknown name, or another checker's run, is refused" {
+  var checker = Checker<Text, Text>.new([Check { name: "a", cost: 1 }])
+  expect checker.start(skipping: ["b"]) fails :unknown_check("b")
+
+  var run = Checker<Text, Text>.new([Check { name: "b", cost: 1 }]).start(skipping: ["b"])
+  expect run.next() is none
+  expect checker.finish(run) fails :other_checker
+}
