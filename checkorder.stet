@@ -8,6 +8,7 @@
 pub module
 
 import ./src/catalog { Catalog }
+import ./src/history { History }
 import ./src/order { Order }
 import ./src/progress { Progress }
 
@@ -15,6 +16,14 @@ pub type Check<C: Owned, L: Owned> = catalog.Check<C, L>
 pub type Lookup<L: Owned> = catalog.Lookup<L>
 pub type BadDeclaration = catalog.BadDeclaration
 pub type Outcome = progress.Outcome
+pub type Tally = history.Tally
+
+pub type Records = Int where it >= 1
+
+pub data Options {
+  // Each time that this many records have been finished, earlier results lose half of their weight.
+  half_life: Records = 10_000,
+}
 
 // Fetch these lookups, and then run the check. It may also read those that earlier tasks fetched.
 pub data Task<C: Owned, L: Owned> { check: C, lookups: List<L> }
@@ -44,7 +53,11 @@ Misuse is Shown {
 
 pub type Checker<C: Key + Copy + Owned + Shown, L: Key + Copy + Owned + Shown> {
   catalog: Frozen<Catalog<C, L>>,
+  options: Options,
   current_order: Frozen<Order>,
+  histories: List<History>,
+  // How many records have been finished.
+  pub readonly records: Int = 0,
 }
 
 // One record's checking. It can't be copied, as both copies would request the same lookups.
@@ -53,11 +66,15 @@ pub unique type Run<C: Key + Copy + Owned + Shown, L: Key + Copy + Owned + Shown
   progress: Progress,
 }
 
-pub fn Checker.new(checks: [Check<C, L>], lookups: [Lookup<L>] = []) -> Checker<C, L>
-    fails BadDeclaration {
+pub fn Checker.new(
+  checks: [Check<C, L>],
+  lookups: [Lookup<L>] = [],
+  options: Options = Options {},
+) -> Checker<C, L> fails BadDeclaration {
   catalog = Catalog.new(checks, lookups)
   current_order = Frozen.of(Order.declared(catalog.rules))
-  Checker { catalog: Frozen.of(catalog), current_order }
+  histories = List.filled(checks.size, History.new())
+  Checker { catalog: Frozen.of(catalog), options, current_order, histories }
 }
 
 // The order that the next record's checks will be handed out in.
@@ -93,13 +110,26 @@ pub fn Run.report(edit self, check: C, outcome: Outcome) fails Misuse {
   @progress.report(outcome)
 }
 
-// Ends a run whose `next` has returned none, and returns its verdict.
+// Ends a run whose `next` has returned none, learns from it and returns its verdict.
 pub fn Checker.finish(edit self, take run: Run<C, L>) -> Verdict<C> fails Misuse {
   if run.catalog != @catalog { fail Misuse.other_checker }
-  match run.progress.stage {
-    :ready | :waiting => fail Misuse.unfinished
-    :accepted => :accepted
-    :rejected => :rejected(run.current_name())
+  if run.progress.stage is :ready | :waiting { fail Misuse.unfinished }
+  @learn(run.progress)
+  if run.progress.stage is :accepted { :accepted } else { :rejected(run.current_name()) }
+}
+
+// How often a check has lately failed, of the times that it passed or failed. It's none until then.
+pub fn Checker.failure_rate(self, check: C) -> F64? fails Misuse {
+  @histories[@number_of(check)].failure_rate()
+}
+
+pub fn Checker.tally(self, check: C) -> Tally fails Misuse { @histories[@number_of(check)].tally }
+
+fn Checker.learn(edit self, done: Progress) {
+  for check, status in done.statuses { @histories[check].add(status) }
+  @records += 1
+  if @records % @options.half_life == 0 {
+    for edit each in @histories { each.fade() }
   }
 }
 

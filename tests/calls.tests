@@ -1,6 +1,6 @@
 // Each call of the package, as a user sees it.
 
-import checkorder { Check, Checker, Lookup, Task }
+import checkorder { Check, Checker, Lookup, Options, Outcome, Tally, Task }
 
 type Test = format | known | credit
 type Source = customer | bureau
@@ -77,4 +77,33 @@ test "an unknown name, or another checker's run, is refused" {
   var run = Checker<Text, Text>.new([Check { name: "b", cost: 1 }]).start(skipping: ["b"])
   expect run.next() is none
   expect checker.finish(run) fails :other_checker
+}
+
+fn judge(edit checker: Checker<Test, Source>, known: Outcome, skipping: [Test] = []) {
+  var run = checker.start(skipping)
+  while run.next() is some(task) {
+    run.report(task.check, if task.check is :known { known } else { :passed })
+  }
+
+  _ = checker.finish(run)
+}
+
+test "checks that were skipped or never reached don't count toward a failure rate" {
+  var checker = shop()
+  judge(edit checker, :failed)
+  expect checker.failure_rate(:known) == 1.0 and checker.failure_rate(:credit) is none
+
+  judge(edit checker, :passed)
+  judge(edit checker, :skipped)
+  judge(edit checker, :failed, skipping: [:known])
+  expect checker.records == 4 and checker.failure_rate(:known) == 0.5
+  expect checker.tally(:known) == Tally { passed: 1, failed: 1, skipped: 1, left_out: 1 }
+  expect checker.tally(:credit) == Tally { passed: 1, left_out: 2, unreached: 1 }
+}
+
+test "old results fade by the half-life" {
+  var checker =
+    Checker<Test, Source>.new([Check { name: :known, cost: 1 }], [], Options { half_life: 2 })
+  for outcome in [Outcome.passed, :passed, :failed] { judge(edit checker, outcome) }
+  expect checker.failure_rate(:known) == 0.5
 }

@@ -1,0 +1,50 @@
+// What's been seen of one check, and the failure rate that follows from it.
+
+import ./progress { Status }
+
+// How many finished records a check has had in each state.
+pub data Tally {
+  passed: Int = 0,
+  failed: Int = 0,
+  // It was handed out, and reported as skipped.
+  skipped: Int = 0,
+  // Its turn came, but it was known not to apply, so it wasn't handed out.
+  left_out: Int = 0,
+  // The record was rejected before its turn.
+  unreached: Int = 0,
+}
+
+// The floats are the same counts as the tally's, except that they fade.
+pub type History { pub readonly tally: Tally = Tally {}, passed: F64 = 0.0, failed: F64 = 0.0 }
+
+pub fn History.new() -> History { History {} }
+
+pub fn History.add(edit self, status: Status) {
+  match status {
+    :reported(:passed) => {
+      @tally.passed += 1
+      @passed += 1.0
+    }
+    :reported(:failed) => {
+      @tally.failed += 1
+      @failed += 1.0
+    }
+    :reported(:skipped) => @tally.skipped += 1
+    :left_out => @tally.left_out += 1
+    :unreached => @tally.unreached += 1
+  }
+}
+
+// Halves the weight of all that's been seen so far, so that the rate follows a change in the
+// records.
+pub fn History.fade(edit self) {
+  @passed /= 2.0
+  @failed /= 2.0
+}
+
+// The failures' share of the passes and failures, or none if there have been neither. Dividing by
+// all the records instead would make a check look safer just for being late in the order.
+pub fn History.failure_rate(self) -> F64? {
+  answers = @passed + @failed
+  if answers > 0.0 { @failed / answers } else { none }
+}

@@ -1,0 +1,26 @@
+fn history_of(statuses: [Status]) -> History {
+  var history = History.new()
+  for status in statuses { history.add(status) }
+  history
+}
+
+test "the rate is of passes and failures alone" (statuses: List<Status>) {
+  passed = statuses.count(status => status is :reported(:passed))
+  failed = statuses.count(status => status is :reported(:failed))
+  history = history_of(statuses)
+  expect history.tally.passed == passed and history.tally.failed == failed
+  if passed + failed == 0 {
+    expect history.failure_rate() is none
+  } else {
+    expect history.failure_rate() == F64(failed) / F64(passed + failed)
+  }
+}
+
+test "fading keeps the rate and the tally, and gives later results more weight" {
+  var history = history_of([:reported(:passed), :reported(:passed)])
+  history.fade()
+  expect history.failure_rate() == 0.0
+  history.add(:reported(:failed))
+  expect history.failure_rate() == 0.5
+  expect history.tally == Tally { passed: 2, failed: 1 }
+}
