@@ -8,9 +8,11 @@
 pub module
 
 import ./src/catalog { Catalog }
+import ./src/greedy
 import ./src/history { History }
 import ./src/order { Order }
 import ./src/progress { Progress }
+import ./src/rules { Rules }
 
 pub type Check<C: Owned, L: Owned> = catalog.Check<C, L>
 pub type Lookup<L: Owned> = catalog.Lookup<L>
@@ -23,6 +25,9 @@ pub type Records = Int where it >= 1
 pub data Options {
   // Each time that this many records have been finished, earlier results lose half of their weight.
   half_life: Records = 10_000,
+  // The most records that are finished before the order is worked out again. It's done more often
+  // at first, while each record tells more.
+  reorder_every: Records = 100,
 }
 
 // Fetch these lookups, and then run the check. It may also read those that earlier tasks fetched.
@@ -58,6 +63,7 @@ pub type Checker<C: Key + Copy + Owned + Shown, L: Key + Copy + Owned + Shown> {
   histories: List<History>,
   // How many records have been finished.
   pub readonly records: Int = 0,
+  records_until_reorder: Int = 1,
 }
 
 // One record's checking. It can't be copied, as both copies would request the same lookups.
@@ -72,8 +78,8 @@ pub fn Checker.new(
   options: Options = Options {},
 ) -> Checker<C, L> fails BadDeclaration {
   catalog = Catalog.new(checks, lookups)
-  current_order = Frozen.of(Order.declared(catalog.rules))
   histories = List.filled(checks.size, History.new())
+  current_order = choose_order(catalog.rules, histories)
   Checker { catalog: Frozen.of(catalog), options, current_order, histories }
 }
 
@@ -131,6 +137,17 @@ fn Checker.learn(edit self, done: Progress) {
   if @records % @options.half_life == 0 {
     for edit each in @histories { each.fade() }
   }
+
+  @records_until_reorder -= 1
+  if @records_until_reorder == 0 {
+    @current_order = choose_order(@catalog.rules, @histories)
+    @records_until_reorder = min(1 + @records / 4, @options.reorder_every)
+  }
+}
+
+fn choose_order(rules: Frozen<Rules>, histories: [History]) -> Frozen<Order> {
+  odds = histories.map(each => each.hopeful_odds())
+  Frozen.of(Order.new(rules, greedy.order(rules, odds)))
 }
 
 fn Checker.number_of(self, check: C) -> Size {

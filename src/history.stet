@@ -1,5 +1,6 @@
-// What's been seen of one check, and the failure rate that follows from it.
+// What's been seen of one check, and the chances that follow from it.
 
+import ./forecast { Odds }
 import ./progress { Status }
 
 // How many finished records a check has had in each state.
@@ -15,7 +16,13 @@ pub data Tally {
 }
 
 // The floats are the same counts as the tally's, except that they fade.
-pub type History { pub readonly tally: Tally = Tally {}, passed: F64 = 0.0, failed: F64 = 0.0 }
+pub type History {
+  pub readonly tally: Tally = Tally {},
+  passed: F64 = 0.0,
+  failed: F64 = 0.0,
+  skipped: F64 = 0.0,
+  left_out: F64 = 0.0,
+}
 
 pub fn History.new() -> History { History {} }
 
@@ -29,8 +36,14 @@ pub fn History.add(edit self, status: Status) {
       @tally.failed += 1
       @failed += 1.0
     }
-    :reported(:skipped) => @tally.skipped += 1
-    :left_out => @tally.left_out += 1
+    :reported(:skipped) => {
+      @tally.skipped += 1
+      @skipped += 1.0
+    }
+    :left_out => {
+      @tally.left_out += 1
+      @left_out += 1.0
+    }
     :unreached => @tally.unreached += 1
   }
 }
@@ -40,6 +53,8 @@ pub fn History.add(edit self, status: Status) {
 pub fn History.fade(edit self) {
   @passed /= 2.0
   @failed /= 2.0
+  @skipped /= 2.0
+  @left_out /= 2.0
 }
 
 // The failures' share of the passes and failures, or none if there have been neither. Dividing by
@@ -47,4 +62,17 @@ pub fn History.fade(edit self) {
 pub fn History.failure_rate(self) -> F64? {
   answers = @passed + @failed
   if answers > 0.0 { @failed / answers } else { none }
+}
+
+// The odds to plan by. A check is taken to reject as often as its results leave plausible (Wilson's
+// upper bound, at two standard deviations). So one that's seldom reached moves forward until it's
+// been tried, if it could be worth it, and isn't stuck at the back on a few early passes.
+pub fn History.hopeful_odds(self) -> Odds {
+  // A reported skip isn't a pass, but it's work that didn't reject the record.
+  asked = @passed + @failed + @skipped
+  variance = if asked > 0.0 { @failed * (@passed + @skipped) / asked } else { 0.0 }
+  Odds {
+    asked: (asked + 1.0) / (asked + @left_out + 1.0),
+    rejects: (@failed + 2.0 + 2.0 * (variance + 1.0).sqrt()) / (asked + 4.0),
+  }
 }

@@ -24,3 +24,16 @@ test "fading keeps the rate and the tally, and gives later results more weight" 
   expect history.failure_rate() == 0.5
   expect history.tally == Tally { passed: 2, failed: 1 }
 }
+
+test "the hopeful odds start at certainty, and close in on the rate from above" {
+  var history = History.new()
+  expect history.hopeful_odds() == Odds { asked: 1.0, rejects: 1.0 }
+  for record in 0..10_000 {
+    history.add(:reported(if record % 10 == 0 { :failed } else { :passed }))
+    history.add(:left_out)
+    history.add(:unreached)
+  }
+
+  odds = history.hopeful_odds()
+  expect 0.105 < odds.rejects < 0.107 and 0.5 < odds.asked < 0.501
+}

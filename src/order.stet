@@ -22,8 +22,3 @@ pub fn Order.new(take rules: Frozen<Rules>, take checks: List<Size>) -> Order {
   for place, check in checks { places[check] = place }
   Order { rules, checks, places }
 }
-
-pub fn Order.declared(take rules: Frozen<Rules>) -> Order {
-  checks = List<Size>.filled_by(rules.checks.size, check => check)
-  Order.new(rules, checks)
-}

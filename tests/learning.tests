@@ -1,0 +1,68 @@
+// How the order follows the results, over many records.
+
+import checkorder { Check, Checker, Options }
+import random
+
+type Name = a | b | c
+
+fn checker_costing(costs: [Int], options: Options = Options {}) -> Checker<Name, Text> {
+  checks =
+    List<Check<Name, Text>>.filled_by(costs.size, i => Check { name: Name.all[i], cost: costs[i] })
+  Checker<Name, Text>.new(checks, [], options)
+}
+
+// Judges records whose checks fail at these rates.
+fn feed(edit checker: Checker<Name, Text>, records: Int, rates: [F64]) {
+  var rng = random.new(checker.records)
+  for _ in 0..records {
+    var run = checker.start()
+    while run.next() is some(task) {
+      run.report(task.check, if rng.chance(rates[Int(task.check)]) { :failed } else { :passed })
+    }
+
+    _ = checker.finish(run)
+  }
+}
+
+test "the cheapest check goes first until there are results, and then the best value does" {
+  var checker = checker_costing([10, 1, 4])
+  expect checker.order() == [:b, :c, :a]
+  feed(edit checker, 2_000, [0.5, 0.01, 0.6])
+  expect checker.order() == [:c, :a, :b]
+}
+
+test "a late check's rate is its own, though few records reach it" {
+  var checker = checker_costing([1, 100])
+  feed(edit checker, 10_000, [0.9, 0.4])
+  expect checker.tally(:b).unreached > 8_500
+  expect checker.failure_rate(:b) is some(rate) and 0.35 < rate < 0.45
+}
+
+test "a check that no record reaches any more is tried again, if it could be the better one" {
+  var checker = checker_costing([5, 10], Options { half_life: 100 })
+  feed(edit checker, 1_000, [0.0, 0.9])
+  expect checker.order() == [:b, :a]
+
+  // Now b stops every record, so nothing shows that a would too, at half the cost.
+  feed(edit checker, 1_500, [1.0, 1.0])
+  expect checker.order() == [:a, :b]
+}
+
+test "the order follows a change in the records" {
+  var checker = checker_costing([1, 1], Options { half_life: 500 })
+  feed(edit checker, 10_000, [0.6, 0.1])
+  expect checker.order() == [:a, :b]
+  feed(edit checker, 1_500, [0.1, 0.6])
+  expect checker.order() == [:b, :a]
+}
+
+test "a run keeps the order that it started with" {
+  var checker = checker_costing([1, 2]), run = checker.start()
+  expect run.next()?.check == :a
+  feed(edit checker, 100, [0.0, 1.0])
+  expect checker.order() == [:b, :a]
+  run.report(:a, :passed)
+  expect run.next()?.check == :b
+  run.report(:b, :passed)
+  expect run.next() is none and checker.finish(run) == :accepted
+}
