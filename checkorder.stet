@@ -11,6 +11,7 @@ import ./src/catalog { Catalog }
 import ./src/greedy
 import ./src/history { History }
 import ./src/order { Order }
+import ./src/polish
 import ./src/progress { Progress }
 import ./src/rules { Rules }
 
@@ -147,7 +148,9 @@ fn Checker.learn(edit self, done: Progress) {
 
 fn choose_order(rules: Frozen<Rules>, histories: [History]) -> Frozen<Order> {
   odds = histories.map(each => each.hopeful_odds())
-  Frozen.of(Order.new(rules, greedy.order(rules, odds)))
+  var checks = greedy.order(rules, odds)
+  polish.improve(edit checks, rules, odds)
+  Frozen.of(Order.new(rules, checks))
 }
 
 fn Checker.number_of(self, check: C) -> Size {

@@ -14,8 +14,13 @@ pub data Odds {
 // The chance that a check's turn is the record's last.
 pub fn Odds.stops(self) -> F64 { @asked * @rejects }
 
+// The chance that a check was left out, given that the record got past its turn.
+pub fn Odds.was_left_out(self) -> F64 {
+  if @asked == 1.0 { 0.0 } else { (1.0 - @asked) / (1.0 - @stops()) }
+}
+
 pub type Forecast {
-  // For each lookup, the chance that no check so far has requested it.
+  // For each lookup, the chance that it hasn't been requested for a record that's still going.
   pub readonly unfetched: List<F64>,
   pub readonly cost: F64 = 0.0,
   // The chance that the record has been rejected.
@@ -41,7 +46,7 @@ pub fn Forecast.add(edit self, rules: Rules, check: Size, odds: Odds) {
   reached = 1.0 - @rejected
   @cost += reached * @turn_cost(rules, check, odds)
   @rejected += reached * odds.stops()
-  for lookup in rules.checks[check].lookups { @unfetched[lookup] *= 1.0 - odds.asked }
+  for lookup in rules.checks[check].lookups { @unfetched[lookup] *= odds.was_left_out() }
 }
 
 // The cost of each rejection. Of two runs of checks that share nothing, the one with the lower
