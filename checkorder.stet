@@ -14,12 +14,14 @@ import ./src/order { Order }
 import ./src/polish
 import ./src/progress { Progress }
 import ./src/rules { Rules }
+import ./src/savings
 
 pub type Check<C: Owned, L: Owned> = catalog.Check<C, L>
 pub type Lookup<L: Owned> = catalog.Lookup<L>
 pub type BadDeclaration = catalog.BadDeclaration
 pub type Outcome = progress.Outcome
 pub type Tally = history.Tally
+pub type Savings = savings.Savings
 
 pub type Records = Int where it >= 1
 
@@ -64,6 +66,7 @@ pub type Checker<C: Key + Copy + Owned + Shown, L: Key + Copy + Owned + Shown> {
   histories: List<History>,
   // How many records have been finished.
   pub readonly records: Int = 0,
+  pub readonly savings: Savings = savings.none_yet(),
   records_until_reorder: Int = 1,
 }
 
@@ -133,6 +136,7 @@ pub fn Checker.failure_rate(self, check: C) -> F64? fails Misuse {
 pub fn Checker.tally(self, check: C) -> Tally fails Misuse { @histories[@number_of(check)].tally }
 
 fn Checker.learn(edit self, done: Progress) {
+  savings.add(edit @savings, done, @histories)
   for check, status in done.statuses { @histories[check].add(status) }
   @records += 1
   if @records % @options.half_life == 0 {

@@ -3,7 +3,6 @@
 
 import ./rules { Rules }
 
-// Both are above 0, and at most 1.
 pub data Odds {
   // The chance that a check is handed out when its turn comes.
   asked: F64,

@@ -11,6 +11,7 @@ import ./rules { Rules }
 // The start of an order, or a trial of how it might go on.
 type Draft { forecast: Forecast, is_placed: List<Bool> }
 
+// Every one of the odds has to be above 0.
 pub fn order(rules: Rules, odds: [Odds]) -> List<Size> {
   require odds.size == rules.checks.size
 

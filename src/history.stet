@@ -76,3 +76,12 @@ pub fn History.hopeful_odds(self) -> Odds {
     rejects: (@failed + 2.0 + 2.0 * (variance + 1.0).sqrt()) / (asked + 4.0),
   }
 }
+
+// The best guess at the chance that the check rejects a record that it's handed. It starts at a
+// half.
+pub fn History.likely_rejects(self) -> F64 {
+  (@failed + 0.5) / (@passed + @failed + @skipped + 1.0)
+}
+
+// The best guess at the chance that, if it doesn't reject the record, it passes and isn't skipped.
+pub fn History.likely_passes_otherwise(self) -> F64 { (@passed + 0.5) / (@passed + @skipped + 0.5) }

@@ -107,3 +107,18 @@ test "old results fade by the half-life" {
   for outcome in [Outcome.passed, :passed, :failed] { judge(edit checker, outcome) }
   expect checker.failure_rate(:known) == 0.5
 }
+
+test "only a rejection can save work, and a worse order shows as a loss" {
+  var checker =
+    Checker<Test, Source>.new([Check { name: :known, cost: 9 }, Check { name: :format, cost: 1 }])
+  judge(edit checker, :passed)
+  expect checker.savings.spent == 10.0 and checker.savings.saved() == 0.0
+
+  // The declared order would have stopped before the format check.
+  judge(edit checker, :failed)
+  expect checker.savings.spent == 20.0 and checker.savings.saved() == -1.0
+
+  checker = Checker.new([Check { name: :format, cost: 9 }, Check { name: :known, cost: 1 }])
+  judge(edit checker, :failed)
+  expect checker.savings.spent == 1.0 and checker.savings.saved() == 8.5
+}

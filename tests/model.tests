@@ -1,0 +1,136 @@
+// Compares the package with a plain model of SPEC.md, on random checks and records.
+
+import checkorder { Check, Checker, Lookup, Outcome, Tally }
+import random
+
+// Each name is its own position.
+type Setup { checks: List<Check<Int, Int>>, lookups: List<Lookup<Int>>, failure_rates: List<F64> }
+
+// What each check would report, were it run.
+type Record { outcomes: List<Outcome>, skipping: List<Int> }
+
+fn random_setup(edit rng: random.Rng, size: Size, is_shuffled: Bool) -> Setup {
+  var names = List.filled_by(size, i => i)
+  if is_shuffled { rng.shuffle(edit names) }
+  lookups = List.filled_by(3, name => Lookup { name, cost: rng.below(200) })
+  checks = List.filled_by(size, name => {
+    earlier = names[..names.find(name) else panic("every name is listed")]
+    Check<Int, Int> {
+      name,
+      cost: rng.below(30),
+      prerequisites: rng.sample(earlier, min(earlier.size, rng.below(3))),
+      lookups: List.filled_by(rng.below(3), _ => rng.below(3)),
+    }
+  })
+
+  Setup { checks, lookups, failure_rates: List.filled_by(size, _ => 0.5 * rng.float().powi(3)) }
+}
+
+fn Setup.random_record(self, edit rng: random.Rng) -> Record {
+  outcomes = @failure_rates.map(rate => {
+    if rng.chance(0.1) { Outcome.skipped } else if rng.chance(rate) { :failed } else { :passed }
+  })
+
+  Record { outcomes, skipping: @checks.map(check => check.name).filter(_ => rng.chance(0.05)) }
+}
+
+fn Setup.applies(self, record: Record, name: Int) -> Bool {
+  not record.skipping.has(name)
+    and record.outcomes[name] != :skipped
+    and @checks[name].prerequisites.all(each => @applies(record, each))
+}
+
+fn Setup.accepts(self, record: Record) -> Bool {
+  @checks.all(check => not @applies(record, check.name) or record.outcomes[check.name] == :passed)
+}
+
+// Runs the checks from first to last, which needs them not to be shuffled.
+fn Setup.declared_cost(self, record: Record) -> Int {
+  var cost = 0, fetched = Set<Int>()
+  for name, check in @checks {
+    if record.skipping.has(name) or not check.prerequisites.all(each => @applies(record, each)) {
+      continue
+    }
+
+    cost += check.cost
+    fetched.extend(check.lookups)
+    if record.outcomes[name] == :failed { break }
+  }
+
+  cost + fetched.keys().sum(name => @lookups[name].cost)
+}
+
+// Takes a record through the package, holds each task to the rules, and returns the cost.
+fn Setup.judge(
+  self,
+  edit checker: Checker<Int, Int>,
+  record: Record,
+  edit ran: [List<Outcome>],
+) -> Int {
+  var run = checker.start(record.skipping), done = List<Int>(), fetched = List<Int>(), cost = 0
+  while run.next() is some(task) {
+    check = @checks[task.check]
+    expect not done.has(check.name) and not record.skipping.has(check.name)
+    expect done.all(name => record.outcomes[name] != :failed)
+    expect check.prerequisites.all(name => done.has(name) and record.outcomes[name] == :passed)
+    for lookup in task.lookups {
+      expect check.lookups.has(lookup) and not fetched.has(lookup)
+      fetched.push(lookup)
+      cost += @lookups[lookup].cost
+    }
+
+    expect check.lookups.all(lookup => fetched.has(lookup))
+    run.report(check.name, record.outcomes[check.name])
+    ran[check.name].push(record.outcomes[check.name])
+    done.push(check.name)
+    cost += check.cost
+  }
+
+  match checker.finish(run) {
+    :accepted => expect @accepts(record)
+      and @checks.all(check => done.has(check.name) or not @applies(record, check.name))
+    :rejected(name) =>
+      expect not @accepts(record) and done.last() == name and record.outcomes[name] == :failed
+  }
+
+  cost
+}
+
+type Count = Int where 0 <= it <= 13
+
+test "every record gets the model's verdict, by the rules, as the order changes" (
+  seed: Int,
+  size: Count,
+) {
+  set_time_limit(120s)
+  var rng = random.new(seed), spent = 0, ran = List.filled(size, List<Outcome>())
+  setup = random_setup(edit rng, size, is_shuffled: true)
+  var checker = Checker.new(setup.checks, setup.lookups)
+  for _ in 0..25 {
+    spent += setup.judge(edit checker, setup.random_record(edit rng), edit ran)
+  }
+
+  expect checker.savings.spent == F64(spent)
+  for name, outcomes in ran {
+    Tally { passed, failed, skipped, left_out, unreached } = checker.tally(name)
+    expect passed == outcomes.count(outcome => outcome == :passed)
+    expect failed == outcomes.count(outcome => outcome == :failed)
+    expect skipped == outcomes.count(outcome => outcome == :skipped)
+    expect outcomes.size + left_out + unreached == 25
+  }
+}
+
+test "the estimate of the declared order's cost is within 3% of what it would really have been" {
+  set_time_limit(120s)
+  var rng = random.new(each(0..8)), baseline = 0, ran = List.filled(7, List<Outcome>())
+  setup = random_setup(edit rng, 7, is_shuffled: false)
+  var checker = Checker.new(setup.checks, setup.lookups)
+  for _ in 0..3_000 {
+    record = setup.random_record(edit rng)
+    _ = setup.judge(edit checker, record, edit ran)
+    baseline += setup.declared_cost(record)
+  }
+
+  expect (checker.savings.baseline / F64(baseline) - 1.0).abs() < 0.03
+  expect checker.savings.spent < 1.01 * F64(baseline)
+}
