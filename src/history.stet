@@ -27,6 +27,12 @@ pub type History {
 pub fn History.new() -> History { History {} }
 
 pub fn History.add(edit self, status: Status) {
+  claim @tally.passed == old @tally.passed + Int(status is :reported(:passed))
+  claim @tally.failed == old @tally.failed + Int(status is :reported(:failed))
+  claim if status is not :reported(:passed | :failed) {
+    identical(@failure_rate(), (old self).failure_rate())
+  }
+
   match status {
     :reported(:passed) => {
       @tally.passed += 1

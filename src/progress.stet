@@ -2,6 +2,7 @@
 // all kept here, and hold for any Order, so they don't depend on how the order was chosen.
 
 import ./order { Order }
+import ./rules { Rule }
 
 // What the user reports of a check. It's skipped if it turned out not to apply to the record.
 pub type Outcome = passed | failed | skipped
@@ -24,6 +25,33 @@ pub type Progress {
   // How many checks of the order are behind us. The next is the one that's awaited, or that failed.
   pub readonly place: Size,
 }
+  claim @is_excluded.size == @order.checks.size and @statuses.size == @order.checks.size
+  claim @is_requested.size == @order.rules.lookup_costs.size
+  claim match @stage {
+    :ready => @place <= @order.checks.size
+    :waiting | :rejected => @place < @order.checks.size
+    :accepted => @place == @order.checks.size
+  }
+
+  // A check that's behind us was left out exactly if it wasn't due, and didn't fail.
+  claim every check, status in @statuses {
+    is_due = is_due_given(@order.rules.checks[check], @is_excluded[check], @statuses)
+    if @order.places[check] < @place {
+      if is_due { status is :reported(:passed | :skipped) } else { status is :left_out }
+    } else if @order.places[check] == @place and @stage is :waiting {
+      is_due and status is :unreached
+    } else if @order.places[check] == @place and @stage is :rejected {
+      is_due and status is :reported(:failed)
+    } else {
+      status is :unreached
+    }
+  }
+
+pub spec fn is_due_given(rule: Rule, is_excluded: Bool, statuses: [Status]) -> Bool {
+  not is_excluded and every prerequisite in rule.prerequisites {
+    statuses.get(prerequisite) is some(:reported(:passed))
+  }
+}
 
 pub fn Progress.new(take order: Frozen<Order>, take is_excluded: List<Bool>) -> Progress {
   require is_excluded.size == order.checks.size
@@ -43,6 +71,29 @@ pub fn Progress.current(self) -> Size {
 // Hands out the next check that applies, or returns none if the record has its verdict.
 pub fn Progress.next(edit self) -> Request? {
   require @stage is not :waiting
+
+  claim identical(@order, old @order) and @is_excluded == old @is_excluded
+  claim if old @stage is not :ready { result is none and identical(self, old self) }
+  claim if result is none {
+    @stage is :accepted | :rejected and @is_requested == old @is_requested
+  }
+
+  claim @place >= old @place
+  claim every check, status in @statuses {
+    status == (old @statuses)[check]
+      or (status is :left_out and (old @statuses)[check] is :unreached)
+  }
+
+  claim if result is some(handed) {
+    @stage is :waiting
+      and handed.check == @order.checks[@place]
+      and requests_once(
+        @order.rules.checks[handed.check].lookups,
+        old @is_requested,
+        handed.lookups,
+        @is_requested,
+      )
+  }
 
   if @stage is not :ready { return none }
   while @place < @order.checks.size {
@@ -64,10 +115,24 @@ pub fn Progress.next(edit self) -> Request? {
   none
 }
 
+// The fresh lookups are the needed ones that hadn't been requested, once each, and now they have.
+pub spec fn requests_once(needed: [Size], before: [Bool], fresh: [Size], after: [Bool]) -> Bool {
+  after.size == before.size
+    and (every lookup in needed { lookup < after.size and after[lookup] })
+    and (every lookup in fresh { needed.has(lookup) })
+    and every lookup in 0..after.size {
+      fresh.count(each => each == lookup) == Int(after[lookup]) - Int(before[lookup])
+    }
+}
+
 // Marks the lookups as requested, and returns those that weren't already.
 fn request(edit is_requested: [Bool], lookups: [Size]) -> List<Size> {
+  claim requests_once(lookups, old is_requested, result, is_requested)
+
   var fresh = List<Size>()
-  for lookup in lookups {
+  for at, lookup in lookups {
+    invariant requests_once(lookups[..at], old is_requested, fresh, is_requested)
+
     if not is_requested[lookup] {
       is_requested[lookup] = true
       fresh.push(lookup)
