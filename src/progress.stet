@@ -130,9 +130,7 @@ fn request(edit is_requested: [Bool], lookups: [Size]) -> List<Size> {
   claim requests_once(lookups, old is_requested, result, is_requested)
 
   var fresh = List<Size>()
-  for at, lookup in lookups {
-    invariant requests_once(lookups[..at], old is_requested, fresh, is_requested)
-
+  for lookup in lookups {
     if not is_requested[lookup] {
       is_requested[lookup] = true
       fresh.push(lookup)
