@@ -8,6 +8,18 @@
 import ./forecast { Forecast, Odds }
 import ./rules { Rules }
 
+// Once a lookup is this unlikely to be still unfetched, another reader hardly helps the rest.
+const negligible = 0.01
+
+type Problem {
+  rules: read Rules,
+  odds: [Odds],
+  // For each check, those that have it as a prerequisite.
+  dependents: List<List<Size>>,
+  // For each lookup, the checks that read it.
+  readers: List<List<Size>>,
+}
+
 // The start of an order, or a trial of how it might go on.
 type Draft { forecast: Forecast, is_placed: List<Bool> }
 
@@ -15,12 +27,13 @@ type Draft { forecast: Forecast, is_placed: List<Bool> }
 pub fn order(rules: Rules, odds: [Odds]) -> List<Size> {
   require odds.size == rules.checks.size
 
+  problem = Problem.new(rules, odds)
   var draft = Draft { forecast: Forecast.new(rules), is_placed: List.filled(odds.size, false) }
   var waiting = List<Size>.filled_by(odds.size, check => check), checks = List<Size>()
-  waiting.sort_by(check => lowest_price(rules, odds, check))
+  waiting.sort_by(check => problem.lowest_price(check))
   while not waiting.is_empty() {
-    for check in draft.with_prerequisites(rules, draft.best_next(rules, odds, waiting)) {
-      draft.place(rules, odds, check)
+    for check in draft.with_prerequisites(rules, draft.best_next(problem, waiting)) {
+      draft.place(problem, check)
       checks.push(check)
     }
 
@@ -30,55 +43,92 @@ pub fn order(rules: Rules, odds: [Odds]) -> List<Size> {
   checks
 }
 
+fn Problem.new(rules: Rules, odds: [Odds]) -> Problem {
+  var dependents = List.filled(rules.checks.size, List<Size>())
+  var readers = List.filled(rules.lookup_costs.size, List<Size>())
+  for check, rule in rules.checks {
+    for prerequisite in rule.prerequisites { dependents[prerequisite].push(check) }
+    for lookup in rule.lookups { readers[lookup].push(check) }
+  }
+
+  Problem { rules, odds, dependents, readers }
+}
+
 // A check's price once its prerequisites and lookups have been paid for.
-fn lowest_price(rules: Rules, odds: [Odds], check: Size) -> F64 {
-  F64(rules.checks[check].cost) / odds[check].rejects
+fn Problem.lowest_price(self, check: Size) -> F64 {
+  F64(@rules.checks[check].cost) / @odds[check].rejects
 }
 
 // Returns the check with the cheapest bundle. The waiting checks are sorted by their lowest prices.
-fn Draft.best_next(self, rules: Rules, odds: [Odds], waiting: [Size]) -> Size {
-  var best = waiting[0], best_price = F64.infinity()
+fn Draft.best_next(self, problem: Problem, waiting: [Size]) -> Size {
+  // Starting from the best check by itself keeps the search for each bundle's bargains short.
+  var best = waiting.min_by(check => @next_price(problem, check)) else panic("a check is waiting")
+  var best_price = @next_price(problem, best)
   for check in waiting {
-    if lowest_price(rules, odds, check) >= best_price { break }
-    var trial = Draft { forecast: @forecast.from_here(), is_placed: @is_placed }
-    for needed in @with_prerequisites(rules, check) { trial.place(rules, odds, needed) }
-    trial.place_bargains(rules, odds, waiting, best_price)
-    if trial.forecast.price() < best_price { (best, best_price) = (check, trial.forecast.price()) }
+    if problem.lowest_price(check) >= best_price { break }
+    price = @bundle_price(problem, check, best_price)
+    if price < best_price { (best, best_price) = (check, price) }
   }
 
   best
 }
 
-// Places each check that's ready, and whose price is below both the trial's and the one to beat.
-fn Draft.place_bargains(edit self, rules: Rules, odds: [Odds], waiting: [Size], to_beat: F64) {
-  var limit = min(@forecast.price(), to_beat)
-  for check in waiting {
-    if lowest_price(rules, odds, check) >= limit { break }
-    is_bargain = not @is_placed[check]
-      and rules.checks[check].prerequisites.all(prerequisite => @is_placed[prerequisite])
-      and @forecast.turn_cost(rules, check, odds[check]) < limit * odds[check].stops()
+// A bargain is a check whose price is below both the bundle's so far and the one to beat. Only
+// those that the bundle has helped can be, as the rest cost what they would by themselves.
+fn Draft.bundle_price(self, problem: Problem, check: Size, to_beat: F64) -> F64 {
+  var trial = Draft { forecast: @forecast.from_here(), is_placed: @is_placed }
+  var helped = List<Size>()
+  for needed in @with_prerequisites(problem.rules, check) {
+    trial.add_helped(problem, needed, edit helped)
+    trial.place(problem, needed)
 
-    if is_bargain {
-      @place(rules, odds, check)
-      limit = min(@forecast.price(), to_beat)
+    // Even if it went on to reject every record, this bundle would be too dear.
+    if trial.forecast.cost >= to_beat { return F64.infinity() }
+  }
+
+  while helped.pop() is some(other) {
+    if trial.next_price(problem, other) < min(trial.forecast.price(), to_beat) {
+      trial.add_helped(problem, other, edit helped)
+      trial.place(problem, other)
     }
   }
+
+  trial.forecast.price()
+}
+
+// Lists the checks that placing this one would make cheaper, or bring nearer to being ready.
+fn Draft.add_helped(self, problem: Problem, check: Size, edit helped: List<Size>) {
+  helped.extend(problem.dependents[check])
+  for lookup in problem.rules.checks[check].lookups {
+    if @forecast.unfetched[lookup] > negligible { helped.extend(problem.readers[lookup]) }
+  }
+}
+
+// A check's own price if it came next, which is infinite if it can't.
+fn Draft.next_price(self, problem: Problem, check: Size) -> F64 {
+  can_be_next = not @is_placed[check]
+    and problem.rules.checks[check].prerequisites.all(prerequisite => @is_placed[prerequisite])
+
+  if not can_be_next { return F64.infinity() }
+  @forecast.turn_cost(problem.rules, check, problem.odds[check]) / problem.odds[check].stops()
 }
 
 // Returns a check after all that it depends on, apart from what's been placed.
 fn Draft.with_prerequisites(self, rules: Rules, check: Size) -> List<Size> {
-  var is_needed = List.filled(check + 1, false), needed = List<Size>()
-  is_needed[check] = true
-  for each in reverse 0..=check {
-    if not is_needed[each] or @is_placed[each] { continue }
-    needed.push(each)
-    for prerequisite in rules.checks[each].prerequisites { is_needed[prerequisite] = true }
+  var is_covered = copy @is_placed, needed: List<Size> = [check], at = 0
+  while at < needed.size {
+    for prerequisite in rules.checks[needed[at]].prerequisites {
+      if not replace(edit is_covered[prerequisite], true) { needed.push(prerequisite) }
+    }
+
+    at += 1
   }
 
-  needed.reversed()
+  needed.sort()
+  needed
 }
 
-fn Draft.place(edit self, rules: Rules, odds: [Odds], check: Size) {
-  @forecast.add(rules, check, odds[check])
+fn Draft.place(edit self, problem: Problem, check: Size) {
+  @forecast.add(problem.rules, check, problem.odds[check])
   @is_placed[check] = true
 }
