@@ -39,7 +39,8 @@ pub data Task<C: Owned, L: Owned> { check: C, lookups: List<L> }
 // A rejection names the check that failed. Others might have too, had they been reached.
 pub type Verdict<C: Owned> = accepted | rejected(C)
 
-// A call that was out of turn, or named the wrong thing. The call has changed nothing.
+// A call that was out of turn, or named the wrong thing. It has changed nothing, except that
+// `finish` always uses up its run.
 pub type Misuse =
   | unknown_check(Text)
   | not_reported(Text)

@@ -1,6 +1,6 @@
 // Each call of the package, as a user sees it.
 
-import checkorder { Check, Checker, Lookup, Options, Outcome, Tally, Task }
+import checkorder { BadDeclaration, Check, Checker, Lookup, Misuse, Options, Outcome, Tally, Task }
 
 type Test = format | known | credit
 type Source = customer | bureau
@@ -121,4 +121,45 @@ test "only a rejection can save work, and a worse order shows as a loss" {
   checker = Checker.new([Check { name: :format, cost: 9 }, Check { name: :known, cost: 1 }])
   judge(edit checker, :failed)
   expect checker.savings.spent == 1.0 and checker.savings.saved() == 8.5
+}
+
+test "runs that are open at the same time each get their own lookups and verdict" {
+  var checker = shop(), first = checker.start(), second = checker.start()
+  for check in [Test.format, :known] {
+    task = first.next()
+    expect task?.check == check and second.next() == task
+    second.report(check, if check is :known { :failed } else { :passed })
+    first.report(check, :passed)
+  }
+
+  expect second.next() is none and checker.finish(second) == :rejected(:known)
+  expect first.next() == Task { check: :credit, lookups: [:bureau] }
+  first.report(:credit, :passed)
+  expect first.next() is none and checker.finish(first) == :accepted
+  expect checker.tally(:known) == Tally { passed: 1, failed: 1 }
+}
+
+test "free and enormous costs, and a memory of one record, give finite figures" {
+  cost = each(0, Int.max_value())
+  outcome = each(Outcome.all)
+  var checker = Checker<Test, Source>.new(
+    Test.all.map(name => Check { name, cost, lookups: [:customer] }),
+    [Lookup { name: :customer, cost }],
+    Options { half_life: 1, reorder_every: 1 },
+  )
+
+  // That's enough records for the first one's weight to fade to nothing.
+  judge(edit checker, :failed)
+  for _ in 0..1_100 { judge(edit checker, outcome, skipping: [:credit]) }
+  expect checker.order().size == 3 and checker.savings.saved().is_finite()
+  expect checker.failure_rate(:known) == match outcome {
+    :passed => some(0.0)
+    :failed => some(1.0)
+    :skipped => none
+  }
+}
+
+test "a failure's message names what's wrong" {
+  expect "{Misuse.not_reported("credit")}" == "the outcome of credit hasn't been reported"
+  expect "{BadDeclaration.cycle(["a", "b"])}" == "these checks are their own prerequisites: a, b"
 }
