@@ -11,3 +11,14 @@
 4. I'm never asked for the same lookup twice for one record, and I'm asked for each lookup that a check needs by the time I'm handed that check.
 5. A check that was skipped, or never reached, counts as neither a pass nor a failure.
 6. Once a check has failed, I'm asked for no more work on that record.
+
+## Other rules
+- The baseline for the savings is the declared order, with each prerequisite moved up to just before the first check that needs it. The savings are negative if that order would have done better.
+- A check that's reported as skipped costs what it declared, and the order allows for that work. One that's left out beforehand costs nothing.
+- A check that doesn't apply is tallied as not reached if the record was rejected before its turn.
+- A run keeps the order that it started with. Before there are any results, cheap checks go first.
+- A task's lookups come in the order that its check lists them, and one that's listed twice counts once.
+- If several checks would fail, which of them a rejection names depends on the order.
+- A record to which no check applies is accepted.
+- A run can be finished by any checker with the same declarations. `finish` uses up the run even if it fails.
+- What's been learned is kept in memory only.

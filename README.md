@@ -1,2 +1,95 @@
 # checkorder
-Orders a record's checks to reach a verdict at low expected cost. SPEC.md describes it.
+A Stet package that orders a record's checks to reach a verdict at a low expected cost. You declare the checks, their prerequisites, the lookups that they share and the costs. It hands you one check at a time, stops at the first failure, and learns from your results which order is cheapest. You run the checks and lookups yourself, so it never sees a record and uses no ports.
+
+## Using it
+Add it to your project with `stet add PATH/TO/THIS/FOLDER local/checkorder`.
+
+```stet
+import local/checkorder { Check, Checker, Lookup }
+
+// Names can be your own variants, as here, or Texts or numbers.
+type Test = has_name | is_known | in_credit
+type Source = account
+
+fn main() {
+  var checker = Checker<Test, Source>.new(
+    [
+      Check { name: :is_known, cost: 1, lookups: [:account] },
+      Check { name: :in_credit, cost: 1, prerequisites: [:is_known], lookups: [:account] },
+      Check { name: :has_name, cost: 1 },
+    ],
+    [Lookup { name: :account, cost: 50 }],
+  )
+
+  accounts = Map<Text, Int>.of_pairs([("ann", 30), ("bo", -5)])
+  for customer in ["ann", "", "bo"] {
+    var run = checker.start(), balance: Int? = none
+    while run.next() is some(task) {
+      // A task lists only the lookups that are still to be fetched, so keep their results.
+      for lookup in task.lookups {
+        match lookup { :account => balance = accounts.get(customer) }
+      }
+
+      passes = match task.check {
+        :has_name => not customer.is_empty()
+        :is_known => balance is not none
+        :in_credit => balance is some(amount) and amount >= 0
+      }
+
+      run.report(task.check, if passes { :passed } else { :failed })
+    }
+
+    match checker.finish(run) {
+      :accepted => Console.print("'{customer}' is accepted")
+      :rejected(check) => Console.print("'{customer}' fails {check}")
+    }
+  }
+
+  Console.print("Spent {checker.savings.spent}, saved about {checker.savings.saved().round()}")
+}
+```
+```text
+'ann' is accepted
+'' fails has_name
+'bo' fails in_credit
+Spent 107, saved about 50
+```
+demo/main.stet is a longer program, with checks that don't always apply.
+
+| Call | What it does |
+|-|-|
+| `Checker.new(checks, lookups, options)` | Fails with a `BadDeclaration` for a repeated or unknown name, a negative cost or a cycle. Costs are whole numbers, in any one unit. |
+| `checker.start(skipping: […])` | Begins a record, leaving out any checks that you know don't apply. Several runs can be open at once. |
+| `run.next()` | Returns a check and the lookups to fetch before it, or none when the run can be finished. |
+| `run.report(check, outcome)` | Takes `:passed`, `:failed`, or `:skipped` if the check turned out not to apply. |
+| `checker.finish(run)` | Learns from the run, and returns `:accepted` or `:rejected(check)`. |
+| `checker.order()` | The current order. |
+| `checker.failure_rate(check)` | The check's recent failures as a share of its passes and failures, or none if it has neither. |
+| `checker.tally(check)` | How often it has passed, failed, been skipped, been left out and not been reached. |
+| `checker.savings` | What was `spent`, an estimated `baseline` for the declared order, and their difference, `saved()`. |
+
+A call that's out of turn, or that names an unknown check, fails with a `Misuse`.
+
+- **A check whose prerequisite is skipped doesn't apply either,** and the record can be accepted without it. If it should still run, report the prerequisite as passed.
+- **Fetch all of a task's lookups, even if you then skip its check,** since they won't be requested again.
+- **If a lookup or a check breaks,** retry it yourself or drop the run. Don't report it as skipped, which could let the record through. Nothing is learned from a dropped run.
+
+## How the order is chosen
+A check that few records reach is judged only on those records, and is taken to fail as often as they leave plausible. So it gets moved forward and tried if it could be worth it. Old results fade, by half every `half_life` records (10,000), and the order is worked out again at least every `reorder_every` records (100). Both are `Options`.
+
+With up to ten checks, the order is the cheapest one for those estimates. With more it's a heuristic's, which in random trials of up to 20 checks averaged within 0.3% of the cheapest, and was 8.5% dearer at worst. The order and the savings both assume that checks fail independently. If yours tend to fail together, the order may not be the best and the savings may be overstated, but no verdict changes. The savings are also rough until each check has been reached often.
+
+The package's own work for a record, as bench/main.stet measures it, is about 2 µs with 10 checks, 50 µs with 100 and 4 ms with 1,000. Most of that is reordering, which happens inside a `finish`, so with hundreds of checks raise `reorder_every`.
+
+## What's proved
+These are proved for any checks, any valid order and any outcomes (proved.stet and src/progress.stet):
+- A record is accepted exactly when every check that applies to it passes, and only after each was handed out. So the order never changes acceptance.
+- No check is handed out before its prerequisites have passed, or twice, or after a failure.
+- No lookup is requested twice for a record. A check's lookups have all been requested by the time it's handed out, and a task asks for no others.
+- A record that you keep reporting on always reaches a verdict.
+
+It's also proved that recording a check as skipped, left out or not reached leaves its passes, failures and failure rate as they were (src/history.stet).
+
+**Checked at run time:** each new order has every check once, after its prerequisites.
+
+**Only tested:** the proofs are about numbered checks, so turning your names into numbers and back is only tested, along with the rest of the thin layer in checkorder.stet. Whole runs are compared with a plain model. How cheap the order is, the learned rates and the savings are tested against trying every order, and against simulated records.
