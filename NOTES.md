@@ -1,8 +1,7 @@
 # Notes
 
 ## Open questions
-- **What becomes of a check whose prerequisite is skipped?** SPEC.md says that a skip isn't a pass, and that no check runs before its prerequisites. So here such a check doesn't apply either, and the record can be accepted without it. The other reading would run it anyway. A caller who wants that reports the prerequisite as passed.
-- **What is the work saved measured against?** SPEC.md doesn't say. Here it's the order in which the checks were declared, also stopping at the first failure and sharing lookups. Comparing with running every check would give a larger figure, but would credit the order with what any order saves.
+None.
 
 ## Rules that must always hold
 1. A record is accepted only after every check that applies to it has passed.
@@ -11,6 +10,11 @@
 4. I'm never asked for the same lookup twice for one record, and I'm asked for each lookup that a check needs by the time I'm handed that check.
 5. A check that was skipped, or never reached, counts as neither a pass nor a failure.
 6. Once a check has failed, I'm asked for no more work on that record.
+7. A check whose prerequisite is skipped or left out doesn't apply.
+8. The work saved is measured against the declared order, which also stops at the first failure and shares its lookups.
+9. When my checks' outcomes are independent and each has been reached often, the baseline is close to what my declared order would really have cost (within 3%), however often a prerequisite is skipped.
+10. With up to ten such checks, no other valid order is cheaper for the rates that have been learned.
+11. The same calls give the same figures every time.
 
 ## Other rules
 - The baseline for the savings is the declared order, with each prerequisite moved up to just before the first check that needs it. The savings are negative if that order would have done better.
