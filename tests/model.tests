@@ -4,10 +4,14 @@ import checkorder { Check, Checker, Lookup, Outcome, Tally }
 import random
 
 // Each name is its own position.
-type Setup { checks: List<Check<Int, Int>>, lookups: List<Lookup<Int>>, failure_rates: List<F64> }
+pub data Setup { checks: List<Check<Int, Int>>, lookups: List<Lookup<Int>>, rates: List<Rates> }
+
+// How often the caller leaves a check out, how often it's otherwise skipped, and how often it
+// otherwise fails.
+pub data Rates { left_out: F64 = 0.0, skipped: F64 = 0.0, failed: F64 = 0.0 }
 
 // What each check would report, were it run.
-type Record { outcomes: List<Outcome>, skipping: List<Int> }
+pub data Record { outcomes: List<Outcome>, skipping: List<Int> = [] }
 
 fn random_setup(edit rng: random.Rng, size: Size, is_shuffled: Bool) -> Setup {
   var names = List.filled_by(size, i => i)
@@ -23,15 +27,18 @@ fn random_setup(edit rng: random.Rng, size: Size, is_shuffled: Bool) -> Setup {
     }
   })
 
-  Setup { checks, lookups, failure_rates: List.filled_by(size, _ => 0.5 * rng.float().powi(3)) }
+  rates = checks.map(_ => Rates { left_out: 0.05, skipped: 0.1, failed: 0.5 * rng.float().powi(3) })
+  Setup { checks, lookups, rates }
 }
 
-fn Setup.random_record(self, edit rng: random.Rng) -> Record {
-  outcomes = @failure_rates.map(rate => {
-    if rng.chance(0.1) { Outcome.skipped } else if rng.chance(rate) { :failed } else { :passed }
+pub fn Setup.random_record(self, edit rng: random.Rng) -> Record {
+  outcomes = @rates.map(rates => {
+    if rng.chance(rates.skipped) { return Outcome.skipped }
+    if rng.chance(rates.failed) { :failed } else { :passed }
   })
 
-  Record { outcomes, skipping: @checks.map(check => check.name).filter(_ => rng.chance(0.05)) }
+  names = @checks.map(check => check.name)
+  Record { outcomes, skipping: names.filter(name => rng.chance(@rates[name].left_out)) }
 }
 
 fn Setup.applies(self, record: Record, name: Int) -> Bool {
@@ -94,6 +101,26 @@ fn Setup.judge(
   }
 
   cost
+}
+
+// A checker that has seen some records, and what the declared order really costs on them.
+pub data Trial { checker: Checker<Int, Int>, declared_cost: Int }
+
+pub fn Setup.trial(self, records: Size, record_at: fn(Int) -> Record) -> Trial {
+  var checker = Checker.new(@checks, @lookups), declared_cost = 0
+  for number in 0..records {
+    record = record_at(number)
+    var run = checker.start(record.skipping)
+    while run.next() is some(task) { run.report(task.check, record.outcomes[task.check]) }
+    _ = checker.finish(run)
+    declared_cost += @declared_cost(record)
+  }
+
+  Trial { checker, declared_cost }
+}
+
+pub fn Trial.baseline_error(self) -> F64 {
+  (@checker.savings.baseline / F64(@declared_cost) - 1.0).abs()
 }
 
 type Count = Int where 0 <= it <= 13

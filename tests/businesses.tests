@@ -1,0 +1,71 @@
+// Several checks follow a prerequisite that's skipped for private customers, and share a lookup.
+
+import checkorder { Check, Lookup, Outcome }
+import ./model { Record, Setup, Trial }
+
+const records = 20_000
+const is_business = 0
+const registry = 0
+
+// A check's prerequisites and lookups.
+type Needs = (List<Int>, List<Int>)
+
+// Declares is_business, then these checks, and then one that needs nothing.
+fn setup(middle: [Needs], last_cost: Int = 1) -> Setup {
+  var checks: List<Check<Int, Int>> = [Check { name: is_business, cost: 1 }]
+  for (prerequisites, lookups) in middle {
+    checks.push(Check { name: checks.size, cost: 1, prerequisites, lookups })
+  }
+
+  checks.push(Check { name: checks.size, cost: last_cost })
+  Setup { checks, lookups: [Lookup { name: registry, cost: 1_000 }], rates: [] }
+}
+
+fn readers(count: Size, prerequisite: Int = is_business) -> List<Needs> {
+  List<Needs>.filled(count, ([prerequisite], [registry]))
+}
+
+// The first checks pass or are skipped as given, and the last, the form, fails on odd records.
+fn Setup.record(self, number: Int, passes: [Bool]) -> Record {
+  var outcomes = passes.map(does_pass => if does_pass { Outcome.passed } else { :skipped })
+  outcomes.grow_to(@checks.size - 1, :passed)
+  outcomes.push(if number % 2 == 1 { :failed } else { :passed })
+  Record { outcomes }
+}
+
+fn Setup.one_business_in_ten(self) -> Trial {
+  @trial(records, number => @record(number, [number % 20 < 2]))
+}
+
+test "the baseline pays for the registry once for each business, however many checks read it" {
+  set_time_limit(120s)
+  (count, cost) = each((5, 2_050_000), (30, 2_100_000))
+  trial = setup(readers(count)).one_business_in_ten()
+  expect trial.declared_cost == cost and trial.baseline_error() < 0.03
+}
+
+test "the baseline follows prerequisites that are two deep" {
+  set_time_limit(120s)
+  is_foreign: Needs = ([is_business], [])
+  made = setup([is_foreign] + readers(3, prerequisite: 1))
+  trial = made.trial(records, number => made.record(number, [number % 40 < 4, number % 40 < 2]))
+  expect trial.declared_cost == 1_045_000 and trial.baseline_error() < 0.03
+}
+
+test "the baseline follows two prerequisites that apply together" {
+  set_time_limit(120s)
+  trial =
+    setup([([is_business], []), ([is_business], []), ([1, 2], [registry])]).one_business_in_ten()
+  expect trial.declared_cost == 2_046_000 and trial.baseline_error() < 0.03
+}
+
+test "the baseline follows a prerequisite that the caller leaves out" {
+  set_time_limit(120s)
+  made = setup(readers(5))
+  trial = made.trial(records, number => Record {
+    ..made.record(number, []),
+    skipping: if number % 20 < 2 { [] } else { [is_business] },
+  })
+
+  expect trial.declared_cost == 2_032_000 and trial.baseline_error() < 0.03
+}
