@@ -31,6 +31,28 @@ fn random_setup(edit rng: random.Rng, size: Size, is_shuffled: Bool) -> Setup {
   Setup { checks, lookups, rates }
 }
 
+// Checks mostly follow a few cheap ones that often don't apply, and share costly lookups.
+pub fn often_skipped(edit rng: random.Rng, size: Size) -> Setup {
+  lookups = List.filled_by(1 + size / 5, name => Lookup { name, cost: rng.between(200, 1_000) })
+  var checks = List<Check<Int, Int>>(), rates = List<Rates>(), cheap = List<Int>()
+  for name in 0..size {
+    others = List.filled_by(name, other => other)
+    prerequisites = rng.sample(if rng.chance(0.8) { cheap } else { others }, rng.below(3))
+    if name == 0 or rng.chance(0.2) {
+      cheap.push(name)
+      checks.push(Check { name, cost: 1, prerequisites })
+      rates.push(Rates { left_out: 0.2 * rng.float(), skipped: 0.7 * rng.float() })
+    } else {
+      reads = List.filled_by(Int(rng.chance(0.8)), _ => rng.below(lookups.size))
+      cost = rng.below(if reads.is_empty() { 600 } else { 10 })
+      checks.push(Check { name, cost, prerequisites, lookups: reads })
+      rates.push(Rates { skipped: 0.1 * rng.float(), failed: 0.5 * rng.float().powi(2) })
+    }
+  }
+
+  Setup { checks, lookups, rates }
+}
+
 pub fn Setup.random_record(self, edit rng: random.Rng) -> Record {
   outcomes = @rates.map(rates => {
     if rng.chance(rates.skipped) { return Outcome.skipped }

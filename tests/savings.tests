@@ -1,0 +1,45 @@
+// Compares the baseline with what the declared order really costs, on drawn checks and records.
+
+import checkorder { Check, Lookup }
+import random
+import ./model { Rates, Setup }
+
+// The declared order ends with a free check that fails half of the time. The package moves it to
+// the front, and so has to estimate all of the others on the records that it rejects.
+fn Setup.with_form(take self) -> Setup {
+  var setup = self
+  setup.checks.push(Check { name: setup.checks.size, cost: 0 })
+  setup.rates.push(Rates { failed: 0.5 })
+  setup
+}
+
+test "the baseline is within 3%, however the prerequisites are tangled and skipped" {
+  set_time_limit(120s)
+  var rng = random.new(each(0..6))
+  setup = model.often_skipped(edit rng, each(5, 10, 25)).with_form()
+  expect setup.trial(20_000, _ => setup.random_record(edit rng)).baseline_error() < 0.03
+}
+
+test "the baseline is within 3%, however many checks come before the costly one" {
+  set_time_limit(120s)
+  size = each(3, 30, 300)
+  checks = List<Check<Int, Int>>.filled_by(size, name => {
+    Check { name, cost: 1, lookups: if name == size - 1 { [0] } else { [] } }
+  })
+
+  lookups = [Lookup { name: 0, cost: 1_000 }]
+  setup = Setup { checks, lookups, rates: List.filled(size, Rates {}) }.with_form()
+  var rng = random.new(size)
+  expect setup.trial(3_000, _ => setup.random_record(edit rng)).baseline_error() < 0.03
+}
+
+test "the same calls give the same figures" (seed: Int) {
+  trials = List.filled_by(2, _ => {
+    var rng = random.new(seed)
+    setup = model.often_skipped(edit rng, 5).with_form()
+    setup.trial(30, _ => setup.random_record(edit rng))
+  })
+
+  expect trials[0].checker.savings.baseline == trials[1].checker.savings.baseline
+  expect trials[0].checker.order() == trials[1].checker.order()
+}
