@@ -52,7 +52,7 @@ fn main() {
 'ann' is accepted
 '' fails has_name
 'bo' fails in_credit
-Spent 107, saved about 50
+Spent 107, saved about 51
 ```
 demo/main.stet is a longer program, with checks that don't always apply.
 

@@ -137,7 +137,7 @@ pub fn Checker.failure_rate(self, check: C) -> F64? fails Misuse {
 pub fn Checker.tally(self, check: C) -> Tally fails Misuse { @histories[@number_of(check)].tally }
 
 fn Checker.learn(edit self, done: Progress) {
-  savings.add(edit @savings, done, @histories)
+  savings.add(edit @savings, done, @histories, @records)
   for check, status in done.statuses { @histories[check].add(status) }
   @records += 1
   if @records % @options.half_life == 0 {

@@ -9,5 +9,5 @@ test "the demo learns to check the stock early, and to leave the fraud service f
   printed = stdout.out.utf8_lossy()
   lines = printed.lines()
   expect lines[2].starts_with("  in_stock ") and lines[6].starts_with("  fraud_score ")
-  expect lines[7] == "Spent 1923889, and saved about 936264."
+  expect lines[7] == "Spent 1923889, and saved about 937074."
 }

@@ -83,11 +83,14 @@ pub fn History.hopeful_odds(self) -> Odds {
   }
 }
 
-// The best guess at the chance that the check rejects a record that it's handed. It starts at a
-// half.
+// The best guess at the chance that the check rejects a record that it's handed. It's a half until
+// there are results, and then they alone count, since any leaning would add up over many checks.
 pub fn History.likely_rejects(self) -> F64 {
-  (@failed + 0.5) / (@passed + @failed + @skipped + 1.0)
+  asked = @passed + @failed + @skipped
+  if asked > 0.0 { @failed / asked } else { 0.5 }
 }
 
 // The best guess at the chance that, if it doesn't reject the record, it passes and isn't skipped.
-pub fn History.likely_passes_otherwise(self) -> F64 { (@passed + 0.5) / (@passed + @skipped + 0.5) }
+pub fn History.likely_passes_otherwise(self) -> F64 {
+  if @skipped > 0.0 { @passed / (@passed + @skipped) } else { 1.0 }
+}

@@ -1,6 +1,6 @@
 // Estimates how much work was saved, against running the checks in their declared order.
 
-import ./forecast { Forecast, Odds }
+import random
 import ./history { History }
 import ./progress { Progress }
 
@@ -18,12 +18,17 @@ pub fn Savings.saved(self) -> F64 { @baseline - @spent }
 
 pub fn none_yet() -> Savings { Savings {} }
 
-pub fn add(edit savings: Savings, done: Progress, histories: [History]) {
+// Each record needs a number of its own, which seeds the draws for its estimate.
+pub fn add(edit savings: Savings, done: Progress, histories: [History], number: Int) {
   spent = cost_of(done)
   savings.spent += spent
 
   // An accepted record needs the same work in any order.
-  savings.baseline += if done.stage is :accepted { spent } else { declared_cost(done, histories) }
+  savings.baseline += if done.stage is :accepted {
+    spent
+  } else {
+    declared_cost(done, histories, number)
+  }
 }
 
 fn cost_of(done: Progress) -> F64 {
@@ -40,28 +45,51 @@ fn cost_of(done: Progress) -> F64 {
   cost
 }
 
-// Replays the record in the declared order. Where a check's result isn't known, its history stands
-// in.
-fn declared_cost(done: Progress, histories: [History]) -> F64 {
-  rules = done.order.rules
-  var forecast = Forecast.new(rules)
+// A record is replayed many times side by side. A set of those replays has one bit for each.
+type Replays = u64
 
-  // For each check so far, the chance that it passed, given that the record got past its turn.
-  var passes = List<F64>()
+const replays = 64
+
+// Replays the record in the declared order, and returns the mean cost. Where a check's outcome
+// isn't known, each replay draws one from its history. Multiplying chances instead would miss that
+// checks with a prerequisite in common apply to the same records, and allowing for that exactly can
+// take exponential time.
+fn declared_cost(done: Progress, histories: [History], number: Int) -> F64 {
+  rules = done.order.rules
+  var rng = random.stream(0, number), going = ~Replays(0), cost = 0.0
+  var passed = List<Replays>.filled(rules.checks.size, 0)
+  var fetched = List<Replays>.filled(rules.lookup_costs.size, 0)
   for check, rule in rules.checks {
-    var asked = if done.is_excluded[check] { 0.0 } else { 1.0 }
-    for prerequisite in rule.prerequisites { asked *= passes[prerequisite] }
-    (rejects, passes_otherwise) = match done.statuses[check] {
-      :reported(:passed) => (0.0, 1.0)
-      :reported(:failed) => (1.0, 0.0)
-      :reported(:skipped) | :left_out => (0.0, 0.0)
-      :unreached => (histories[check].likely_rejects(), histories[check].likely_passes_otherwise())
+    var asked = if done.is_excluded[check] { 0 } else { going }
+    for prerequisite in rule.prerequisites { asked &= passed[prerequisite] }
+    if asked == 0 { continue }
+
+    cost += F64(asked.count_ones()) * F64(rule.cost)
+    for lookup in rule.lookups {
+      cost += F64((asked & ~fetched[lookup]).count_ones()) * F64(rules.lookup_costs[lookup])
+      fetched[lookup] |= asked
     }
 
-    odds = Odds { asked, rejects }
-    forecast.add(rules, check, odds)
-    passes.push((1.0 - odds.was_left_out()) * passes_otherwise)
+    match done.statuses[check] {
+      :reported(:passed) => passed[check] = asked
+      :reported(:failed) => going &= ~asked
+      :reported(:skipped) | :left_out => {}
+      :unreached => {
+        going &= ~(asked & draw(edit rng, histories[check].likely_rejects()))
+        passed[check] = asked & going & draw(edit rng, histories[check].likely_passes_otherwise())
+      }
+    }
   }
 
-  forecast.cost
+  cost / F64(replays)
+}
+
+// Picks replays at random, each with this chance. Their number is as near to that share of them as
+// it can be, which makes the mean steadier than a toss for each would.
+fn draw(edit rng: random.Rng, chance: F64) -> Replays {
+  if chance > 0.5 { return ~draw(edit rng, 1.0 - chance) }
+  count = (F64(replays) * chance + rng.float()).floor()
+  var picked = Replays(0)
+  while F64(picked.count_ones()) < count { picked |= 1 << rng.below(replays) }
+  picked
 }
