@@ -138,7 +138,11 @@ pub fn Checker.tally(self, check: C) -> Tally fails Misuse { @histories[@number_
 
 fn Checker.learn(edit self, done: Progress) {
   savings.add(edit @savings, done, @histories, @records)
-  for check, status in done.statuses { @histories[check].add(status) }
+  for check, rule in @catalog.rules.checks {
+    prerequisites_passed = rule.prerequisites.all(each => done.statuses[each] is :reported(:passed))
+    @histories[check].add(done.statuses[check], prerequisites_passed)
+  }
+
   @records += 1
   if @records % @options.half_life == 0 {
     for edit each in @histories { each.fade() }

@@ -1,51 +1,165 @@
-// The expected cost of running some checks in turn, if each one's result is independent of the
+// The expected cost of running some checks in turn, if each one's own outcome is independent of the
 // rest.
+//
+// Whether they apply isn't independent. A gate is a check that's sometimes skipped or left out, and
+// all the checks behind it apply to the same records. Allowing for that exactly can take
+// exponential time, so where gates are tangled the forecast is only near.
 
 import ./rules { Rules }
 
+// How many gates are followed for a check, and how many readers for a lookup. It keeps the work
+// for a turn from growing with the number of checks.
+const most_followed = 4
+
 pub data Odds {
-  // The chance that a check is handed out when its turn comes.
+  // The chance that a check is handed out when its turn comes, if its prerequisites have passed.
   asked: F64,
   // The chance that it then rejects the record.
   rejects: F64,
+  // The chance that, if it doesn't, it passes and isn't skipped.
+  passes_otherwise: F64 = 1.0,
 }
 
 // The chance that a check's turn is the record's last.
 pub fn Odds.stops(self) -> F64 { @asked * @rejects }
 
 // The chance that a check was left out, given that the record got past its turn.
-pub fn Odds.was_left_out(self) -> F64 {
+fn Odds.was_left_out(self) -> F64 {
   if @asked == 1.0 { 0.0 } else { (1.0 - @asked) / (1.0 - @stops()) }
 }
 
+// The chance that it passed, given the same.
+fn Odds.has_passed(self) -> F64 { (1.0 - @was_left_out()) * @passes_otherwise }
+
+// The readers of one lookup that have had their turns.
+type Readers {
+  // The chance that none was asked, of those that aren't followed.
+  none_asked: F64 = 1.0,
+  followed: List<Reader> = [],
+}
+
+// A check, and the chance that it was asked if its gates passed.
+type Reader { check: Size, was_asked: F64 }
+
+// Apart from `rejected`, its chances are for a record that's still going.
 pub type Forecast {
-  // For each lookup, the chance that it hasn't been requested for a record that's still going.
-  pub readonly unfetched: List<F64>,
+  // For each check, the gates that it's behind, at any depth, in rising order.
+  gates: Frozen<List<List<Size>>>,
+  // For each check, the chance that it has passed once it's had its turn, if its own gates did.
+  has_passed: List<F64>,
+  readers: List<Readers>,
   pub readonly cost: F64 = 0.0,
   // The chance that the record has been rejected.
   pub readonly rejected: F64 = 0.0,
 }
 
-pub fn Forecast.new(rules: Rules) -> Forecast {
-  Forecast { unfetched: List.filled(rules.lookup_costs.size, 1.0) }
+pub fn Forecast.new(rules: Rules, odds: [Odds]) -> Forecast {
+  has_passed = odds.map(each => each.has_passed())
+  Forecast {
+    gates: Frozen.of(find_gates(rules, has_passed)),
+    has_passed,
+    readers: List.filled(rules.lookup_costs.size, Readers {}),
+  }
+}
+
+// Of too many gates, it keeps those that pass the least.
+fn find_gates(rules: Rules, has_passed: [F64]) -> List<List<Size>> {
+  var gates = List<List<Size>>()
+  for rule in rules.checks {
+    var found = rule.prerequisites.filter(prerequisite => has_passed[prerequisite] < 1.0)
+    for prerequisite in rule.prerequisites { found.extend(gates[prerequisite]) }
+    found.sort_by(gate => (has_passed[gate], -gate))
+    found.dedup()
+    found.truncate(most_followed)
+    found.sort()
+    gates.push(found)
+  }
+
+  gates
 }
 
 // Starts counting again, for the records that get this far.
-pub fn Forecast.from_here(self) -> Forecast { Forecast { unfetched: @unfetched } }
+pub fn Forecast.from_here(self) -> Forecast { Forecast { ..self, cost: 0.0, rejected: 0.0 } }
 
-// What a check's turn would cost if it came next, for a record that gets that far.
-pub fn Forecast.turn_cost(self, rules: Rules, check: Size, odds: Odds) -> F64 {
+// Goes back to `start.from_here()`, after these checks were added to that. It's quicker than a
+// copy.
+pub fn Forecast.take_back(edit self, rules: Rules, checks: [Size], start: Forecast) {
+  (@cost, @rejected) = (0.0, 0.0)
+  for check in checks {
+    for gate in @gates[check] { @has_passed[gate] = start.has_passed[gate] }
+    for lookup in rules.checks[check].lookups {
+      @readers[lookup].none_asked = start.readers[lookup].none_asked
+      @readers[lookup].followed.clear()
+      @readers[lookup].followed.extend(start.readers[lookup].followed)
+    }
+  }
+}
+
+// The chance that a check's gates have all passed, given that those for which `is_known` holds
+// have.
+pub fn Forecast.chance_due(self, check: Size, is_known: fn(Size) -> Bool) -> F64 {
+  var chance = 1.0
+  for gate in @gates[check] {
+    if not is_known(gate) { chance *= @has_passed[gate] }
+  }
+
+  chance
+}
+
+pub fn Forecast.is_behind(self, check: Size, gate: Size) -> Bool { @gates[check].has(gate) }
+
+// The chance that a lookup hasn't been requested, for a record that this check is handed.
+pub fn Forecast.unfetched(self, lookup: Size, check: Size) -> F64 {
+  var chance = @readers[lookup].none_asked
+  for reader in @readers[lookup].followed {
+    if @is_behind(check, reader.check) { return 0.0 }
+    chance *= 1.0 - reader.was_asked * @chance_due(reader.check, gate => @is_behind(check, gate))
+  }
+
+  chance
+}
+
+// What a check would cost if it came next, for a record that it's handed.
+pub fn Forecast.task_cost(self, rules: Rules, check: Size) -> F64 {
   rule = rules.checks[check]
   var cost = F64(rule.cost)
-  for lookup in rule.lookups { cost += @unfetched[lookup] * F64(rules.lookup_costs[lookup]) }
-  odds.asked * cost
+  for lookup in rule.lookups {
+    cost += @unfetched(lookup, check) * F64(rules.lookup_costs[lookup])
+  }
+
+  cost
 }
 
 pub fn Forecast.add(edit self, rules: Rules, check: Size, odds: Odds) {
-  reached = 1.0 - @rejected
-  @cost += reached * @turn_cost(rules, check, odds)
-  @rejected += reached * odds.stops()
-  for lookup in rules.checks[check].lookups { @unfetched[lookup] *= odds.was_left_out() }
+  rule = rules.checks[check]
+  var cost = F64(rule.cost)
+  for lookup in rule.lookups {
+    unfetched = @unfetched(lookup, check)
+    cost += unfetched * F64(rules.lookup_costs[lookup])
+    if unfetched > 0.0 {
+      @follow(lookup, Reader { check, was_asked: 1.0 - odds.was_left_out() })
+    }
+  }
+
+  asked = (1.0 - @rejected) * @chance_due(check, _ => false) * odds.asked
+  @cost += asked * cost
+  @rejected += asked * odds.rejects
+
+  // The records that it rejects had passed its gates, so fewer of those that are left have.
+  var stops = odds.stops()
+  for gate in reverse @gates[check] {
+    passed = @has_passed[gate]
+    @has_passed[gate] = passed * (1.0 - stops) / (1.0 - passed * stops)
+    stops *= passed
+  }
+}
+
+fn Forecast.follow(edit self, lookup: Size, reader: Reader) {
+  @readers[lookup].followed.push(reader)
+  if @readers[lookup].followed.size > most_followed {
+    oldest = @readers[lookup].followed.remove(0)
+    @readers[lookup].none_asked *= 1.0 - oldest.was_asked * @chance_due(oldest.check, _ => false)
+  }
 }
 
 // The cost of each rejection. Of two runs of checks that share nothing, the one with the lower

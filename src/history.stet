@@ -21,12 +21,13 @@ pub type History {
   passed: F64 = 0.0,
   failed: F64 = 0.0,
   skipped: F64 = 0.0,
-  left_out: F64 = 0.0,
+  // This counts only the times that it was left out though its prerequisites had passed.
+  excluded: F64 = 0.0,
 }
 
 pub fn History.new() -> History { History {} }
 
-pub fn History.add(edit self, status: Status) {
+pub fn History.add(edit self, status: Status, prerequisites_passed: Bool) {
   claim @tally.passed == old @tally.passed + Int(status is :reported(:passed))
   claim @tally.failed == old @tally.failed + Int(status is :reported(:failed))
   claim if status is not :reported(:passed | :failed) {
@@ -48,7 +49,7 @@ pub fn History.add(edit self, status: Status) {
     }
     :left_out => {
       @tally.left_out += 1
-      @left_out += 1.0
+      if prerequisites_passed { @excluded += 1.0 }
     }
     :unreached => @tally.unreached += 1
   }
@@ -60,7 +61,7 @@ pub fn History.fade(edit self) {
   @passed /= 2.0
   @failed /= 2.0
   @skipped /= 2.0
-  @left_out /= 2.0
+  @excluded /= 2.0
 }
 
 // The failures' share of the passes and failures, or none if there have been neither. Dividing by
@@ -78,8 +79,9 @@ pub fn History.hopeful_odds(self) -> Odds {
   asked = @passed + @failed + @skipped
   variance = if asked > 0.0 { @failed * (@passed + @skipped) / asked } else { 0.0 }
   Odds {
-    asked: (asked + 1.0) / (asked + @left_out + 1.0),
+    asked: (asked + 1.0) / (asked + @excluded + 1.0),
     rejects: (@failed + 2.0 + 2.0 * (variance + 1.0).sqrt()) / (asked + 4.0),
+    passes_otherwise: (@passed + 1.0) / (@passed + @skipped + 1.0),
   }
 }
 

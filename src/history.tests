@@ -1,6 +1,6 @@
 fn history_of(statuses: [Status]) -> History {
   var history = History.new()
-  for status in statuses { history.add(status) }
+  for status in statuses { history.add(status, prerequisites_passed: true) }
   history
 }
 
@@ -20,7 +20,7 @@ test "fading keeps the rate and the tally, and gives later results more weight" 
   var history = history_of([:reported(:passed), :reported(:passed)])
   history.fade()
   expect history.failure_rate() == 0.0
-  history.add(:reported(:failed))
+  history.add(:reported(:failed), prerequisites_passed: true)
   expect history.failure_rate() == 0.5
   expect history.tally == Tally { passed: 2, failed: 1 }
 }
@@ -29,11 +29,24 @@ test "the hopeful odds start at certainty, and close in on the rate from above" 
   var history = History.new()
   expect history.hopeful_odds() == Odds { asked: 1.0, rejects: 1.0 }
   for record in 0..10_000 {
-    history.add(:reported(if record % 10 == 0 { :failed } else { :passed }))
-    history.add(:left_out)
-    history.add(:unreached)
+    history.add(
+      :reported(if record % 10 == 0 { :failed } else { :passed }),
+      prerequisites_passed: true,
+    )
+    history.add(:left_out, prerequisites_passed: true)
+    history.add(:unreached, prerequisites_passed: true)
   }
 
   odds = history.hopeful_odds()
   expect 0.105 < odds.rejects < 0.107 and 0.5 < odds.asked < 0.501
+}
+
+test "a check's odds are for the records on which its prerequisites passed" {
+  var history =
+    history_of([:reported(:passed), :reported(:skipped), :reported(:skipped), :left_out])
+  odds = history.hopeful_odds()
+  expect odds.asked == 0.8 and odds.passes_otherwise == 0.5
+
+  history.add(:left_out, prerequisites_passed: false)
+  expect history.hopeful_odds() == odds and history.tally.left_out == 2
 }

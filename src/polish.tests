@@ -1,3 +1,4 @@
+import arrays
 import random
 import ./greedy
 import ./order { Order }
@@ -20,23 +21,33 @@ fn problem(seed: Int, size: Size) -> Problem {
     })
 
     asked = if rng.chance(0.3) { 1.0 - rng.float() } else { 1.0 }
-    odds.push(Odds { asked, rejects: 0.5 * 0.01.pow(rng.float()) })
+    passes_otherwise = if rng.chance(0.3) { 1.0 - rng.float() } else { 1.0 }
+    odds.push(Odds { asked, rejects: 0.5 * 0.01.pow(rng.float()), passes_otherwise })
   }
 
   Problem { rules: Rules.new(checks, lookup_costs.map(cost => cost)), odds }
 }
 
 // The plain model follows every way that a record could go.
-fn Problem.cost(self, checks: [Size], fetched: Set<Size> = Set()) -> F64 {
+fn Problem.cost(self, checks: [Size], passed: List<Size> = [], fetched: List<Size> = []) -> F64 {
   check = checks.first() else return 0.0
   rule = @rules.checks[check]
-  Odds { asked, rejects } = @odds[check]
-  paid = rule.cost + rule.lookups.filter(l => not fetched.has(l)).sum(l => @rules.lookup_costs[l])
-  if_asked = F64(paid) + (1.0 - rejects) * @cost(checks[1..], fetched.union(Set.of(rule.lookups)))
+  rest = checks[1..]
+  if not rule.prerequisites.all(each => passed.has(each)) { return @cost(rest, passed, fetched) }
+
+  Odds { asked, rejects, passes_otherwise } = @odds[check]
+  fresh = rule.lookups.filter(lookup => not fetched.has(lookup))
+  var later = passes_otherwise * @cost(rest, passed + [check], fetched + fresh)
+  if passes_otherwise < 1.0 {
+    later += (1.0 - passes_otherwise) * @cost(rest, passed, fetched + fresh)
+  }
+
+  paid = rule.cost + fresh.sum(lookup => @rules.lookup_costs[lookup])
+  if_asked = F64(paid) + (1.0 - rejects) * later
   if asked == 1.0 {
     if_asked
   } else {
-    asked * if_asked + (1.0 - asked) * @cost(checks[1..], fetched)
+    asked * if_asked + (1.0 - asked) * @cost(rest, passed, fetched)
   }
 }
 
@@ -66,22 +77,58 @@ test "an order that fits in a window is the cheapest of all" (seed: Int, size: F
   expect made.cost(made.solve(10)) <= made.lowest_cost() * (1.0 + 1e-12)
 }
 
+// Makes each prerequisite always apply. The forecast is then exact.
+fn Problem.without_gates(self) -> Problem {
+  var odds = copy @odds
+  for rule in @rules.checks {
+    for each in rule.prerequisites {
+      odds[each] = Odds { asked: 1.0, rejects: odds[each].rejects }
+    }
+  }
+
+  Problem { rules: @rules, odds }
+}
+
+// It's also exact with gates that branch like a tree, if no lookup is shared.
+fn Problem.untangled(self) -> Problem {
+  checks = @rules.checks.map(rule => {
+    Rule { cost: rule.cost, prerequisites: rule.prerequisites.first_items(1), lookups: [] }
+  })
+
+  Problem { rules: Rules.new(checks, []), odds: @odds }
+}
+
 // The plain model is too slow for long orders, so they're priced by the forecast that it checks
 // here.
 fn Problem.forecast(self, checks: [Size]) -> F64 {
-  var forecast = Forecast.new(@rules)
+  var forecast = Forecast.new(@rules, @odds)
   for check in checks { forecast.add(@rules, check, @odds[check]) }
   forecast.cost
 }
 
 test "the forecast agrees with the plain model" (seed: Int, size: Few) {
-  made = problem(seed, size)
+  made = each(problem(seed, size).without_gates(), problem(seed, size).untangled())
   checks = made.solve(none)
   expect (made.forecast(checks) - made.cost(checks)).abs() <= 1e-12 * made.cost(checks)
 }
 
+test "the forecast pays once for a lookup whose readers are behind the same gates" {
+  readers = List.filled(6, Rule { cost: 1, prerequisites: [0, 1], lookups: [0] })
+  gates = List.filled(2, Rule { cost: 1, prerequisites: [], lookups: [] })
+  rules =
+    Rules.new(gates + readers + [Rule { cost: 600, prerequisites: [], lookups: [0] }], [1_000])
+  var odds = List.filled(9, Odds { asked: 1.0, rejects: 0.4 })
+  (odds[0].passes_otherwise, odds[1].asked) = (0.3, 0.5)
+  made = Problem { rules, odds }
+  checks = List<Size>.filled_by(9, check => check)
+  expect (made.forecast(checks) - made.cost(checks)).abs() <= 1e-12 * made.cost(checks)
+}
+
 test "a long order stays valid, and gets no dearer" (seed: Int, size: Few) {
-  made = problem(seed, 10 + 5 * size)
+  gated = problem(seed, 10 + 5 * size)
+  expect gated.solve(5).size == gated.odds.size
+
+  made = gated.without_gates()
   expect made.forecast(made.solve(5)) <= made.forecast(made.solve(none)) * (1.0 + 1e-12)
 }
 
@@ -89,8 +136,20 @@ test "orders of 14 checks are close to the cheapest" {
   set_time_limit(120s)
   ratios = List.filled_by(40, seed => {
     made = problem(seed, 14)
-    made.forecast(made.solve(10)) / made.forecast(made.solve(14))
+    made.cost(made.solve(10)) / made.cost(made.solve(14))
   })
 
   expect ratios.all(ratio => ratio < 1.05) and ratios.sum() / 40.0 < 1.002
+}
+
+// Results that have almost faded away leave chances that are a rounding error from certainty.
+test "chances that are all but certain give a valid order and a finite forecast" (seed: Int) {
+  var made = problem(seed, 13), rng = random.new(seed)
+  near = [1.0, 1.0 - F64.epsilon() / 2.0, 1.0 - F64.epsilon(), 0.3]
+  for edit odds in made.odds {
+    [asked, rejects, passes_otherwise] = arrays.map([0; 3], _ => near[rng.below(near.size)])
+    odds = Odds { asked, rejects, passes_otherwise }
+  }
+
+  expect made.forecast(made.solve(5)).is_finite()
 }

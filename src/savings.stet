@@ -87,9 +87,8 @@ fn declared_cost(done: Progress, histories: [History], number: Int) -> F64 {
 // Picks replays at random, each with this chance. Their number is as near to that share of them as
 // it can be, which makes the mean steadier than a toss for each would.
 fn draw(edit rng: random.Rng, chance: F64) -> Replays {
-  if chance > 0.5 { return ~draw(edit rng, 1.0 - chance) }
-  count = (F64(replays) * chance + rng.float()).floor()
-  var picked = Replays(0)
-  while F64(picked.count_ones()) < count { picked |= 1 << rng.below(replays) }
-  picked
+  count = (F64(replays) * min(chance, 1.0 - chance) + rng.float()).floor()
+  var fewer = Replays(0)
+  while F64(fewer.count_ones()) < count { fewer |= 1 << rng.below(replays) }
+  if chance > 0.5 { ~fewer } else { fewer }
 }

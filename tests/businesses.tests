@@ -71,25 +71,36 @@ test "the baseline follows a prerequisite that the caller leaves out" {
   expect trial.declared_cost == 2_032_000 and trial.baseline_error() < 0.03
 }
 
-// Three records in ten are businesses. The other checks each fail at this rate, but for the last,
-// the fraud check, which fails on four in ten.
-fn screen(count: Size, failed: F64, fraud_cost: Int) -> Trial {
-  var made = setup(readers(count), fraud_cost), rng = random.new(1)
-  made.rates = [Rates { skipped: 0.7 }]
-  made.rates.grow_by(count, Rates { failed })
-  made.rates.push(Rates { failed: 0.4 })
+// Three records in ten are businesses, and each other check fails on four in ten. The last of them
+// is the fraud check.
+fn screen(fraud_cost: Int) -> Trial {
+  var made = setup(readers(4), fraud_cost), rng = random.new(1)
+  made.rates = [Rates { skipped: 0.7 }] + List.filled(5, Rates { failed: 0.4 })
   made.trial(records, _ => made.random_record(edit rng))
 }
 
 test "a costly fraud check stays behind the checks that share the registry" {
   set_time_limit(120s)
-  trial = screen(4, 0.4, fraud_cost: 600)
+  trial = screen(fraud_cost: 600)
   expect trial.checker.order().last() == 5 and trial.baseline_error() < 0.03
 }
 
 test "a cheaper fraud check goes before them" {
   set_time_limit(120s)
-  trial = screen(4, 0.4, fraud_cost: 300)
+  trial = screen(fraud_cost: 300)
   expect trial.checker.order()[..2].has(5) and trial.checker.order()[..2].has(is_business)
   expect trial.baseline_error() < 0.03
+}
+
+test "the order is the same if the caller leaves out the prerequisite, with or without the rest" {
+  set_time_limit(120s)
+  private = each(List<Int>.filled(1, is_business), List<Int>.filled_by(5, name => name))
+  var made = setup(readers(4), last_cost: 600), rng = random.new(1)
+  made.rates = [Rates {}] + List.filled(5, Rates { failed: 0.4 })
+  trial = made.trial(records, _ => Record {
+    ..made.random_record(edit rng),
+    skipping: if rng.chance(0.3) { [] } else { private },
+  })
+
+  expect trial.checker.order().last() == 5 and trial.baseline_error() < 0.03
 }
