@@ -1,3 +1,5 @@
+import random
+
 fn history_of(statuses: [Status]) -> History {
   var history = History.new()
   for status in statuses { history.add(status, prerequisites_passed: true) }
@@ -49,4 +51,14 @@ test "a check's odds are for the records on which its prerequisites passed" {
 
   history.add(:left_out, prerequisites_passed: false)
   expect history.hopeful_odds() == odds and history.tally.left_out == 2
+}
+
+test "the hopeful odds are chances, however the results have faded" (seed: Int) {
+  var history = History.new(), rng = random.new(each(424, seed))
+  for record in 0..400 {
+    status: Status = if record < 5 { :reported(:passed) } else { :reported(:failed) }
+    history.add(status, prerequisites_passed: true)
+    if rng.chance(0.4) { history.fade() }
+    expect 0.0 < history.hopeful_odds().rejects <= 1.0
+  }
 }
