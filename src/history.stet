@@ -80,7 +80,8 @@ pub fn History.hopeful_odds(self) -> Odds {
   variance = if asked > 0.0 { @failed * (@passed + @skipped) / asked } else { 0.0 }
   Odds {
     asked: (asked + 1.0) / (asked + @excluded + 1.0),
-    rejects: (@failed + 2.0 + 2.0 * (variance + 1.0).sqrt()) / (asked + 4.0),
+    // Rounding can take the bound just past 1.
+    rejects: min((@failed + 2.0 + 2.0 * (variance + 1.0).sqrt()) / (asked + 4.0), 1.0),
     passes_otherwise: (@passed + 1.0) / (@passed + @skipped + 1.0),
   }
 }
