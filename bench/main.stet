@@ -1,11 +1,11 @@
 // Times the package's own work for each record, with random prerequisites and shared lookups.
 
-import checkorder { Check, Checker, Lookup }
+import checkorder { Check, Checker, Lookup, Outcome }
 import random
 
 const records = 5_000
 
-fn measure(size: Size) {
+fn measure(size: Size, skip_rate: F64) {
   var rng = random.new(size)
   lookups = List.filled_by(1 + size / 5, name => Lookup { name, cost: rng.below(1_000) })
   checks = List.filled_by(size, name => Check<Int, Int> {
@@ -22,7 +22,8 @@ fn measure(size: Size) {
   for _ in 0..records {
     var run = checker.start()
     while run.next() is some(task) {
-      run.report(task.check, if rng.chance(rates[task.check]) { :failed } else { :passed })
+      outcome: Outcome = if rng.chance(rates[task.check]) { :failed } else { :passed }
+      run.report(task.check, if rng.chance(skip_rate) { :skipped } else { outcome })
     }
 
     _ = checker.finish(run)
@@ -34,5 +35,8 @@ fn measure(size: Size) {
 }
 
 fn main() {
-  for size in [10, 30, 100, 300, 1_000] { measure(size) }
+  for skip_rate in [0.0, 0.2] {
+    Console.print("With {100.0 * skip_rate}% of the tasks skipped:")
+    for size in [10, 30, 100, 300, 1_000] { measure(size, skip_rate) }
+  }
 }
