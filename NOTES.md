@@ -1,7 +1,7 @@
 # Notes
 
 ## Open questions
-None.
+- **Which rates are the ones "that have been learned", in rule 10?** Here they're the estimates that README.md describes, which take a check to fail as often as its results leave plausible. That's a little above its `failure_rate`, so of two orders that are nearly tied, the one that's cheaper at the bare rates can lose. Going by the bare rates would leave a check stuck at the back after a few early passes.
 
 ## Rules that must always hold
 1. A record is accepted only after every check that applies to it has passed.
@@ -18,6 +18,7 @@ None.
 
 ## Other rules
 - The baseline for the savings is the declared order, with each prerequisite moved up to just before the first check that needs it. The savings are negative if that order would have done better.
+- In the baseline, a check with no results yet is taken to fail half of the time.
 - A check that's reported as skipped costs what it declared, and the order allows for that work. One that's left out beforehand costs nothing.
 - A check that doesn't apply is tallied as not reached if the record was rejected before its turn.
 - A run keeps the order that it started with. Before there are any results, cheap checks go first.

@@ -70,16 +70,25 @@ demo/main.stet is a longer program, with checks that don't always apply.
 
 A call that's out of turn, or that names an unknown check, fails with a `Misuse`.
 
-- **A check whose prerequisite is skipped doesn't apply either,** and the record can be accepted without it. If it should still run, report the prerequisite as passed.
+- **A check whose prerequisite is skipped or left out doesn't apply either,** and the record can be accepted without it. If it should still run, report the prerequisite as passed.
 - **Fetch all of a task's lookups, even if you then skip its check,** since they won't be requested again.
 - **If a lookup or a check breaks,** retry it yourself or drop the run. Don't report it as skipped, which could let the record through. Nothing is learned from a dropped run.
 
 ## How the order is chosen
 A check that few records reach is judged only on those records, and is taken to fail as often as they leave plausible. So it gets moved forward and tried if it could be worth it. Old results fade, by half every `half_life` records (10,000), and the order is worked out again at least every `reorder_every` records (100). Both are `Options`.
 
-With up to ten checks, the order is the cheapest one for those estimates. With more it's a heuristic's, which in random trials of up to 20 checks averaged within 0.3% of the cheapest, and was 8.5% dearer at worst. The order and the savings both assume that checks fail independently. If yours tend to fail together, the order may not be the best and the savings may be overstated, but no verdict changes. The savings are also rough until each check has been reached often.
+With up to ten checks, the order is the cheapest one for those estimates, however often a prerequisite is skipped. With more it's a heuristic's, which in 2,600 random trials of 12 to 20 checks averaged within 0.1% of the cheapest, and was about 4% dearer at worst.
 
-The package's own work for a record, as bench/main.stet measures it, is about 2 µs with 10 checks, 50 µs with 100 and 4 ms with 1,000. Most of that is reordering, which happens inside a `finish`, so with hundreds of checks raise `reorder_every`.
+The savings are measured against the declared order, which would also have stopped at the first failure and shared its lookups. An accepted record costs the same in any order. A rejected one is replayed in the declared order, with outcomes drawn from their history for the checks that it never reached. The draws are seeded, so the same calls always give the same figures.
+
+### What the order and the savings assume
+Both know that the checks behind a prerequisite apply to the same records. They assume the following, and no verdict depends on any of it.
+- **Each check's own outcome (passed, failed or skipped) is independent of the others',** and of which checks you leave out. If your checks tend to fail together, or to be reported as skipped together, the order may not be the best and the baseline may be too high or too low.
+- **The order takes the checks that you leave out with `skipping` to be left out independently of each other,** except that those behind a prerequisite go with it. So if several checks apply to the same records, give them a prerequisite in common, which can cost 0, and leave out that. The baseline doesn't assume this, since it uses what you left out of each record.
+- **Each check has been reached often,** which means about a thousand times. The baseline is then normally within 3% of what the declared order would have cost, for any number of checks and any prerequisites. It's still an estimate from a sample, and needs more records if much of the cost comes from something rare. With checks that had been reached only a few dozen times, it was up to 11% out.
+
+### Speed
+The package's own work for a record, as bench/main.stet measures it, is about 2 µs with 10 checks, 60 µs with 100 and 3 ms with 1,000, whether or not checks are skipped. Most of that is reordering, which happens inside a `finish`, so with hundreds of checks raise `reorder_every`.
 
 ## What's proved
 These are proved for any checks, any valid order and any outcomes (proved.stet and src/progress.stet):
@@ -92,4 +101,4 @@ It's also proved that recording a check as skipped, left out or not reached leav
 
 **Checked at run time:** each new order has every check once, after its prerequisites.
 
-**Only tested:** the proofs are about numbered checks, so turning your names into numbers and back is only tested, along with the rest of the thin layer in checkorder.stet. Whole runs are compared with a plain model. How cheap the order is, the learned rates and the savings are tested against trying every order, and against simulated records.
+**Only tested:** the proofs are about numbered checks, so turning your names into numbers and back is only tested, along with the rest of the thin layer in checkorder.stet. Whole runs are compared with a plain model. How cheap the order is, the learned rates and the savings are tested against trying every order, and against simulated records, with prerequisites that are often skipped.
