@@ -109,7 +109,8 @@ fn turn_costs_of(members: [Member]) -> List<List<F64>> {
     price = (member.cost + unshared) / member.odds.rejects
     var costs = List.filled_by(going.size, done => price * (going[done] - going[done | bit]))
 
-    // It pays for a shared lookup on the records that cease to be going with that unfetched.
+    // It pays for a shared lookup on the records that have it unfetched before its turn, less those
+    // that still do after it.
     for Shared { cost, readers } in member.lookups {
       if readers == bit { continue }
       unfetched = unfetched_by_readers.get_or_insert_by(readers, () => {

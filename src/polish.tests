@@ -1,4 +1,3 @@
-import arrays
 import random
 import ./greedy
 import ./order { Order }
@@ -147,8 +146,8 @@ test "chances that are all but certain give a valid order and a finite forecast"
   var made = problem(seed, 13), rng = random.new(seed)
   near = [1.0, 1.0 - F64.epsilon() / 2.0, 1.0 - F64.epsilon(), 0.3]
   for edit odds in made.odds {
-    [asked, rejects, passes_otherwise] = arrays.map([0; 3], _ => near[rng.below(near.size)])
-    odds = Odds { asked, rejects, passes_otherwise }
+    chances = List.filled_by(3, _ => near[rng.below(near.size)])
+    odds = Odds { asked: chances[0], rejects: chances[1], passes_otherwise: chances[2] }
   }
 
   expect made.forecast(made.solve(5)).is_finite()
