@@ -1,67 +1,8 @@
 import random
 import ./greedy
 import ./order { Order }
+import ./problems { Few, Problem, problem }
 import ./rules { Rule }
-
-type Problem { rules: Rules, odds: List<Odds> }
-
-// Costs and rates range over a few powers of ten, and some checks seldom apply.
-fn problem(seed: Int, size: Size) -> Problem {
-  var rng = random.new(seed), checks = List<Rule>(), odds = List<Odds>()
-  lookup_costs = List<Size>.filled_by(1 + size / 3, _ => rng.below(10.pow(rng.between(2, 3))))
-  for check in 0..size {
-    checks.push(Rule {
-      cost: rng.below(10.pow(rng.between(1, 2))),
-      prerequisites: rng.sample(List<Size>.filled_by(check, i => i), min(check, rng.below(3))),
-      lookups: rng.sample(
-        List<Size>.filled_by(lookup_costs.size, i => i),
-        min(lookup_costs.size, rng.below(3)),
-      ),
-    })
-
-    asked = if rng.chance(0.3) { 1.0 - rng.float() } else { 1.0 }
-    passes_otherwise = if rng.chance(0.3) { 1.0 - rng.float() } else { 1.0 }
-    odds.push(Odds { asked, rejects: 0.5 * 0.01.pow(rng.float()), passes_otherwise })
-  }
-
-  Problem { rules: Rules.new(checks, lookup_costs.map(cost => cost)), odds }
-}
-
-// The plain model follows every way that a record could go.
-fn Problem.cost(self, checks: [Size], passed: List<Size> = [], fetched: List<Size> = []) -> F64 {
-  check = checks.first() else return 0.0
-  rule = @rules.checks[check]
-  rest = checks[1..]
-  if not rule.prerequisites.all(each => passed.has(each)) { return @cost(rest, passed, fetched) }
-
-  Odds { asked, rejects, passes_otherwise } = @odds[check]
-  fresh = rule.lookups.filter(lookup => not fetched.has(lookup))
-  var later = passes_otherwise * @cost(rest, passed + [check], fetched + fresh)
-  if passes_otherwise < 1.0 {
-    later += (1.0 - passes_otherwise) * @cost(rest, passed, fetched + fresh)
-  }
-
-  paid = rule.cost + fresh.sum(lookup => @rules.lookup_costs[lookup])
-  if_asked = F64(paid) + (1.0 - rejects) * later
-  if asked == 1.0 {
-    if_asked
-  } else {
-    asked * if_asked + (1.0 - asked) * @cost(rest, passed, fetched)
-  }
-}
-
-// Tries every valid order that begins with these checks.
-fn Problem.lowest_cost(self, first: List<Size> = []) -> F64 {
-  if first.size == @odds.size { return @cost(first) }
-  var lowest = F64.infinity()
-  for check, rule in @rules.checks {
-    if not first.has(check) and rule.prerequisites.all(each => first.has(each)) {
-      lowest = min(lowest, @lowest_cost(first + [check]))
-    }
-  }
-
-  lowest
-}
 
 fn Problem.solve(self, width: Width?) -> List<Size> {
   var checks = greedy.order(@rules, @odds)
@@ -69,11 +10,18 @@ fn Problem.solve(self, width: Width?) -> List<Size> {
   Order.new(Frozen.of(@rules), checks).checks
 }
 
-type Few = Int where 0 <= it <= 6
-
 test "an order that fits in a window is the cheapest of all" (seed: Int, size: Few) {
   made = problem(seed, size)
   expect made.cost(made.solve(10)) <= made.lowest_cost() * (1.0 + 1e-12)
+}
+
+// With seed 8, among others, a window that's one check narrower than the order misses the cheapest.
+test "an order of seven to ten checks is the cheapest too, at the default width" {
+  set_time_limit(120s)
+  made = problem(each(0..25), each(7..=10))
+  var checks = made.solve(none)
+  improve(edit checks, made.rules, made.odds)
+  expect made.cost(checks) <= made.lowest_cost_by_sets() * (1.0 + 1e-12)
 }
 
 // Makes each prerequisite always apply. The forecast is then exact.

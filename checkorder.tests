@@ -1,0 +1,45 @@
+// These tests look at a checker's estimates, which its users can't. The others are in tests/.
+
+import random
+import ./src/problems { Problem, problem }
+
+// Declares a problem's checks, with their numbers for names.
+fn checker_for(made: Problem, options: Options) -> Checker<Int, Int> {
+  checks = List<Check<Int, Int>>.filled_by(made.odds.size, name => {
+    rule = made.rules.checks[name]
+    Check {
+      name,
+      cost: rule.cost,
+      prerequisites: rule.prerequisites.map(each => Int(each)),
+      lookups: rule.lookups.map(each => Int(each)),
+    }
+  })
+
+  costs = made.rules.lookup_costs
+  lookups = List.filled_by(costs.size, name => Lookup<Int> { name, cost: costs[name] })
+  Checker.new(checks, lookups, options)
+}
+
+// Judges a record whose outcomes are drawn at the problem's odds.
+fn judge(edit checker: Checker<Int, Int>, made: Problem, edit rng: random.Rng) {
+  var run = checker.start(checker.order().filter(name => not rng.chance(made.odds[name].asked)))
+  while run.next() is some(task) {
+    odds = made.odds[task.check]
+    outcome: Outcome = if rng.chance(odds.passes_otherwise) { :passed } else { :skipped }
+    run.report(task.check, if rng.chance(odds.rejects) { :failed } else { outcome })
+  }
+
+  _ = checker.finish(run)
+}
+
+test "with up to ten checks, no order is cheaper for the estimates that have been learned" {
+  set_time_limit(120s)
+  seed = each(0..25)
+  made = problem(seed, each(7..=10))
+  var checker = checker_for(made, Options { reorder_every: 1 }), rng = random.new(seed)
+  for _ in 0..each(0, 60) { judge(edit checker, made, edit rng) }
+
+  learned = Problem { ..made, odds: checker.histories.map(history => history.hopeful_odds()) }
+  order = checker.order().map(name => Size(name))
+  expect learned.cost(order) <= learned.lowest_cost_by_sets() * (1.0 + 1e-12)
+}

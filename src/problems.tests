@@ -1,0 +1,103 @@
+// Drawn checks and odds, and a plain model of what an order of them costs.
+
+import random
+import ./forecast { Odds }
+import ./rules { Rule, Rules }
+
+pub data Problem { rules: Rules, odds: List<Odds> }
+
+// Costs and rates range over a few powers of ten, and some checks seldom apply.
+pub fn problem(seed: Int, size: Size) -> Problem {
+  var rng = random.new(seed), checks = List<Rule>(), odds = List<Odds>()
+  lookup_costs = List<Size>.filled_by(1 + size / 3, _ => rng.below(10.pow(rng.between(2, 3))))
+  for check in 0..size {
+    checks.push(Rule {
+      cost: rng.below(10.pow(rng.between(1, 2))),
+      prerequisites: rng.sample(List<Size>.filled_by(check, i => i), min(check, rng.below(3))),
+      lookups: rng.sample(
+        List<Size>.filled_by(lookup_costs.size, i => i),
+        min(lookup_costs.size, rng.below(3)),
+      ),
+    })
+
+    asked = if rng.chance(0.3) { 1.0 - rng.float() } else { 1.0 }
+    passes_otherwise = if rng.chance(0.3) { 1.0 - rng.float() } else { 1.0 }
+    odds.push(Odds { asked, rejects: 0.5 * 0.01.pow(rng.float()), passes_otherwise })
+  }
+
+  Problem { rules: Rules.new(checks, lookup_costs.map(cost => cost)), odds }
+}
+
+// The plain model follows every way that a record could go.
+pub fn Problem.cost(
+  self,
+  checks: [Size],
+  passed: List<Size> = [],
+  fetched: List<Size> = [],
+) -> F64 {
+  check = checks.first() else return 0.0
+  rule = @rules.checks[check]
+  rest = checks[1..]
+  if not rule.prerequisites.all(each => passed.has(each)) { return @cost(rest, passed, fetched) }
+
+  Odds { asked, rejects, passes_otherwise } = @odds[check]
+  fresh = rule.lookups.filter(lookup => not fetched.has(lookup))
+  var later = passes_otherwise * @cost(rest, passed + [check], fetched + fresh)
+  if passes_otherwise < 1.0 {
+    later += (1.0 - passes_otherwise) * @cost(rest, passed, fetched + fresh)
+  }
+
+  paid = rule.cost + fresh.sum(lookup => @rules.lookup_costs[lookup])
+  if_asked = F64(paid) + (1.0 - rejects) * later
+  if asked == 1.0 {
+    if_asked
+  } else {
+    asked * if_asked + (1.0 - asked) * @cost(rest, passed, fetched)
+  }
+}
+
+// Tries every valid order that begins with these checks.
+pub fn Problem.lowest_cost(self, first: List<Size> = []) -> F64 {
+  if first.size == @odds.size { return @cost(first) }
+  var lowest = F64.infinity()
+  for check, rule in @rules.checks {
+    if not first.has(check) and rule.prerequisites.all(each => first.has(each)) {
+      lowest = min(lowest, @lowest_cost(first + [check]))
+    }
+  }
+
+  lowest
+}
+
+// The same, for more checks than every order can be tried of. What the later checks cost doesn't
+// depend on the order of the first ones, so it keeps only the cheapest start for each set of them.
+pub fn Problem.lowest_cost_by_sets(self) -> F64 {
+  var starts: List<Start> = [Start { checks: [], cost: 0.0 }]
+  for _ in @odds {
+    var longer = Map<List<Size>, Start>()
+    for start in starts {
+      for check, rule in @rules.checks {
+        if start.checks.has(check) or not start.has_all(rule.prerequisites) { continue }
+        checks = start.checks + [check]
+        found = Start { checks, cost: @cost(checks) }
+        edit best = longer.get_or_insert(checks.sorted(), found)
+        if found.cost < best.cost { best = found }
+      }
+    }
+
+    starts = longer.values()
+  }
+
+  starts[0].cost
+}
+
+data Start { checks: List<Size>, cost: F64 }
+
+fn Start.has_all(self, checks: [Size]) -> Bool { checks.all(check => @checks.has(check)) }
+
+pub type Few = Int where 0 <= it <= 6
+
+test "going by sets finds the same lowest cost as trying every order" (seed: Int, size: Few) {
+  made = problem(seed, size)
+  expect (made.lowest_cost_by_sets() - made.lowest_cost()).abs() <= 1e-12 * made.lowest_cost()
+}
