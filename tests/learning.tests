@@ -66,3 +66,30 @@ test "a run keeps the order that it started with" {
   run.report(:b, :passed)
   expect run.next() is none and checker.finish(run) == :accepted
 }
+
+// Returns the number of records from each change of order to the next. The first check always
+// passes and the second always fails, so they swap whenever the order is worked out again.
+fn gaps_between_orders(options: Options, records: Int) -> List<Int> {
+  var checker = checker_costing([1, 1], options), gaps = List<Int>(), last_change = 0
+  while checker.records < records {
+    first = checker.order()[0]
+    feed(edit checker, 1, if first is :a { [0.0, 1.0] } else { [1.0, 0.0] })
+    if checker.order()[0] != first {
+      gaps.push(checker.records - last_change)
+      last_change = checker.records
+    }
+  }
+
+  gaps
+}
+
+test "the order is worked out again every reorder_every records, and more often at first" {
+  reorder_every = each(1, 2, 7, 250)
+  gaps = gaps_between_orders(Options { half_life: 1, reorder_every }, 10 * reorder_every)
+  expect gaps.first() == 1 and gaps.is_sorted()
+  expect gaps.last_items(3) == [reorder_every; 3]
+}
+
+test "by default that's every 100 records, and results fade every 10,000" {
+  expect Options {} == Options { half_life: 10_000, reorder_every: 100 }
+}
