@@ -77,7 +77,7 @@ A call that's out of turn, or that names an unknown check, fails with a `Misuse`
 ## How the order is chosen
 A check that few records reach is judged only on those records, and is taken to fail as often as they leave plausible. So it gets moved forward and tried if it could be worth it. Old results fade, by half every `half_life` records (10,000), and the order is worked out again at least every `reorder_every` records (100). Both are `Options`.
 
-With up to ten checks, the order is the cheapest one for those estimates, however often a prerequisite is skipped. With more it's a heuristic's, which in 2,600 random trials of 12 to 20 checks averaged within 0.1% of the cheapest, and was about 4% dearer at worst.
+With up to ten checks, the order is the cheapest one for those estimates, however often a prerequisite is skipped. With more it's a heuristic's, which in 2,600 random trials of 12 to 20 checks averaged within 0.1% of the cheapest, and was about 4% dearer at worst. That isn't a bound. Where readers of a lookup share a prerequisite that's often skipped, the heuristic can misjudge them, and a search for bad cases found orders of 11 checks that were 20% dearer than the cheapest.
 
 The savings are measured against the declared order, which would also have stopped at the first failure and shared its lookups. An accepted record costs the same in any order. A rejected one is replayed in the declared order, with outcomes drawn from their history for the checks that it never reached. The draws are seeded, so the same calls always give the same figures.
 

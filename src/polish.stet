@@ -1,6 +1,7 @@
 // Improves an order by finding the cheapest arrangement of each window of a few neighbors. What a
 // check costs depends on which checks came before it, and not on their order, so that can't make
-// the rest of the order dearer. An order that fits in one window becomes the cheapest of all.
+// the rest of the order dearer. An order that fits in one window becomes the cheapest of all. A
+// later window goes by the forecast, and where that's only near, the window itself can get dearer.
 
 import ./forecast { Forecast, Odds }
 import ./rules { Rules }

@@ -79,6 +79,47 @@ test "a long order stays valid, and gets no dearer" (seed: Int, size: Few) {
   expect made.forecast(made.solve(5)) <= made.forecast(made.solve(none)) * (1.0 + 1e-12)
 }
 
+// What the polished order really costs, as a multiple of what the greedy one does.
+fn Problem.polish_ratio(self) -> F64 { @cost(@solve(10)) / @cost(@solve(none)) }
+
+test "with skipped prerequisites, polishing makes drawn orders cheaper, and none 2.5% dearer" {
+  set_time_limit(120s)
+  size = each(11, 12, 14, 16, 20)
+
+  // Of 8,000 seeds, these include the worst for each size.
+  worst = [4921, 7823, 1361, 875, 449, 4378]
+  ratios =
+    (worst + List.filled_by(100, seed => seed)).map(seed => problem(seed, size).polish_ratio())
+  expect ratios.all(ratio => ratio < 1.025)
+  expect ratios.sum() < F64(ratios.size)
+}
+
+fn rule(cost: Size, prerequisites: [Size] = [], lookups: [Size] = []) -> Rule {
+  Rule { cost, prerequisites, lookups }
+}
+
+// A search for the forecast's weak spots found this. Most readers of each lookup are behind check
+// 0, and it takes their chances of having fetched that for another reader to be independent.
+test "polishing makes an order that misleads the forecast at most 10% dearer" {
+  checks = [
+    (rule(0), 0.7, 0.01),
+    (rule(0, [0]), 1.0, 0.01),
+    (rule(0, [], [0]), 1.0, 0.06),
+    (rule(0), 1.0, 0.02),
+    (rule(0), 1.0, 0.16),
+    (rule(0, [0], [0]), 0.9, 0.01),
+    (rule(7, [0], [0, 1]), 0.9, 0.01),
+    (rule(0, [2, 0]), 0.3, 0.01),
+    (rule(8, [0], [1, 0]), 1.0, 0.01),
+    (rule(0, [5, 2]), 1.0, 0.08),
+    (rule(0, [0, 2], [1]), 1.0, 0.26),
+  ]
+
+  rules = Rules.new(checks.map(check => check.0), [203, 457])
+  odds = checks.map(((_, asked, rejects)) => Odds { asked, rejects })
+  expect Problem { rules, odds }.polish_ratio() < 1.1
+}
+
 test "orders of 14 checks are close to the cheapest" {
   set_time_limit(120s)
   ratios = List.filled_by(40, seed => {
