@@ -16,6 +16,11 @@ test "a prerequisite that hardly fails is worth running for the check behind it"
   expect order(rules, failing([0.5, 0.001, 0.9])) == [1, 2, 0]
 }
 
+test "a prerequisite that's too dear for any one check is worth it for all that need it" {
+  rules = Rules.new([rule(30), rule(100), rule(1, [1]), rule(1, [1]), rule(1, [1])], [])
+  expect order(rules, failing([0.1, 0.001, 0.2, 0.2, 0.2])) == [1, 2, 3, 4, 0]
+}
+
 test "a lookup that's too dear for any one check is worth it for all that share it" {
   rules = Rules.new([rule(30), rule(1, [], [0]), rule(1, [], [0]), rule(1, [], [0])], [100])
   expect order(rules, failing([0.1, 0.2, 0.2, 0.2])) == [1, 2, 3, 0]

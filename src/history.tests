@@ -62,3 +62,18 @@ test "the hopeful odds are chances, however the results have faded" (seed: Int) 
     expect 0.0 < history.hopeful_odds().rejects <= 1.0
   }
 }
+
+test "fading halves the weight of every kind of result" {
+  once: List<Status> = [:reported(:passed), :reported(:failed), :reported(:skipped), :left_out]
+  var twice = history_of(once + once)
+  twice.fade()
+  expect twice.hopeful_odds() == history_of(once).hopeful_odds()
+}
+
+test "the likely odds are the results' shares, with a skip as work that didn't reject the record" {
+  expect History.new().likely_rejects() == 0.5 and History.new().likely_passes_otherwise() == 1.0
+
+  skips = List<Status>.filled(3, :reported(:skipped))
+  history = history_of(skips + [:reported(:passed), :reported(:failed), :left_out, :unreached])
+  expect history.likely_rejects() == 0.2 and history.likely_passes_otherwise() == 0.25
+}

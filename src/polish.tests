@@ -141,3 +141,10 @@ test "chances that are all but certain give a valid order and a finite forecast"
 
   expect made.forecast(made.solve(5)).is_finite()
 }
+
+test "the windows overlap, so a check can cross from one to the next" {
+  rules = Rules.new(List.filled_by(15, check => rule(if check == 10 { 1 } else { 10 + check })), [])
+  var checks = List<Size>.filled_by(15, check => check)
+  improve(edit checks, rules, List.filled(15, Odds { asked: 1.0, rejects: 0.1 }))
+  expect checks.find(10) == 5
+}

@@ -79,6 +79,27 @@ test "an unknown name, or another checker's run, is refused" {
   expect checker.finish(run) fails :other_checker
 }
 
+test "a run can be finished by another checker only if all the declarations are the same" {
+  lookups = [Lookup<Text> { name: "x", cost: 5 }]
+  (a, b) = (Check<Text, Text> { name: "a", cost: 1 }, Check<Text, Text> { name: "b", cost: 1 })
+  var checker = Checker.new([a, b], lookups)
+  other_b = each(
+    b,
+    Check { ..b, cost: 2 },
+    Check { ..b, prerequisites: ["a"] },
+    Check { ..b, lookups: ["x"] },
+  )
+
+  var run = Checker.new([a, other_b], lookups, Options { half_life: 5 }).start()
+  while run.next() is some(task) { run.report(task.check, :passed) }
+  if other_b == b {
+    expect checker.finish(run) == :accepted and checker.tally("b").passed == 1
+  } else {
+    expect checker.finish(run) fails :other_checker
+    expect checker.records == 0 and checker.tally("b") == Tally {}
+  }
+}
+
 fn judge(edit checker: Checker<Test, Source>, known: Outcome, skipping: [Test] = []) {
   var run = checker.start(skipping)
   while run.next() is some(task) {

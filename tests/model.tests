@@ -145,6 +145,25 @@ pub fn Trial.baseline_error(self) -> F64 {
   (@checker.savings.baseline / F64(@declared_cost) - 1.0).abs()
 }
 
+// Gives each check up to seven prerequisites and lookups, some of them listed twice.
+fn Setup.crowded(take self, edit rng: random.Rng) -> Setup {
+  var setup = self
+  for name in 3..8 { setup.lookups.push(Lookup { name, cost: rng.below(200) }) }
+  for name in 0..setup.checks.size {
+    for _ in 0..rng.below(6) {
+      setup.checks[name].lookups.push(rng.below(8))
+      other = rng.below(setup.checks.size)
+      if not setup.needs(other, name) { setup.checks[name].prerequisites.push(other) }
+    }
+  }
+
+  setup
+}
+
+fn Setup.needs(self, name: Int, other: Int) -> Bool {
+  name == other or @checks[name].prerequisites.any(each => @needs(each, other))
+}
+
 type Count = Int where 0 <= it <= 13
 
 test "every record gets the model's verdict, by the rules, as the order changes" (
@@ -153,7 +172,8 @@ test "every record gets the model's verdict, by the rules, as the order changes"
 ) {
   set_time_limit(120s)
   var rng = random.new(seed), spent = 0, ran = List.filled(size, List<Outcome>())
-  setup = random_setup(edit rng, size, is_shuffled: true)
+  var setup = random_setup(edit rng, size, is_shuffled: true)
+  if each(false, true) { setup = setup.crowded(edit rng) }
   var checker = Checker.new(setup.checks, setup.lookups)
   for _ in 0..25 {
     spent += setup.judge(edit checker, setup.random_record(edit rng), edit ran)
