@@ -44,45 +44,112 @@ pub type Catalog<C: Key + Copy + Owned + Shown, L: Key + Copy + Owned + Shown> {
   pub readonly lookup_names: List<L>,
   check_numbers: Map<C, Size>,
 }
+  claim @check_names.size == @rules.checks.size and @lookup_names.size == @rules.lookup_costs.size
+
+  // Each number has a name of its own, and a check's name leads back to its number.
+  claim are_inverse(@check_names, @check_numbers)
+  claim @lookup_names.all_distinct(name => name)
+
+spec fn are_inverse<Name: Key + Copy + Owned>(names: [Name], numbers: Map<Name, Size>) -> Bool {
+  (every number, name in names { numbers.get(name) is some(found) and found == number })
+    and every name, number in numbers { number < names.size and names[number] == name }
+}
+
+// The catalog has just these checks and lookups, as they were declared.
+pub spec fn Catalog.describes(self, checks: [Check<C, L>], lookups: [Lookup<L>]) -> Bool {
+  @check_names.size == checks.size
+    and (every name in @check_names {
+      any check in checks { check.name == name }
+    })
+    and (every check in checks {
+      @number_of(check.name) is some(number)
+        and is_rule_for(@rules.checks[number], check, @check_names, @lookup_names)
+    })
+    and @lookup_names == lookups.map(lookup => lookup.name)
+    and every number, lookup in lookups { @rules.lookup_costs[number] == lookup.cost }
+}
+
+spec fn is_rule_for<C: Key + Copy + Owned, L: Key + Copy + Owned>(
+  rule: Rule,
+  check: Check<C, L>,
+  check_names: [C],
+  lookup_names: [L],
+) -> Bool {
+  rule.cost == check.cost
+    and stand_for(rule.prerequisites, check.prerequisites, check_names)
+    and stand_for(rule.lookups, check.lookups, lookup_names)
+}
+
+// The numbers are those of the listed names, in any order.
+spec fn stand_for<Name: Key + Copy + Owned>(
+  numbers: [Size],
+  listed: [Name],
+  names: [Name],
+) -> Bool {
+  (every number in numbers { number < names.size and listed.has(names[number]) })
+    and every name in listed {
+      any number in numbers { number < names.size and names[number] == name }
+    }
+}
 
 // Checks are numbered in the order that they're declared, except that a prerequisite is moved up to
 // just before the first check that needs it.
 pub fn Catalog.new(checks: [Check<C, L>], lookups: [Lookup<L>]) -> Catalog<C, L> {
+  claim if succeeds { result.describes(checks, lookups) }
+
+  lookup_names = lookups.map(lookup => lookup.name)
   var lookup_numbers = Map<L, Size>()
-  for number, lookup in lookups {
-    if lookup_numbers.has(lookup.name) { fail BadDeclaration.duplicate_lookup("{lookup.name}") }
-    lookup_numbers[lookup.name] = number
+  for number, name in lookup_names {
+    invariant are_inverse(lookup_names[..number], lookup_numbers)
+
+    if lookup_numbers.has(name) { fail BadDeclaration.duplicate_lookup("{name}") }
+    lookup_numbers[name] = number
   }
 
   var rules = List<Rule>(), check_names = List<C>(), check_numbers = Map<C, Size>()
-  for position in prerequisites_first(checks) {
+  positions = prerequisites_first(checks)
+  for number, position in positions {
+    invariant rules.size == number and check_names.size == number
+    invariant are_inverse(check_names, check_numbers)
+    invariant every at in 0..number { check_names[at] == checks[positions[at]].name }
+    invariant every at, rule in rules {
+      is_rule_for(rule, checks[positions[at]], check_names[..at], lookup_names)
+    }
+
     check = checks[position]
     rules.push(Rule {
       cost: checked_cost(check.cost, check.name),
-      prerequisites: check.prerequisites.map(name => {
-        check_numbers.get(name) else panic("a prerequisite is numbered first")
-      }),
+      prerequisites: check.prerequisites.map(name => check_numbers.get(name) else never),
       lookups: Set.of(check.lookups).keys().map(name => {
         lookup_numbers.get(name) else fail BadDeclaration.unknown_lookup("{name}")
       }),
     })
 
-    check_numbers[check.name] = check_names.size
+    check_numbers[check.name] = number
     check_names.push(check.name)
   }
 
   lookup_costs = lookups.map(lookup => checked_cost(lookup.cost, lookup.name))
+  prove every number, lookup in lookups { lookup_costs[number] == lookup.cost }
   Catalog {
     rules: Frozen.of(Rules.new(rules, lookup_costs)),
     check_names,
-    lookup_names: lookups.map(lookup => lookup.name),
+    lookup_names,
     check_numbers,
   }
 }
 
-pub fn Catalog.number_of(self, check: C) -> Size? { try @check_numbers.get(check) }
+pub fn Catalog.number_of(self, check: C) -> Size? {
+  claim (result is not none) == @check_names.has(check)
+  claim if result is some(number) { number < @check_names.size and @check_names[number] == check }
+
+  try @check_numbers.get(check)
+}
 
 fn checked_cost<Name: Shown>(cost: Int, name: Name) -> Cost {
+  claim fails == (cost < 0)
+  claim if succeeds { result == cost }
+
   Cost.of(cost) else fail BadDeclaration.negative_cost("{name}")
 }
 
@@ -90,17 +157,58 @@ fn checked_cost<Name: Shown>(cost: Int, name: Name) -> Cost {
 fn prerequisites_first<C: Key + Copy + Owned + Shown, L: Owned>(
   checks: [Check<C, L>],
 ) -> List<u32> {
-  var positions = Map<C, Int>()
+  claim if succeeds { checks.all_distinct(check => check.name) }
+  claim if succeeds {
+    result.size == checks.size and result.all_distinct(position => position)
+  }
+
+  claim if succeeds {
+    every position in 0..checks.size {
+      any found in result { found == position }
+    }
+  }
+
+  claim if succeeds {
+    every at, position in result {
+      position < checks.size and every name in checks[position].prerequisites {
+        any before in 0..at {
+          result[before] < checks.size and checks[result[before]].name == name
+        }
+      }
+    }
+  }
+
+  spec names = checks.map(check => check.name)
+  var positions = Map<C, Size>()
   for position, check in checks {
+    invariant are_inverse(names[..position], positions)
+
     if positions.has(check.name) { fail BadDeclaration.duplicate_check("{check.name}") }
     positions[check.name] = position
   }
 
-  prerequisites = checks.map(check => check.prerequisites.map(name => {
-    positions.get(name) else fail BadDeclaration.unknown_prerequisite("{name}")
-  }))
+  var edges = List<(Int, Int)>()
+  for position, check in checks {
+    invariant every (from, to) in edges { 0 <= from < checks.size and 0 <= to < checks.size }
+    invariant every done in 0..position {
+      every name in checks[done].prerequisites {
+        positions.get(name) is some(to) and edges.has((done, to))
+      }
+    }
 
-  Graph.of_lists(prerequisites).reverse_toposort() catch cycle {
+    edges.extend(check.prerequisites.map(name => {
+      needed = positions.get(name) else fail BadDeclaration.unknown_prerequisite("{name}")
+      (position, Int(needed))
+    }))
+  }
+
+  needs = Graph.from_edges(checks.size, edges)
+    else panic("there are at most 2^30 checks and prerequisites")
+  sorted = needs.reverse_toposort() catch cycle {
     fail BadDeclaration.cycle(cycle.nodes.map(position => "{checks[position].name}"))
   }
+
+  // It has every position and no more, so it has none twice.
+  proof pigeonhole(range_list(0, checks.size), position => position, sorted.map(each => Int(each)))
+  sorted
 }
