@@ -70,18 +70,23 @@ pub type Checker<C: Key + Copy + Owned + Shown, L: Key + Copy + Owned + Shown> {
   pub readonly savings: Savings = savings.none_yet(),
   records_until_reorder: Int = 1,
 }
+  claim @current_order.rules == @catalog.rules and @histories.size == @catalog.check_names.size
+  claim 1 <= @records_until_reorder <= @options.reorder_every and @records >= 0
 
 // One record's checking. It can't be copied, as both copies would request the same lookups.
 pub unique type Run<C: Key + Copy + Owned + Shown, L: Key + Copy + Owned + Shown> {
   catalog: Frozen<Catalog<C, L>>,
   progress: Progress,
 }
+  claim @progress.order.rules == @catalog.rules
 
 pub fn Checker.new(
   checks: [Check<C, L>],
   lookups: [Lookup<L>] = [],
   options: Options = Options {},
 ) -> Checker<C, L> fails BadDeclaration {
+  claim if succeeds { result.catalog.describes(checks, lookups) }
+
   catalog = Catalog.new(checks, lookups)
   histories = List.filled(checks.size, History.new())
   current_order = choose_order(catalog.rules, histories)
@@ -96,6 +101,13 @@ pub fn Checker.order(self) -> List<C> {
 // Begins a record. The checks in `skipping` don't apply to it, and nor do those that depend on
 // them.
 pub fn Checker.start(self, skipping: [C] = []) -> Run<C, L> fails Misuse {
+  claim succeeds == every name in skipping { @catalog.check_names.has(name) }
+  claim if succeeds {
+    every check, name in @catalog.check_names {
+      result.progress.is_excluded[check] == skipping.has(name)
+    }
+  }
+
   var is_excluded = List.filled(@current_order.checks.size, false)
   for name in skipping { is_excluded[@number_of(name)] = true }
   Run { catalog: @catalog, progress: Progress.new(@current_order, is_excluded) }
@@ -103,6 +115,9 @@ pub fn Checker.start(self, skipping: [C] = []) -> Run<C, L> fails Misuse {
 
 // Returns the next thing to do, or none when the run is ready to be finished.
 pub fn Run.next(edit self) -> Task<C, L>? fails Misuse {
+  claim fails == (old @progress.stage is :waiting)
+  claim if fails { identical(self, old self) }
+
   if @progress.stage is :waiting { fail Misuse.not_reported("{@current_name()}") }
   request = try @progress.next()
   Task {
@@ -114,6 +129,9 @@ pub fn Run.next(edit self) -> Task<C, L>? fails Misuse {
 // Gives the outcome of the last task. It names the check, so that a late or repeated report can't
 // be taken for another check's.
 pub fn Run.report(edit self, check: C, outcome: Outcome) fails Misuse {
+  claim succeeds == (old @progress.stage is :waiting and check == (old self).current_name())
+  claim if fails { identical(self, old self) }
+
   if @progress.stage is not :waiting or check != @current_name() {
     fail Misuse.not_awaited("{check}")
   }
@@ -123,6 +141,16 @@ pub fn Run.report(edit self, check: C, outcome: Outcome) fails Misuse {
 
 // Ends a run whose `next` has returned none, learns from it and returns its verdict.
 pub fn Checker.finish(edit self, take run: Run<C, L>) -> Verdict<C> fails Misuse {
+  claim succeeds == (run.catalog == old @catalog and run.progress.stage is :accepted | :rejected)
+  claim if fails { identical(self, old self) }
+  claim if succeeds { @has_learned(run.progress, old self) }
+  claim if succeeds {
+    match result {
+      :accepted => run.progress.stage is :accepted
+      :rejected(check) => run.progress.stage is :rejected and check == run.current_name()
+    }
+  }
+
   if run.catalog != @catalog { fail Misuse.other_checker }
   if run.progress.stage is :ready | :waiting { fail Misuse.unfinished }
   @learn(run.progress)
@@ -136,7 +164,26 @@ pub fn Checker.failure_rate(self, check: C) -> F64? fails Misuse {
 
 pub fn Checker.tally(self, check: C) -> Tally fails Misuse { @histories[@number_of(check)].tally }
 
+// This is `before` with one more record, and each check's status is in that check's own history.
+spec fn Checker.has_learned(self, done: Progress, before: Checker<C, L>) -> Bool {
+  identical(@catalog, before.catalog)
+    and @options == before.options
+    and @records == before.records + 1
+    and done.statuses.size == @histories.size
+    and every check, status in done.statuses {
+      (now, then) = (@histories[check], before.histories[check])
+      history.is_counted(status, then.tally, now.tally)
+        and (status is :reported(:passed | :failed)
+          or @records % @options.half_life == 0
+          or identical(now.failure_rate(), then.failure_rate()))
+    }
+}
+
 fn Checker.learn(edit self, done: Progress) {
+  proved require done.order.rules == @catalog.rules
+
+  claim @has_learned(done, old self)
+
   savings.add(edit @savings, done, @histories, @records)
   for check, rule in @catalog.rules.checks {
     prerequisites_passed = rule.prerequisites.all(each => done.statuses[each] is :reported(:passed))
@@ -156,6 +203,8 @@ fn Checker.learn(edit self, done: Progress) {
 }
 
 fn choose_order(rules: Frozen<Rules>, histories: [History]) -> Frozen<Order> {
+  claim result.rules == rules
+
   odds = histories.map(each => each.hopeful_odds())
   var checks = greedy.order(rules, odds)
   polish.improve(edit checks, rules, odds)

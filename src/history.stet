@@ -27,9 +27,17 @@ pub type History {
 
 pub fn History.new() -> History { History {} }
 
+// There's one more record, in the count for its status.
+pub spec fn is_counted(status: Status, before: Tally, after: Tally) -> Bool {
+  after.passed == before.passed + Int(status is :reported(:passed))
+    and after.failed == before.failed + Int(status is :reported(:failed))
+    and after.skipped == before.skipped + Int(status is :reported(:skipped))
+    and after.left_out == before.left_out + Int(status is :left_out)
+    and after.unreached == before.unreached + Int(status is :unreached)
+}
+
 pub fn History.add(edit self, status: Status, prerequisites_passed: Bool) {
-  claim @tally.passed == old @tally.passed + Int(status is :reported(:passed))
-  claim @tally.failed == old @tally.failed + Int(status is :reported(:failed))
+  claim is_counted(status, old @tally, @tally)
   claim if status is not :reported(:passed | :failed) {
     identical(@failure_rate(), (old self).failure_rate())
   }
@@ -58,6 +66,8 @@ pub fn History.add(edit self, status: Status, prerequisites_passed: Bool) {
 // Halves the weight of all that's been seen so far, so that the rate follows a change in the
 // records.
 pub fn History.fade(edit self) {
+  claim @tally == old @tally
+
   @passed /= 2.0
   @failed /= 2.0
   @skipped /= 2.0
