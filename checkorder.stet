@@ -61,8 +61,8 @@ Misuse is Shown {
 }
 
 pub type Checker<C: Key + Copy + Owned + Shown, L: Key + Copy + Owned + Shown> {
-  catalog: Frozen<Catalog<C, L>>,
-  options: Options,
+  internal readonly catalog: Frozen<Catalog<C, L>>,
+  internal readonly options: Options,
   current_order: Frozen<Order>,
   histories: List<History>,
   // How many records have been finished.
@@ -75,8 +75,8 @@ pub type Checker<C: Key + Copy + Owned + Shown, L: Key + Copy + Owned + Shown> {
 
 // One record's checking. It can't be copied, as both copies would request the same lookups.
 pub unique type Run<C: Key + Copy + Owned + Shown, L: Key + Copy + Owned + Shown> {
-  catalog: Frozen<Catalog<C, L>>,
-  progress: Progress,
+  internal readonly catalog: Frozen<Catalog<C, L>>,
+  internal readonly progress: Progress,
 }
   claim @progress.order.rules == @catalog.rules
 
@@ -117,6 +117,9 @@ pub fn Checker.start(self, skipping: [C] = []) -> Run<C, L> fails Misuse {
 pub fn Run.next(edit self) -> Task<C, L>? fails Misuse {
   claim fails == (old @progress.stage is :waiting)
   claim if fails { identical(self, old self) }
+  claim if succeeds and result is some(task) {
+    task.check == @current_name() and @newly_needs(task.lookups, old @progress.is_requested)
+  }
 
   if @progress.stage is :waiting { fail Misuse.not_reported("{@current_name()}") }
   request = try @progress.next()
@@ -124,6 +127,19 @@ pub fn Run.next(edit self) -> Task<C, L>? fails Misuse {
     check: @catalog.check_names[request.check],
     lookups: request.lookups.map(lookup => @catalog.lookup_names[lookup]),
   }
+}
+
+// These are the current check's lookups that hadn't been requested, once each, and now they have.
+spec fn Run.newly_needs(self, lookups: [L], was_requested: [Bool]) -> Bool {
+  require @progress.stage is :waiting and was_requested.size == @catalog.lookup_names.size
+
+  needed = @catalog.rules.checks[@progress.current()].lookups
+  lookups.all_distinct(name => name)
+    and (every name in lookups { @catalog.lookup_names.has(name) })
+    and every number, name in @catalog.lookup_names {
+      lookups.has(name) == (needed.has(number) and not was_requested[number])
+        and @progress.is_requested[number] == (needed.has(number) or was_requested[number])
+    }
 }
 
 // Gives the outcome of the last task. It names the check, so that a late or repeated report can't

@@ -1,143 +1,267 @@
-// This file is only here for its proofs, which are about a record's whole way through its checks.
-// They hold for any checks, any valid order, and any outcomes that the user might report.
+// This file is only here for its proofs, which follow a record through the calls that a user makes.
+// They hold for any declarations, whatever the checker has learned, and whatever the user reports.
 
-import ./src/order { Order }
-import ./src/progress { Outcome, Progress }
-import ./src/rules { Rules }
+import ./checkorder { Check, Checker, Lookup, Options, Outcome, Run, Task, Verdict }
+import ./src/catalog
 
-// The checks that the user excludes, and what each check would report if it were run.
-pub data Record { is_excluded: List<Bool>, outcomes: List<Outcome> }
+type Checks = [Check<Text, Text>]
+type Tasks = [Task<Text, Text>]
 
-spec fn Record.fits(self, rules: Rules) -> Bool {
-  @is_excluded.size == rules.checks.size and @outcomes.size == rules.checks.size
-}
+// The checks that the user leaves out, and what each check would report if it were run.
+pub data Record { skipping: List<Text>, outcomes: Map<Text, Outcome> }
 
-// A check applies unless it's excluded or skipped, or one of its prerequisites doesn't apply.
-spec fn applies(rules: Rules, record: Record, check: Int) -> Bool {
-  decreases max(check, 0)
+fn Record.outcome(self, check: Text) -> Outcome { @outcomes.get(check) else :passed }
 
-  record.fits(rules)
-    and 0 <= check < rules.checks.size
-    and not record.is_excluded[check]
-    and record.outcomes[check] is not :skipped
-    and every each in rules.checks[check].prerequisites { applies(rules, record, each) }
-}
-
-// All that the user was asked for, in order.
-pub data Transcript { checks: List<Size>, lookups: List<Size>, is_accepted: Bool }
-
-pub fn judge(order: Frozen<Order>, record: Record) -> Transcript {
-  require record.is_excluded.size == order.checks.size, record.outcomes.size == order.checks.size
-
-  claim terminates
-  claim never panics
-
-  // The right side doesn't mention the order, so reordering never changes acceptance.
-  claim result.is_accepted == every check, outcome in record.outcomes {
-    if applies(order.rules, record, check) { outcome is :passed }
+spec fn Record.names_only(self, checks: Checks) -> Bool {
+  every name in @skipping {
+    any check in checks { check.name == name }
   }
+}
+
+// All that the user was told, in order.
+pub data Transcript { tasks: List<Task<Text, Text>>, verdict: Verdict<Text> }
+
+// A checker meets what `judge` requires of it when it's new, and after any number of records.
+pub fn judge_all(checks: Checks, lookups: [Lookup<Text>], options: Options, records: [Record]) {
+  proved require every record in records { record.names_only(checks) }
+
+  var checker = Checker.new(checks, lookups, options)
+  for record in records {
+    invariant checker.catalog.describes(checks, lookups)
+
+    _ = judge(edit checker, checks, lookups, record)
+  }
+}
+
+pub fn judge(
+  edit checker: Checker<Text, Text>,
+  checks: Checks,
+  lookups: [Lookup<Text>],
+  record: Record,
+) -> Transcript {
+  proved require checker.catalog.describes(checks, lookups) and record.names_only(checks)
+
+  // No call is refused.
+  claim succeeds
+  claim identical(checker.catalog, old checker.catalog)
+
+  // The right side doesn't mention the checker, so reordering never changes acceptance.
+  claim succeeds
+    and (result.verdict is :accepted) == every check in checks {
+      if applies(checks, record, check.name, checks.size) { record.outcome(check.name) is :passed }
+    }
 
   // An accepted record has really had each check that applies.
-  claim if result.is_accepted {
-    every check in 0..order.checks.size {
-      if applies(order.rules, record, check) { result.checks.has(check) }
+  claim if succeeds and result.verdict is :accepted {
+    every check in checks {
+      if applies(checks, record, check.name, checks.size) { was_handed(check.name, result.tasks) }
     }
   }
 
-  // No check runs before its prerequisites have passed, and none runs twice or after a failure.
-  claim every at, check in result.checks {
-    check < order.checks.size
-      and not record.is_excluded[check]
-      and not result.checks[..at].has(check)
-      and (record.outcomes[check] is not :failed or at == result.checks.size - 1)
-      and every each in order.rules.checks[check].prerequisites {
-        result.checks[..at].has(each) and record.outcomes[each] is :passed
-      }
+  // A rejection names a check that was handed out, and failed.
+  claim if succeeds and result.verdict is :rejected(name) {
+    was_handed(name, result.tasks) and record.outcome(name) is :failed
   }
 
-  // No lookup is requested twice.
-  claim every lookup in result.lookups { result.lookups.count(each => each == lookup) == 1 }
+  claim succeeds and are_by_the_rules(result.tasks, checks, record)
 
-  var run = Progress.new(order, record.is_excluded), checks = List<Size>(), lookups = List<Size>()
+  // A check's tally gains just what the user reported of it, if anything.
+  claim succeeds and every check in checks {
+    (now, then) = (checker.tally(check.name), (old checker).tally(check.name))
+    is_reported = was_handed(check.name, result.tasks)
+    outcome = record.outcome(check.name)
+    now.passed == then.passed + Int(is_reported and outcome is :passed)
+      and now.failed == then.failed + Int(is_reported and outcome is :failed)
+      and now.skipped == then.skipped + Int(is_reported and outcome is :skipped)
+      and now.left_out + now.unreached == then.left_out + then.unreached + Int(not is_reported)
+  }
+
+  // One that's skipped or never handed out keeps its failure rate, unless it's time to fade.
+  claim succeeds and every check in checks {
+    (was_handed(check.name, result.tasks) and record.outcome(check.name) is not :skipped)
+      or checker.records % checker.options.half_life == 0
+      or identical(checker.failure_rate(check.name), (old checker).failure_rate(check.name))
+  }
+
+  var run = checker.start(record.skipping)
+  tasks = do_tasks(edit run, checks, lookups, record)
+  prove every number in 0..checks.size {
+    status_follows(run, checks, record, number, checks.size)
+  } by {
+    statuses_follow_record(run, checks, lookups, record, tasks, number, checks.size)
+  }
+
+  Transcript { tasks, verdict: checker.finish(run) }
+}
+
+// A check applies unless it's left out or skipped, or one of its prerequisites doesn't apply. They
+// are followed to this depth, and no chain of them is longer than the list of checks.
+spec fn applies(checks: Checks, record: Record, name: Text, depth: Int) -> Bool {
+  decreases max(depth, 0)
+
+  depth > 0
+    and not record.skipping.has(name)
+    and record.outcome(name) is not :skipped
+    and every check in checks {
+      if check.name == name {
+        every each in check.prerequisites { applies(checks, record, each, depth - 1) }
+      }
+    }
+}
+
+spec fn are_by_the_rules(tasks: Tasks, checks: Checks, record: Record) -> Bool {
+  every at, task in tasks { is_by_the_rules(task, tasks[..at], checks, record) }
+}
+
+spec fn is_by_the_rules(
+  task: Task<Text, Text>,
+  earlier: Tasks,
+  checks: Checks,
+  record: Record,
+) -> Bool {
+  any check in checks {
+    check.name == task.check
+      and is_in_turn(check, earlier, record)
+      and are_just_its_new_lookups(task.lookups, check, earlier)
+  }
+}
+
+// No check runs if it's left out, or twice, or after a failure, or before its prerequisites have
+// passed.
+spec fn is_in_turn(check: Check<Text, Text>, earlier: Tasks, record: Record) -> Bool {
+  not record.skipping.has(check.name)
+    and not was_handed(check.name, earlier)
+    and (every task in earlier { record.outcome(task.check) is not :failed })
+    and every each in check.prerequisites {
+      was_handed(each, earlier) and record.outcome(each) is :passed
+    }
+}
+
+// No lookup is requested twice, or late, or for a check that doesn't read it.
+spec fn are_just_its_new_lookups(
+  lookups: [Text],
+  check: Check<Text, Text>,
+  earlier: Tasks,
+) -> Bool {
+  lookups.all_distinct(lookup => lookup)
+    and (every lookup in lookups {
+      check.lookups.has(lookup) and not was_requested(lookup, earlier)
+    })
+    and every lookup in check.lookups { lookups.has(lookup) or was_requested(lookup, earlier) }
+}
+
+spec fn was_handed(check: Text, tasks: Tasks) -> Bool {
+  any task in tasks { task.check == check }
+}
+
+spec fn was_requested(lookup: Text, tasks: Tasks) -> Bool {
+  any task in tasks { task.lookups.has(lookup) }
+}
+
+// The user's loop.
+fn do_tasks(
+  edit run: Run<Text, Text>,
+  checks: Checks,
+  lookups: [Lookup<Text>],
+  record: Record,
+) -> List<Task<Text, Text>> {
+  proved require run.catalog.describes(checks, lookups)
+  proved require run.progress.stage is :ready and remembers(run, record, [])
+
+  // A record that the user keeps reporting on is ready for its verdict in the end.
+  claim terminates
+  claim succeeds and run.progress.stage is :accepted | :rejected
+  claim identical(run.catalog, old run.catalog)
+  claim succeeds and remembers(run, record, result)
+  claim succeeds and are_by_the_rules(result, checks, record)
+
+  var tasks = List<Task<Text, Text>>()
   loop {
-    decreases order.checks.size - run.place + Int(run.stage is :ready)
-    invariant identical(run.order, order) and run.is_excluded == record.is_excluded
-    invariant run.stage is :ready | :rejected
-    invariant matches(run, record, checks)
-    invariant every lookup in lookups { lookup < run.is_requested.size }
-    invariant every lookup, is_requested in run.is_requested {
-      lookups.count(each => each == lookup) == Int(is_requested)
-    }
+    decreases checks.size - run.progress.place + Int(run.progress.stage is :ready)
+    invariant identical(run.catalog, old run.catalog) and run.progress.stage is :ready | :rejected
+    invariant remembers(run, record, tasks)
+    invariant are_by_the_rules(tasks, checks, record)
 
-    invariant every at, check in checks {
-      check < order.checks.size
-        and not record.is_excluded[check]
-        and not checks[..at].has(check)
-        and (record.outcomes[check] is not :failed
-          or (at == checks.size - 1 and run.stage is :rejected))
-        and every each in order.rules.checks[check].prerequisites {
-          checks[..at].has(each) and record.outcomes[each] is :passed
+    task = run.next() else return tasks
+    spec number = run.progress.current()
+    spec check = checks.first_where(each => each.name == task.check) else never
+    prove catalog.is_rule_for(
+      run.catalog.rules.checks[number],
+      check,
+      run.catalog.check_names,
+      run.catalog.lookup_names,
+    )
+    prove is_in_turn(check, tasks, record)
+    prove are_just_its_new_lookups(task.lookups, check, tasks)
+    prove is_by_the_rules(task, tasks, checks, record)
+    run.report(task.check, record.outcome(task.check))
+    proof one_more(tasks, task)
+    tasks.push(task)
+  }
+}
+
+proof fn one_more(tasks: Tasks, task: Task<Text, Text>) {
+  claim every name: Text {
+    was_handed(name, tasks + [task]) == (was_handed(name, tasks) or name == task.check)
+  }
+
+  claim every name: Text {
+    was_requested(name, tasks + [task]) == (was_requested(name, tasks) or task.lookups.has(name))
+  }
+}
+
+// The run holds the record's outcomes for just the checks that were handed out, and knows which
+// lookups were requested.
+spec fn remembers(run: Run<Text, Text>, record: Record, tasks: Tasks) -> Bool {
+  (every task in tasks { run.catalog.check_names.has(task.check) })
+    and (every number, name in run.catalog.check_names {
+      status = run.progress.statuses[number]
+      run.progress.is_excluded[number] == record.skipping.has(name)
+        and if was_handed(name, tasks) {
+          status == :reported(record.outcome(name))
+        } else {
+          status is not :reported(_)
         }
-    }
-
-    request = run.next() else break
-    checks.push(request.check)
-    lookups.extend(request.lookups)
-    run.report(record.outcomes[request.check])
-  }
-
-  prove every check in 0..order.checks.size {
-    (if run.statuses[check] is :reported(:passed | :failed) { applies(order.rules, record, check) })
-      and if run.stage is :accepted and applies(order.rules, record, check) {
-        run.statuses[check] is :reported(:passed)
-      }
-  } by {
-    status_follows_record(run, record, checks, check)
-  }
-
-  prove if run.stage is :rejected {
-    failed = order.checks[run.place]
-    run.statuses[failed] is :reported(:failed)
-      and record.outcomes[failed] is :failed
-      and applies(order.rules, record, failed)
-  }
-
-  prove every lookup in lookups { run.is_requested[lookup] }
-
-  Transcript { checks, lookups, is_accepted: run.stage is :accepted }
-}
-
-// The run holds the record's outcomes for just the checks that were handed out.
-spec fn matches(run: Progress, record: Record, checks: [Size]) -> Bool {
-  record.fits(run.order.rules)
-    and run.is_excluded == record.is_excluded
-    and every check, status in run.statuses {
-      if checks.has(check) {
-        status == :reported(record.outcomes[check])
-      } else {
-        status is not :reported(_)
-      }
+    })
+    and every number, name in run.catalog.lookup_names {
+      run.progress.is_requested[number] == was_requested(name, tasks)
     }
 }
 
-proof fn status_follows_record(run: Progress, record: Record, checks: [Size], check: Size) {
-  require matches(run, record, checks), check < run.statuses.size
-  decreases check
-
-  claim if run.statuses[check] is :reported(:passed | :failed) {
-    applies(run.order.rules, record, check)
+// A check that passed or failed applies, and in an accepted run, one that applies has passed.
+spec fn status_follows(
+  run: Run<Text, Text>,
+  checks: Checks,
+  record: Record,
+  number: Int,
+  depth: Int,
+) -> Bool {
+  if 0 <= number < run.catalog.check_names.size {
+    status = run.progress.statuses[number]
+    does_apply = applies(checks, record, run.catalog.check_names[number], depth)
+    (if status is :reported(:passed | :failed) { does_apply })
+      and if run.progress.stage is :accepted and does_apply { status is :reported(:passed) }
   }
+}
 
-  claim if run.stage is :accepted and applies(run.order.rules, record, check) {
-    run.statuses[check] is :reported(:passed)
-  }
+proof fn statuses_follow_record(
+  run: Run<Text, Text>,
+  checks: Checks,
+  lookups: [Lookup<Text>],
+  record: Record,
+  tasks: Tasks,
+  number: Int,
+  depth: Int,
+) {
+  require run.catalog.describes(checks, lookups), remembers(run, record, tasks)
+  require 0 <= number < depth, number < checks.size
+  decreases number
 
-  prove every each in run.order.rules.checks[check].prerequisites {
-    (if run.statuses[each] is :reported(:passed) { applies(run.order.rules, record, each) })
-      and if run.stage is :accepted and applies(run.order.rules, record, each) {
-        run.statuses[each] is :reported(:passed)
-      }
+  claim status_follows(run, checks, record, number, depth)
+
+  prove every each in run.catalog.rules.checks[number].prerequisites {
+    status_follows(run, checks, record, each, depth - 1)
   } by {
-    status_follows_record(run, record, checks, each)
+    statuses_follow_record(run, checks, lookups, record, tasks, each, depth - 1)
   }
 }

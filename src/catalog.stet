@@ -69,7 +69,7 @@ pub spec fn Catalog.describes(self, checks: [Check<C, L>], lookups: [Lookup<L>])
     and every number, lookup in lookups { @rules.lookup_costs[number] == lookup.cost }
 }
 
-spec fn is_rule_for<C: Key + Copy + Owned, L: Key + Copy + Owned>(
+pub spec fn is_rule_for<C: Key + Copy + Owned, L: Key + Copy + Owned>(
   rule: Rule,
   check: Check<C, L>,
   check_names: [C],

@@ -115,6 +115,7 @@ fn Setup.judge(
     cost += check.cost
   }
 
+  expect done == checker.order().filter(name => done.has(name))
   match checker.finish(run) {
     :accepted => expect @accepts(record)
       and @checks.all(check => done.has(check.name) or not @applies(record, check.name))
