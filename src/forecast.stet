@@ -5,6 +5,8 @@
 // all the checks behind it apply to the same records. Allowing for that exactly can take
 // exponential time, so where gates are tangled the forecast is only near.
 
+must only panic explicitly
+
 import ./rules { Rules }
 
 // How many gates are followed for a check, and how many readers for a lookup. It keeps the work
@@ -52,8 +54,26 @@ pub type Forecast {
   // The chance that the record has been rejected.
   pub readonly rejected: F64 = 0.0,
 }
+  claim @gates.size == @has_passed.size and are_below(@gates, @gates.size)
+  claim every readers in @readers {
+    every reader in readers.followed { reader.check < @gates.size }
+  }
+
+spec fn are_below(gates: [List<Size>], limit: Int) -> Bool {
+  every listed in gates {
+    every gate in listed { gate < limit }
+  }
+}
+
+pub spec fn Forecast.fits(self, rules: Rules) -> Bool {
+  @gates.size == rules.checks.size and @readers.size == rules.lookup_costs.size
+}
 
 pub fn Forecast.new(rules: Rules, odds: [Odds]) -> Forecast {
+  proved require odds.size == rules.checks.size
+
+  claim result.fits(rules)
+
   has_passed = odds.map(each => each.has_passed())
   Forecast {
     gates: Frozen.of(find_gates(rules, has_passed)),
@@ -64,10 +84,21 @@ pub fn Forecast.new(rules: Rules, odds: [Odds]) -> Forecast {
 
 // Of too many gates, it keeps those that pass the least.
 fn find_gates(rules: Rules, has_passed: [F64]) -> List<List<Size>> {
+  proved require has_passed.size == rules.checks.size
+
+  claim result.size == has_passed.size and are_below(result, has_passed.size)
+
   var gates = List<List<Size>>()
-  for rule in rules.checks {
+  for check, rule in rules.checks {
+    invariant gates.size == check and are_below(gates, has_passed.size)
+
     var found = rule.prerequisites.filter(prerequisite => has_passed[prerequisite] < 1.0)
-    for prerequisite in rule.prerequisites { found.extend(gates[prerequisite]) }
+    for prerequisite in rule.prerequisites {
+      invariant every gate in found { gate < has_passed.size }
+
+      found.extend(gates[prerequisite])
+    }
+
     found.sort_by(gate => (has_passed[gate], -gate))
     found.dedup()
     found.truncate(most_followed)
@@ -84,6 +115,10 @@ pub fn Forecast.from_here(self) -> Forecast { Forecast { ..self, cost: 0.0, reje
 // Goes back to `start.from_here()`, after these checks were added to that. It's quicker than a
 // copy.
 pub fn Forecast.take_back(edit self, rules: Rules, checks: [Size], start: Forecast) {
+  proved require @fits(rules) and start.fits(rules) and rules.has_all(checks)
+
+  claim @fits(rules)
+
   (@cost, @rejected) = (0.0, 0.0)
   for check in checks {
     for gate in @gates[check] { @has_passed[gate] = start.has_passed[gate] }
@@ -98,6 +133,8 @@ pub fn Forecast.take_back(edit self, rules: Rules, checks: [Size], start: Foreca
 // The chance that a check's gates have all passed, given that those for which `is_known` holds
 // have.
 pub fn Forecast.chance_due(self, check: Size, is_known: fn(Size) -> Bool) -> F64 {
+  proved require check < @gates.size
+
   var chance = 1.0
   for gate in @gates[check] {
     if not is_known(gate) { chance *= @has_passed[gate] }
@@ -106,10 +143,16 @@ pub fn Forecast.chance_due(self, check: Size, is_known: fn(Size) -> Bool) -> F64
   chance
 }
 
-pub fn Forecast.is_behind(self, check: Size, gate: Size) -> Bool { @gates[check].has(gate) }
+pub fn Forecast.is_behind(self, check: Size, gate: Size) -> Bool {
+  proved require check < @gates.size
+
+  @gates[check].has(gate)
+}
 
 // The chance that a lookup hasn't been requested, for a record that this check is handed.
 pub fn Forecast.unfetched(self, lookup: Size, check: Size) -> F64 {
+  proved require lookup < @readers.size and check < @gates.size
+
   var chance = @readers[lookup].none_asked
   for reader in @readers[lookup].followed {
     if @is_behind(check, reader.check) { return 0.0 }
@@ -121,6 +164,8 @@ pub fn Forecast.unfetched(self, lookup: Size, check: Size) -> F64 {
 
 // What a check would cost if it came next, for a record that it's handed.
 pub fn Forecast.task_cost(self, rules: Rules, check: Size) -> F64 {
+  proved require @fits(rules) and check < rules.checks.size
+
   rule = rules.checks[check]
   var cost = F64(rule.cost)
   for lookup in rule.lookups {
@@ -131,6 +176,10 @@ pub fn Forecast.task_cost(self, rules: Rules, check: Size) -> F64 {
 }
 
 pub fn Forecast.add(edit self, rules: Rules, check: Size, odds: Odds) {
+  proved require @fits(rules) and check < rules.checks.size
+
+  claim @fits(rules)
+
   rule = rules.checks[check]
   var cost = F64(rule.cost)
   for lookup in rule.lookups {
@@ -155,6 +204,10 @@ pub fn Forecast.add(edit self, rules: Rules, check: Size, odds: Odds) {
 }
 
 fn Forecast.follow(edit self, lookup: Size, reader: Reader) {
+  proved require lookup < @readers.size and reader.check < @gates.size
+
+  claim @gates.size == old @gates.size and @readers.size == old @readers.size
+
   @readers[lookup].followed.push(reader)
   if @readers[lookup].followed.size > most_followed {
     oldest = @readers[lookup].followed.remove(0)

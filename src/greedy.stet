@@ -5,6 +5,8 @@
 // it. So each check is priced as a bundle, with the prerequisites that it still needs and the
 // checks that would be bargains after it, and the bundle with the lowest price goes next.
 
+must only panic explicitly
+
 import ./forecast { Forecast, Odds }
 import ./rules { Rules }
 
@@ -19,13 +21,34 @@ type Problem {
   // For each lookup, the checks that read it.
   readers: List<List<Size>>,
 }
+  claim @odds.size == @rules.checks.size and @dependents.size == @rules.checks.size
+  claim @readers.size == @rules.lookup_costs.size
+  claim every checks in @dependents { @rules.has_all(checks) }
+  claim every checks in @readers { @rules.has_all(checks) }
 
 // The start of an order, or a trial of how it might go on.
 type Draft { forecast: Forecast, is_placed: List<Bool>, added: List<Size> = [] }
 
+spec fn Draft.fits(self, rules: Rules) -> Bool {
+  @forecast.fits(rules) and @is_placed.size == rules.checks.size and rules.has_all(@added)
+}
+
+// It has just the checks that it marks as placed, each of them once and after its prerequisites.
+spec fn Draft.is_start(self, rules: Rules) -> Bool {
+  @fits(rules) and rules.allows(@added) and every check, is_placed in @is_placed {
+    is_placed == @added.has(check)
+      and if is_placed {
+        every each in rules.checks[check].prerequisites { @is_placed[each] }
+      }
+  }
+}
+
 // Every one of the odds has to be above 0.
 pub fn order(rules: Rules, odds: [Odds]) -> List<Size> {
   require odds.size == rules.checks.size
+
+  claim terminates
+  claim rules.is_order(result)
 
   problem = Problem.new(rules, odds)
   var draft = Draft {
@@ -36,10 +59,11 @@ pub fn order(rules: Rules, odds: [Odds]) -> List<Size> {
   var waiting = List<Size>.filled_by(odds.size, check => check)
   waiting.sort_by(check => problem.lowest_price(check))
   while not waiting.is_empty() {
-    for check in draft.with_prerequisites(rules, draft.best_next(problem, waiting)) {
-      draft.place(problem, check)
-    }
+    decreases waiting.size
+    invariant draft.is_start(rules) and rules.has_all(waiting)
+    invariant every check, is_placed in draft.is_placed { is_placed != waiting.has(check) }
 
+    draft.place_with_prerequisites(problem, draft.best_next(problem, waiting))
     waiting.retain(check => not draft.is_placed[check])
   }
 
@@ -47,6 +71,10 @@ pub fn order(rules: Rules, odds: [Odds]) -> List<Size> {
 }
 
 fn Problem.new(rules: Rules, odds: [Odds]) -> Problem {
+  proved require odds.size == rules.checks.size
+
+  claim identical(result.rules, rules)
+
   var dependents = List.filled(rules.checks.size, List<Size>())
   var readers = List.filled(rules.lookup_costs.size, List<Size>())
   for check, rule in rules.checks {
@@ -59,16 +87,24 @@ fn Problem.new(rules: Rules, odds: [Odds]) -> Problem {
 
 // A check's price once its prerequisites and lookups have been paid for.
 fn Problem.lowest_price(self, check: Size) -> F64 {
+  proved require check < @odds.size
+
   F64(@rules.checks[check].cost) / @odds[check].rejects
 }
 
 // Returns the check with the cheapest bundle. The waiting checks are sorted by their lowest prices.
 fn Draft.best_next(self, problem: Problem, waiting: [Size]) -> Size {
+  proved require @fits(problem.rules) and problem.rules.has_all(waiting) and waiting.size > 0
+
+  claim waiting.has(result)
+
   // Starting from the best check by itself keeps the search for each bundle's bargains short.
-  var best = waiting.min_by(check => @next_price(problem, check)) else panic("a check is waiting")
+  var best = waiting.min_by(check => @next_price(problem, check)) else never
   var best_price = @next_price(problem, best)
   var trial = Draft { forecast: @forecast.from_here(), is_placed: @is_placed }
   for check in waiting {
+    invariant trial.fits(problem.rules) and waiting.has(best)
+
     if problem.lowest_price(check) >= best_price { break }
     price = trial.bundle_price(problem, check, best_price)
     trial.take_back(problem.rules, self)
@@ -82,8 +118,14 @@ fn Draft.best_next(self, problem: Problem, waiting: [Size]) -> Size {
 // so far and the one to beat. Only those that the bundle has helped can be, as the rest cost what
 // they would by themselves.
 fn Draft.bundle_price(edit self, problem: Problem, check: Size, to_beat: F64) -> F64 {
+  proved require @fits(problem.rules) and check < problem.odds.size
+
+  claim @fits(problem.rules)
+
   var helped = List<Size>()
   for needed in @with_prerequisites(problem.rules, check) {
+    invariant @fits(problem.rules) and problem.rules.has_all(helped)
+
     @add_helped(problem, needed, edit helped)
     @place(problem, needed)
 
@@ -93,6 +135,9 @@ fn Draft.bundle_price(edit self, problem: Problem, check: Size, to_beat: F64) ->
   }
 
   while helped.pop() is some(other) {
+    decreases (@is_placed.count(is_placed => not is_placed), helped.size)
+    invariant @fits(problem.rules) and problem.rules.has_all(helped)
+
     limit = min(@forecast.price(), to_beat)
     if problem.lowest_price(other) < limit and @next_price(problem, other) < limit {
       @add_helped(problem, other, edit helped)
@@ -105,6 +150,11 @@ fn Draft.bundle_price(edit self, problem: Problem, check: Size, to_beat: F64) ->
 
 // Lists the checks that placing this one would make cheaper, or bring nearer to being ready.
 fn Draft.add_helped(self, problem: Problem, check: Size, edit helped: List<Size>) {
+  proved require @fits(problem.rules) and check < problem.odds.size
+  proved require problem.rules.has_all(helped)
+
+  claim problem.rules.has_all(helped)
+
   helped.extend(problem.dependents[check])
   for lookup in problem.rules.checks[check].lookups {
     if @forecast.unfetched(lookup, check) > negligible { helped.extend(problem.readers[lookup]) }
@@ -113,6 +163,8 @@ fn Draft.add_helped(self, problem: Problem, check: Size, edit helped: List<Size>
 
 // A check's own price if it came next, which is infinite if it can't.
 fn Draft.next_price(self, problem: Problem, check: Size) -> F64 {
+  proved require @fits(problem.rules) and check < problem.odds.size
+
   can_be_next = not @is_placed[check]
     and problem.rules.checks[check].prerequisites.all(prerequisite => @is_placed[prerequisite])
 
@@ -122,9 +174,38 @@ fn Draft.next_price(self, problem: Problem, check: Size) -> F64 {
 
 // Returns a check after all that it depends on, apart from what's been placed.
 fn Draft.with_prerequisites(self, rules: Rules, check: Size) -> List<Size> {
+  proved require @fits(rules) and check < rules.checks.size
+
+  claim rules.has_all(result) and result.has(check)
+  claim result.is_sorted() and result.all_distinct(each => each)
+  claim every each in result { each == check or not @is_placed[each] }
+  claim every each in result {
+    every prerequisite in rules.checks[each].prerequisites {
+      @is_placed[prerequisite] or result.has(prerequisite)
+    }
+  }
+
   var is_covered = copy @is_placed, needed: List<Size> = [check], at = 0
   while at < needed.size {
-    for prerequisite in rules.checks[needed[at]].prerequisites {
+    decreases is_covered.count(is_done => not is_done) + needed.size - at
+    invariant @is_gathering(check, needed, is_covered) and 0 <= at <= needed.size
+    invariant every each in needed[..at] {
+      every prerequisite in rules.checks[each].prerequisites { is_covered[prerequisite] }
+    }
+
+    spec before = is_covered
+    spec room = is_covered.count(is_done => not is_done) + needed.size
+    spec so_far = needed[..=at]
+    for done, prerequisite in rules.checks[needed[at]].prerequisites {
+      invariant @is_gathering(check, needed, is_covered) and at < needed.size
+      invariant needed[..=at] == so_far
+      invariant is_covered.count(is_done => not is_done) + needed.size == room
+      invariant every each, was_covered in before {
+        if was_covered { is_covered[each] }
+      }
+
+      invariant every each in rules.checks[needed[at]].prerequisites[..done] { is_covered[each] }
+
       if not replace(edit is_covered[prerequisite], true) { needed.push(prerequisite) }
     }
 
@@ -135,7 +216,48 @@ fn Draft.with_prerequisites(self, rules: Rules, check: Size) -> List<Size> {
   needed
 }
 
+// `needed` has the check, and lower ones that aren't placed. Those and the placed ones are covered.
+spec fn Draft.is_gathering(self, check: Size, needed: [Size], is_covered: [Bool]) -> Bool {
+  is_covered.size == @is_placed.size
+    and check < is_covered.size
+    and needed.has(check)
+    and needed.all_distinct(each => each)
+    and (every each in needed { each == check or (each < check and not @is_placed[each]) })
+    and every each, is_placed in @is_placed {
+      is_covered[each] == (is_placed or (each != check and needed.has(each)))
+    }
+}
+
+fn Draft.place_with_prerequisites(edit self, problem: Problem, check: Size) {
+  proved require @is_start(problem.rules) and check < problem.odds.size and not @is_placed[check]
+
+  claim @is_start(problem.rules) and @is_placed[check]
+  claim every each, was_placed in old @is_placed {
+    if was_placed { @is_placed[each] }
+  }
+
+  needed = @with_prerequisites(problem.rules, check)
+  for at, each in needed {
+    invariant @is_start(problem.rules)
+    invariant every other, was_placed in old @is_placed {
+      @is_placed[other] == (was_placed or needed[..at].has(other))
+    }
+
+    prove not @is_placed[each]
+    prove every prerequisite in problem.rules.checks[each].prerequisites {
+      @is_placed[prerequisite]
+    }
+
+    @place(problem, each)
+  }
+}
+
 fn Draft.place(edit self, problem: Problem, check: Size) {
+  proved require @fits(problem.rules) and check < problem.odds.size
+
+  claim @fits(problem.rules)
+  claim @added == old @added + [check] and @is_placed == (old @is_placed).with_item_at(check, true)
+
   @forecast.add(problem.rules, check, problem.odds[check])
   @is_placed[check] = true
   @added.push(check)
@@ -143,6 +265,10 @@ fn Draft.place(edit self, problem: Problem, check: Size) {
 
 // Empties a trial that began at `start`, for the next bundle.
 fn Draft.take_back(edit self, rules: Rules, start: Draft) {
+  proved require @fits(rules) and start.fits(rules)
+
+  claim @fits(rules)
+
   @forecast.take_back(rules, @added, start.forecast)
   for check in @added { @is_placed[check] = false }
   @added.clear()

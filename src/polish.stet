@@ -3,11 +3,15 @@
 // the rest of the order dearer. An order that fits in one window becomes the cheapest of all. A
 // later window goes by the forecast, and where that's only near, the window itself can get dearer.
 
+must only panic explicitly
+
 import ./forecast { Forecast, Odds }
 import ./rules { Rules }
 
 // The work for a window doubles with each check in it.
-pub type Width = Int where 2 <= it <= 20
+const widest = 20
+
+pub type Width = Int where 2 <= it <= widest
 
 // A check in a window. Sets of the window's checks are kept as bits.
 type Member { check: Size, odds: Odds, cost: F64, prerequisites: Int, lookups: List<Shared> }
@@ -16,17 +20,25 @@ type Member { check: Size, odds: Odds, cost: F64, prerequisites: Int, lookups: L
 type Shared { cost: F64, readers: Int }
 
 pub fn improve(edit checks: [Size], rules: Rules, odds: [Odds], width: Width = 10) {
+  proved require rules.is_order(checks) and odds.size == rules.checks.size
+
+  claim terminates
+  claim rules.is_order(checks)
+
   var before = Forecast.new(rules, odds), start = 0
   loop {
+    decreases checks.size - start
+    invariant rules.is_order(checks) and before.fits(rules) and 0 <= start <= checks.size
+
     end = min(start + width, checks.size)
-    proposed = cheapest(members(checks[start..end], rules, odds, before))
+    proposed = cheapest(checks[start..end], rules, odds, before)
 
     // Only the first window is exact. A later one doesn't see that its members share earlier gates.
     is_better = start == 0
       or cost_after(before, proposed, rules, odds)
         < cost_after(before, checks[start..end], rules, odds)
 
-    if is_better { checks[start..end].copy_from(proposed) }
+    if is_better { rearrange(edit checks, start, proposed, rules) }
     if end == checks.size { return }
 
     // The windows overlap by half, so that a check can cross from one to the next.
@@ -36,13 +48,38 @@ pub fn improve(edit checks: [Size], rules: Rules, odds: [Odds], width: Width = 1
   }
 }
 
+// Replaces the window at `start` with another arrangement of its checks.
+fn rearrange(edit checks: [Size], start: Size, window: [Size], rules: Rules) {
+  proved require rules.is_order(checks) and start + window.size <= checks.size
+  proved require is_arrangement(window, checks[start..start + window.size], rules)
+
+  claim rules.is_order(checks)
+
+  checks[start..start + window.size].copy_from(window)
+}
+
+// It has the same checks as the window, in an order that the rules allow.
+spec fn is_arrangement(checks: [Size], window: [Size], rules: Rules) -> Bool {
+  rules.allows(checks)
+    and checks.size == window.size
+    and (every check in checks { window.has(check) })
+    and every check in window { checks.has(check) }
+}
+
 fn cost_after(before: Forecast, window: [Size], rules: Rules, odds: [Odds]) -> F64 {
+  proved require before.fits(rules) and rules.has_all(window) and odds.size == rules.checks.size
+
   var forecast = before.from_here()
   for check in window { forecast.add(rules, check, odds[check]) }
   forecast.cost
 }
 
-fn members(window: [Size], rules: Rules, odds: [Odds], before: Forecast) -> List<Member> {
+fn members_of(window: [Size], rules: Rules, odds: [Odds], before: Forecast) -> List<Member> {
+  proved require before.fits(rules) and rules.has_all(window) and odds.size == rules.checks.size
+  proved require window.size <= widest
+
+  claim result.size == window.size
+
   window.map(check => {
     rule = rules.checks[check]
 
@@ -66,6 +103,8 @@ fn members(window: [Size], rules: Rules, odds: [Odds], before: Forecast) -> List
 }
 
 fn set_where(window: [Size], is_in: fn(Size) -> Bool) -> Int {
+  proved require window.size <= widest
+
   var set = 0
   for at, check in window {
     if is_in(check) { set |= 1 << at }
@@ -75,34 +114,92 @@ fn set_where(window: [Size], is_in: fn(Size) -> Bool) -> Int {
 }
 
 // Works back from the full set, finding the cheapest way to finish once each set has had its turn.
-fn cheapest(members: [Member]) -> List<Size> {
+fn cheapest(window: [Size], rules: Rules, odds: [Odds], before: Forecast) -> List<Size> {
+  proved require before.fits(rules) and rules.allows(window) and odds.size == rules.checks.size
+  proved require window.size <= widest
+
+  claim is_arrangement(result, window, rules)
+
+  members = members_of(window, rules, odds, before)
   everyone = (1 << members.size) - 1
   turn_costs = turn_costs_of(members)
-  var rest_cost = List.filled(everyone + 1, F64.infinity()), next = List.filled(everyone + 1, 0)
+  var rest_cost = List.filled(everyone + 1, F64.infinity())
   rest_cost[everyone] = 0.0
   for done in reverse 0..everyone {
     for at, member in members {
       after = done | (1 << at)
       if after == done or (member.prerequisites & ~done) != 0 { continue }
       cost = turn_costs[at][done] + rest_cost[after]
-      if cost < rest_cost[done] { (rest_cost[done], next[done]) = (cost, at) }
+      if cost < rest_cost[done] { rest_cost[done] = cost }
     }
   }
 
-  var checks = List<Size>(), placed = 0
-  for _ in members {
-    checks.push(members[next[placed]].check)
-    placed |= 1 << next[placed]
+  arrange(window, rules, turn_costs, rest_cost)
+}
+
+// Takes the cheapest way on at each turn. The costs only choose among the checks that are ready, so
+// the order is valid even if they've overflowed or aren't numbers.
+fn arrange(window: [Size], rules: Rules, turn_costs: [List<F64>], rest_cost: [F64]) -> List<Size> {
+  proved require rules.allows(window) and window.size <= widest
+  proved require is_table(turn_costs, window.size) and rest_cost.size == 1 << window.size
+
+  claim is_arrangement(result, window, rules)
+
+  var checks = List<Size>(), done = 0
+  var waiting = List<Size>.filled_by(window.size, at => at)
+  while not waiting.is_empty() {
+    decreases waiting.size
+    invariant 0 <= done < rest_cost.size and checks.size + waiting.size == window.size
+    invariant every place, at in waiting {
+      at < window.size and every earlier in 0..place { waiting[earlier] < at }
+    }
+
+    invariant rules.allows(checks) and every check in checks { window.has(check) }
+    invariant every at, check in window { checks.has(check) != waiting.has(at) }
+    invariant every check in checks {
+      every at in waiting { not rules.checks[check].prerequisites.has(window[at]) }
+    }
+
+    // The first is always ready, since the window was in a valid order.
+    var best = 0, lowest = F64.infinity()
+    for place, at in waiting {
+      invariant 0 <= best < waiting.size
+      invariant every other in waiting {
+        not rules.checks[window[waiting[best]]].prerequisites.has(window[other])
+      }
+
+      cost = turn_costs[at][done] + rest_cost[done | (1 << at)]
+      if cost < lowest
+          and not waiting.any(other => rules.checks[window[at]].prerequisites.has(window[other])) {
+        (best, lowest) = (place, cost)
+      }
+    }
+
+    at = waiting.remove(best)
+    checks.push(window[at])
+    done |= 1 << at
   }
 
   checks
 }
 
+// There's a row for each member, with a figure for each set of them.
+spec fn is_table(rows: [List<F64>], members: Int) -> Bool {
+  0 <= members <= widest and rows.size == members and every row in rows { row.size == 1 << members }
+}
+
 // For each member, and each set that it could follow, the expected cost of its turn.
 fn turn_costs_of(members: [Member]) -> List<List<F64>> {
+  proved require members.size <= widest
+
+  claim is_table(result, members.size)
+
   going = chances_of_getting_past(members, unasked: 0)
   var unfetched_by_readers = Map<Int, List<F64>>(), turn_costs = List<List<F64>>()
   for at, member in members {
+    invariant turn_costs.size == at and every row in turn_costs { row.size == going.size }
+    invariant every _, row in unfetched_by_readers { row.size == going.size }
+
     bit = 1 << at
 
     // The records that stop at its turn are a known share of those that it's handed.
@@ -113,6 +210,9 @@ fn turn_costs_of(members: [Member]) -> List<List<F64>> {
     // It pays for a shared lookup on the records that have it unfetched before its turn, less those
     // that still do after it.
     for Shared { cost, readers } in member.lookups {
+      invariant costs.size == going.size
+      invariant every _, row in unfetched_by_readers { row.size == going.size }
+
       if readers == bit { continue }
       unfetched = unfetched_by_readers.get_or_insert_by(readers, () => {
         chances_of_getting_past(members, unasked: readers)
@@ -135,6 +235,10 @@ fn turn_costs_of(members: [Member]) -> List<List<F64>> {
 // It takes in the members from last to first. In an index, the bit of one that's been taken in says
 // whether it's in the set, and the bit of an earlier one says whether it's supposed to have passed.
 fn chances_of_getting_past(members: [Member], unasked: Int) -> List<F64> {
+  proved require members.size <= widest
+
+  claim result.size == 1 << members.size
+
   var chances = List.filled(1 << members.size, 1.0)
   for at, member in reverse members {
     bit = 1 << at
@@ -143,6 +247,7 @@ fn chances_of_getting_past(members: [Member], unasked: Int) -> List<F64> {
     passes = answers * passes_otherwise
     does_not_apply = (1.0 - asked) + answers * (1.0 - passes_otherwise)
     for block in 0..chances.size by 2 * bit {
+      proof block_fits(block, at, members.size)
       for index in block..block + bit {
         (if_not, if_passed) = (chances[index], chances[index + bit])
         is_due = (member.prerequisites & ~index) == 0
@@ -156,4 +261,10 @@ fn chances_of_getting_past(members: [Member], unasked: Int) -> List<F64> {
   }
 
   chances
+}
+
+proof fn block_fits(block: Int, at: Int, members: Int) {
+  require 0 <= at < members <= widest, 0 <= block < 1 << members, block % (2 * (1 << at)) == 0
+
+  claim block + 2 * (1 << at) <= 1 << members by { cases at }
 }

@@ -148,3 +148,10 @@ test "the windows overlap, so a check can cross from one to the next" {
   improve(edit checks, rules, List.filled(15, Odds { asked: 1.0, rejects: 0.1 }))
   expect checks.find(10) == 5
 }
+
+test "the order is valid even if the odds are zero, or aren't numbers" {
+  var made = problem(each(0..5), each(6, 13))
+  rejects = each(0.0, 0.0 / 0.0, F64.infinity())
+  for edit odds in made.odds { odds.rejects = rejects }
+  expect made.solve(10).size == made.odds.size
+}

@@ -15,3 +15,21 @@ pub type Rules { pub readonly checks: List<Rule>, pub readonly lookup_costs: Lis
 pub fn Rules.new(take checks: List<Rule>, take lookup_costs: List<Cost>) -> Rules {
   Rules { checks, lookup_costs }
 }
+
+pub spec fn Rules.has_all(self, checks: [Size]) -> Bool {
+  every check in checks { check < @checks.size }
+}
+
+// No check comes twice, or before one of its prerequisites.
+pub spec fn Rules.allows(self, checks: [Size]) -> Bool {
+  @has_all(checks) and every at, check in checks {
+    every later in at + 1..checks.size {
+      checks[later] != check and not @checks[check].prerequisites.has(checks[later])
+    }
+  }
+}
+
+// The same, and none is missing.
+pub spec fn Rules.is_order(self, checks: [Size]) -> Bool {
+  @allows(checks) and every check in 0..@checks.size { checks.has(check) }
+}
