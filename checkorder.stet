@@ -7,6 +7,8 @@
 
 pub module
 
+must only panic explicitly
+
 import ./src/catalog { Catalog }
 import ./src/greedy
 import ./src/history { History }
@@ -73,6 +75,9 @@ pub type Checker<C: Key + Copy + Owned + Shown, L: Key + Copy + Owned + Shown> {
   claim @current_order.rules == @catalog.rules and @histories.size == @catalog.check_names.size
   claim 1 <= @records_until_reorder <= @options.reorder_every and @records >= 0
 
+  // Each finished record is in exactly one of each check's counts.
+  claim every each in @histories { history.records_in(each.tally) == @records }
+
 // One record's checking. It can't be copied, as both copies would request the same lookups.
 pub unique type Run<C: Key + Copy + Owned + Shown, L: Key + Copy + Owned + Shown> {
   internal readonly catalog: Frozen<Catalog<C, L>>,
@@ -85,6 +90,7 @@ pub fn Checker.new(
   lookups: [Lookup<L>] = [],
   options: Options = Options {},
 ) -> Checker<C, L> fails BadDeclaration {
+  claim never panics
   claim if succeeds { result.catalog.describes(checks, lookups) }
 
   catalog = Catalog.new(checks, lookups)
@@ -95,12 +101,15 @@ pub fn Checker.new(
 
 // The order that the next record's checks will be handed out in.
 pub fn Checker.order(self) -> List<C> {
+  claim never panics
+
   @current_order.checks.map(check => @catalog.check_names[check])
 }
 
 // Begins a record. The checks in `skipping` don't apply to it, and nor do those that depend on
 // them.
 pub fn Checker.start(self, skipping: [C] = []) -> Run<C, L> fails Misuse {
+  claim never panics
   claim succeeds == every name in skipping { @catalog.check_names.has(name) }
   claim if succeeds {
     every check, name in @catalog.check_names {
@@ -115,6 +124,7 @@ pub fn Checker.start(self, skipping: [C] = []) -> Run<C, L> fails Misuse {
 
 // Returns the next thing to do, or none when the run is ready to be finished.
 pub fn Run.next(edit self) -> Task<C, L>? fails Misuse {
+  claim never panics
   claim fails == (old @progress.stage is :waiting)
   claim if fails { identical(self, old self) }
   claim if succeeds and result is some(task) {
@@ -145,6 +155,7 @@ spec fn Run.newly_needs(self, lookups: [L], was_requested: [Bool]) -> Bool {
 // Gives the outcome of the last task. It names the check, so that a late or repeated report can't
 // be taken for another check's.
 pub fn Run.report(edit self, check: C, outcome: Outcome) fails Misuse {
+  claim never panics
   claim succeeds == (old @progress.stage is :waiting and check == (old self).current_name())
   claim if fails { identical(self, old self) }
 
@@ -157,6 +168,7 @@ pub fn Run.report(edit self, check: C, outcome: Outcome) fails Misuse {
 
 // Ends a run whose `next` has returned none, learns from it and returns its verdict.
 pub fn Checker.finish(edit self, take run: Run<C, L>) -> Verdict<C> fails Misuse {
+  claim never panics except [too_many_records]
   claim succeeds == (run.catalog == old @catalog and run.progress.stage is :accepted | :rejected)
   claim if fails { identical(self, old self) }
   claim if succeeds { @has_learned(run.progress, old self) }
@@ -175,10 +187,16 @@ pub fn Checker.finish(edit self, take run: Run<C, L>) -> Verdict<C> fails Misuse
 
 // How often a check has lately failed, of the times that it passed or failed. It's none until then.
 pub fn Checker.failure_rate(self, check: C) -> F64? fails Misuse {
+  claim never panics
+
   @histories[@number_of(check)].failure_rate()
 }
 
-pub fn Checker.tally(self, check: C) -> Tally fails Misuse { @histories[@number_of(check)].tally }
+pub fn Checker.tally(self, check: C) -> Tally fails Misuse {
+  claim never panics
+
+  @histories[@number_of(check)].tally
+}
 
 // This is `before` with one more record, and each check's status is in that check's own history.
 spec fn Checker.has_learned(self, done: Progress, before: Checker<C, L>) -> Bool {
@@ -198,15 +216,27 @@ spec fn Checker.has_learned(self, done: Progress, before: Checker<C, L>) -> Bool
 fn Checker.learn(edit self, done: Progress) {
   proved require done.order.rules == @catalog.rules
 
+  claim never panics except [too_many_records]
   claim @has_learned(done, old self)
 
+  records = @records.checked_add(1) else too_many_records()
   savings.add(edit @savings, done, @histories, @records)
+  spec before = @histories
   for check, rule in @catalog.rules.checks {
+    invariant @histories.size == before.size
+    invariant every other, each in @histories {
+      if other < check {
+        history.is_added(done.statuses[other], before[other], each)
+      } else {
+        identical(each, before[other])
+      }
+    }
+
     prerequisites_passed = rule.prerequisites.all(each => done.statuses[each] is :reported(:passed))
     @histories[check].add(done.statuses[check], prerequisites_passed)
   }
 
-  @records += 1
+  @records = records
   if @records % @options.half_life == 0 {
     for edit each in @histories { each.fade() }
   }
@@ -218,7 +248,14 @@ fn Checker.learn(edit self, done: Progress) {
   }
 }
 
+// At a billion records a second, this takes 292 years.
+fn too_many_records() -> never { panic("2^63 records have been finished") }
+
 fn choose_order(rules: Frozen<Rules>, histories: [History]) -> Frozen<Order> {
+  proved require histories.size == rules.checks.size
+
+  claim terminates
+  claim never panics
   claim result.rules == rules
 
   odds = histories.map(each => each.hopeful_odds())
@@ -231,4 +268,8 @@ fn Checker.number_of(self, check: C) -> Size {
   @catalog.number_of(check) else fail Misuse.unknown_check("{check}")
 }
 
-fn Run.current_name(self) -> C { @catalog.check_names[@progress.current()] }
+fn Run.current_name(self) -> C {
+  require @progress.stage is :waiting | :rejected
+
+  @catalog.check_names[@progress.current()]
+}

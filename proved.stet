@@ -43,6 +43,7 @@ pub fn judge(
 
   // No call is refused.
   claim succeeds
+  claim never panics except [checkorder.too_many_records]
   claim identical(checker.catalog, old checker.catalog)
 
   // The right side doesn't mention the checker, so reordering never changes acceptance.

@@ -1,7 +1,7 @@
 // Turns a user's declarations into numbered rules, and remembers the name of each number.
 
-import graph { Graph }
 import ./rules { Cost, Rule, Rules }
+import ./sorting
 
 // A test that a record has to pass. Its cost leaves out its lookups, and can be in any unit, as
 // long as all the costs use the same one.
@@ -95,6 +95,7 @@ spec fn stand_for<Name: Key + Copy + Owned>(
 // Checks are numbered in the order that they're declared, except that a prerequisite is moved up to
 // just before the first check that needs it.
 pub fn Catalog.new(checks: [Check<C, L>], lookups: [Lookup<L>]) -> Catalog<C, L> {
+  claim never panics
   claim if succeeds { result.describes(checks, lookups) }
 
   lookup_names = lookups.map(lookup => lookup.name)
@@ -112,19 +113,15 @@ pub fn Catalog.new(checks: [Check<C, L>], lookups: [Lookup<L>]) -> Catalog<C, L>
     invariant rules.size == number and check_names.size == number
     invariant are_inverse(check_names, check_numbers)
     invariant every at in 0..number { check_names[at] == checks[positions[at]].name }
-    invariant every at, rule in rules {
-      is_rule_for(rule, checks[positions[at]], check_names[..at], lookup_names)
+    invariant every at, made in rules {
+      is_rule_for(made, checks[positions[at]], check_names[..at], lookup_names)
     }
 
     check = checks[position]
-    rules.push(Rule {
-      cost: checked_cost(check.cost, check.name),
-      prerequisites: check.prerequisites.map(name => check_numbers.get(name) else never),
-      lookups: Set.of(check.lookups).keys().map(name => {
-        lookup_numbers.get(name) else fail BadDeclaration.unknown_lookup("{name}")
-      }),
-    })
-
+    prove every name in check.prerequisites { check_numbers.has(name) }
+    rule = rule_for(check, check_numbers, lookup_numbers)
+    prove is_rule_for(rule, check, check_names, lookup_names)
+    rules.push(rule)
     check_numbers[check.name] = number
     check_names.push(check.name)
   }
@@ -146,6 +143,39 @@ pub fn Catalog.number_of(self, check: C) -> Size? {
   try @check_numbers.get(check)
 }
 
+fn rule_for<C: Key + Copy + Owned + Shown, L: Key + Copy + Owned + Shown>(
+  check: Check<C, L>,
+  check_numbers: Map<C, Size>,
+  lookup_numbers: Map<L, Size>,
+) -> Rule {
+  proved require every name in check.prerequisites { check_numbers.has(name) }
+
+  claim never panics
+  claim if succeeds {
+    result.cost == check.cost
+      and are_found(result.prerequisites, check.prerequisites, check_numbers)
+      and are_found(result.lookups, check.lookups, lookup_numbers)
+  }
+
+  Rule {
+    cost: checked_cost(check.cost, check.name),
+    prerequisites: check.prerequisites.map(name => check_numbers[name]),
+    lookups: Set.of(check.lookups).keys().map(name => {
+      lookup_numbers.get(name) else fail BadDeclaration.unknown_lookup("{name}")
+    }),
+  }
+}
+
+spec fn are_found<Name: Key + Copy + Owned>(
+  found: [Size],
+  listed: [Name],
+  numbers: Map<Name, Size>,
+) -> Bool {
+  (every number in found {
+    any name in listed { numbers.get(name) == number }
+  }) and every name in listed { numbers.get(name) is some(number) and found.has(number) }
+}
+
 fn checked_cost<Name: Shown>(cost: Int, name: Name) -> Cost {
   claim fails == (cost < 0)
   claim if succeeds { result == cost }
@@ -156,7 +186,7 @@ fn checked_cost<Name: Shown>(cost: Int, name: Name) -> Cost {
 // Returns the checks' positions, with each after those of its prerequisites.
 fn prerequisites_first<C: Key + Copy + Owned + Shown, L: Owned>(
   checks: [Check<C, L>],
-) -> List<u32> {
+) -> List<Size> {
   claim if succeeds { checks.all_distinct(check => check.name) }
   claim if succeeds {
     result.size == checks.size and result.all_distinct(position => position)
@@ -187,28 +217,18 @@ fn prerequisites_first<C: Key + Copy + Owned + Shown, L: Owned>(
     positions[check.name] = position
   }
 
-  var edges = List<(Int, Int)>()
-  for position, check in checks {
-    invariant every (from, to) in edges { 0 <= from < checks.size and 0 <= to < checks.size }
-    invariant every done in 0..position {
-      every name in checks[done].prerequisites {
-        positions.get(name) is some(to) and edges.has((done, to))
-      }
+  needs = checks.map(check => check.prerequisites.map(name => {
+    positions.get(name) else fail BadDeclaration.unknown_prerequisite("{name}")
+  }))
+
+  prove every position, check in checks {
+    needs[position].size == check.prerequisites.size and every at, needed in needs[position] {
+      needed < checks.size and checks[needed].name == check.prerequisites[at]
     }
-
-    edges.extend(check.prerequisites.map(name => {
-      needed = positions.get(name) else fail BadDeclaration.unknown_prerequisite("{name}")
-      (position, Int(needed))
-    }))
   }
 
-  needs = Graph.from_edges(checks.size, edges)
-    else panic("there are at most 2^30 checks and prerequisites")
-  sorted = needs.reverse_toposort() catch cycle {
-    fail BadDeclaration.cycle(cycle.nodes.map(position => "{checks[position].name}"))
+  match sorting.needs_first(needs) {
+    :sorted(order) => order
+    :cycle(members) => fail BadDeclaration.cycle(members.map(position => "{checks[position].name}"))
   }
-
-  // It has every position and no more, so it has none twice.
-  proof pigeonhole(range_list(0, checks.size), position => position, sorted.map(each => Int(each)))
-  sorted
 }

@@ -5,8 +5,6 @@
 // all the checks behind it apply to the same records. Allowing for that exactly can take
 // exponential time, so where gates are tangled the forecast is only near.
 
-must only panic explicitly
-
 import ./rules { Rules }
 
 // How many gates are followed for a check, and how many readers for a lookup. It keeps the work

@@ -5,8 +5,6 @@
 // it. So each check is priced as a bundle, with the prerequisites that it still needs and the
 // checks that would be bargains after it, and the bundle with the lowest price goes next.
 
-must only panic explicitly
-
 import ./forecast { Forecast, Odds }
 import ./rules { Rules }
 

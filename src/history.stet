@@ -24,8 +24,14 @@ pub type History {
   // This counts only the times that it was left out though its prerequisites had passed.
   excluded: F64 = 0.0,
 }
+  claim @tally.passed >= 0 and @tally.failed >= 0 and @tally.skipped >= 0
+  claim @tally.left_out >= 0 and @tally.unreached >= 0
 
 pub fn History.new() -> History { History {} }
+
+pub spec fn records_in(tally: Tally) -> Int {
+  tally.passed + tally.failed + tally.skipped + tally.left_out + tally.unreached
+}
 
 // There's one more record, in the count for its status.
 pub spec fn is_counted(status: Status, before: Tally, after: Tally) -> Bool {
@@ -36,11 +42,17 @@ pub spec fn is_counted(status: Status, before: Tally, after: Tally) -> Bool {
     and after.unreached == before.unreached + Int(status is :unreached)
 }
 
+// The same of a history, whose failure rate only a pass or a failure changes.
+pub spec fn is_added(status: Status, before: History, after: History) -> Bool {
+  is_counted(status, before.tally, after.tally)
+    and (status is :reported(:passed | :failed)
+      or identical(after.failure_rate(), before.failure_rate()))
+}
+
 pub fn History.add(edit self, status: Status, prerequisites_passed: Bool) {
-  claim is_counted(status, old @tally, @tally)
-  claim if status is not :reported(:passed | :failed) {
-    identical(@failure_rate(), (old self).failure_rate())
-  }
+  proved require records_in(@tally) < Int.max_value()
+
+  claim is_added(status, old self, self)
 
   match status {
     :reported(:passed) => {

@@ -18,7 +18,21 @@ pub type Order {
 
 // Panics unless the checks are in a valid order.
 pub fn Order.new(take rules: Frozen<Rules>, take checks: List<Size>) -> Order {
+  proved require rules.is_order(checks)
+
   var places = List<Size>.filled(checks.size, 0)
-  for place, check in checks { places[check] = place }
+  proof pigeonhole_in_range(checks, check => check, 0, rules.checks.size)
+  proof pigeonhole(
+    range_list(0, rules.checks.size),
+    check => check,
+    checks.map(check => Int(check)),
+  )
+  for place, check in checks {
+    invariant places.size == checks.size and every done in 0..place { places[checks[done]] == done }
+
+    places[check] = place
+  }
+
+  // allow(slow-guard): the test is a second line of defense, and costs far less than the search.
   Order { rules, checks, places }
 }

@@ -3,8 +3,6 @@
 // the rest of the order dearer. An order that fits in one window becomes the cheapest of all. A
 // later window goes by the forecast, and where that's only near, the window itself can get dearer.
 
-must only panic explicitly
-
 import ./forecast { Forecast, Odds }
 import ./rules { Rules }
 

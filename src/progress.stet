@@ -127,6 +127,8 @@ pub spec fn requests_once(needed: [Size], before: [Bool], fresh: [Size], after: 
 
 // Marks the lookups as requested, and returns those that weren't already.
 fn request(edit is_requested: [Bool], lookups: [Size]) -> List<Size> {
+  proved require every lookup in lookups { lookup < is_requested.size }
+
   claim requests_once(lookups, old is_requested, result, is_requested)
 
   var fresh = List<Size>()

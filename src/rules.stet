@@ -13,6 +13,12 @@ pub type Rules { pub readonly checks: List<Rule>, pub readonly lookup_costs: Lis
   }
 
 pub fn Rules.new(take checks: List<Rule>, take lookup_costs: List<Cost>) -> Rules {
+  proved require every check, rule in checks {
+    (every prerequisite in rule.prerequisites { prerequisite < check })
+      and every lookup in rule.lookups { lookup < lookup_costs.size }
+  }
+
+  // allow(slow-guard): it runs once for each checker, and is only proved for some types of name.
   Rules { checks, lookup_costs }
 }
 

@@ -20,6 +20,8 @@ pub fn none_yet() -> Savings { Savings {} }
 
 // Each record needs a number of its own, which seeds the draws for its estimate.
 pub fn add(edit savings: Savings, done: Progress, histories: [History], number: Int) {
+  proved require histories.size == done.statuses.size
+
   spent = cost_of(done)
   savings.spent += spent
 
@@ -55,6 +57,8 @@ const replays = 64
 // checks with a prerequisite in common apply to the same records, and allowing for that exactly can
 // take exponential time.
 fn declared_cost(done: Progress, histories: [History], number: Int) -> F64 {
+  proved require histories.size == done.statuses.size
+
   rules = done.order.rules
   var rng = random.stream(0, number), going = ~Replays(0), cost = 0.0
   var passed = List<Replays>.filled(rules.checks.size, 0)
