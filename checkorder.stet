@@ -7,15 +7,11 @@
 
 pub module
 
-must only panic explicitly
-
 import ./src/catalog { Catalog }
-import ./src/greedy
 import ./src/history { History }
 import ./src/order { Order }
-import ./src/polish
+import ./src/plan { choose_order }
 import ./src/progress { Progress }
-import ./src/rules { Rules }
 import ./src/savings
 
 pub type Check<C: Owned, L: Owned> = catalog.Check<C, L>
@@ -250,19 +246,6 @@ fn Checker.learn(edit self, done: Progress) {
 
 // At a billion records a second, this takes 292 years.
 fn too_many_records() -> never { panic("2^63 records have been finished") }
-
-fn choose_order(rules: Frozen<Rules>, histories: [History]) -> Frozen<Order> {
-  proved require histories.size == rules.checks.size
-
-  claim terminates
-  claim never panics
-  claim result.rules == rules
-
-  odds = histories.map(each => each.hopeful_odds())
-  var checks = greedy.order(rules, odds)
-  polish.improve(edit checks, rules, odds)
-  Frozen.of(Order.new(rules, checks))
-}
 
 fn Checker.number_of(self, check: C) -> Size {
   @catalog.number_of(check) else fail Misuse.unknown_check("{check}")

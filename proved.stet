@@ -1,6 +1,10 @@
 // This file is only here for its proofs, which follow a record through the calls that a user makes.
 // They hold for any declarations, whatever the checker has learned, and whatever the user reports.
 
+// This covers the whole package. In checkorder.stet, it would make each user's release prove the
+// package's claims again for that user's types of name, which is slow and may not succeed.
+must only panic explicitly
+
 import ./checkorder { Check, Checker, Lookup, Options, Outcome, Run, Task, Verdict }
 import ./src/catalog
 

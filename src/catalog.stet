@@ -157,13 +157,19 @@ fn rule_for<C: Key + Copy + Owned + Shown, L: Key + Copy + Owned + Shown>(
       and are_found(result.lookups, check.lookups, lookup_numbers)
   }
 
-  Rule {
-    cost: checked_cost(check.cost, check.name),
-    prerequisites: check.prerequisites.map(name => check_numbers[name]),
-    lookups: Set.of(check.lookups).keys().map(name => {
-      lookup_numbers.get(name) else fail BadDeclaration.unknown_lookup("{name}")
-    }),
+  cost = checked_cost(check.cost, check.name)
+  distinct = Set.of(check.lookups).keys()
+  lookups = distinct.map(name => {
+    lookup_numbers.get(name) else fail BadDeclaration.unknown_lookup("{name}")
+  })
+
+  // This step is only needed if the lookups' type has just one value.
+  prove every at, number in lookups {
+    check.lookups.find(distinct[at]) is some(place)
+      and lookup_numbers.get(check.lookups[place]) == number
   }
+
+  Rule { cost, prerequisites: check.prerequisites.map(name => check_numbers[name]), lookups }
 }
 
 spec fn are_found<Name: Key + Copy + Owned>(

@@ -67,7 +67,7 @@ pub spec fn Forecast.fits(self, rules: Rules) -> Bool {
   @gates.size == rules.checks.size and @readers.size == rules.lookup_costs.size
 }
 
-pub fn Forecast.new(rules: Rules, odds: [Odds]) -> Forecast {
+internal fn Forecast.new(rules: Rules, odds: [Odds]) -> Forecast {
   proved require odds.size == rules.checks.size
 
   claim result.fits(rules)
@@ -112,7 +112,7 @@ pub fn Forecast.from_here(self) -> Forecast { Forecast { ..self, cost: 0.0, reje
 
 // Goes back to `start.from_here()`, after these checks were added to that. It's quicker than a
 // copy.
-pub fn Forecast.take_back(edit self, rules: Rules, checks: [Size], start: Forecast) {
+internal fn Forecast.take_back(edit self, rules: Rules, checks: [Size], start: Forecast) {
   proved require @fits(rules) and start.fits(rules) and rules.has_all(checks)
 
   claim @fits(rules)
@@ -130,7 +130,7 @@ pub fn Forecast.take_back(edit self, rules: Rules, checks: [Size], start: Foreca
 
 // The chance that a check's gates have all passed, given that those for which `is_known` holds
 // have.
-pub fn Forecast.chance_due(self, check: Size, is_known: fn(Size) -> Bool) -> F64 {
+internal fn Forecast.chance_due(self, check: Size, is_known: fn(Size) -> Bool) -> F64 {
   proved require check < @gates.size
 
   var chance = 1.0
@@ -141,14 +141,14 @@ pub fn Forecast.chance_due(self, check: Size, is_known: fn(Size) -> Bool) -> F64
   chance
 }
 
-pub fn Forecast.is_behind(self, check: Size, gate: Size) -> Bool {
+internal fn Forecast.is_behind(self, check: Size, gate: Size) -> Bool {
   proved require check < @gates.size
 
   @gates[check].has(gate)
 }
 
 // The chance that a lookup hasn't been requested, for a record that this check is handed.
-pub fn Forecast.unfetched(self, lookup: Size, check: Size) -> F64 {
+internal fn Forecast.unfetched(self, lookup: Size, check: Size) -> F64 {
   proved require lookup < @readers.size and check < @gates.size
 
   var chance = @readers[lookup].none_asked
@@ -161,7 +161,7 @@ pub fn Forecast.unfetched(self, lookup: Size, check: Size) -> F64 {
 }
 
 // What a check would cost if it came next, for a record that it's handed.
-pub fn Forecast.task_cost(self, rules: Rules, check: Size) -> F64 {
+internal fn Forecast.task_cost(self, rules: Rules, check: Size) -> F64 {
   proved require @fits(rules) and check < rules.checks.size
 
   rule = rules.checks[check]
@@ -173,7 +173,7 @@ pub fn Forecast.task_cost(self, rules: Rules, check: Size) -> F64 {
   cost
 }
 
-pub fn Forecast.add(edit self, rules: Rules, check: Size, odds: Odds) {
+internal fn Forecast.add(edit self, rules: Rules, check: Size, odds: Odds) {
   proved require @fits(rules) and check < rules.checks.size
 
   claim @fits(rules)

@@ -50,8 +50,6 @@ pub spec fn is_added(status: Status, before: History, after: History) -> Bool {
 }
 
 pub fn History.add(edit self, status: Status, prerequisites_passed: Bool) {
-  proved require records_in(@tally) < Int.max_value()
-
   claim is_added(status, old self, self)
 
   match status {

@@ -17,7 +17,7 @@ pub type Order {
     }
 
 // Panics unless the checks are in a valid order.
-pub fn Order.new(take rules: Frozen<Rules>, take checks: List<Size>) -> Order {
+internal fn Order.new(take rules: Frozen<Rules>, take checks: List<Size>) -> Order {
   proved require rules.is_order(checks)
 
   var places = List<Size>.filled(checks.size, 0)

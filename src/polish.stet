@@ -17,7 +17,7 @@ type Member { check: Size, odds: Odds, cost: F64, prerequisites: Int, lookups: L
 // A lookup, its expected cost to a member at the start of the window, and the members that read it.
 type Shared { cost: F64, readers: Int }
 
-pub fn improve(edit checks: [Size], rules: Rules, odds: [Odds], width: Width = 10) {
+internal fn improve(edit checks: [Size], rules: Rules, odds: [Odds], width: Width = 10) {
   proved require rules.is_order(checks) and odds.size == rules.checks.size
 
   claim terminates

@@ -12,7 +12,7 @@ pub type Rules { pub readonly checks: List<Rule>, pub readonly lookup_costs: Lis
       and every lookup in rule.lookups { lookup < lookup_costs.size }
   }
 
-pub fn Rules.new(take checks: List<Rule>, take lookup_costs: List<Cost>) -> Rules {
+internal fn Rules.new(take checks: List<Rule>, take lookup_costs: List<Cost>) -> Rules {
   proved require every check, rule in checks {
     (every prerequisite in rule.prerequisites { prerequisite < check })
       and every lookup in rule.lookups { lookup < lookup_costs.size }

@@ -20,7 +20,7 @@ pub fn none_yet() -> Savings { Savings {} }
 
 // Each record needs a number of its own, which seeds the draws for its estimate.
 pub fn add(edit savings: Savings, done: Progress, histories: [History], number: Int) {
-  proved require histories.size == done.statuses.size
+  require histories.size == done.statuses.size
 
   spent = cost_of(done)
   savings.spent += spent

@@ -6,7 +6,7 @@ pub type Sorting = sorted(List<Size>) | cycle(List<Size>)
 type Mark = unseen | on_path | done
 
 // Keeps the nodes in their order, except that what a node needs is moved up to just before it.
-pub fn needs_first(needs: [List<Size>]) -> Sorting {
+internal fn needs_first(needs: [List<Size>]) -> Sorting {
   proved require every needed in needs {
     every node in needed { node < needs.size }
   }

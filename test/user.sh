@@ -1,0 +1,37 @@
+#!/bin/sh
+# Uses the package from another project, since a user's build can be made to prove the package's
+# claims again for that user's own types.
+set -eu
+
+package=$PWD
+work=$(mktemp -d)
+trap 'rm -rf "$work"' EXIT
+
+readme_block() { sed -n "/^\`\`\`$1\$/,/^\`\`\`\$/p" "$package/README.md" | sed '1d;$d'; }
+
+stet new "$work/user" tool empty
+cd "$work/user"
+rm -f src/*.tests
+stet add "$package" local/checkorder
+
+# The README's example prints what it says.
+readme_block stet > src/main.stet
+stet run src/main.stet > "$work/printed"
+readme_block text | diff - "$work/printed"
+
+# A user with no claims has none of the package's to prove. A `proved require` on a `pub fn` in src/
+# would change that, and so would a `must` line in checkorder.stet.
+stet prove -v > "$work/report" 2>&1 || { cat "$work/report"; exit 1; }
+if grep 'deps/' "$work/report"; then exit 1; fi
+
+# A user who has a claim can prove it, even though the lookups' type has only one value.
+cat >> src/main.stet <<'END'
+
+pub fn records_when_new(checks: [Check<Test, Source>], lookups: [Lookup<Source>]) -> Int {
+  claim if succeeds { result == 0 }
+
+  Checker.new(checks, lookups).records
+}
+END
+sed -i.old 's/^type /pub type /' src/main.stet
+stet prove --thorough
