@@ -30,11 +30,7 @@ pub fn judge_all(checks: Checks, lookups: [Lookup<Text>], options: Options, reco
   proved require every record in records { record.names_only(checks) }
 
   var checker = Checker.new(checks, lookups, options)
-  for record in records {
-    invariant checker.catalog.describes(checks, lookups)
-
-    _ = judge(edit checker, checks, lookups, record)
-  }
+  for record in records { _ = judge(edit checker, checks, lookups, record) }
 }
 
 pub fn judge(

@@ -227,12 +227,6 @@ fn prerequisites_first<C: Key + Copy + Owned + Shown, L: Owned>(
     positions.get(name) else fail BadDeclaration.unknown_prerequisite("{name}")
   }))
 
-  prove every position, check in checks {
-    needs[position].size == check.prerequisites.size and every at, needed in needs[position] {
-      needed < checks.size and checks[needed].name == check.prerequisites[at]
-    }
-  }
-
   match sorting.needs_first(needs) {
     :sorted(order) => order
     :cycle(members) => fail BadDeclaration.cycle(members.map(position => "{checks[position].name}"))

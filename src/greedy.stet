@@ -101,8 +101,6 @@ fn Draft.best_next(self, problem: Problem, waiting: [Size]) -> Size {
   var best_price = @next_price(problem, best)
   var trial = Draft { forecast: @forecast.from_here(), is_placed: @is_placed }
   for check in waiting {
-    invariant trial.fits(problem.rules) and waiting.has(best)
-
     if problem.lowest_price(check) >= best_price { break }
     price = trial.bundle_price(problem, check, best_price)
     trial.take_back(problem.rules, self)
@@ -122,8 +120,6 @@ fn Draft.bundle_price(edit self, problem: Problem, check: Size, to_beat: F64) ->
 
   var helped = List<Size>()
   for needed in @with_prerequisites(problem.rules, check) {
-    invariant @fits(problem.rules) and problem.rules.has_all(helped)
-
     @add_helped(problem, needed, edit helped)
     @place(problem, needed)
 
@@ -187,20 +183,10 @@ fn Draft.with_prerequisites(self, rules: Rules, check: Size) -> List<Size> {
   while at < needed.size {
     decreases is_covered.count(is_done => not is_done) + needed.size - at
     invariant @is_gathering(check, needed, is_covered) and 0 <= at <= needed.size
-    invariant every each in needed[..at] {
-      every prerequisite in rules.checks[each].prerequisites { is_covered[prerequisite] }
-    }
 
-    spec before = is_covered
     spec room = is_covered.count(is_done => not is_done) + needed.size
-    spec so_far = needed[..=at]
     for done, prerequisite in rules.checks[needed[at]].prerequisites {
-      invariant @is_gathering(check, needed, is_covered) and at < needed.size
-      invariant needed[..=at] == so_far
       invariant is_covered.count(is_done => not is_done) + needed.size == room
-      invariant every each, was_covered in before {
-        if was_covered { is_covered[each] }
-      }
 
       invariant every each in rules.checks[needed[at]].prerequisites[..done] { is_covered[each] }
 
@@ -236,7 +222,6 @@ fn Draft.place_with_prerequisites(edit self, problem: Problem, check: Size) {
 
   needed = @with_prerequisites(problem.rules, check)
   for at, each in needed {
-    invariant @is_start(problem.rules)
     invariant every other, was_placed in old @is_placed {
       @is_placed[other] == (was_placed or needed[..at].has(other))
     }

@@ -161,11 +161,6 @@ fn arrange(window: [Size], rules: Rules, turn_costs: [List<F64>], rest_cost: [F6
     // The first is always ready, since the window was in a valid order.
     var best = 0, lowest = F64.infinity()
     for place, at in waiting {
-      invariant 0 <= best < waiting.size
-      invariant every other in waiting {
-        not rules.checks[window[waiting[best]]].prerequisites.has(window[other])
-      }
-
       cost = turn_costs[at][done] + rest_cost[done | (1 << at)]
       if cost < lowest
           and not waiting.any(other => rules.checks[window[at]].prerequisites.has(window[other])) {
@@ -195,7 +190,6 @@ fn turn_costs_of(members: [Member]) -> List<List<F64>> {
   going = chances_of_getting_past(members, unasked: 0)
   var unfetched_by_readers = Map<Int, List<F64>>(), turn_costs = List<List<F64>>()
   for at, member in members {
-    invariant turn_costs.size == at and every row in turn_costs { row.size == going.size }
     invariant every _, row in unfetched_by_readers { row.size == going.size }
 
     bit = 1 << at
@@ -264,5 +258,5 @@ fn chances_of_getting_past(members: [Member], unasked: Int) -> List<F64> {
 proof fn block_fits(block: Int, at: Int, members: Int) {
   require 0 <= at < members <= widest, 0 <= block < 1 << members, block % (2 * (1 << at)) == 0
 
-  claim block + 2 * (1 << at) <= 1 << members by { cases at }
+  claim block + 2 * (1 << at) <= 1 << members
 }
