@@ -85,7 +85,7 @@ pub fn Checker.new(
   checks: [Check<C, L>],
   lookups: [Lookup<L>] = [],
   options: Options = Options {},
-) -> Checker<C, L> fails BadDeclaration {
+) -> Checker<C, L> fails BadDeclaration uses nothing {
   claim never panics
   claim if succeeds { result.catalog.describes(checks, lookups) }
 
@@ -163,7 +163,7 @@ pub fn Run.report(edit self, check: C, outcome: Outcome) fails Misuse {
 }
 
 // Ends a run whose `next` has returned none, learns from it and returns its verdict.
-pub fn Checker.finish(edit self, take run: Run<C, L>) -> Verdict<C> fails Misuse {
+pub fn Checker.finish(edit self, take run: Run<C, L>) -> Verdict<C> fails Misuse uses nothing {
   claim never panics except [too_many_records]
   claim succeeds == (run.catalog == old @catalog and run.progress.stage is :accepted | :rejected)
   claim if fails { identical(self, old self) }

@@ -20,9 +20,10 @@ stet run src/main.stet > "$work/printed"
 readme_block text | diff - "$work/printed"
 
 # A user with no claims has none of the package's to prove. A `proved require` on a `pub fn` in src/
-# would change that, and so would a `must` line in checkorder.stet.
+# would change that, and so would a `must` line in checkorder.stet. The report would then list what
+# those proofs assume.
 stet prove -v > "$work/report" 2>&1 || { cat "$work/report"; exit 1; }
-if grep 'deps/' "$work/report"; then exit 1; fi
+if grep '^Assumed' "$work/report"; then exit 1; fi
 
 # A user who has a claim can prove it, even though the lookups' type has only one value.
 cat >> src/main.stet <<'END'
