@@ -24,6 +24,7 @@
 - A run keeps the order that it started with. Before there are any results, cheap checks go first.
 - A task's lookups come in the order that its check lists them, and one that's listed twice counts once.
 - If several checks would fail, which of them a rejection names depends on the order.
+- If the declarations have several cycles, the error names just one of them.
 - A record to which no check applies is accepted.
 - A run can be finished by any checker with the same declarations. `finish` uses up the run even if it fails.
 - What's been learned is kept in memory only.

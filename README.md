@@ -91,14 +91,23 @@ Both know that the checks behind a prerequisite apply to the same records. They 
 The package's own work for a record, as bench/main.stet measures it, is about 2 µs with 10 checks, 60 µs with 100 and 3 ms with 1,000, whether or not checks are skipped. Most of that is reordering, which happens inside a `finish`, so with hundreds of checks raise `reorder_every`.
 
 ## What's proved
-These are proved for any checks, any valid order and any outcomes (proved.stet and src/progress.stet):
-- A record is accepted exactly when every check that applies to it passes, and only after each was handed out. So the order never changes acceptance.
-- No check is handed out before its prerequisites have passed, or twice, or after a failure.
+proved.stet follows a record through `start`, `next`, `report` and `finish`. These are proved of it, by the names that you declared, for any checks and outcomes, and whatever the checker has learned:
+- A record is accepted exactly when every check that applies to it passes, and only after each was handed out. So the order never changes acceptance. A rejection names a check that was handed out and failed.
+- No check is handed out if you left it out, or before its prerequisites have passed, or twice, or after a failure.
 - No lookup is requested twice for a record. A check's lookups have all been requested by the time it's handed out, and a task asks for no others.
-- A record that you keep reporting on always reaches a verdict.
+- If you report on each task in turn, no call is refused, and `next` returns none in the end.
+- Each check's tally gains just the pass, failure or skip that you reported for it, and otherwise counts it as left out or not reached. One that's skipped, left out or not reached keeps its failure rate. That last proof leaves out each `half_life`th record, when the results fade.
 
-It's also proved that recording a check as skipped, left out or not reached leaves its passes, failures and failure rate as they were (src/history.stet).
+These are proved of the calls themselves (checkorder.stet and src/):
+- A `next`, `report` or `finish` that's out of turn is refused, and so is a `start` that names an unknown check. A refused call changes nothing, except that `finish` uses up its run.
+- No call panics, except a `finish` of a checker's 2^63rd record.
+- The search for an order always ends, with each check once and after its prerequisites. That's also checked at run time, by a test that's proved never to fail.
 
-**Checked at run time:** each new order has every check once, after its prerequisites.
+The proofs assume that memory doesn't run out, and that Stet's libraries do what they say. Those about names are checked for Text, and the calls' own claims for Int and the demo's variants too. If your own claims rely on the package, your build proves the package's for your types.
 
-**Only tested:** the proofs are about numbered checks, so turning your names into numbers and back is only tested, along with the rest of the thin layer in checkorder.stet. Whole runs are compared with a plain model. How cheap the order is, the learned rates and the savings are tested against trying every order, and against simulated records, with prerequisites that are often skipped.
+**Only tested:**
+- How cheap the order is. Up to ten checks, it's compared with the cheapest of all at the learned estimates. Longer orders are held to limits on drawn checks, and no limit holds for all of them.
+- The failure rates' values, their fading, and how often the order is worked out again.
+- The savings, which are compared with what the declared order really costs on simulated records, with prerequisites that are often skipped.
+- That `Checker.new` accepts every valid declaration, which error a refusal gives, that a run follows `order()`, and whether a check that wasn't handed out counts as left out or as not reached.
+- That `Checker.new` and `finish` return, and that the same calls give the same figures. Neither can use a clock or any other port.

@@ -187,7 +187,6 @@ fn Draft.with_prerequisites(self, rules: Rules, check: Size) -> List<Size> {
     spec room = is_covered.count(is_done => not is_done) + needed.size
     for done, prerequisite in rules.checks[needed[at]].prerequisites {
       invariant is_covered.count(is_done => not is_done) + needed.size == room
-
       invariant every each in rules.checks[needed[at]].prerequisites[..done] { is_covered[each] }
 
       if not replace(edit is_covered[prerequisite], true) { needed.push(prerequisite) }
