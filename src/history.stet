@@ -50,6 +50,12 @@ pub spec fn is_added(status: Status, before: History, after: History) -> Bool {
 }
 
 pub fn History.add(edit self, status: Status, prerequisites_passed: Bool) {
+  claim @tally.passed == old @tally.passed + Int(status is :reported(:passed))
+  claim @tally.failed == old @tally.failed + Int(status is :reported(:failed))
+  claim if status is not :reported(:passed | :failed) {
+    identical(@failure_rate(), (old self).failure_rate())
+  }
+
   claim is_added(status, old self, self)
 
   match status {
