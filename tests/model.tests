@@ -1,10 +1,15 @@
 // Compares the package with a plain model of SPEC.md, on random checks and records.
 
-import checkorder { Check, Checker, Lookup, Outcome, Tally }
+import checkorder { Check, Checker, Lookup, Options, Outcome, Tally }
 import random
 
 // Each name is its own position.
-pub data Setup { checks: List<Check<Int, Int>>, lookups: List<Lookup<Int>>, rates: List<Rates> }
+pub data Setup {
+  checks: List<Check<Int, Int>>,
+  lookups: List<Lookup<Int>>,
+  rates: List<Rates>,
+  options: Options = Options {},
+}
 
 // How often the caller leaves a check out, how often it's otherwise skipped, and how often it
 // otherwise fails.
@@ -29,6 +34,18 @@ fn random_setup(edit rng: random.Rng, size: Size, is_shuffled: Bool) -> Setup {
 
   rates = checks.map(_ => Rates { left_out: 0.05, skipped: 0.1, failed: 0.5 * rng.float().powi(3) })
   Setup { checks, lookups, rates }
+}
+
+// Declares the next check.
+pub fn Setup.add(
+  edit self,
+  cost: Int,
+  rates: Rates,
+  prerequisites: [Int] = [],
+  lookups: [Int] = [],
+) {
+  @checks.push(Check { name: @checks.size, cost, prerequisites, lookups })
+  @rates.push(rates)
 }
 
 // Checks mostly follow a few cheap ones that often don't apply, and share costly lookups.
@@ -130,7 +147,7 @@ fn Setup.judge(
 pub data Trial { checker: Checker<Int, Int>, declared_cost: Int }
 
 pub fn Setup.trial(self, records: Size, record_at: fn(Int) -> Record) -> Trial {
-  var checker = Checker.new(@checks, @lookups), declared_cost = 0
+  var checker = Checker.new(@checks, @lookups, @options), declared_cost = 0
   for number in 0..records {
     record = record_at(number)
     var run = checker.start(record.skipping)

@@ -1,6 +1,6 @@
 // Compares the baseline with what the declared order really costs, on drawn checks and records.
 
-import checkorder { Check, Lookup }
+import checkorder { Check, Lookup, Options }
 import random
 import ./model { Rates, Setup }
 
@@ -31,6 +31,16 @@ test "the baseline is within 3%, however many checks come before the costly one"
   setup = Setup { checks, lookups, rates: List.filled(size, Rates {}) }.with_form()
   var rng = random.new(size)
   expect setup.trial(3_000, _ => setup.random_record(edit rng)).baseline_error() < 0.03
+}
+
+// Each is reached more than 1,500 times, but only now and then, and they keep changing places.
+test "the baseline is within 3% where checks of the same worth are seldom reached" {
+  set_time_limit(120s)
+  var setup = Setup { checks: [], lookups: [], rates: [] }, rng = random.new(1)
+  for _ in 0..8 { setup.add(15, Rates { failed: 0.4 }) }
+  setup.add(10_000, Rates { failed: 0.01 })
+  setup.add(10, Rates { failed: 0.9 })
+  expect setup.trial(1_000_000, _ => setup.random_record(edit rng)).baseline_error() < 0.03
 }
 
 test "the same calls give the same figures" (seed: Int) {
