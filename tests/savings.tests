@@ -43,6 +43,43 @@ test "the baseline is within 3% where checks of the same worth are seldom reache
   expect setup.trial(1_000_000, _ => setup.random_record(edit rng)).baseline_error() < 0.03
 }
 
+// Some checks of about the same worth guard a costly one. The last, the form, goes before them all,
+// so they're reached on only some of the records.
+fn rivals(edit rng: random.Rng, half_life: Int) -> Setup {
+  var setup = Setup { checks: [], lookups: [], rates: [], options: Options { half_life } }
+  count = rng.between(3, 12)
+  skipped = 0.3 * F64(rng.below(2))
+  for _ in 0..count {
+    setup.add(rng.between(14, 16), Rates {
+      skipped,
+      failed: (1.5 + 0.2 * rng.float()) / F64(count),
+    })
+  }
+
+  setup.add(1_000, Rates { failed: 0.01 }, prerequisites: List.filled(rng.below(2), 0))
+  setup.add(1, Rates { failed: 0.8 })
+  setup
+}
+
+test "the baseline is within 3%, however quickly results fade and the checks change places" {
+  set_time_limit(120s)
+  var rng = random.new(each(0..4))
+  setup = rivals(edit rng, half_life: each(1, 30, 300, 3_000))
+  expect setup.trial(300_000, _ => setup.random_record(edit rng)).baseline_error() < 0.03
+}
+
+test "the baseline follows a change in the records, which a short half-life is for" {
+  set_time_limit(120s)
+  var before = Setup { checks: [], lookups: [], rates: [], options: Options { half_life: 300 } }
+  for (cost, failed) in [(10, 0.9), (1_000, 0.01), (10, 0.1)] { before.add(cost, Rates { failed }) }
+  var after = Setup { ..before, rates: before.rates.reversed() }, rng = random.new(1)
+  trial = before.trial(120_000, number => {
+    if number < 60_000 { before.random_record(edit rng) } else { after.random_record(edit rng) }
+  })
+
+  expect trial.baseline_error() < 0.03
+}
+
 test "the same calls give the same figures" (seed: Int) {
   trials = List.filled_by(2, _ => {
     var rng = random.new(seed)
