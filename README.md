@@ -79,13 +79,14 @@ A check that few records reach is judged only on those records, and is taken to 
 
 With up to ten checks, the order is the cheapest one for those estimates, however often a prerequisite is skipped. With more it's a heuristic's, which in 2,600 random trials of 12 to 20 checks averaged within 0.1% of the cheapest, and was about 4% dearer at worst. That isn't a bound. Where readers of a lookup share a prerequisite that's often skipped, the heuristic can misjudge them, and a search for bad cases found orders of 11 checks that were 20% dearer than the cheapest.
 
-The savings are measured against the declared order, which would also have stopped at the first failure and shared its lookups. An accepted record costs the same in any order. A rejected one is replayed in the declared order, with outcomes drawn from their history for the checks that it never reached. The draws are seeded, so the same calls always give the same figures.
+The savings are measured against the declared order, which would also have stopped at the first failure and shared its lookups. An accepted record costs the same in any order. A rejected one is replayed in the declared order, with outcomes drawn from their history for the checks that it never reached. For that, a check's results don't fade below a weight of 2,000, unless its recent ones show that the records have changed. The draws are seeded, so the same calls always give the same figures.
 
 ### What the order and the savings assume
 Both know that the checks behind a prerequisite apply to the same records. They assume the following, and no verdict depends on any of it.
 - **Each check's own outcome (passed, failed or skipped) is independent of the others',** and of which checks you leave out. If your checks tend to fail together, or to be reported as skipped together, the order may not be the best and the baseline may be too high or too low.
 - **The order takes the checks that you leave out with `skipping` to be left out independently of each other,** except that those behind a prerequisite go with it. So if several checks apply to the same records, give them a prerequisite in common, which can cost 0, and leave out that. The baseline doesn't assume this, since it uses what you left out of each record.
 - **Each check has been reached often,** which means about a thousand times. The baseline is then normally within 3% of what the declared order would have cost, for any number of checks and any prerequisites. It's still an estimate from a sample, and needs more records if much of the cost comes from something rare. With checks that had been reached only a few dozen times, it was up to 11% out.
+- **The rates are steady.** After they change, the baseline is out until each check has enough new results to show it. That takes a few half-lives, or for a small change or a very short half-life, a few thousand results.
 
 ### Speed
 The package's own work for a record, as bench/main.stet measures it, is about 2 µs with 10 checks, 60 µs with 100 and 3 ms with 1,000, whether or not checks are skipped. Most of that is reordering, which happens inside a `finish`, so with hundreds of checks raise `reorder_every`.

@@ -1,7 +1,11 @@
 // What's been seen of one check, and the chances that follow from it.
 
 import ./forecast { Odds }
-import ./progress { Status }
+import ./progress { Outcome, Status }
+
+// The baseline's results don't fade to less than this weight. The order puts a check that has been
+// lucky lately at the back, where few records correct that, so a few results err on the low side.
+const enough_results = 2_000.0
 
 // How many finished records a check has had in each state.
 pub data Tally {
@@ -15,13 +19,29 @@ pub data Tally {
   unreached: Int = 0,
 }
 
-// The floats are the same counts as the tally's, except that they fade.
+// Counts of what was reported, which can fade.
+type Results { passed: F64 = 0.0, failed: F64 = 0.0, skipped: F64 = 0.0 }
+
+fn Results.total(self) -> F64 { @passed + @failed + @skipped }
+
+fn Results.add(edit self, outcome: Outcome) {
+  match outcome {
+    :passed => @passed += 1.0
+    :failed => @failed += 1.0
+    :skipped => @skipped += 1.0
+  }
+}
+
+fn Results.halved(self) -> Results {
+  Results { passed: @passed / 2.0, failed: @failed / 2.0, skipped: @skipped / 2.0 }
+}
+
 pub type History {
   pub readonly tally: Tally = Tally {},
-  passed: F64 = 0.0,
-  failed: F64 = 0.0,
-  skipped: F64 = 0.0,
-  // This counts only the times that it was left out though its prerequisites had passed.
+  recent: Results = Results {},
+  // The same results, but these only fade while there are plenty of them.
+  lasting: Results = Results {},
+  // How often it was lately left out though its prerequisites had passed.
   excluded: F64 = 0.0,
 }
   claim @tally.passed >= 0 and @tally.failed >= 0 and @tally.skipped >= 0
@@ -59,17 +79,15 @@ pub fn History.add(edit self, status: Status, prerequisites_passed: Bool) {
   claim is_added(status, old self, self)
 
   match status {
-    :reported(:passed) => {
-      @tally.passed += 1
-      @passed += 1.0
-    }
-    :reported(:failed) => {
-      @tally.failed += 1
-      @failed += 1.0
-    }
-    :reported(:skipped) => {
-      @tally.skipped += 1
-      @skipped += 1.0
+    :reported(outcome) => {
+      match outcome {
+        :passed => @tally.passed += 1
+        :failed => @tally.failed += 1
+        :skipped => @tally.skipped += 1
+      }
+
+      @recent.add(outcome)
+      @lasting.add(outcome)
     }
     :left_out => {
       @tally.left_out += 1
@@ -84,17 +102,16 @@ pub fn History.add(edit self, status: Status, prerequisites_passed: Bool) {
 pub fn History.fade(edit self) {
   claim @tally == old @tally
 
-  @passed /= 2.0
-  @failed /= 2.0
-  @skipped /= 2.0
+  @recent = @recent.halved()
   @excluded /= 2.0
+  if @lasting.total() >= 2.0 * enough_results { @lasting = @lasting.halved() }
 }
 
 // The failures' share of the passes and failures, or none if there have been neither. Dividing by
 // all the records instead would make a check look safer just for being late in the order.
 pub fn History.failure_rate(self) -> F64? {
-  answers = @passed + @failed
-  if answers > 0.0 { @failed / answers } else { none }
+  answers = @recent.passed + @recent.failed
+  if answers > 0.0 { @recent.failed / answers } else { none }
 }
 
 // The odds to plan by. A check is taken to reject as often as its results leave plausible (Wilson's
@@ -102,24 +119,42 @@ pub fn History.failure_rate(self) -> F64? {
 // been tried, if it could be worth it, and isn't stuck at the back on a few early passes.
 pub fn History.hopeful_odds(self) -> Odds {
   // A reported skip isn't a pass, but it's work that didn't reject the record.
-  asked = @passed + @failed + @skipped
-  variance = if asked > 0.0 { @failed * (@passed + @skipped) / asked } else { 0.0 }
+  Results { passed, failed, skipped } = @recent
+  asked = @recent.total()
+  variance = if asked > 0.0 { failed * (passed + skipped) / asked } else { 0.0 }
   Odds {
     asked: (asked + 1.0) / (asked + @excluded + 1.0),
     // Rounding can take the bound just past 1.
-    rejects: min((@failed + 2.0 + 2.0 * (variance + 1.0).sqrt()) / (asked + 4.0), 1.0),
-    passes_otherwise: (@passed + 1.0) / (@passed + @skipped + 1.0),
+    rejects: min((failed + 2.0 + 2.0 * (variance + 1.0).sqrt()) / (asked + 4.0), 1.0),
+    passes_otherwise: (passed + 1.0) / (passed + skipped + 1.0),
   }
 }
 
 // The best guess at the chance that the check rejects a record that it's handed. It's a half until
 // there are results, and then they alone count, since any leaning would add up over many checks.
 pub fn History.likely_rejects(self) -> F64 {
-  asked = @passed + @failed + @skipped
-  if asked > 0.0 { @failed / asked } else { 0.5 }
+  results = @best_evidence()
+  if results.total() > 0.0 { results.failed / results.total() } else { 0.5 }
 }
 
 // The best guess at the chance that, if it doesn't reject the record, it passes and isn't skipped.
 pub fn History.likely_passes_otherwise(self) -> F64 {
-  if @skipped > 0.0 { @passed / (@passed + @skipped) } else { 1.0 }
+  Results { passed, skipped, .. } = @best_evidence()
+  if skipped > 0.0 { passed / (passed + skipped) } else { 1.0 }
+}
+
+// The lasting results, unless the recent ones show that the records have changed.
+fn History.best_evidence(self) -> Results {
+  (few, many) = (@recent.total(), @lasting.total())
+  has_changed = many > 0.0
+    and (is_unlikely(@recent.failed, few, @lasting.failed / many)
+      or is_unlikely(@recent.skipped, few, @lasting.skipped / many))
+
+  if has_changed { @recent } else { @lasting }
+}
+
+// Whether a count is more than two standard deviations, and one result, from what's expected.
+fn is_unlikely(count: F64, tries: F64, chance: F64) -> Bool {
+  expected = tries * chance
+  (count - expected).abs() > 2.0 * (expected * (1.0 - chance)).sqrt() + 1.0
 }

@@ -77,3 +77,25 @@ test "the likely odds are the results' shares, with a skip as work that didn't r
   history = history_of(skips + [:reported(:passed), :reported(:failed), :left_out, :unreached])
   expect history.likely_rejects() == 0.2 and history.likely_passes_otherwise() == 0.25
 }
+
+fn repeated(outcome: Outcome, count: Size) -> List<Status> {
+  List<Status>.filled(count, :reported(outcome))
+}
+
+test "the likely odds go by the older results too, until the recent ones rule those out" {
+  var history = history_of(repeated(:passed, 500) + repeated(:failed, 500))
+  for _ in 0..20 { history.fade() }
+  outcome = each(Outcome.passed, :failed, :skipped)
+  history.add(:reported(outcome), prerequisites_passed: true)
+  expect 0.49 < history.likely_rejects() < 0.51 and history.likely_passes_otherwise() > 0.99
+
+  for status in repeated(outcome, 10) { history.add(status, prerequisites_passed: true) }
+  expect (history.likely_rejects() - F64(Int(outcome is :failed))).abs() < 0.01
+  expect (history.likely_passes_otherwise() < 0.01) == (outcome is :skipped)
+}
+
+test "the older results fade too, while there are plenty of them" {
+  var history = history_of(repeated(:failed, 16_000))
+  for _ in 0..20 { history.fade() }
+  expect history.lasting == Results { failed: 2_000.0 }
+}
