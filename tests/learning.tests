@@ -93,3 +93,18 @@ test "the order is worked out again every reorder_every records, and more often 
 test "by default that's every 100 records, and results fade every 10,000" {
   expect Options {} == Options { half_life: 10_000, reorder_every: 100 }
 }
+
+test "a check keeps its failure rate through a long time in which it doesn't apply" {
+  set_time_limit(120s)
+  var checker = checker_costing([1], Options { half_life: 100 })
+  for record in 0..100 {
+    feed(edit checker, 1, [if record < 30 { 1.0 } else { 0.0 }])
+  }
+
+  for _ in 0..107_900 {
+    var run = checker.start(skipping: [:a])
+    expect run.next() is none and checker.finish(run) == :accepted
+  }
+
+  expect checker.failure_rate(:a) == 0.3
+}
