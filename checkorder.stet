@@ -204,7 +204,6 @@ spec fn Checker.has_learned(self, done: Progress, before: Checker<C, L>) -> Bool
       (now, then) = (@histories[check], before.histories[check])
       history.is_counted(status, then.tally, now.tally)
         and (status is :reported(:passed | :failed)
-          or @records % @options.half_life == 0
           or identical(now.failure_rate(), then.failure_rate()))
     }
 }

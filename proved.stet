@@ -77,10 +77,9 @@ pub fn judge(
       and now.left_out + now.unreached == then.left_out + then.unreached + Int(not is_reported)
   }
 
-  // One that's skipped or never handed out keeps its failure rate, unless it's time to fade.
+  // One that's skipped or never handed out keeps its failure rate.
   claim succeeds and every check in checks {
     (was_handed(check.name, result.tasks) and record.outcome(check.name) is not :skipped)
-      or checker.records % checker.options.half_life == 0
       or identical(checker.failure_rate(check.name), (old checker).failure_rate(check.name))
   }
 

@@ -100,7 +100,7 @@ pub fn History.add(edit self, status: Status, prerequisites_passed: Bool) {
 // Halves the weight of all that's been seen so far, so that the rate follows a change in the
 // records.
 pub fn History.fade(edit self) {
-  claim @tally == old @tally
+  claim @tally == old @tally and identical(@failure_rate(), (old self).failure_rate())
 
   @recent = @recent.halved()
   @excluded /= 2.0
