@@ -64,7 +64,7 @@ demo/main.stet is a longer program, with checks that don't always apply.
 | `run.report(check, outcome)` | Takes `:passed`, `:failed`, or `:skipped` if the check turned out not to apply. |
 | `checker.finish(run)` | Learns from the run, and returns `:accepted` or `:rejected(check)`. |
 | `checker.order()` | The current order. |
-| `checker.failure_rate(check)` | The check's recent failures as a share of its passes and failures, or none if it has neither. |
+| `checker.failure_rate(check)` | The check's recent failures as a share of its passes and failures, or none if it has never had either. |
 | `checker.tally(check)` | How often it has passed, failed, been skipped, been left out and not been reached. |
 | `checker.savings` | What was `spent`, an estimated `baseline` for the declared order, and their difference, `saved()`. |
 
@@ -97,7 +97,7 @@ proved.stet follows a record through `start`, `next`, `report` and `finish`. The
 - No check is handed out if you left it out, or before its prerequisites have passed, or twice, or after a failure.
 - No lookup is requested twice for a record. A check's lookups have all been requested by the time it's handed out, and a task asks for no others.
 - If you report on each task in turn, no call is refused, and `next` returns none in the end.
-- Each check's tally gains just the pass, failure or skip that you reported for it, and otherwise counts it as left out or not reached. One that's skipped, left out or not reached keeps its failure rate. That last proof leaves out each `half_life`th record, when the results fade.
+- Each check's tally gains just the pass, failure or skip that you reported for it, and otherwise counts it as left out or not reached. One that's skipped, left out or not reached keeps its failure rate.
 
 These are proved of the calls themselves (checkorder.stet and src/):
 - A `next`, `report` or `finish` that's out of turn is refused, and so is a `start` that names an unknown check. A refused call changes nothing, except that `finish` uses up its run.

@@ -43,6 +43,9 @@ pub type History {
   lasting: Results = Results {},
   // How often it was lately left out though its prerequisites had passed.
   excluded: F64 = 0.0,
+  // The failure rate as of its last pass or failure. Counts that have almost faded away can't give
+  // it.
+  rate: F64? = none,
 }
   claim @tally.passed >= 0 and @tally.failed >= 0 and @tally.skipped >= 0
   claim @tally.left_out >= 0 and @tally.unreached >= 0
@@ -88,6 +91,7 @@ pub fn History.add(edit self, status: Status, prerequisites_passed: Bool) {
 
       @recent.add(outcome)
       @lasting.add(outcome)
+      if outcome is not :skipped { @rate = @recent.failed / (@recent.passed + @recent.failed) }
     }
     :left_out => {
       @tally.left_out += 1
@@ -109,10 +113,7 @@ pub fn History.fade(edit self) {
 
 // The failures' share of the passes and failures, or none if there have been neither. Dividing by
 // all the records instead would make a check look safer just for being late in the order.
-pub fn History.failure_rate(self) -> F64? {
-  answers = @recent.passed + @recent.failed
-  if answers > 0.0 { @recent.failed / answers } else { none }
-}
+pub fn History.failure_rate(self) -> F64? { @rate }
 
 // The odds to plan by. A check is taken to reject as often as its results leave plausible (Wilson's
 // upper bound, at two standard deviations). So one that's seldom reached moves forward until it's

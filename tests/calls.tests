@@ -173,11 +173,7 @@ test "free and enormous costs, and a memory of one record, give finite figures" 
   judge(edit checker, :failed)
   for _ in 0..1_100 { judge(edit checker, outcome, skipping: [:credit]) }
   expect checker.order().size == 3 and checker.savings.saved().is_finite()
-  expect checker.failure_rate(:known) == match outcome {
-    :passed => some(0.0)
-    :failed => some(1.0)
-    :skipped => none
-  }
+  expect checker.failure_rate(:known) == if outcome is :passed { 0.0 } else { 1.0 }
 }
 
 test "a failure's message names what's wrong" {
