@@ -1,24 +1,42 @@
-// Times the slowest call for a thousand checks, and fails if that's far too slow.
+// Times the slowest call for a thousand checks, in each way that they can be tied together. It
+// fails if one is far too slow.
 
 import checkorder { Check, Checker, Lookup }
 import random
 
 const size = 1_000
-const records = 20
-const limit = 10s
+const records = 12
+const limit = 5s
 
-// Each check reads the one lookup, and applies to one record in fifty.
-fn slowest_call() -> Duration {
+type Ties = none_needed | chain | pairs | few_gates | two_stages | drawn
+
+fn Ties.prerequisites(self, name: Size, edit rng: random.Rng) -> List<Int> {
+  match self {
+    :none_needed => []
+    :chain => List.filled(min(name, 1), name - 1)
+    :pairs => List.filled(name % 2, name - 1)
+    :few_gates => if name < 20 { [] } else { [name % 20] }
+    :two_stages => if name < 300 { [] } else { List.filled_by(300, earlier => earlier) }
+    :drawn => List.filled_by(min(name, rng.below(3)), _ => rng.below(name))
+  }
+}
+
+// Each check reads one of the lookups, and is left out with the chance that's given.
+fn slowest_call(ties: Ties, lookup_count: Size, left_out: F64) -> Duration {
   var rng = random.new(1)
-  checks = List.filled_by(size, name => {
-    Check<Int, Int> { name, cost: rng.between(1, 30), lookups: [0] }
+  lookups = List.filled_by(lookup_count, name => Lookup { name, cost: 1_000 })
+  checks = List.filled_by(size, name => Check<Int, Int> {
+    name,
+    cost: rng.between(1, 30),
+    prerequisites: ties.prerequisites(name, edit rng),
+    lookups: [rng.below(lookup_count)],
   })
 
   start = Clock.monotonic()
-  var checker = Checker.new(checks, [Lookup { name: 0, cost: 1_000 }])
+  var checker = Checker.new(checks, lookups)
   var slowest = Clock.monotonic() - start
   while checker.records < records and slowest <= limit {
-    var run = checker.start(checker.order().filter(_ => rng.chance(0.98)))
+    var run = checker.start(checker.order().filter(_ => rng.chance(left_out)))
     while run.next() is some(task) {
       run.report(task.check, if rng.chance(0.001) { :failed } else { :passed })
     }
@@ -32,7 +50,16 @@ fn slowest_call() -> Duration {
 }
 
 fn main() -> u8 {
-  slowest = slowest_call()
-  Console.print("The slowest call took {slowest.ms()} ms.")
-  if slowest > limit { 1 } else { 0 }
+  var is_too_slow = false
+  for ties in Ties.all {
+    for lookup_count in [1, 20] {
+      for left_out in [0.0, 0.98] {
+        slowest = slowest_call(ties, lookup_count, left_out)
+        Console.print("{ties}, {lookup_count} lookups, {left_out} left out: {slowest.ms()} ms")
+        if slowest > limit { is_too_slow = true }
+      }
+    }
+  }
+
+  if is_too_slow { 1 } else { 0 }
 }
