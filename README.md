@@ -89,7 +89,7 @@ Both know that the checks behind a prerequisite apply to the same records. They 
 - **The rates are steady.** After they change, the baseline is out until each check has enough new results to show it. That takes a few half-lives, or for a small change or a very short half-life, a few thousand results.
 
 ### Speed
-The package's own work for a record, as bench/main.stet measures it, is about 2 µs with 10 checks, 60 µs with 100 and 3 ms with 1,000, whether or not checks are skipped. Most of that is reordering, which happens inside a `finish`, so with hundreds of checks raise `reorder_every`.
+The package's own work for a record, as bench/main.stet measures it, is about 2 µs with 10 checks, 60 µs with 100 and 3 ms with 1,000, whether or not checks are skipped. Most of that is reordering, which happens inside a `finish`, so with hundreds of checks raise `reorder_every`. With 1,000, one reordering takes up to about 0.6 s in the setups of bench/shapes.stet. List only a check's direct prerequisites, since 1,000 checks that each list all the earlier ones take half a minute to declare, and 5 s to reorder.
 
 ## What's proved
 proved.stet follows a record through `start`, `next`, `report` and `finish`. These are proved of it, by the names that you declared, for any checks and outcomes, and whatever the checker has learned:

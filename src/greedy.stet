@@ -11,6 +11,11 @@ import ./rules { Rules }
 // Once a lookup is this unlikely to be still unfetched, another reader hardly helps the rest.
 const negligible = 0.01
 
+// In one turn, a prerequisite or a lookup stops listing the checks that it helps once it has listed
+// this many. Bundles that share it are much alike, and with hundreds of checks that all help each
+// other, searching every one of those bundles would take minutes.
+const most_listed = 4_000
+
 type Problem {
   rules: read Rules,
   odds: [Odds],
@@ -23,6 +28,13 @@ type Problem {
   claim @readers.size == @rules.lookup_costs.size
   claim every checks in @dependents { @rules.has_all(checks) }
   claim every checks in @readers { @rules.has_all(checks) }
+
+// How many checks have been listed in this turn, from each of the problem's lists.
+type Listed { dependents: List<Int>, readers: List<Int> }
+
+spec fn Listed.fits(self, rules: Rules) -> Bool {
+  @dependents.size == rules.checks.size and @readers.size == rules.lookup_costs.size
+}
 
 // The start of an order, or a trial of how it might go on.
 type Draft { forecast: Forecast, is_placed: List<Bool>, added: List<Size> = [] }
@@ -100,9 +112,14 @@ fn Draft.best_next(self, problem: Problem, waiting: [Size]) -> Size {
   var best = waiting.min_by(check => @next_price(problem, check)) else never
   var best_price = @next_price(problem, best)
   var trial = Draft { forecast: @forecast.from_here(), is_placed: @is_placed }
+  var listed = Listed {
+    dependents: List.filled(problem.dependents.size, 0),
+    readers: List.filled(problem.readers.size, 0),
+  }
+
   for check in waiting {
     if problem.lowest_price(check) >= best_price { break }
-    price = trial.bundle_price(problem, check, best_price)
+    price = trial.bundle_price(problem, check, best_price, edit listed)
     trial.take_back(problem.rules, self)
     if price < best_price { (best, best_price) = (check, price) }
   }
@@ -113,14 +130,20 @@ fn Draft.best_next(self, problem: Problem, waiting: [Size]) -> Size {
 // Places a check's bundle in a trial. A bargain is a check whose price is below both the bundle's
 // so far and the one to beat. Only those that the bundle has helped can be, as the rest cost what
 // they would by themselves.
-fn Draft.bundle_price(edit self, problem: Problem, check: Size, to_beat: F64) -> F64 {
-  proved require @fits(problem.rules) and check < problem.odds.size
+fn Draft.bundle_price(
+  edit self,
+  problem: Problem,
+  check: Size,
+  to_beat: F64,
+  edit listed: Listed,
+) -> F64 {
+  proved require @fits(problem.rules) and listed.fits(problem.rules) and check < problem.odds.size
 
-  claim @fits(problem.rules)
+  claim @fits(problem.rules) and listed.fits(problem.rules)
 
   var helped = List<Size>()
   for needed in @with_prerequisites(problem.rules, check) {
-    @add_helped(problem, needed, edit helped)
+    @add_helped(problem, needed, edit helped, edit listed)
     @place(problem, needed)
 
     // Even if it went on to reject every record that the check applies to, it would be too dear.
@@ -130,11 +153,11 @@ fn Draft.bundle_price(edit self, problem: Problem, check: Size, to_beat: F64) ->
 
   while helped.pop() is some(other) {
     decreases (@is_placed.count(is_placed => not is_placed), helped.size)
-    invariant @fits(problem.rules) and problem.rules.has_all(helped)
+    invariant @fits(problem.rules) and listed.fits(problem.rules) and problem.rules.has_all(helped)
 
     limit = min(@forecast.price(), to_beat)
     if problem.lowest_price(other) < limit and @next_price(problem, other) < limit {
-      @add_helped(problem, other, edit helped)
+      @add_helped(problem, other, edit helped, edit listed)
       @place(problem, other)
     }
   }
@@ -143,15 +166,28 @@ fn Draft.bundle_price(edit self, problem: Problem, check: Size, to_beat: F64) ->
 }
 
 // Lists the checks that placing this one would make cheaper, or bring nearer to being ready.
-fn Draft.add_helped(self, problem: Problem, check: Size, edit helped: List<Size>) {
+fn Draft.add_helped(
+  self,
+  problem: Problem,
+  check: Size,
+  edit helped: List<Size>,
+  edit listed: Listed,
+) {
   proved require @fits(problem.rules) and check < problem.odds.size
-  proved require problem.rules.has_all(helped)
+  proved require problem.rules.has_all(helped) and listed.fits(problem.rules)
 
-  claim problem.rules.has_all(helped)
+  claim problem.rules.has_all(helped) and listed.fits(problem.rules)
 
-  helped.extend(problem.dependents[check])
+  if listed.dependents[check] < most_listed {
+    listed.dependents[check] += problem.dependents[check].size
+    helped.extend(problem.dependents[check])
+  }
+
   for lookup in problem.rules.checks[check].lookups {
-    if @forecast.unfetched(lookup, check) > negligible { helped.extend(problem.readers[lookup]) }
+    if listed.readers[lookup] < most_listed and @forecast.unfetched(lookup, check) > negligible {
+      listed.readers[lookup] += problem.readers[lookup].size
+      helped.extend(problem.readers[lookup])
+    }
   }
 }
 
