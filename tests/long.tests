@@ -23,3 +23,41 @@ test "a costly check doesn't go ahead of fifty fields that share a lookup" {
   var rng = random.new(1)
   expect setup.spent_ratio(edit rng) < 1.02
 }
+
+// Dozens of weak checks share one cost, a lookup or a prerequisite, that's only worth paying for
+// all of them. Each is behind some cheap checks of its own. A rival is worth less than all of them
+// together, and more than a few, and is declared before or after them.
+fn hidden_bargains(edit rng: random.Rng) -> Setup {
+  var setup = Setup { checks: [], lookups: [Lookup { name: 0, cost: 1_000 }], rates: [] }
+  is_lookup = rng.chance(0.5)
+  setup.add(if is_lookup { 1 } else { 1_000 }, Rates { skipped: 0.5 * F64(rng.below(2)) })
+  (rival_cost, is_rival_first) = (rng.between(1_800, 3_000), rng.chance(0.25))
+  if is_rival_first { setup.add(rival_cost, Rates { failed: 0.5 }) }
+
+  count = rng.between(30, 60)
+  for _ in 0..count {
+    setup.add(rng.between(5, 10), Rates {}, prerequisites: [0])
+    if rng.chance(0.3) {
+      setup.add(1, Rates {}, prerequisites: [setup.checks.size - 1])
+    }
+
+    lookups = List.filled(Int(is_lookup), 0)
+    setup.add(1, Rates { failed: 1.5 / F64(count) }, [setup.checks.size - 1], lookups)
+  }
+
+  if not is_rival_first { setup.add(rival_cost, Rates { failed: 0.5 }) }
+  setup
+}
+
+// The 2% is for trying the checks out.
+test "a long order costs no more than the declared one" {
+  set_time_limit(120s)
+  var rng = random.new(each(0..12))
+  setup = if each(true, false) {
+    hidden_bargains(edit rng)
+  } else {
+    model.often_skipped(edit rng, rng.between(11, 60))
+  }
+
+  expect setup.spent_ratio(edit rng) < 1.02
+}
