@@ -201,6 +201,15 @@ internal fn Forecast.add(edit self, rules: Rules, check: Size, odds: Odds) {
   }
 }
 
+// What these checks would cost if they came next, for a record that gets this far.
+internal fn Forecast.cost_of(self, rules: Rules, checks: [Size], odds: [Odds]) -> F64 {
+  proved require @fits(rules) and rules.has_all(checks) and odds.size == rules.checks.size
+
+  var forecast = @from_here()
+  for check in checks { forecast.add(rules, check, odds[check]) }
+  forecast.cost
+}
+
 fn Forecast.follow(edit self, lookup: Size, reader: Reader) {
   proved require lookup < @readers.size and reader.check < @gates.size
 

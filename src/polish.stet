@@ -33,8 +33,7 @@ internal fn improve(edit checks: [Size], rules: Rules, odds: [Odds], width: Widt
 
     // Only the first window is exact. A later one doesn't see that its members share earlier gates.
     is_better = start == 0
-      or cost_after(before, proposed, rules, odds)
-        < cost_after(before, checks[start..end], rules, odds)
+      or before.cost_of(rules, proposed, odds) < before.cost_of(rules, checks[start..end], odds)
 
     if is_better { rearrange(edit checks, start, proposed, rules) }
     if end == checks.size { return }
@@ -62,14 +61,6 @@ spec fn is_arrangement(checks: [Size], window: [Size], rules: Rules) -> Bool {
     and checks.size == window.size
     and (every check in checks { window.has(check) })
     and every check in window { checks.has(check) }
-}
-
-fn cost_after(before: Forecast, window: [Size], rules: Rules, odds: [Odds]) -> F64 {
-  proved require before.fits(rules) and rules.has_all(window) and odds.size == rules.checks.size
-
-  var forecast = before.from_here()
-  for check in window { forecast.add(rules, check, odds[check]) }
-  forecast.cost
 }
 
 fn members_of(window: [Size], rules: Rules, odds: [Odds], before: Forecast) -> List<Member> {
