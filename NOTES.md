@@ -1,7 +1,10 @@
 # Notes
 
 ## Open questions
-- **Which rates are the ones "that have been learned", in rule 10?** Here they're the estimates that README.md describes, which take a check to fail as often as its results leave plausible. That's a little above its `failure_rate`, so of two orders that are nearly tied, the one that's cheaper at the bare rates can lose. Going by the bare rates would leave a check stuck at the back after a few early passes.
+- **Which rates are the ones "that have been learned", in rule 10?** Here they're the estimates that README.md describes, which take a check to fail as often as its results leave plausible. That's a little above its `failure_rate`, so of two orders that are nearly tied, the one that's cheaper at the bare rates can lose. Going by the bare rates would leave a check stuck at the back after a few early passes. In the worst setup tried, this cost 0.2% with the default half-life, and 52% with one of 100.
+- **Is the order good enough with more than ten checks?** It's normally within a few percent of the cheapest, but setups of 11 and of 101 checks are known where it's about 75% dearer. A wider search would find more of those, and make every reordering slower.
+- **Should the savings allow for checks that fail together?** They don't, and with two that always did, the baseline was ten times the real cost. Measuring it would mean running some records in the declared order, which costs real work.
+- **Should the order learn which checks are left out together?** It takes them to be independent unless they have a prerequisite in common, which made one order of nine checks 9% dearer than the declared one. The alternative is to remember the sets that are left out.
 
 ## Rules that must always hold
 1. A record is accepted only after every check that applies to it has passed.
@@ -23,6 +26,7 @@
 - A check that doesn't apply is tallied as not reached if the record was rejected before its turn.
 - A run keeps the order that it started with. Before there are any results, cheap checks go first.
 - A task's lookups come in the order that its check lists them, and one that's listed twice counts once.
+- A check's failure rate stays as it is until the check next passes or fails, however long that takes.
 - If several checks would fail, which of them a rejection names depends on the order.
 - If the declarations have several cycles, the error names just one of them.
 - A record to which no check applies is accepted.

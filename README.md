@@ -75,16 +75,16 @@ A call that's out of turn, or that names an unknown check, fails with a `Misuse`
 - **If a lookup or a check breaks,** retry it yourself or drop the run. Don't report it as skipped, which could let the record through. Nothing is learned from a dropped run.
 
 ## How the order is chosen
-A check that few records reach is judged only on those records, and is taken to fail as often as they leave plausible. So it gets moved forward and tried if it could be worth it. Old results fade, by half every `half_life` records (10,000), and the order is worked out again at least every `reorder_every` records (100). Both are `Options`.
+A check that few records reach is judged only on those records, and is taken to fail as often as they leave plausible. So it gets moved forward and tried if it could be worth it. Old results fade, by half every `half_life` records (10,000), and the order is worked out again at least every `reorder_every` records (100). Both are `Options`. A short half-life means more trying out, which in the worst setup tried cost 0.2% at the default, 3% at 1,000 and 52% at 100.
 
-With up to ten checks, the order is the cheapest one for those estimates, however often a prerequisite is skipped. With more it's a heuristic's, which in 2,600 random trials of 12 to 20 checks averaged within 0.1% of the cheapest, and was about 4% dearer at worst. That isn't a bound. Where readers of a lookup share a prerequisite that's often skipped, the heuristic can misjudge them, and a search for bad cases found orders of 11 checks that were 20% dearer than the cheapest.
+With up to ten checks, the order is the cheapest one for those estimates, however often a prerequisite is skipped. With more it's a heuristic's, which in 2,600 random trials of 12 to 20 checks averaged within 0.1% of the cheapest, and was about 4% dearer at worst. That isn't a bound. A search for bad cases found orders of 11 checks that were 75% dearer than the cheapest, and about as much can be lost where dozens of checks share a lookup and each has a prerequisite of its own. So declare a long list in the best order that you know. Where that's clearly cheaper than the heuristic's, the package starts from yours instead.
 
 The savings are measured against the declared order, which would also have stopped at the first failure and shared its lookups. An accepted record costs the same in any order. A rejected one is replayed in the declared order, with outcomes drawn from their history for the checks that it never reached. For that, a check's results don't fade below a weight of 2,000, unless its recent ones show that the records have changed. The draws are seeded, so the same calls always give the same figures.
 
 ### What the order and the savings assume
 Both know that the checks behind a prerequisite apply to the same records. They assume the following, and no verdict depends on any of it.
-- **Each check's own outcome (passed, failed or skipped) is independent of the others',** and of which checks you leave out. If your checks tend to fail together, or to be reported as skipped together, the order may not be the best and the baseline may be too high or too low.
-- **The order takes the checks that you leave out with `skipping` to be left out independently of each other,** except that those behind a prerequisite go with it. So if several checks apply to the same records, give them a prerequisite in common, which can cost 0, and leave out that. The baseline doesn't assume this, since it uses what you left out of each record.
+- **Each check's own outcome (passed, failed or skipped) is independent of the others',** and of which checks you leave out. If your checks tend to fail together, or to be reported as skipped together, the order may not be the best and the baseline may be far too high or too low. With two checks that always failed together, it was ten times the real cost.
+- **The order takes the checks that you leave out with `skipping` to be left out independently of each other,** except that those behind a prerequisite go with it. So if several checks apply to the same records, give them a prerequisite in common, which can cost 0, and leave out that. Without one, an order of nine checks was 9% dearer than the declared one. The baseline doesn't assume this, since it uses what you left out of each record.
 - **Each check has been reached often,** which means about a thousand times. The baseline is then normally within 3% of what the declared order would have cost, for any number of checks and any prerequisites. It's still an estimate from a sample, and needs more records if much of the cost comes from something rare. With checks that had been reached only a few dozen times, it was up to 11% out.
 - **The rates are steady.** After they change, the baseline is out until each check has enough new results to show it. That takes a few half-lives, or for a small change or a very short half-life, a few thousand results.
 
@@ -107,8 +107,9 @@ These are proved of the calls themselves (checkorder.stet and src/):
 The proofs assume that memory doesn't run out, and that Stet's libraries do what they say. Those about names are checked for Text, and the calls' own claims for Int and the demo's variants too. If your own claims rely on the package, your build proves the package's for your types.
 
 **Only tested:**
-- How cheap the order is. Up to ten checks, it's compared with the cheapest of all at the learned estimates. Longer orders are held to limits on drawn checks, and no limit holds for all of them.
+- How cheap the order is. Up to ten checks, it's compared with the cheapest of all at the learned estimates. On drawn checks, longer orders are held to limits and to the declared order's cost, but no limit holds for all of them.
 - The failure rates' values, their fading, and how often the order is worked out again.
-- The savings, which are compared with what the declared order really costs on simulated records, with prerequisites that are often skipped.
+- The savings, which are compared with what the declared order really costs on simulated records, with prerequisites that are often skipped, and with short and long half-lives.
+- That no call takes more than a few seconds with 1,000 checks, in the setups of bench/shapes.stet.
 - That `Checker.new` accepts every valid declaration, which error a refusal gives, that a run follows `order()`, and whether a check that wasn't handed out counts as left out or as not reached.
 - That `Checker.new` and `finish` return, and that the same calls give the same figures. Neither can use a clock or any other port.
