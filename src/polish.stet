@@ -143,6 +143,7 @@ fn arrange(window: [Size], rules: Rules, turn_costs: [List<F64>], rest_cost: [F6
       at < window.size and every earlier in 0..place { waiting[earlier] < at }
     }
 
+    // What has been placed is a valid start, made of the window's checks.
     invariant rules.allows(checks) and every check in checks { window.has(check) }
     invariant every at, check in window { checks.has(check) != waiting.has(at) }
     invariant every check in checks {
