@@ -1,10 +1,8 @@
 # Notes
 
 ## Open questions
-- **Which rates are the ones "that have been learned", in rule 10?** Here they're the estimates that README.md describes, which take a check to fail as often as its results leave plausible. That's a little above its `failure_rate`, so of two orders that are nearly tied, the one that's cheaper at the bare rates can lose. Going by the bare rates would leave a check stuck at the back after a few early passes. In the worst setup tried, this cost 0.2% with the default half-life, and 52% with one of 100.
-- **Is the order good enough with more than ten checks?** It's normally within a few percent of the cheapest, but setups of 11 and of 101 checks are known where it's about 75% dearer. A wider search would find more of those, and make every reordering slower.
-- **Should the savings allow for checks that fail together?** They don't, and with two that always did, the baseline was ten times the real cost. Measuring it would mean running some records in the declared order, which costs real work.
-- **Should the order learn which checks are left out together?** It takes them to be independent unless they have a prerequisite in common, which made one order of nine checks 9% dearer than the declared one. The alternative is to remember the sets that are left out.
+- **Is it all right that a save or a pool of more than 2^62 records is refused?** The ticket gives no limit. But a text with 2^63 - 1 records would make the next `finish` panic, against rule 14, and pooling a save with itself some 60 times makes one. A checker would need 146 years at a billion records a second.
+- **What does "side by side" mean for workers that finished different numbers of records?** Here they all began and ended together, each at its own steady pace. A save has no times in it, so a worker that stopped early counts as a slow one.
 
 ## Rules that must always hold
 1. A record is accepted only after every check that applies to it has passed.
@@ -15,9 +13,13 @@
 6. Once a check has failed, I'm asked for no more work on that record.
 7. A check whose prerequisite is skipped or left out doesn't apply.
 8. The work saved is measured against the declared order, which also stops at the first failure and shares its lookups.
-9. When my checks' outcomes are independent and each has been reached often, the baseline is close to what my declared order would really have cost (within 3%), however often a prerequisite is skipped.
-10. With up to ten such checks, no other valid order is cheaper for the rates that have been learned.
+9. When my checks' outcomes are independent, their rates are steady and each has been reached often, the baseline is close to what my declared order would really have cost (within 3%), however often a prerequisite is skipped.
+10. With up to ten such checks, no other valid order is cheaper for the rates that have been learned, which are the estimates that README.md describes.
 11. The same calls give the same figures every time.
+12. A checker restored with the same declarations and options gives every answer that the saved one would have.
+13. Pooling counts each record exactly once.
+14. No saved text, whatever it holds, changes which records are accepted, or gets me a check before its prerequisites, or a lookup twice.
+15. Later versions of the package still read what this one saves.
 
 ## Other rules
 - The baseline for the savings is the declared order, with each prerequisite moved up to just before the first check that needs it. The savings are negative if that order would have done better.
@@ -31,4 +33,8 @@
 - If the declarations have several cycles, the error names just one of them.
 - A record to which no check applies is accepted.
 - A run can be finished by any checker with the same declarations. `finish` uses up the run even if it fails.
-- What's been learned is kept in memory only.
+- Two sets of declarations are the same if they differ only in that one lists a prerequisite where the other has it moved up to. For a save, names count by their text.
+- A check that's dropped in one release and declared again in a later one is new, if the save between them was made without it.
+- A pool fades by the half-life that it's given, whatever the workers' own were.
+- A pool compares all of a worker's tallies with the start's, even those of checks that it doesn't declare. For a check that the start doesn't have, the start's records count as not reached.
+- If several things are wrong, the error is for the declarations, or else the start, or else the first such worker in my list.
