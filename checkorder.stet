@@ -12,11 +12,13 @@ import ./src/history { History }
 import ./src/order { Order }
 import ./src/plan { choose_order }
 import ./src/progress { Progress }
+import ./src/saves { Learned, Release, Save }
 import ./src/savings
 
 pub type Check<C: Owned, L: Owned> = catalog.Check<C, L>
 pub type Lookup<L: Owned> = catalog.Lookup<L>
 pub type BadDeclaration = catalog.BadDeclaration
+pub type BadSave = saves.BadSave
 pub type Outcome = progress.Outcome
 pub type Tally = history.Tally
 pub type Savings = savings.Savings
@@ -30,6 +32,9 @@ pub data Options {
   // at first, while each record tells more.
   reorder_every: Records = 100,
 }
+
+// How many more records an order lasts, if it's worked out after this many.
+fn Options.reorder_gap(self, records: Int) -> Int { min(1 + records / 4, @reorder_every) }
 
 // Fetch these lookups, and then run the check. It may also read those that earlier tasks fetched.
 pub data Task<C: Owned, L: Owned> { check: C, lookups: List<L> }
@@ -93,6 +98,79 @@ pub fn Checker.new(
   histories = List.filled(checks.size, History.new())
   current_order = choose_order(catalog.rules, histories)
   Checker { catalog: Frozen.of(catalog), options, current_order, histories }
+}
+
+// Returns all that's been learned, as one line of ASCII text. Open runs aren't part of it.
+pub fn Checker.save(self) -> Text fails BadSave uses nothing {
+  release = release_of(@catalog, @options)
+  Save {
+    learned: Learned.new(@records, @savings, release.checks, @histories),
+    release,
+    order: @current_order.checks,
+    records_until_reorder: @records_until_reorder,
+  }.text()
+}
+
+// Carries on from a save. If the declarations or options differ from the saved checker's, the
+// checks are matched by their names as text, and the order is worked out again.
+pub fn Checker.restore(
+  saved: Str,
+  checks: [Check<C, L>],
+  lookups: [Lookup<L>] = [],
+  options: Options = Options {},
+) -> Checker<C, L> fails BadDeclaration | BadSave uses nothing {
+  catalog = Catalog.new(checks, lookups)
+  release = release_of(catalog, options)
+  save = Save.parse(saved)
+  Learned { records, savings, .. } = save.learned
+  histories = release.checks.map(name => save.learned.history_of(name))
+  if save.release == release
+      and 1 <= save.records_until_reorder <= options.reorder_every
+      and Order.checked(catalog.rules, save.order) is some(order) {
+    return Checker {
+      catalog: Frozen.of(catalog),
+      options,
+      current_order: Frozen.of(order),
+      histories,
+      records,
+      savings,
+      records_until_reorder: save.records_until_reorder,
+    }
+  }
+
+  Checker.reordered(catalog, options, histories, records, savings)
+}
+
+fn Checker.reordered(
+  take catalog: Catalog<C, L>,
+  options: Options,
+  take histories: List<History>,
+  records: Int,
+  savings: Savings,
+) -> Checker<C, L> {
+  Checker {
+    current_order: choose_order(catalog.rules, histories),
+    catalog: Frozen.of(catalog),
+    options,
+    histories,
+    records,
+    savings,
+    records_until_reorder: options.reorder_gap(records),
+  }
+}
+
+fn release_of<C: Key + Copy + Owned + Shown, L: Key + Copy + Owned + Shown>(
+  catalog: Catalog<C, L>,
+  options: Options,
+) -> Release {
+  Release {
+    checks: saves.texts_of(catalog.check_names),
+    lookups: catalog.lookup_names.map(name => "{name}"),
+    rules: catalog.rules.checks,
+    lookup_costs: catalog.rules.lookup_costs,
+    half_life: options.half_life,
+    reorder_every: options.reorder_every,
+  }
 }
 
 // The order that the next record's checks will be handed out in.
@@ -239,7 +317,7 @@ fn Checker.learn(edit self, done: Progress) {
   @records_until_reorder -= 1
   if @records_until_reorder == 0 {
     @current_order = choose_order(@catalog.rules, @histories)
-    @records_until_reorder = min(1 + @records / 4, @options.reorder_every)
+    @records_until_reorder = @options.reorder_gap(@records)
   }
 }
 

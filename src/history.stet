@@ -1,5 +1,6 @@
 // What's been seen of one check, and the chances that follow from it.
 
+import bytes { Bytes }
 import ./forecast { Odds }
 import ./progress { Outcome, Status }
 
@@ -20,7 +21,7 @@ pub data Tally {
 }
 
 // Counts of what was reported, which can fade.
-type Results { passed: F64 = 0.0, failed: F64 = 0.0, skipped: F64 = 0.0 }
+data Results { passed: F64 = 0.0, failed: F64 = 0.0, skipped: F64 = 0.0 }
 
 fn Results.total(self) -> F64 { @passed + @failed + @skipped }
 
@@ -50,10 +51,25 @@ pub type History {
   claim @tally.passed >= 0 and @tally.failed >= 0 and @tally.skipped >= 0
   claim @tally.left_out >= 0 and @tally.unreached >= 0
 
+pub History is Bytes
+
 pub fn History.new() -> History { History {} }
+
+// Adds records that were finished while the check wasn't declared.
+internal fn History.with_unreached(self, records: Int) -> History {
+  History { ..self, tally: Tally { ..@tally, unreached: @tally.unreached + records } }
+}
 
 pub spec fn records_in(tally: Tally) -> Int {
   tally.passed + tally.failed + tally.skipped + tally.left_out + tally.unreached
+}
+
+// The same sum, for a contract.
+pub fn History.has_records(self, records: Int) -> Bool {
+  claim result == (records_in(@tally) == records)
+
+  Tally { passed, failed, skipped, left_out, unreached } = @tally
+  i128(passed) + failed + skipped + left_out + unreached == records
 }
 
 // There's one more record, in the count for its status.

@@ -36,3 +36,16 @@ internal fn Order.new(take rules: Frozen<Rules>, take checks: List<Size>) -> Ord
   // allow(slow-guard): the test is a second line of defense, and costs far less than the search.
   Order { rules, checks, places }
 }
+
+// Returns none unless the checks are in a valid order.
+pub fn Order.checked(take rules: Frozen<Rules>, take checks: List<Size>) -> Order? {
+  if checks.size != rules.checks.size or checks.any(check => check >= checks.size) { return none }
+  var places = List<Size>.filled(checks.size, 0)
+  for place, check in checks { places[check] = place }
+  for check, rule in rules.checks {
+    if checks[places[check]] != check { return none }
+    if rule.prerequisites.any(each => places[each] >= places[check]) { return none }
+  }
+
+  Order.new(rules, checks)
+}

@@ -1,5 +1,6 @@
 // Estimates how much work was saved, against running the checks in their declared order.
 
+import bytes { Bytes }
 import random
 import ./history { History }
 import ./progress { Progress }
@@ -12,6 +13,8 @@ pub type Savings {
   // failure and shared its lookups.
   pub readonly baseline: F64 = 0.0,
 }
+
+pub Savings is Bytes
 
 // It's negative if the declared order would have done better.
 pub fn Savings.saved(self) -> F64 { @baseline - @spent }

@@ -18,7 +18,7 @@ pub data Rates { left_out: F64 = 0.0, skipped: F64 = 0.0, failed: F64 = 0.0 }
 // What each check would report, were it run.
 pub data Record { outcomes: List<Outcome>, skipping: List<Int> = [] }
 
-fn random_setup(edit rng: random.Rng, size: Size, is_shuffled: Bool) -> Setup {
+pub fn random_setup(edit rng: random.Rng, size: Size, is_shuffled: Bool) -> Setup {
   var names = List.filled_by(size, i => i)
   if is_shuffled { rng.shuffle(edit names) }
   lookups = List.filled_by(3, name => Lookup { name, cost: rng.below(200) })

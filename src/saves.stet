@@ -1,0 +1,96 @@
+// What a save holds. It knows each name only by its text.
+
+import bytes { Bytes }
+import ./envelope
+import ./history { History }
+import ./rules { Cost, Rule }
+import ./savings { Savings }
+
+// It's half of what can be counted, so no text leaves a checker without room for more records.
+pub const most_records = 1 << 62
+
+// Why saving or restoring was refused.
+pub type BadSave =
+  // Two of the declared checks' names have this text.
+  | same_name(Text)
+  | not_a_save
+  // It's been cut short or changed.
+  | damaged
+  | too_many_records
+
+BadSave is Shown {
+  fn text(self) -> Text {
+    match self {
+      :same_name(name) => "two checks' names have the text {name}"
+      :not_a_save => "the saved text isn't a save that this package can read"
+      :damaged => "the saved text has been cut short or changed"
+      :too_many_records => "there are more than 2^62 records"
+    }
+  }
+}
+
+// A checker's declarations and options. They're only saved to tell whether they've changed.
+pub data Release {
+  checks: List<Text>,
+  lookups: List<Text>,
+  rules: List<Rule>,
+  lookup_costs: List<Cost>,
+  half_life: Int,
+  reorder_every: Int,
+}
+
+// What carries over to any release.
+pub type Learned {
+  pub readonly records: Int,
+  pub readonly savings: Savings,
+  pub readonly histories: Map<Text, History>,
+}
+  claim @records >= 0
+  claim every _, each in @histories { history.records_in(each.tally) == @records }
+
+pub Learned is Bytes
+
+// Nothing is known of the order that's read from a text, since anyone can work out a checksum.
+pub data Save is Bytes {
+  learned: Learned,
+  release: Release,
+  order: List<Size>,
+  records_until_reorder: Int,
+}
+
+pub fn Learned.new(records: Int, savings: Savings, names: [Text], histories: [History]) -> Learned {
+  require names.size == histories.size and records >= 0
+  require every each in histories { each.has_records(records) }
+
+  var by_name = Map<Text, History>()
+  for check, name in names { by_name[name] = histories[check] }
+  Learned { records, savings, histories: by_name }
+}
+
+// A check that wasn't declared was never reached.
+pub fn Learned.history_of(self, name: Text) -> History {
+  @histories.get(name) else History.new().with_unreached(@records)
+}
+
+pub fn texts_of<Name: Shown>(names: [Name]) -> List<Text> fails BadSave {
+  texts = names.map(name => "{name}")
+  var seen = Set<Text>()
+  for text in texts {
+    if seen.has(text) { fail BadSave.same_name(text) }
+    seen.add(text)
+  }
+
+  texts
+}
+
+pub fn Save.text(self) -> Text { envelope.seal(bytes.encode(self)) }
+
+pub fn Save.parse(text: Str) -> Save fails BadSave {
+  contents = envelope.open(text) catch flaw {
+    fail if flaw is :foreign { BadSave.not_a_save } else { BadSave.damaged }
+  }
+
+  save = bytes.try_decode<Save>(contents) else fail BadSave.not_a_save
+  if save.learned.records > most_records { fail BadSave.too_many_records }
+  save
+}

@@ -1,0 +1,62 @@
+// The ticket's two releases and its saves, for the tests of restoring and pooling.
+
+import checkorder { Check, Checker, Lookup, Options, Outcome, Tally }
+
+pub type Shop = Checker<Text, Text>
+
+pub data Release {
+  checks: List<Check<Text, Text>>,
+  lookups: List<Lookup<Text>> = [],
+  options: Options = Options {},
+}
+
+pub fn first(form: Text = "form", known: Text = "known", credit: Text = "credit") -> Release {
+  Release {
+    checks: [
+      Check { name: form, cost: 1 },
+      Check { name: known, cost: 2, prerequisites: [form], lookups: ["account"] },
+      Check { name: credit, cost: 3, prerequisites: [known], lookups: ["account"] },
+    ],
+    lookups: [Lookup { name: "account", cost: 50 }],
+  }
+}
+
+pub fn second() -> Release {
+  Release {
+    checks: [Check<Text, Text> { name: "stock", cost: 4 }] + first().checks[..2],
+    lookups: [Lookup { name: "account", cost: 500 }],
+  }
+}
+
+pub fn Release.fresh(self) -> Shop { Checker.new(@checks, @lookups, @options) }
+
+pub fn Release.restore(self, saved: Str) -> Shop {
+  Checker.restore(saved, @checks, @lookups, @options)
+}
+
+// Finishes records on which every check passes, but for the one that's named.
+pub fn feed(edit shop: Shop, records: Int, check: Text? = none, outcome: Outcome = :failed) {
+  for _ in 0..records {
+    var run = shop.start()
+    while run.next() is some(task) {
+      run.report(task.check, if task.check == check { outcome } else { :passed })
+    }
+
+    _ = shop.finish(run)
+  }
+}
+
+pub fn save_s(release: Release = first()) -> Text {
+  var shop = release.fresh()
+  feed(edit shop, 5)
+  feed(edit shop, 2, release.checks[0].name)
+  feed(edit shop, 1, release.checks[1].name)
+  feed(edit shop, 1, release.checks[2].name)
+  feed(edit shop, 1, release.checks[2].name, :skipped)
+  shop.save()
+}
+
+pub fn counts(shop: Shop, check: Text) -> [Int; 5] {
+  Tally { passed, failed, skipped, left_out, unreached } = shop.tally(check)
+  [passed, failed, skipped, left_out, unreached]
+}
