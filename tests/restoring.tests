@@ -1,6 +1,6 @@
 // Saving a checker, and restoring it.
 
-import checkorder { BadSave, Check, Checker, Lookup, Options, Task, Verdict }
+import checkorder { BadDeclaration, BadSave, Check, Checker, Lookup, Options, Task, Verdict }
 import random
 import ./model { Record }
 import ./releases { Release, counts, feed, first, save_s, second }
@@ -67,4 +67,104 @@ test "a save's length hardly goes by the number of records" {
   short = shop.save().size
   for check in ["form", "known", "credit"] { feed(edit shop, 30_000, check) }
   expect F64(shop.save().size) < 1.2 * F64(short)
+}
+
+test "after a release, the checks that are still declared keep their results" {
+  var shop = second().restore(save_s())
+  expect shop.records == 10 and shop.savings.spent == 447.0 and shop.savings.baseline == 447.0
+  expect counts(shop, "form") == [8, 2, 0, 0, 0] and shop.failure_rate("form") == 1.0 / 5.0
+  expect counts(shop, "known") == [7, 1, 0, 0, 2] and shop.failure_rate("known") == 1.0 / 8.0
+  expect counts(shop, "stock") == [0, 0, 0, 0, 10] and shop.failure_rate("stock") is none
+  expect shop.tally("credit") fails :unknown_check("credit")
+  feed(edit shop, 1)
+  expect shop.records == 11 and shop.savings.spent == 954.0
+
+  // It has been forgotten.
+  expect counts(first().restore(shop.save()), "credit") == [0, 0, 0, 0, 11]
+}
+
+fn pair(b: Check<Text, Text> = Check { name: "b", cost: 1 }) -> Release {
+  Release { checks: [Check { name: "a", cost: 1 }, b] }
+}
+
+test "after a release, the order is worked out again at once" {
+  var shop = pair().fresh()
+  feed(edit shop, 100, "b")
+  expect shop.order() == ["b", "a"] and pair().restore(shop.save()).order() == ["b", "a"]
+  b = each(
+    Check<Text, Text> { name: "b", cost: 1, prerequisites: ["a"] },
+    Check<Text, Text> { name: "b", cost: 1_000_000 },
+  )
+
+  expect pair(b).restore(shop.save()).order() == ["a", "b"]
+}
+
+test "an order that's out of date is kept, unless any declaration or option has changed" {
+  same = Release { ..pair(), lookups: [Lookup { name: "unread", cost: 1 }] }
+  var shop = same.fresh()
+  feed(edit shop, 100, "a")
+  feed(edit shop, 1_000)
+  while pair().restore(shop.save()).order() == shop.order() { feed(edit shop, 1, "b") }
+  expect same.restore(shop.save()).order() == ["a", "b"]
+  changed = each(
+    Release { ..same, checks: same.checks.reversed() },
+    Release { ..same, checks: pair(Check { name: "b", cost: 0 }).checks },
+    Release { ..same, lookups: [Lookup { name: "unread", cost: 2 }] },
+    Release { ..same, lookups: [Lookup { name: "renamed", cost: 1 }] },
+    Release { ..same, options: Options { half_life: 10_001 } },
+    Release { ..same, options: Options { reorder_every: 101 } },
+  )
+
+  expect changed.restore(shop.save()).order() == ["b", "a"]
+}
+
+test "after a release, the new options are in force" {
+  var shop = Release { ..first(), options: Options { half_life: 11 } }.restore(save_s())
+  feed(edit shop, 1)
+  feed(edit shop, 1, "form")
+  expect shop.failure_rate("form") == (1.0 + 1.0) / (5.5 + 1.0)
+}
+
+type Test = form | known
+
+test "a name is matched by its text, whatever its type" {
+  checker = Checker<Test, Int>.restore(save_s(), [Check { name: :known, cost: 1 }])
+  expect checker.failure_rate(:known) == 1.0 / 8.0
+}
+
+test "a text that isn't a save, is cut short or has a character changed is refused" {
+  set_time_limit(120s)
+  expect first().restore(each("", "hello")) fails BadSave.not_a_save
+  saved = save_s()
+  for at in 0..saved.size {
+    (before, after) = (saved[..at], saved[at + 1..])
+    for text in [before] + ["A", "B", "0", " ", ".", "ö"].map(other => "{before}{other}{after}") {
+      if text == saved { continue }
+      if at < "checkorder1:".size {
+        expect first().restore(text) fails BadSave.not_a_save
+      } else {
+        expect first().restore(text) fails BadSave.damaged
+      }
+    }
+  }
+}
+
+pub data Twin { number: Int }
+
+pub Twin is Shown {
+  fn text(self) -> Text { "twin" }
+}
+
+pub fn twins() -> List<Check<Twin, Text>> {
+  List.filled_by(2, number => Check<Twin, Text> { name: Twin { number }, cost: 1 })
+}
+
+test "two checks whose names have the same text can't be saved or restored" {
+  expect Checker.new(twins()).save() fails BadSave.same_name("twin")
+  expect Checker.restore(save_s(), twins()) fails BadSave.same_name("twin")
+}
+
+test "bad declarations are refused as they are for a new checker" {
+  release = pair(Check { name: "a", cost: 1 })
+  expect release.restore(each(save_s(), "hello")) fails BadDeclaration.duplicate_check("a")
 }
