@@ -107,7 +107,7 @@ fn Setup.declared_cost(self, record: Record) -> Int {
 }
 
 // Takes a record through the package, holds each task to the rules, and returns the cost.
-fn Setup.judge(
+pub fn Setup.judge(
   self,
   edit checker: Checker<Int, Int>,
   record: Record,

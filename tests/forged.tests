@@ -1,0 +1,74 @@
+// Anyone can work out a checksum, so these texts have the right one, and hold anything at all.
+
+import checkorder { BadSave, Checker, Outcome }
+import random
+import ../src/envelope
+import ../src/history { History }
+import ../src/saves { Learned, Save }
+import ../src/savings
+import ./model { Setup }
+import ./releases { feed, first, save_s }
+
+// The model holds each task and verdict to the rules.
+fn judge_some(setup: Setup, edit checker: Checker<Int, Int>, edit rng: random.Rng) {
+  var ran = List.filled(setup.checks.size, List<Outcome>())
+  for _ in 0..8 {
+    _ = setup.judge(edit checker, setup.random_record(edit rng), edit ran)
+  }
+}
+
+fn drawn_save(setup: Setup, edit rng: random.Rng) -> Text {
+  var checker = Checker.new(setup.checks, setup.lookups)
+  judge_some(setup, edit checker, edit rng)
+  checker.save()
+}
+
+test "a forged order breaks no rule" (seed: Int, records_until_reorder: Int) {
+  var rng = random.new(seed)
+  setup = model.random_setup(edit rng, 5, is_shuffled: true)
+  var save = Save.parse(drawn_save(setup, edit rng))
+  match rng.below(5) {
+    0 => rng.shuffle(edit save.order)
+    1 => save.order[rng.below(5)] = rng.below(7)
+    2 => save.order.truncate(rng.below(5))
+    3 => save.order.push(rng.below(7))
+    else => save.records_until_reorder = records_until_reorder
+  }
+
+  var checker = Checker.restore(save.text(), setup.checks, setup.lookups)
+  judge_some(setup, edit checker, edit rng)
+}
+
+test "forged bytes are refused, or break no rule" (seed: Int) {
+  var rng = random.new(seed)
+  setup = model.random_setup(edit rng, 5, is_shuffled: true)
+  var contents = envelope.open(drawn_save(setup, edit rng))
+
+  // These make floats that are negative, huge or not numbers.
+  for _ in 0..rng.between(1, 4) {
+    at = rng.below(contents.size - 1)
+    contents[at] = rng.choice([u8(0xff), 0xf0, u8(rng.below(256))]) else never
+    if rng.chance(0.5) { contents[at + 1] = rng.choice([u8(0xff), 0x7f]) else never }
+  }
+
+  var checker = Checker.restore(envelope.seal(contents), setup.checks, setup.lookups) catch e {
+    expect e is BadSave(:not_a_save)
+    return
+  }
+
+  judge_some(setup, edit checker, edit rng)
+}
+
+fn with_records(records: Int) -> Text {
+  learned = Learned.new(records, savings.none_yet(), List<Text>(), List<History>())
+  Save { ..Save.parse(save_s()), learned }.text()
+}
+
+test "no text leaves a checker without room to count more records" {
+  expect first()
+    .restore(with_records(each((1 << 62) + 1, Int.max_value()))) fails BadSave.too_many_records
+
+  var shop = first().restore(with_records(1 << 62))
+  feed(edit shop, 3)
+  expect shop.records == (1 << 62) + 3
+}
