@@ -14,6 +14,7 @@ import ./src/plan { choose_order }
 import ./src/progress { Progress }
 import ./src/saves { Learned, Release, Save }
 import ./src/savings
+import ./src/trail
 
 pub type Check<C: Owned, L: Owned> = catalog.Check<C, L>
 pub type Lookup<L: Owned> = catalog.Lookup<L>
@@ -312,6 +313,11 @@ fn Checker.learn(edit self, done: Progress) {
   @records = records
   if @records % @options.half_life == 0 {
     for edit each in @histories { each.fade() }
+  }
+
+  due = trail.levels_due(@records)
+  if due > 0 {
+    for edit each in @histories { each.fade_trails(due) }
   }
 
   @records_until_reorder -= 1

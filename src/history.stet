@@ -3,6 +3,7 @@
 import bytes { Bytes }
 import ./forecast { Odds }
 import ./progress { Outcome, Status }
+import ./trail { Trail }
 
 // The baseline's results don't fade to less than this weight. The order puts a check that has been
 // lucky lately at the back, where few records correct that, so a few results err on the low side.
@@ -37,6 +38,13 @@ fn Results.halved(self) -> Results {
   Results { passed: @passed / 2.0, failed: @failed / 2.0, skipped: @skipped / 2.0 }
 }
 
+data Trails {
+  passed: Trail = Trail {},
+  failed: Trail = Trail {},
+  skipped: Trail = Trail {},
+  excluded: Trail = Trail {},
+}
+
 pub type History {
   pub readonly tally: Tally = Tally {},
   recent: Results = Results {},
@@ -47,6 +55,8 @@ pub type History {
   // The failure rate as of its last pass or failure. Counts that have almost faded away can't give
   // it.
   rate: F64? = none,
+  // When the recent results and exclusions happened. Only pooling reads these.
+  trails: Trails = Trails {},
 }
   claim @tally.passed >= 0 and @tally.failed >= 0 and @tally.skipped >= 0
   claim @tally.left_out >= 0 and @tally.unreached >= 0
@@ -100,9 +110,18 @@ pub fn History.add(edit self, status: Status, prerequisites_passed: Bool) {
   match status {
     :reported(outcome) => {
       match outcome {
-        :passed => @tally.passed += 1
-        :failed => @tally.failed += 1
-        :skipped => @tally.skipped += 1
+        :passed => {
+          @tally.passed += 1
+          @trails.passed.add()
+        }
+        :failed => {
+          @tally.failed += 1
+          @trails.failed.add()
+        }
+        :skipped => {
+          @tally.skipped += 1
+          @trails.skipped.add()
+        }
       }
 
       @recent.add(outcome)
@@ -111,7 +130,10 @@ pub fn History.add(edit self, status: Status, prerequisites_passed: Bool) {
     }
     :left_out => {
       @tally.left_out += 1
-      if prerequisites_passed { @excluded += 1.0 }
+      if prerequisites_passed {
+        @excluded += 1.0
+        @trails.excluded.add()
+      }
     }
     :unreached => @tally.unreached += 1
   }
@@ -125,6 +147,17 @@ pub fn History.fade(edit self) {
   @recent = @recent.halved()
   @excluded /= 2.0
   if @lasting.total() >= 2.0 * enough_results { @lasting = @lasting.halved() }
+}
+
+pub fn History.fade_trails(edit self, due: Size) {
+  require due <= trail.levels
+
+  claim @tally == old @tally and identical(@failure_rate(), (old self).failure_rate())
+
+  @trails.passed.fade(due)
+  @trails.failed.fade(due)
+  @trails.skipped.fade(due)
+  @trails.excluded.fade(due)
 }
 
 // The failures' share of the passes and failures, or none if there have been neither. Dividing by
