@@ -11,6 +11,7 @@ import ./src/catalog { Catalog }
 import ./src/history { History }
 import ./src/order { Order }
 import ./src/plan { choose_order }
+import ./src/pooling
 import ./src/progress { Progress }
 import ./src/saves { Learned, Release, Save }
 import ./src/savings
@@ -20,6 +21,7 @@ pub type Check<C: Owned, L: Owned> = catalog.Check<C, L>
 pub type Lookup<L: Owned> = catalog.Lookup<L>
 pub type BadDeclaration = catalog.BadDeclaration
 pub type BadSave = saves.BadSave
+pub type WhichSave = saves.WhichSave
 pub type Outcome = progress.Outcome
 pub type Tally = history.Tally
 pub type Savings = savings.Savings
@@ -123,8 +125,6 @@ pub fn Checker.restore(
   catalog = Catalog.new(checks, lookups)
   release = release_of(catalog, options)
   save = Save.parse(saved)
-  Learned { records, savings, .. } = save.learned
-  histories = release.checks.map(name => save.learned.history_of(name))
   if save.release == release
       and 1 <= save.records_until_reorder <= options.reorder_every
       and Order.checked(catalog.rules, save.order) is some(order) {
@@ -132,31 +132,55 @@ pub fn Checker.restore(
       catalog: Frozen.of(catalog),
       options,
       current_order: Frozen.of(order),
-      histories,
-      records,
-      savings,
+      histories: save.learned.histories_of(release.checks),
+      records: save.learned.records,
+      savings: save.learned.savings,
       records_until_reorder: save.records_until_reorder,
     }
   }
 
-  Checker.reordered(catalog, options, histories, records, savings)
+  Checker.reordered(catalog, options, release.checks, save.learned)
+}
+
+// Adds up what workers have learned, from one save of each. They all have to have begun from
+// `start`, or from nothing if that's none, but they may have had other declarations and options.
+pub fn Checker.pool(
+  start: Str?,
+  workers: [Text],
+  checks: [Check<C, L>],
+  lookups: [Lookup<L>] = [],
+  options: Options = Options {},
+) -> Checker<C, L> fails BadDeclaration | BadSave uses nothing {
+  if workers.is_empty() and start is some(saved) {
+    return Checker.restore(saved, checks, lookups, options)
+  }
+
+  catalog = Catalog.new(checks, lookups)
+  names = saves.texts_of(catalog.check_names)
+  before = if start is some(saved) { Save.parse(saved).learned } else { Learned.nothing() }
+  Checker.reordered(
+    catalog,
+    options,
+    names,
+    pooling.pool(names, before, workers, options.half_life),
+  )
 }
 
 fn Checker.reordered(
   take catalog: Catalog<C, L>,
   options: Options,
-  take histories: List<History>,
-  records: Int,
-  savings: Savings,
+  names: [Text],
+  learned: Learned,
 ) -> Checker<C, L> {
+  histories = learned.histories_of(names)
   Checker {
     current_order: choose_order(catalog.rules, histories),
     catalog: Frozen.of(catalog),
     options,
     histories,
-    records,
-    savings,
-    records_until_reorder: options.reorder_gap(records),
+    records: learned.records,
+    savings: learned.savings,
+    records_until_reorder: options.reorder_gap(learned.records),
   }
 }
 

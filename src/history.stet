@@ -3,11 +3,14 @@
 import bytes { Bytes }
 import ./forecast { Odds }
 import ./progress { Outcome, Status }
-import ./trail { Trail }
+import ./trail { HalfLife, Round, Trail, sum_of }
 
 // The baseline's results don't fade to less than this weight. The order puts a check that has been
 // lucky lately at the back, where few records correct that, so a few results err on the low side.
 const enough_results = 2_000.0
+
+// Results that have faded to this weight are too faint for a pool to work out a rate from.
+const faint = 1e-30
 
 // How many finished records a check has had in each state.
 pub data Tally {
@@ -34,8 +37,18 @@ fn Results.add(edit self, outcome: Outcome) {
   }
 }
 
-fn Results.halved(self) -> Results {
-  Results { passed: @passed / 2.0, failed: @failed / 2.0, skipped: @skipped / 2.0 }
+fn Results.halved(self) -> Results { @times(0.5) }
+
+fn Results.times(self, factor: F64) -> Results {
+  Results { passed: @passed * factor, failed: @failed * factor, skipped: @skipped * factor }
+}
+
+fn Results.plus(self, other: Results) -> Results {
+  Results {
+    passed: @passed + other.passed,
+    failed: @failed + other.failed,
+    skipped: @skipped + other.skipped,
+  }
 }
 
 data Trails {
@@ -80,6 +93,14 @@ pub fn History.has_records(self, records: Int) -> Bool {
 
   Tally { passed, failed, skipped, left_out, unreached } = @tally
   i128(passed) + failed + skipped + left_out + unreached == records
+}
+
+pub fn is_at_least(tally: Tally, other: Tally) -> Bool {
+  tally.passed >= other.passed
+    and tally.failed >= other.failed
+    and tally.skipped >= other.skipped
+    and tally.left_out >= other.left_out
+    and tally.unreached >= other.unreached
 }
 
 // There's one more record, in the count for its status.
@@ -158,6 +179,76 @@ pub fn History.fade_trails(edit self, due: Size) {
   @trails.failed.fade(due)
   @trails.skipped.fade(due)
   @trails.excluded.fade(due)
+}
+
+// This history, and what each worker has added to it.
+internal fn History.pooled(self, workers: [History], round: Round, half_life: HalfLife) -> History {
+  require workers.size == round.workers.size
+
+  var tally = @tally
+  for worker in workers {
+    tally.passed += worker.tally.passed - @tally.passed
+    tally.failed += worker.tally.failed - @tally.failed
+    tally.skipped += worker.tally.skipped - @tally.skipped
+    tally.left_out += worker.tally.left_out - @tally.left_out
+    tally.unreached += worker.tally.unreached - @tally.unreached
+  }
+
+  passes = workers.map(worker => worker.trails.passed)
+  failures = workers.map(worker => worker.trails.failed)
+  skips = workers.map(worker => worker.trails.skipped)
+  exclusions = workers.map(worker => worker.trails.excluded)
+  added = Results {
+    passed: round.added(@trails.passed, passes, half_life),
+    failed: round.added(@trails.failed, failures, half_life),
+    skipped: round.added(@trails.skipped, skips, half_life),
+  }
+
+  kept = round.pooled.kept(half_life)
+  recent = @recent.times(kept).plus(added)
+  unfaded = @lasting.plus(results_between(@tally, tally))
+  History {
+    tally,
+    recent,
+    lasting: if kept < 1.0 { unfaded.faded_to(recent) } else { unfaded },
+    excluded: @excluded * kept + round.added(@trails.excluded, exclusions, half_life),
+    rate: if added.passed + added.failed > faint {
+      recent.failed / (recent.passed + recent.failed)
+    } else {
+      @last_rate(workers)
+    },
+    trails: Trails {
+      passed: round.trail(@trails.passed, passes),
+      failed: round.trail(@trails.failed, failures),
+      skipped: round.trail(@trails.skipped, skips),
+      excluded: round.trail(@trails.excluded, exclusions),
+    },
+  }
+}
+
+fn results_between(before: Tally, after: Tally) -> Results {
+  Results {
+    passed: F64(after.passed - before.passed),
+    failed: F64(after.failed - before.failed),
+    skipped: F64(after.skipped - before.skipped),
+  }
+}
+
+// Fades lasting results as far as the recent ones, but keeps enough of them.
+fn Results.faded_to(self, recent: Results) -> Results {
+  if @total() < 2.0 * enough_results { return self }
+  recent.plus(@times(max(enough_results - recent.total(), 0.0) / @total()))
+}
+
+// The workers' own rates, by how many passes and failures each added, or else the start's.
+fn History.last_rate(self, workers: [History]) -> F64? {
+  rates = workers.filter_map(worker => {
+    added = results_between(@tally, worker.tally)
+    (added.passed + added.failed, try worker.rate)
+  })
+
+  tries = sum_of(rates.map(((count, _)) => count))
+  if tries > 0.0 { sum_of(rates.map(((count, rate)) => count * rate)) / tries } else { @rate }
 }
 
 // The failures' share of the passes and failures, or none if there have been neither. Dividing by

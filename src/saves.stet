@@ -9,22 +9,39 @@ import ./savings { Savings }
 // It's half of what can be counted, so no text leaves a checker without room for more records.
 pub const most_records = 1 << 62
 
-// Why saving or restoring was refused.
+// Which saved text is meant: the one to restore or to start from, or a worker's, by its index.
+pub type WhichSave = start | worker(Size)
+
+WhichSave is Shown {
+  fn text(self) -> Text {
+    match self {
+      :start => "the save to start from"
+      :worker(at) => "the worker's save at index {at}"
+    }
+  }
+}
+
+// Why saving, restoring or pooling was refused.
 pub type BadSave =
   // Two of the declared checks' names have this text.
   | same_name(Text)
-  | not_a_save
+  | not_a_save(WhichSave)
   // It's been cut short or changed.
-  | damaged
-  | too_many_records
+  | damaged(WhichSave)
+  | too_many_records(WhichSave)
+  // A worker has a lower count than the start, of records or in this check's tally.
+  | fewer_records(WhichSave)
+  | lower_tally(WhichSave, Text)
 
 BadSave is Shown {
   fn text(self) -> Text {
     match self {
       :same_name(name) => "two checks' names have the text {name}"
-      :not_a_save => "the saved text isn't a save that this package can read"
-      :damaged => "the saved text has been cut short or changed"
-      :too_many_records => "there are more than 2^62 records"
+      :not_a_save(which) => "{which} isn't a save that this package can read"
+      :damaged(which) => "{which} has been cut short or changed"
+      :too_many_records(which) => "{which} takes the count of records past 2^62"
+      :fewer_records(which) => "{which} has fewer records than the start"
+      :lower_tally(which, name) => "{which} has a lower count than the start in the tally of {name}"
     }
   }
 }
@@ -67,9 +84,17 @@ pub fn Learned.new(records: Int, savings: Savings, names: [Text], histories: [Hi
   Learned { records, savings, histories: by_name }
 }
 
+pub fn Learned.nothing() -> Learned {
+  Learned { records: 0, savings: savings.none_yet(), histories: Map() }
+}
+
 // A check that wasn't declared was never reached.
 pub fn Learned.history_of(self, name: Text) -> History {
   @histories.get(name) else History.new().with_unreached(@records)
+}
+
+pub fn Learned.histories_of(self, names: [Text]) -> List<History> {
+  names.map(name => @history_of(name))
 }
 
 pub fn texts_of<Name: Shown>(names: [Name]) -> List<Text> fails BadSave {
@@ -85,12 +110,12 @@ pub fn texts_of<Name: Shown>(names: [Name]) -> List<Text> fails BadSave {
 
 pub fn Save.text(self) -> Text { envelope.seal(bytes.encode(self)) }
 
-pub fn Save.parse(text: Str) -> Save fails BadSave {
+pub fn Save.parse(text: Str, which: WhichSave = :start) -> Save fails BadSave {
   contents = envelope.open(text) catch flaw {
-    fail if flaw is :foreign { BadSave.not_a_save } else { BadSave.damaged }
+    fail if flaw is :foreign { BadSave.not_a_save(which) } else { BadSave.damaged(which) }
   }
 
-  save = bytes.try_decode<Save>(contents) else fail BadSave.not_a_save
-  if save.learned.records > most_records { fail BadSave.too_many_records }
+  save = bytes.try_decode<Save>(contents) else fail BadSave.not_a_save(which)
+  if save.learned.records > most_records { fail BadSave.too_many_records(which) }
   save
 }

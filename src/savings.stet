@@ -4,6 +4,7 @@ import bytes { Bytes }
 import random
 import ./history { History }
 import ./progress { Progress }
+import ./trail { sum_of }
 
 // Totals over the finished records, in the unit of the declared costs.
 pub type Savings {
@@ -20,6 +21,14 @@ pub Savings is Bytes
 pub fn Savings.saved(self) -> F64 { @baseline - @spent }
 
 pub fn none_yet() -> Savings { Savings {} }
+
+// These savings, and what each worker has added to them.
+internal fn Savings.pooled(self, workers: [Savings]) -> Savings {
+  Savings {
+    spent: @spent + sum_of(workers.map(worker => worker.spent - @spent)),
+    baseline: @baseline + sum_of(workers.map(worker => worker.baseline - @baseline)),
+  }
+}
 
 // Each record needs a number of its own, which seeds the draws for its estimate.
 pub fn add(edit savings: Savings, done: Progress, histories: [History], number: Int) {

@@ -52,7 +52,7 @@ test "forged bytes are refused, or break no rule" (seed: Int) {
   }
 
   var checker = Checker.restore(envelope.seal(contents), setup.checks, setup.lookups) catch e {
-    expect e is BadSave(:not_a_save)
+    expect e is BadSave(:not_a_save(:start))
     return
   }
 
@@ -66,7 +66,9 @@ fn with_records(records: Int) -> Text {
 
 test "no text leaves a checker without room to count more records" {
   expect first()
-    .restore(with_records(each((1 << 62) + 1, Int.max_value()))) fails BadSave.too_many_records
+    .restore(with_records(each((1 << 62) + 1, Int.max_value()))) fails BadSave.too_many_records(
+      :start
+    )
 
   var shop = first().restore(with_records(1 << 62))
   feed(edit shop, 3)

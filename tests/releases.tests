@@ -34,6 +34,10 @@ pub fn Release.restore(self, saved: Str) -> Shop {
   Checker.restore(saved, @checks, @lookups, @options)
 }
 
+pub fn Release.pool(self, start: Str?, workers: [Text]) -> Shop {
+  Checker.pool(start, workers, @checks, @lookups, @options)
+}
+
 // Finishes records on which every check passes, but for the one that's named.
 pub fn feed(edit shop: Shop, records: Int, check: Text? = none, outcome: Outcome = :failed) {
   for _ in 0..records {
@@ -59,4 +63,14 @@ pub fn save_s(release: Release = first()) -> Text {
 pub fn counts(shop: Shop, check: Text) -> [Int; 5] {
   Tally { passed, failed, skipped, left_out, unreached } = shop.tally(check)
   [passed, failed, skipped, left_out, unreached]
+}
+
+pub data Twin { number: Int }
+
+pub Twin is Shown {
+  fn text(self) -> Text { "twin" }
+}
+
+pub fn twins() -> List<Check<Twin, Text>> {
+  List.filled_by(2, number => Check<Twin, Text> { name: Twin { number }, cost: 1 })
 }

@@ -3,7 +3,7 @@
 import checkorder { BadDeclaration, BadSave, Check, Checker, Lookup, Options, Task, Verdict }
 import random
 import ./model { Record }
-import ./releases { Release, counts, feed, first, save_s, second }
+import ./releases { Release, counts, feed, first, save_s, second, twins }
 
 test "a restored checker has what was saved, and saves the same text" {
   names = each(["form", "known", "credit"], ["", "a \"quoted\"\nline", "größe"])
@@ -134,29 +134,19 @@ test "a name is matched by its text, whatever its type" {
 
 test "a text that isn't a save, is cut short or has a character changed is refused" {
   set_time_limit(120s)
-  expect first().restore(each("", "hello")) fails BadSave.not_a_save
+  expect first().restore(each("", "hello")) fails BadSave.not_a_save(:start)
   saved = save_s()
   for at in 0..saved.size {
     (before, after) = (saved[..at], saved[at + 1..])
     for text in [before] + ["A", "B", "0", " ", ".", "ö"].map(other => "{before}{other}{after}") {
       if text == saved { continue }
       if at < "checkorder1:".size {
-        expect first().restore(text) fails BadSave.not_a_save
+        expect first().restore(text) fails BadSave.not_a_save(:start)
       } else {
-        expect first().restore(text) fails BadSave.damaged
+        expect first().restore(text) fails BadSave.damaged(:start)
       }
     }
   }
-}
-
-pub data Twin { number: Int }
-
-pub Twin is Shown {
-  fn text(self) -> Text { "twin" }
-}
-
-pub fn twins() -> List<Check<Twin, Text>> {
-  List.filled_by(2, number => Check<Twin, Text> { name: Twin { number }, cost: 1 })
 }
 
 test "two checks whose names have the same text can't be saved or restored" {

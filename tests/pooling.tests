@@ -1,0 +1,110 @@
+// Pooling's counts and refusals. How results fade in a pool is in side_by_side.tests.
+
+import checkorder { BadDeclaration, BadSave, Check, Checker, Options }
+import ./releases { Release, counts, feed, first, save_s, second }
+
+// A worker that begins from S, and finishes records that pass.
+fn after_passes(release: Release, records: Int) -> Text {
+  var shop = release.restore(save_s())
+  feed(edit shop, records)
+  shop.save()
+}
+
+fn save_a() -> Text { after_passes(first(), 4) }
+fn save_c() -> Text { after_passes(second(), 1) }
+
+fn save_b(release: Release = first()) -> Text {
+  var shop = release.restore(save_s())
+  feed(edit shop, 3, "form")
+  feed(edit shop, 3, "credit")
+  shop.save()
+}
+
+test "a pool has the start once, and what each worker added" {
+  // A worker's own half-life doesn't matter.
+  b = save_b(Release { ..first(), options: Options { half_life: each(10_000, 1) } })
+  with_idle: List<Text> = [b, save_s(), save_a()]
+
+  // The 20th record's half-life fades all the results alike.
+  release = Release { ..first(), options: Options { half_life: each(10_000, 21, 20) } }
+  shop = release.pool(save_s(), if each(false, true) { with_idle } else { [save_a(), b] })
+  expect shop.records == 20 and shop.savings.spent == 842.0 and shop.savings.baseline == 842.0
+  expect counts(shop, "form") == [15, 5, 0, 0, 0] and shop.failure_rate("form") == 1.0 / 4.0
+  expect counts(shop, "known") == [14, 1, 0, 0, 5] and shop.failure_rate("known") == 1.0 / 15.0
+  expect counts(shop, "credit") == [9, 4, 1, 0, 6] and shop.failure_rate("credit") == 4.0 / 13.0
+}
+
+test "with no start, all of each worker's records count" {
+  shop = first().pool(none, [save_s(), save_s()])
+  expect shop.records == 20 and shop.savings.spent == 894.0
+  expect counts(shop, "form") == [16, 4, 0, 0, 0]
+}
+
+test "workers can be on different releases" {
+  workers = [save_a(), save_c()]
+  (on_first, on_second) = (first().pool(save_s(), workers), second().pool(save_s(), workers))
+  for shop in [on_first, on_second] {
+    expect shop.records == 15 and shop.savings.spent == 1_178.0
+    expect counts(shop, "form") == [13, 2, 0, 0, 0]
+  }
+
+  expect counts(on_second, "stock") == [1, 0, 0, 0, 14] and on_second.failure_rate("stock") == 0.0
+  expect counts(on_first, "credit") == [9, 1, 1, 0, 4] and on_first.failure_rate("credit") == 0.1
+}
+
+test "with no workers, it's the same as restoring the start" {
+  release = each(first(), second())
+  expect release.pool(save_b(), []).save() == release.restore(save_b()).save()
+  expect release.pool(none, []).save() == release.fresh().save()
+}
+
+test "a pool's order is worked out at once" {
+  release = Release { checks: [Check { name: "a", cost: 1 }, Check { name: "b", cost: 1 }] }
+  var shop = release.fresh()
+  feed(edit shop, 100, "a")
+  feed(edit shop, 1_000)
+  start = shop.save()
+  feed(edit shop, 10, "b")
+  expect release.pool(start, List.filled(20, shop.save())).order() == ["b", "a"]
+  expect shop.order() == ["a", "b"]
+}
+
+test "a worker that can't have begun from the start is refused, by its index" {
+  (a, b, s) = (save_a(), save_b(), save_s())
+  expect first().pool(a, [b, s]) fails BadSave.fewer_records(:worker(1))
+  expect first().pool(a, [a, b]) fails BadSave.lower_tally(:worker(1), "form")
+  expect first().pool(a, [b]) fails BadSave.lower_tally(:worker(0), "form")
+
+  // The pool needn't declare the check, and nor need the start.
+  expect Release { checks: [] }.pool(a, [b]) fails BadSave.lower_tally(:worker(0), "form")
+  var stranger = Release { checks: second().checks[..1] }.fresh()
+  feed(edit stranger, 20)
+  expect first().pool(s, [stranger.save()]) fails BadSave.lower_tally(:worker(0), "stock")
+}
+
+test "pooling refuses all that restoring does, and says which save it was" {
+  s = save_s()
+  expect first().pool("hello", [s]) fails BadSave.not_a_save(:start)
+  expect first().pool(s, [s, ""]) fails BadSave.not_a_save(:worker(1))
+  expect first().pool(none, [s, s, s[..s.size - 1]]) fails BadSave.damaged(:worker(2))
+
+  workers = List.filled(each(0, 1), s)
+  start: Str? = if each(false, true) { s } else { none }
+  expect Checker.pool(start, workers, releases.twins()) fails BadSave.same_name("twin")
+  expect Release { ..first(), lookups: [] }.pool(
+    start, workers,
+  ) fails BadDeclaration.unknown_lookup("account")
+}
+
+test "a pool that would have too many records is refused" {
+  var saved = save_s()
+  for _ in 0..58 { saved = first().pool(none, [saved, saved]).save() }
+  expect first().restore(saved).records == 10 << 58
+  expect first().pool(none, List.filled(5, saved)) fails BadSave.too_many_records(:worker(1))
+}
+
+test "a refusal's message says what's wrong, and with which save" {
+  expect "{BadSave.damaged(:start)}" == "the save to start from has been cut short or changed"
+  expect "{BadSave.lower_tally(:worker(2), "form")}"
+    == "the worker's save at index 2 has a lower count than the start in the tally of form"
+}
