@@ -99,3 +99,40 @@ test "the older results fade too, while there are plenty of them" {
   for _ in 0..20 { history.fade() }
   expect history.lasting == Results { failed: 2_000.0 }
 }
+
+// Finishes the records after `from`, which take these statuses in turn.
+fn History.follow(edit self, from: Int, to: Int, statuses: [Status], half_life: Int) {
+  for record in from + 1..=to {
+    @add(statuses[record % statuses.size], prerequisites_passed: true)
+    if record % half_life == 0 { @fade() }
+    @fade_trails(trail.levels_due(record))
+  }
+}
+
+fn is_near(a: F64, b: F64) -> Bool { (a - b).abs() <= 0.03 * b }
+
+test "a pool weighs every kind of result as one checker would, and keeps enough for the baseline" {
+  earlier: List<Status> = [:reported(:passed), :reported(:failed), :reported(:skipped), :left_out]
+  later = earlier + [:reported(:skipped), :left_out, :unreached]
+  (half_life, size) = (each(1_000, 100_000), each(70, 420, 7_000))
+  var start = History.new()
+  start.follow(0, 3_900, earlier, half_life)
+  var worker = copy start, alone = copy start
+  worker.follow(3_900, 3_900 + size, later, half_life)
+  alone.follow(3_900, 3_900 + 3 * size, later, half_life)
+  round = Round {
+    pooled: trail.Span { from: 3_900, to: 3_900 + 3 * size },
+    workers: List.filled(3, trail.Span { from: 3_900, to: 3_900 + size }),
+  }
+
+  pooled = start.pooled(List.filled(3, worker), round, half_life)
+  expect pooled.tally == alone.tally and is_near(pooled.excluded, alone.excluded)
+  expect is_near(pooled.recent.passed, alone.recent.passed)
+  expect is_near(pooled.recent.failed, alone.recent.failed)
+  expect is_near(pooled.recent.skipped, alone.recent.skipped)
+  if half_life == 1_000 and size == 7_000 {
+    expect is_near(pooled.lasting.total(), enough_results)
+  } else {
+    expect pooled.lasting == alone.lasting
+  }
+}

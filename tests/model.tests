@@ -91,7 +91,7 @@ fn Setup.accepts(self, record: Record) -> Bool {
 }
 
 // Runs the checks from first to last, which needs them not to be shuffled.
-fn Setup.declared_cost(self, record: Record) -> Int {
+pub fn Setup.declared_cost(self, record: Record) -> Int {
   var cost = 0, fetched = Set<Int>()
   for name, check in @checks {
     if record.skipping.has(name) or not check.prerequisites.all(each => @applies(record, each)) {

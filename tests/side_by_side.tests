@@ -1,0 +1,168 @@
+// Compares a pool with one checker that finished the same records side by side.
+
+import checkorder { Check, Checker, Options, Outcome, Tally }
+import random
+import ./model { Rates, Record, Setup }
+import ./releases { Release, Shop, counts, feed }
+
+fn lone_check(half_life: Int) -> Release {
+  Release { checks: [Check { name: "only", cost: 1 }], options: Options { half_life } }
+}
+
+fn half_failed(release: Release, records: Int) -> Text {
+  var shop = release.fresh()
+  for record in 0..records {
+    feed(edit shop, 1, "only", if record % 2 == 1 { :failed } else { :passed })
+  }
+
+  shop.save()
+}
+
+fn rate(shop: Shop) -> F64 { shop.failure_rate("only") else panic("it has no rate") }
+
+test "old results fade by the pooled count, though no worker reaches a half-life" {
+  release = lone_check(1_000)
+  var start = half_failed(release, 10_000)
+  for _ in 0..5 {
+    var worker = release.restore(start)
+    feed(edit worker, 500)
+    start = release.pool(start, List.filled(4, worker.save())).save()
+  }
+
+  end = release.restore(start)
+  expect end.records == 20_000 and counts(end, "only") == [15_000, 5_000, 0, 0, 0]
+  expect 0.0004 < rate(end) < 0.0006
+}
+
+test "a worker's own early results fade too" {
+  release = lone_check(1_000)
+  start = half_failed(release, 10_000)
+  var worker = release.restore(start)
+  feed(edit worker, 5_000, "only")
+  feed(edit worker, 5_000)
+  expect (rate(worker) - 0.0308).abs() < 0.0001
+  expect 0.02 < rate(release.pool(start, [worker.save()])) < 0.05
+}
+
+// This is the hardest case, since a pool has only a rough idea of when each result came. In 20,000
+// such rounds, it was 1.5 points out on average and 11 at worst.
+test "a pool follows a rate that jumps from 100% to 0% in the middle of a round" (seed: Int) {
+  set_time_limit(120s)
+  var rng = random.new(seed)
+  release = lone_check(rng.between(200, 1_000))
+  start = half_failed(release, rng.below(2_000))
+  (workers, records) = (rng.between(1, 40), rng.between(1, 1_000))
+  passes = rng.below(1 + min(records, 4 * release.options.half_life / workers))
+
+  // The workers' half-life isn't the pool's.
+  var worker = lone_check(rng.between(1, 2_000)).restore(start), alone = release.restore(start)
+  feed(edit worker, records - passes, "only")
+  feed(edit worker, passes)
+  feed(edit alone, workers * (records - passes), "only")
+  feed(edit alone, workers * passes)
+  expect (rate(release.pool(start, List.filled(workers, worker.save()))) - rate(alone)).abs() < 0.15
+}
+
+test "a check keeps its rate in a pool, through a long time in which it doesn't apply" {
+  set_time_limit(120s)
+  release = lone_check(10)
+  start = half_failed(release, 100)
+  var worker = release.restore(start)
+  feed(edit worker, each(0, 10), "only")
+  for _ in 0..each(100, 2_000, 20_000) {
+    var run = worker.start(skipping: ["only"])
+    expect run.next() is none and worker.finish(run) == :accepted
+  }
+
+  pooled = release.pool(start, [worker.save()])
+  if worker.tally("only").failed == 50 {
+    expect rate(pooled) == rate(worker)
+  } else {
+    expect (rate(pooled) - rate(worker)).abs() < 0.05
+  }
+}
+
+fn Setup.pool(self, start: Str?, workers: [Text]) -> Checker<Int, Int> {
+  Checker.pool(start, workers, @checks, @lookups, @options)
+}
+
+// A release has only the first few of the checks, and a half-life of its own.
+fn Setup.drawn_release(self, edit rng: random.Rng) -> Setup {
+  size = rng.between(3, @checks.size)
+  options = Options { half_life: rng.choice([1, 7, 10_000]) else never }
+  Setup { checks: @checks[..size], lookups: @lookups, rates: @rates[..size], options }
+}
+
+test "a pool counts each record once, on any releases, and its workers' order doesn't matter" (
+  seed: Int,
+) {
+  set_time_limit(120s)
+  var rng = random.new(seed), records = 0, spent = 0, ran = List.filled(5, List<Outcome>())
+  setup = model.random_setup(edit rng, 5, is_shuffled: false)
+  pooled_on = Setup { ..setup, options: Options { half_life: each(10_000, 9) } }
+  var start = pooled_on.pool(none, []).save()
+  for _ in 0..2 {
+    var workers = List<Text>()
+    for _ in 0..rng.below(5) {
+      release = setup.drawn_release(edit rng)
+      var worker = release.pool(start, [])
+      for _ in 0..rng.below(12) {
+        spent += release.judge(edit worker, release.random_record(edit rng), edit ran)
+        records += 1
+      }
+
+      workers.push(worker.save())
+    }
+
+    next = pooled_on.pool(start, workers).save()
+    rng.shuffle(edit workers)
+    expect pooled_on.pool(start, workers).save() == next
+    start = next
+  }
+
+  end = pooled_on.pool(start, [])
+  expect end.records == records and end.savings.spent == F64(spent)
+  for name, outcomes in ran {
+    Tally { passed, failed, skipped, left_out, unreached } = end.tally(name)
+    expect [passed, failed, skipped][..]
+      == Outcome.all.map(kind => outcomes.count(each => each == kind))
+    expect outcomes.size + left_out + unreached == records
+    if passed + failed == 0 {
+      expect end.failure_rate(name) is none
+    } else if records <= pooled_on.options.half_life {
+      expect end.failure_rate(name) == F64(failed) / F64(passed + failed)
+    } else {
+      expect end.failure_rate(name) is some(share) and 0.0 <= share <= 1.0
+    }
+  }
+}
+
+fn finish(edit checker: Checker<Int, Int>, record: Record) {
+  var run = checker.start(record.skipping)
+  while run.next() is some(task) { run.report(task.check, record.outcomes[task.check]) }
+  _ = checker.finish(run)
+}
+
+test "rounds of pooling cost about what one checker does, and keep the baseline within 3%" {
+  set_time_limit(120s)
+  var rng = random.new(each(0..3)), setup = model.often_skipped(edit rng, 8), declared_cost = 0
+
+  // This goes to the front, so the others have to be estimated on half of the records.
+  setup.add(0, Rates { failed: 0.5 })
+  setup.options = Options { half_life: each(300, 10_000) }
+  var alone = setup.pool(none, []), pooled = setup.pool(none, [])
+  for _ in 0..60 {
+    var workers = List.filled(4, pooled)
+    for at in 0..400 {
+      record = setup.random_record(edit rng)
+      finish(edit workers[at % 4], record)
+      finish(edit alone, record)
+      declared_cost += setup.declared_cost(record)
+    }
+
+    pooled = setup.pool(pooled.save(), workers.map(worker => worker.save()))
+  }
+
+  expect (pooled.savings.spent / alone.savings.spent - 1.0).abs() < 0.02
+  expect (pooled.savings.baseline / F64(declared_cost) - 1.0).abs() < 0.03
+}
