@@ -7,3 +7,6 @@ trap 'rm -rf "$work"' EXIT
 
 stet build bench/shapes.stet -o "$work/shapes"
 "$work/shapes"
+
+stet build bench/saves.stet -o "$work/saves"
+"$work/saves"
