@@ -37,4 +37,4 @@
 - A check that's dropped in one release and declared again in a later one is new, if the save between them was made without it.
 - A pool fades by the half-life that it's given, whatever the workers' own were.
 - A pool compares all of a worker's tallies with the start's, even those of checks that it doesn't declare. For a check that the start doesn't have, the start's records count as not reached.
-- If several things are wrong, the error is for the declarations, or else the start, or else the first such worker in my list. Tallies are only compared once every worker's text and count of records have passed.
+- If several things are wrong, the error is for the declarations, or else the start, or else the first such worker in my list. All the workers' texts are looked at first, then their counts of records, and then their tallies.

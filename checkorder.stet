@@ -105,13 +105,45 @@ pub fn Checker.new(
 
 // Returns all that's been learned, as one line of ASCII text. Open runs aren't part of it.
 pub fn Checker.save(self) -> Text fails BadSave uses nothing {
+  claim never panics
+  claim succeeds == @catalog.check_names.all_distinct(name => "{name}")
+  claim if succeeds and @records <= saves.most_records { @is_saved_as(Save.parse(result)) }
+
   release = release_of(@catalog, @options)
+
+  // allow(slow-guard): a `proved require` would be left to each user's build.
+  learned = Learned.new(@records, @savings, release.checks, @histories)
   Save {
-    learned: Learned.new(@records, @savings, release.checks, @histories),
+    learned,
     release,
     order: @current_order.checks,
     records_until_reorder: @records_until_reorder,
   }.text()
+}
+
+// The save holds every part of this checker.
+internal spec fn Checker.is_saved_as(self, save: Save) -> Bool {
+  is_release(save.release, @catalog, @options)
+    and save.order == @current_order.checks
+    and save.records_until_reorder == @records_until_reorder
+    and save.learned.records == @records
+    and identical(save.learned.savings, @savings)
+    and every check, name in save.release.checks {
+      identical(save.learned.histories.get(name), @histories[check])
+    }
+}
+
+spec fn is_release<C: Key + Copy + Owned + Shown, L: Key + Copy + Owned + Shown>(
+  release: Release,
+  catalog: Catalog<C, L>,
+  options: Options,
+) -> Bool {
+  release.checks == catalog.check_names.map(name => "{name}")
+    and release.lookups == catalog.lookup_names.map(name => "{name}")
+    and release.rules == catalog.rules.checks
+    and release.lookup_costs == catalog.rules.lookup_costs
+    and release.half_life == options.half_life
+    and release.reorder_every == options.reorder_every
 }
 
 // Carries on from a save. If the declarations or options differ from the saved checker's, the
@@ -122,6 +154,23 @@ pub fn Checker.restore(
   lookups: [Lookup<L>] = [],
   options: Options = Options {},
 ) -> Checker<C, L> fails BadDeclaration | BadSave uses nothing {
+  claim never panics
+  claim if succeeds {
+    result.catalog.describes(checks, lookups) and result.options == options
+  }
+
+  claim if succeeds { result.records <= saves.most_records }
+  claim if succeeds {
+    save = Save.parse(saved)
+    every other: Checker<C, L> {
+      if identical(other.catalog, result.catalog)
+          and other.options == options
+          and other.is_saved_as(save) {
+        identical(result, other)
+      }
+    }
+  }
+
   catalog = Catalog.new(checks, lookups)
   release = release_of(catalog, options)
   save = Save.parse(saved)
@@ -151,6 +200,13 @@ pub fn Checker.pool(
   lookups: [Lookup<L>] = [],
   options: Options = Options {},
 ) -> Checker<C, L> fails BadDeclaration | BadSave uses nothing {
+  claim never panics
+  claim if succeeds {
+    result.catalog.describes(checks, lookups) and result.options == options
+  }
+
+  claim if succeeds { result.records <= saves.most_records }
+
   if workers.is_empty() and start is some(saved) {
     return Checker.restore(saved, checks, lookups, options)
   }
@@ -158,12 +214,9 @@ pub fn Checker.pool(
   catalog = Catalog.new(checks, lookups)
   names = saves.texts_of(catalog.check_names)
   before = if start is some(saved) { Save.parse(saved).learned } else { Learned.nothing() }
-  Checker.reordered(
-    catalog,
-    options,
-    names,
-    pooling.pool(names, before, workers, options.half_life),
-  )
+  var afters = List<Learned>()
+  for at, saved in workers { afters.push(Save.parse(saved, :worker(at)).learned) }
+  Checker.reordered(catalog, options, names, pooling.pool(names, before, afters, options.half_life))
 }
 
 fn Checker.reordered(
@@ -172,6 +225,11 @@ fn Checker.reordered(
   names: [Text],
   learned: Learned,
 ) -> Checker<C, L> {
+  proved require names.size == catalog.check_names.size
+
+  claim identical(result.catalog, Frozen.of(catalog)) and result.options == options
+  claim result.records == learned.records
+
   histories = learned.histories_of(names)
   Checker {
     current_order: choose_order(catalog.rules, histories),
@@ -188,6 +246,11 @@ fn release_of<C: Key + Copy + Owned + Shown, L: Key + Copy + Owned + Shown>(
   catalog: Catalog<C, L>,
   options: Options,
 ) -> Release {
+  claim succeeds == catalog.check_names.all_distinct(name => "{name}")
+  claim if succeeds {
+    is_release(result, catalog, options) and result.checks.all_distinct(name => name)
+  }
+
   Release {
     checks: saves.texts_of(catalog.check_names),
     lookups: catalog.lookup_names.map(name => "{name}"),

@@ -7,6 +7,7 @@ must only panic explicitly
 
 import ./checkorder { Check, Checker, Lookup, Options, Outcome, Run, Task, Verdict }
 import ./src/catalog
+import ./src/saves
 
 type Checks = [Check<Text, Text>]
 type Tasks = [Task<Text, Text>]
@@ -31,6 +32,38 @@ pub fn judge_all(checks: Checks, lookups: [Lookup<Text>], options: Options, reco
 
   var checker = Checker.new(checks, lookups, options)
   for record in records { _ = judge(edit checker, checks, lookups, record) }
+}
+
+// It's the same for a checker that's restored or pooled from any texts at all.
+pub fn judge_all_from(
+  start: Text?,
+  workers: [Text],
+  checks: Checks,
+  lookups: [Lookup<Text>],
+  options: Options,
+  records: [Record],
+) {
+  proved require every record in records { record.names_only(checks) }
+
+  var checker = Checker.pool(start, workers, checks, lookups, options)
+  for record in records { _ = judge(edit checker, checks, lookups, record) }
+  checker = Checker.restore(start else "", checks, lookups, options)
+  for record in records { _ = judge(edit checker, checks, lookups, record) }
+}
+
+// A checker that's restored with the declarations that it was made from is the same in every part.
+pub fn restart(
+  checker: Checker<Text, Text>,
+  checks: Checks,
+  lookups: [Lookup<Text>],
+) -> Checker<Text, Text> {
+  proved require checker.records <= saves.most_records
+
+  claim if catalog.Catalog.new(checks, lookups) returns made {
+    if identical(Frozen.of(made), checker.catalog) { succeeds and identical(result, checker) }
+  }
+
+  Checker.restore(checker.save(), checks, lookups, checker.options)
 }
 
 pub fn judge(

@@ -10,6 +10,8 @@ const prefix = "checkorder1:"
 pub type Flaw = foreign | damaged
 
 pub fn seal(contents: [u8]) -> Text {
+  claim open(result) == contents
+
   body = codec.base64(contents)
   "{prefix}{body}.{checksum(body)}"
 }

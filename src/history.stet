@@ -80,6 +80,8 @@ pub fn History.new() -> History { History {} }
 
 // Adds records that were finished while the check wasn't declared.
 internal fn History.with_unreached(self, records: Int) -> History {
+  proved require records >= 0 and records_in(@tally) + records <= Int.max_value()
+
   History { ..self, tally: Tally { ..@tally, unreached: @tally.unreached + records } }
 }
 
@@ -87,7 +89,20 @@ pub spec fn records_in(tally: Tally) -> Int {
   tally.passed + tally.failed + tally.skipped + tally.left_out + tally.unreached
 }
 
-// The same sum, for a contract.
+// Names one of a tally's counts, for claims about all of them.
+pub type Count = passed | failed | skipped | left_out | unreached
+
+pub spec fn Count.of(self, tally: Tally) -> Int {
+  match self {
+    :passed => tally.passed
+    :failed => tally.failed
+    :skipped => tally.skipped
+    :left_out => tally.left_out
+    :unreached => tally.unreached
+  }
+}
+
+// The same as `records_in`, for a contract.
 pub fn History.has_records(self, records: Int) -> Bool {
   claim result == (records_in(@tally) == records)
 
@@ -96,6 +111,8 @@ pub fn History.has_records(self, records: Int) -> Bool {
 }
 
 pub fn is_at_least(tally: Tally, other: Tally) -> Bool {
+  claim result == every count: Count { count.of(tally) >= count.of(other) }
+
   tally.passed >= other.passed
     and tally.failed >= other.failed
     and tally.skipped >= other.skipped
@@ -183,17 +200,11 @@ pub fn History.fade_trails(edit self, due: Size) {
 
 // This history, and what each worker has added to it.
 internal fn History.pooled(self, workers: [History], round: Round, half_life: HalfLife) -> History {
-  require workers.size == round.workers.size
+  proved require workers.size == round.workers.size and can_pool(@tally, workers)
 
-  var tally = @tally
-  for worker in workers {
-    tally.passed += worker.tally.passed - @tally.passed
-    tally.failed += worker.tally.failed - @tally.failed
-    tally.skipped += worker.tally.skipped - @tally.skipped
-    tally.left_out += worker.tally.left_out - @tally.left_out
-    tally.unreached += worker.tally.unreached - @tally.unreached
-  }
+  claim is_pooled(result.tally, @tally, workers)
 
+  tally = pooled_tally(@tally, workers)
   passes = workers.map(worker => worker.trails.passed)
   failures = workers.map(worker => worker.trails.failed)
   skips = workers.map(worker => worker.trails.skipped)
@@ -226,7 +237,47 @@ internal fn History.pooled(self, workers: [History], round: Round, half_life: Ha
   }
 }
 
+pub spec fn can_pool(start: Tally, workers: [History]) -> Bool {
+  (every worker in workers { is_at_least(worker.tally, start) })
+    and pooled_records(start, workers) <= Int.max_value()
+}
+
+pub spec fn pooled_records(start: Tally, workers: [History]) -> Int {
+  records_in(start) + workers.sum(worker => records_in(worker.tally) - records_in(start))
+}
+
+pub spec fn is_pooled(tally: Tally, start: Tally, workers: [History]) -> Bool {
+  is_at_least(tally, start)
+    and records_in(tally) == pooled_records(start, workers)
+    and every count: Count {
+      count.of(tally)
+        == count.of(start) + workers.sum(worker => count.of(worker.tally) - count.of(start))
+    }
+}
+
+fn pooled_tally(start: Tally, workers: [History]) -> Tally {
+  proved require is_at_least(start, Tally {}) and can_pool(start, workers)
+
+  claim is_pooled(result, start, workers)
+
+  var tally = start
+  for at, worker in workers {
+    invariant is_pooled(tally, start, workers[..at])
+
+    prove pooled_records(start, workers[..at + 1]) <= pooled_records(start, workers)
+    tally.passed += worker.tally.passed - start.passed
+    tally.failed += worker.tally.failed - start.failed
+    tally.skipped += worker.tally.skipped - start.skipped
+    tally.left_out += worker.tally.left_out - start.left_out
+    tally.unreached += worker.tally.unreached - start.unreached
+  }
+
+  tally
+}
+
 fn results_between(before: Tally, after: Tally) -> Results {
+  proved require is_at_least(before, Tally {}) and is_at_least(after, Tally {})
+
   Results {
     passed: F64(after.passed - before.passed),
     failed: F64(after.failed - before.failed),

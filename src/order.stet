@@ -39,13 +39,31 @@ internal fn Order.new(take rules: Frozen<Rules>, take checks: List<Size>) -> Ord
 
 // Returns none unless the checks are in a valid order.
 pub fn Order.checked(take rules: Frozen<Rules>, take checks: List<Size>) -> Order? {
+  claim never panics
+  claim if result is some(order) { order.rules == rules and order.checks == checks }
+  claim every order: Order {
+    if order.rules == rules and order.checks == checks { result == order }
+  }
+
   if checks.size != rules.checks.size or checks.any(check => check >= checks.size) { return none }
   var places = List<Size>.filled(checks.size, 0)
-  for place, check in checks { places[check] = place }
+  for place, check in checks {
+    invariant places.size == checks.size and every each in places { each < checks.size }
+    invariant every done in 0..place { checks[places[checks[done]]] == checks[done] }
+
+    places[check] = place
+  }
+
   for check, rule in rules.checks {
-    if checks[places[check]] != check { return none }
+    invariant every done in 0..check {
+      checks[places[done]] == done
+        and places[checks[done]] == done
+        and every each in rules.checks[done].prerequisites { places[each] < places[done] }
+    }
+
+    if checks[places[check]] != check or places[checks[check]] != check { return none }
     if rule.prerequisites.any(each => places[each] >= places[check]) { return none }
   }
 
-  Order.new(rules, checks)
+  Order { rules, checks, places }
 }

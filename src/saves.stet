@@ -2,7 +2,7 @@
 
 import bytes { Bytes }
 import ./envelope
-import ./history { History }
+import ./history { Count, History }
 import ./rules { Cost, Rule }
 import ./savings { Savings }
 
@@ -79,6 +79,13 @@ pub fn Learned.new(records: Int, savings: Savings, names: [Text], histories: [Hi
   require names.size == histories.size and records >= 0
   require every each in histories { each.has_records(records) }
 
+  claim result.records == records and identical(result.savings, savings)
+  claim every name in names {
+    any check in 0..names.size {
+      names[check] == name and identical(result.histories.get(name), histories[check])
+    }
+  }
+
   var by_name = Map<Text, History>()
   for check, name in names { by_name[name] = histories[check] }
   Learned { records, savings, histories: by_name }
@@ -89,7 +96,21 @@ pub fn Learned.nothing() -> Learned {
 }
 
 // A check that wasn't declared was never reached.
+pub spec fn Learned.count_of(self, name: Text, count: Count) -> Int {
+  if @histories.get(name) is some(each) {
+    count.of(each.tally)
+  } else if count is :unreached {
+    @records
+  } else {
+    0
+  }
+}
+
 pub fn Learned.history_of(self, name: Text) -> History {
+  claim history.records_in(result.tally) == @records
+  claim every count: Count { count.of(result.tally) == @count_of(name, count) }
+  claim if @histories.get(name) is some(saved) { identical(result, saved) }
+
   @histories.get(name) else History.new().with_unreached(@records)
 }
 
@@ -98,9 +119,17 @@ pub fn Learned.histories_of(self, names: [Text]) -> List<History> {
 }
 
 pub fn texts_of<Name: Shown>(names: [Name]) -> List<Text> fails BadSave {
+  claim succeeds == names.all_distinct(name => "{name}")
+  claim if succeeds {
+    result == names.map(name => "{name}") and result.all_distinct(text => text)
+  }
+
   texts = names.map(name => "{name}")
   var seen = Set<Text>()
-  for text in texts {
+  for at, text in texts {
+    invariant texts[..at].all_distinct(each => each)
+    invariant every each: Text { seen.has(each) == texts[..at].has(each) }
+
     if seen.has(text) { fail BadSave.same_name(text) }
     seen.add(text)
   }
@@ -108,7 +137,11 @@ pub fn texts_of<Name: Shown>(names: [Name]) -> List<Text> fails BadSave {
   texts
 }
 
-pub fn Save.text(self) -> Text { envelope.seal(bytes.encode(self)) }
+pub fn Save.text(self) -> Text {
+  claim if @learned.records <= most_records { bytes.is_copy(Save.parse(result), self) }
+
+  envelope.seal(bytes.encode(self))
+}
 
 pub fn Save.parse(text: Str, which: WhichSave = :start) -> Save fails BadSave {
   contents = envelope.open(text) catch flaw {
