@@ -122,7 +122,7 @@ pub fn Checker.save(self) -> Text fails BadSave uses nothing {
 }
 
 // The save holds every part of this checker.
-internal spec fn Checker.is_saved_as(self, save: Save) -> Bool {
+spec fn Checker.is_saved_as(self, save: Save) -> Bool {
   is_release(save.release, @catalog, @options)
     and save.order == @current_order.checks
     and save.records_until_reorder == @records_until_reorder
@@ -160,6 +160,7 @@ pub fn Checker.restore(
   }
 
   claim if succeeds { result.records <= saves.most_records }
+  claim if succeeds { result.has_all_of(Save.parse(saved).learned) }
   claim if succeeds {
     save = Save.parse(saved)
     every other: Checker<C, L> {
@@ -207,15 +208,29 @@ pub fn Checker.pool(
 
   claim if succeeds { result.records <= saves.most_records }
 
+  // Each record is counted exactly once, in the total and in every tally.
+  claim if succeeds and workers.is_empty() and start is some(saved) {
+    result.has_all_of(Save.parse(saved).learned)
+  }
+
+  claim if succeeds and not (workers.is_empty() and start is not none) {
+    (before, afters) = (saves.learned_at_start(start), saves.learned_by_workers(workers))
+    result.records == pooling.records_of(before, afters)
+      and every check, name in result.catalog.check_names {
+        every count: history.Count {
+          count.of(result.histories[check].tally)
+            == pooling.total_of(before, afters, "{name}", count)
+        }
+      }
+  }
+
   if workers.is_empty() and start is some(saved) {
     return Checker.restore(saved, checks, lookups, options)
   }
 
   catalog = Catalog.new(checks, lookups)
   names = saves.texts_of(catalog.check_names)
-  before = if start is some(saved) { Save.parse(saved).learned } else { Learned.nothing() }
-  var afters = List<Learned>()
-  for at, saved in workers { afters.push(Save.parse(saved, :worker(at)).learned) }
+  (before, afters) = (saves.learned_at_start(start), saves.learned_by_workers(workers))
   Checker.reordered(catalog, options, names, pooling.pool(names, before, afters, options.half_life))
 }
 
@@ -225,10 +240,10 @@ fn Checker.reordered(
   names: [Text],
   learned: Learned,
 ) -> Checker<C, L> {
-  proved require names.size == catalog.check_names.size
+  proved require names == catalog.check_names.map(name => "{name}")
 
   claim identical(result.catalog, Frozen.of(catalog)) and result.options == options
-  claim result.records == learned.records
+  claim result.has_all_of(learned)
 
   histories = learned.histories_of(names)
   Checker {
@@ -240,6 +255,18 @@ fn Checker.reordered(
     savings: learned.savings,
     records_until_reorder: options.reorder_gap(learned.records),
   }
+}
+
+// Each declared check has the history that was learned under its name, or else was never reached.
+spec fn Checker.has_all_of(self, learned: Learned) -> Bool {
+  @records == learned.records
+    and identical(@savings, learned.savings)
+    and every check, name in @catalog.check_names {
+      (if learned.histories.get("{name}") is some(saved) { identical(@histories[check], saved) })
+        and every count: history.Count {
+          count.of(@histories[check].tally) == learned.count_of("{name}", count)
+        }
+    }
 }
 
 fn release_of<C: Key + Copy + Owned + Shown, L: Key + Copy + Owned + Shown>(

@@ -91,10 +91,6 @@ pub fn Learned.new(records: Int, savings: Savings, names: [Text], histories: [Hi
   Learned { records, savings, histories: by_name }
 }
 
-pub fn Learned.nothing() -> Learned {
-  Learned { records: 0, savings: savings.none_yet(), histories: Map() }
-}
-
 // A check that wasn't declared was never reached.
 pub spec fn Learned.count_of(self, name: Text, count: Count) -> Int {
   if @histories.get(name) is some(each) {
@@ -151,4 +147,20 @@ pub fn Save.parse(text: Str, which: WhichSave = :start) -> Save fails BadSave {
   save = bytes.try_decode<Save>(contents) else fail BadSave.not_a_save(which)
   if save.learned.records > most_records { fail BadSave.too_many_records(which) }
   save
+}
+
+pub fn learned_at_start(start: Str?) -> Learned fails BadSave {
+  if start is some(text) { return Save.parse(text).learned }
+  Learned { records: 0, savings: savings.none_yet(), histories: Map() }
+}
+
+pub fn learned_by_workers(texts: [Text]) -> List<Learned> fails BadSave {
+  claim if succeeds {
+    result.size == texts.size
+      and every at, text in texts { identical(result[at], Save.parse(text, :worker(at)).learned) }
+  }
+
+  var workers = List<Learned>()
+  for at, text in texts { workers.push(Save.parse(text, :worker(at)).learned) }
+  workers
 }
