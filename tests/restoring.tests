@@ -158,3 +158,11 @@ test "bad declarations are refused as they are for a new checker" {
   release = pair(Check { name: "a", cost: 1 })
   expect release.restore(each(save_s(), "hello")) fails BadDeclaration.duplicate_check("a")
 }
+
+// That file is S as the first version wrote it. Users have texts like it, so never write it again.
+const first_version: [u8] = embed "first_version.save"
+
+test "a save from the first version still reads as it did" {
+  saved = first_version.utf8() else panic("a save is ASCII")
+  expect first().restore(saved).save() == save_s()
+}
