@@ -121,6 +121,13 @@ pub fn texts_of<Name: Shown>(names: [Name]) -> List<Text> fails BadSave {
   }
 
   texts = names.map(name => "{name}")
+  check_distinct(texts)
+  texts
+}
+
+fn check_distinct(texts: [Text]) {
+  claim succeeds == texts.all_distinct(text => text)
+
   var seen = Set<Text>()
   for at, text in texts {
     invariant texts[..at].all_distinct(each => each)
@@ -129,8 +136,6 @@ pub fn texts_of<Name: Shown>(names: [Name]) -> List<Text> fails BadSave {
     if seen.has(text) { fail BadSave.same_name(text) }
     seen.add(text)
   }
-
-  texts
 }
 
 pub fn Save.text(self) -> Text {
