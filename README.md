@@ -67,12 +67,65 @@ demo/main.stet is a longer program, with checks that don't always apply.
 | `checker.failure_rate(check)` | The check's recent failures as a share of its passes and failures, or none if it has never had either. |
 | `checker.tally(check)` | How often it has passed, failed, been skipped, been left out and not been reached. |
 | `checker.savings` | What was `spent`, an estimated `baseline` for the declared order, and their difference, `saved()`. |
+| `checker.save()` | All that's been learned, as one line of ASCII text for you to store. |
+| `Checker.restore(saved, checks, lookups, options)` | A checker that carries on from a save. |
+| `Checker.pool(start, workers, checks, lookups, options)` | A checker with what several workers have learned since `start`, from one save of each. |
 
 A call that's out of turn, or that names an unknown check, fails with a `Misuse`.
 
 - **A check whose prerequisite is skipped or left out doesn't apply either,** and the record can be accepted without it. If it should still run, report the prerequisite as passed.
 - **Fetch all of a task's lookups, even if you then skip its check,** since they won't be requested again.
 - **If a lookup or a check breaks,** retry it yourself or drop the run. Don't report it as skipped, which could let the record through. Nothing is learned from a dropped run.
+
+## Restarts, releases and workers
+```stet
+import local/checkorder { Check, Checker }
+
+fn declared() -> List<Check<Text, Text>> {
+  [Check { name: "has_name", cost: 1 }, Check { name: "is_short", cost: 1 }]
+}
+
+// A worker begins from a save, judges some records, and saves again.
+fn work(start: Str, names: [Str]) -> Text {
+  var checker = Checker.restore(start, declared())
+  for name in names {
+    var run = checker.start()
+    while run.next() is some(task) {
+      passes = if task.check == "has_name" { not name.is_empty() } else { name.size < 5 }
+      run.report(task.check, if passes { :passed } else { :failed })
+    }
+
+    _ = checker.finish(run)
+  }
+
+  checker.save()
+}
+
+fn main() {
+  // A restart: store the text before you stop, and restore it when you start again.
+  var start = work(Checker.new(declared()).save(), ["ann", ""])
+  Console.print("Restarted with {Checker.restore(start, declared()).records} records")
+
+  // A round of pooling: every worker begins from `start`, and the pool's save is the next one.
+  saves = [work(start, ["bo", "annabel"]), work(start, ["christopher"])]
+  pooled = Checker.pool(start, saves, declared())
+  start = pooled.save()
+  Console.print("Pooled {pooled.records} records, {pooled.tally("is_short").failed} too long")
+}
+```
+```text
+Restarted with 2 records
+Pooled 5 records, 2 too long
+```
+**Saving** changes nothing, and leaves out open runs. A save takes about 700 bytes for each check, and hardly grows with the records. Later versions of the package will read it.
+
+**Restoring** with the same declarations and options carries on exactly as the saved checker would have. Otherwise the ones that you give are in force, and the order is worked out again at once. Checks are matched by their names as text. One that's still declared keeps its tally, rate and results, a new one counts the earlier records as not reached, and one that's gone is forgotten. The count of records and the savings carry on, and aren't repriced.
+
+**Pooling** gives the start's records, tallies and savings once, plus what each worker added, and works out the order again. Pass `none` as the start if the workers began from nothing. They may be on different releases, and a worker's records count as not reached for a check that it didn't declare. The order that you list them in makes no difference, and with no workers it's the same as restoring the start.
+- **It's your job to give just one save from each worker, and only from workers that began from that start.** A save with fewer records than the start, or a lower count in a tally, is refused. But not every stranger or repeated worker can be told apart, and the pool would count its records.
+- Until a half-life falls due on the pooled count, a failure rate is exactly that of all the results together. Beyond it, results fade about as if one checker had finished the workers' records side by side. Where a rate jumped from 100% to 0% during a round, the pool's was 1.5 points from that checker's on average, and 11 at worst. It's rougher if there are fewer than four records of the half-life for each worker, or more than a million.
+
+These three calls fail with a `BadSave` if two checks' names have the same text, or for a text that isn't a save, is cut short, has a character changed or brings the records to more than 2^62. It says which save was at fault: `:start`, which is also the one that you restore, or `:worker(index)`. White space around a text is ignored, and bad declarations fail as they do for `Checker.new`. A save's checksum shows damage, and not forgery. A forged one can give wrong figures and a dear order, but can't change which records are accepted.
 
 ## How the order is chosen
 A check that few records reach is judged only on those records, and is taken to fail as often as they leave plausible. So it gets moved forward and tried if it could be worth it. Old results fade, by half every `half_life` records (10,000), and the order is worked out again at least every `reorder_every` records (100). Both are `Options`. A short half-life means more trying out, which in the worst setup tried cost 0.2% at the default, 3% at 1,000 and 52% at 100.
@@ -91,8 +144,10 @@ Both know that the checks behind a prerequisite apply to the same records. They 
 ### Speed
 The package's own work for a record, as bench/main.stet measures it, is about 2 µs with 10 checks, 60 µs with 100 and 3 ms with 1,000, whether or not checks are skipped. Most of that is reordering, which happens inside a `finish`, so with hundreds of checks raise `reorder_every`. With 1,000, one reordering takes up to about 0.6 s in the setups of bench/shapes.stet. List only a check's direct prerequisites, since 1,000 checks that each list all the earlier ones take half a minute to declare, and 5 s to reorder.
 
+With 1,000 checks, bench/saves.stet saves or restores in about a millisecond, and pools 100 workers in about 0.7 s. A pool, or a restore after a release, takes one reordering as well.
+
 ## What's proved
-proved.stet follows a record through `start`, `next`, `report` and `finish`. These are proved of it, by the names that you declared, for any checks and outcomes, and whatever the checker has learned:
+proved.stet follows a record through `start`, `next`, `report` and `finish`. These are proved of it, by the names that you declared, for any checks and outcomes, and whatever the checker has learned, even if it was restored or pooled from forged texts:
 - A record is accepted exactly when every check that applies to it passes, and only after each was handed out. So the order never changes acceptance. A rejection names a check that was handed out and failed.
 - No check is handed out if you left it out, or before its prerequisites have passed, or twice, or after a failure.
 - No lookup is requested twice for a record. A check's lookups have all been requested by the time it's handed out, and a task asks for no others.
@@ -102,6 +157,9 @@ proved.stet follows a record through `start`, `next`, `report` and `finish`. The
 These are proved of the calls themselves (checkorder.stet and src/):
 - A `next`, `report` or `finish` that's out of turn is refused, and so is a `start` that names an unknown check. A refused call changes nothing, except that `finish` uses up its run.
 - No call panics, except a `finish` of a checker's 2^63rd record.
+- A checker of up to 2^62 records that's saved, and restored with the declarations and options that it was made from, is the same in every part, so it gives the same answers. Saving is refused just if two names have the same text, and restoring is never refused for such a save.
+- After any restore, the records and savings are the save's, a check that it has keeps all of its history, and any other's tally has the earlier records as not reached.
+- A pool's records, and each count of each tally, are the start's plus what each worker added.
 - The search for an order always ends, with each check once and after its prerequisites. That's also checked at run time, by a test that's proved never to fail.
 
 The proofs assume that memory doesn't run out, and that Stet's libraries do what they say. Those about names are checked for Text, and the calls' own claims for Int and the demo's variants too. If your own claims rely on the package, your build proves the package's for your types.
@@ -110,6 +168,9 @@ The proofs assume that memory doesn't run out, and that Stet's libraries do what
 - How cheap the order is. Up to ten checks, it's compared with the cheapest of all at the learned estimates. On drawn checks, longer orders are held to limits and to the declared order's cost, but no limit holds for all of them.
 - The failure rates' values, their fading, and how often the order is worked out again.
 - The savings, which are compared with what the declared order really costs on simulated records, with prerequisites that are often skipped, and with short and long half-lives.
-- That no call takes more than a few seconds with 1,000 checks, in the setups of bench/shapes.stet.
+- A pool's rates, fading and savings, which are compared with one checker's, and that the order of its workers doesn't matter.
+- That a damaged text is refused, that a pool refuses just the workers that it should, and that the first version's saves still read.
+- That the order is worked out again after a release or a pool, and that a new check has no rate.
+- That no call takes more than a few seconds with 1,000 checks, in the setups of bench/shapes.stet and bench/saves.stet.
 - That `Checker.new` accepts every valid declaration, which error a refusal gives, that a run follows `order()`, and whether a check that wasn't handed out counts as left out or as not reached.
-- That `Checker.new` and `finish` return, and that the same calls give the same figures. Neither can use a clock or any other port.
+- That `Checker.new`, `finish`, `save`, `restore` and `pool` return, and that the same calls give the same figures. None of them can use a clock or any other port.

@@ -7,23 +7,32 @@ package=$PWD
 work=$(mktemp -d)
 trap 'rm -rf "$work"' EXIT
 
-readme_block() { sed -n "/^\`\`\`$1\$/,/^\`\`\`\$/p" "$package/README.md" | sed '1d;$d'; }
+# Prints a block of README.md, given its language and its number among those.
+readme_block() {
+  awk -v fence="\`\`\`$1" -v wanted="$2" '
+    $0 == "```" { inside = 0 }
+    inside { print }
+    $0 == fence { inside = ++seen == wanted }
+  ' "$package/README.md"
+}
 
 stet new "$work/user" tool empty
 cd "$work/user"
 rm -f src/*.tests
 stet add "$package" local/checkorder
 
-# The README's example prints what it says.
-readme_block stet > src/main.stet
-stet run src/main.stet > "$work/printed"
-readme_block text | diff - "$work/printed"
+for example in 2 1; do
+  # The README's example prints what it says.
+  readme_block stet $example > src/main.stet
+  stet run src/main.stet > "$work/printed"
+  readme_block text $example | diff - "$work/printed"
 
-# A user with no claims has none of the package's to prove. A `proved require` on a `pub fn` in src/
-# would change that, and so would a `must` line in checkorder.stet. The report would then list what
-# those proofs assume.
-stet prove -v > "$work/report" 2>&1 || { cat "$work/report"; exit 1; }
-if grep '^Assumed' "$work/report"; then exit 1; fi
+  # A user with no claims has none of the package's to prove. A `proved require` on a `pub fn` in
+  # src/ would change that, and so would a `must` line in checkorder.stet. The report would then
+  # list what those proofs assume.
+  stet prove -v > "$work/report" 2>&1 || { cat "$work/report"; exit 1; }
+  if grep '^Assumed' "$work/report"; then exit 1; fi
+done
 
 # A user who has a claim can prove it, even though the lookups' type has only one value.
 cat >> src/main.stet <<'END'
@@ -32,6 +41,12 @@ pub fn records_when_new(checks: [Check<Test, Source>], lookups: [Lookup<Source>]
   claim if succeeds { result == 0 }
 
   Checker.new(checks, lookups).records
+}
+
+pub fn records_when_pooled(saves: [Text], checks: [Check<Test, Source>]) -> Int {
+  claim if succeeds { result >= 0 }
+
+  Checker.restore(Checker.pool(none, saves, checks).save(), checks).records
 }
 END
 sed -i.old 's/^type /pub type /' src/main.stet
