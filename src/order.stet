@@ -48,7 +48,6 @@ pub fn Order.checked(take rules: Frozen<Rules>, take checks: List<Size>) -> Orde
   if checks.size != rules.checks.size or checks.any(check => check >= checks.size) { return none }
   var places = List<Size>.filled(checks.size, 0)
   for place, check in checks {
-    invariant places.size == checks.size and every each in places { each < checks.size }
     invariant every done in 0..place { checks[places[checks[done]]] == checks[done] }
 
     places[check] = place

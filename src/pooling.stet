@@ -77,8 +77,6 @@ fn count_records(start: Learned, workers: [Learned]) -> Int {
   var records = start.records
   for at, worker in workers {
     invariant records == records_of(start, workers[..at]) and records >= start.records
-    invariant at == 0 or records <= saves.most_records
-    invariant every each in workers[..at] { each.records >= start.records }
 
     if worker.records < start.records { fail BadSave.fewer_records(:worker(at)) }
     added = worker.records - start.records

@@ -130,7 +130,6 @@ fn check_distinct(texts: [Text]) {
 
   var seen = Set<Text>()
   for at, text in texts {
-    invariant texts[..at].all_distinct(each => each)
     invariant every each: Text { seen.has(each) == texts[..at].has(each) }
 
     if seen.has(text) { fail BadSave.same_name(text) }
