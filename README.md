@@ -123,7 +123,7 @@ Pooled 5 records, 2 too long
 
 **Pooling** gives the start's records, tallies and savings once, plus what each worker added, and works out the order again. Pass `none` as the start if the workers began from nothing. They may be on different releases, and a worker's records count as not reached for a check that it didn't declare. The order that you list them in makes no difference, and with no workers it's the same as restoring the start.
 - **It's your job to give just one save from each worker, and only from workers that began from that start.** A save with fewer records than the start, or a lower count in a tally, is refused. But not every stranger or repeated worker can be told apart, and the pool would count its records.
-- Until a half-life falls due on the pooled count, a failure rate is exactly that of all the results together. Beyond it, results fade about as if one checker had finished the workers' records side by side. Where a rate jumped from 100% to 0% during a round, the pool's was 1.5 points from that checker's on average, and 11 at worst. It's rougher if there are fewer than four records of the half-life for each worker, or more than a million.
+- Until a half-life falls due on the pooled count, a failure rate is exactly that of all the results together. Beyond it, results fade about as if one checker had finished the workers' records side by side. Where a rate jumped from 100% to 0% during a round, the pool's was 1.5 points from that checker's on average, and 11 at worst. It's rougher if the half-life, divided by the number of workers, is under four or over a million.
 
 These three calls fail with a `BadSave` if two checks' names have the same text, or for a text that isn't a save, is cut short, has a character changed or brings the records to more than 2^62. It says which save was at fault: `:start`, which is also the one that you restore, or `:worker(index)`. White space around a text is ignored, and bad declarations fail as they do for `Checker.new`. A save's checksum shows damage, and not forgery. A forged one can give wrong figures and a dear order, but can't change which records are accepted.
 
@@ -154,7 +154,7 @@ proved.stet follows a record through `start`, `next`, `report` and `finish`. The
 - If you report on each task in turn, no call is refused, and `next` returns none in the end.
 - Each check's tally gains just the pass, failure or skip that you reported for it, and otherwise counts it as left out or not reached. One that's skipped, left out or not reached keeps its failure rate.
 
-These are proved of the calls themselves (checkorder.stet and src/):
+These are proved of the calls themselves (checkorder.stet, src/ and `restart` in proved.stet):
 - A `next`, `report` or `finish` that's out of turn is refused, and so is a `start` that names an unknown check. A refused call changes nothing, except that `finish` uses up its run.
 - No call panics, except a `finish` of a checker's 2^63rd record.
 - A checker of up to 2^62 records that's saved, and restored with the declarations and options that it was made from, is the same in every part, so it gives the same answers. Saving is refused just if two names have the same text, and restoring is never refused for such a save.
@@ -162,7 +162,7 @@ These are proved of the calls themselves (checkorder.stet and src/):
 - A pool's records, and each count of each tally, are the start's plus what each worker added.
 - The search for an order always ends, with each check once and after its prerequisites. That's also checked at run time, by a test that's proved never to fail.
 
-The proofs assume that memory doesn't run out, and that Stet's libraries do what they say. Those about names are checked for Text, and the calls' own claims for Int and the demo's variants too. If your own claims rely on the package, your build proves the package's for your types.
+The proofs assume that memory doesn't run out, and that Stet's libraries do what they say. Those about names are checked for Text, and the calls' own claims for Int too, and for the demo's variants where it makes those calls. If your own claims rely on the package, your build proves the package's for your types.
 
 **Only tested:**
 - How cheap the order is. Up to ten checks, it's compared with the cheapest of all at the learned estimates. On drawn checks, longer orders are held to limits and to the declared order's cost, but no limit holds for all of them.
