@@ -1,8 +1,7 @@
 # Notes
 
 ## Open questions
-- **Is it all right that a save or a pool of more than 2^62 records is refused?** The ticket gives no limit. But a text with 2^63 - 1 records would make the next `finish` panic, against rule 14, and pooling a save with itself some 60 times makes one. A checker would need 146 years at a billion records a second.
-- **What does "side by side" mean for workers that finished different numbers of records?** Here they all began and ended together, each at its own steady pace. A save has no times in it, so a worker that stopped early counts as a slow one.
+- **Where should an urgent check go if it needs one that's declared later, and is urgent too?** It can't keep its declared order, since rule 3 comes first. Here the first urgent check that I declare goes as early as it can, then the second as early as that leaves room for, and so on. So if `a`, `b` and `c` are urgent and `a` needs `c`, the order is `c`, `a`, `b`, and not `b`, `c`, `a`.
 
 ## Rules that must always hold
 1. A record is accepted only after every check that applies to it has passed.
@@ -14,27 +13,31 @@
 7. A check whose prerequisite is skipped or left out doesn't apply.
 8. The work saved is measured against the declared order, which also stops at the first failure and shares its lookups.
 9. When my checks' outcomes are independent, their rates are steady and each has been reached often, the baseline is close to what my declared order would really have cost (within 3%), however often a prerequisite is skipped.
-10. With up to ten such checks, no other valid order is cheaper for the rates that have been learned, which are the estimates that README.md describes.
+10. With up to ten such checks, no other valid order that honors the marks is cheaper for the rates that have been learned, which are the estimates that README.md describes.
 11. The same calls give the same figures every time.
 12. A checker restored with the same declarations and options gives every answer that the saved one would have.
 13. Pooling counts each record exactly once.
 14. No saved text, whatever it holds, changes which records are accepted, or gets me a check before its prerequisites, or a lookup twice.
 15. Later versions of the package still read what this one saves.
+16. No cost, result or saved text moves an urgent check back. It comes as early as its prerequisites, and the urgent checks that are declared before it, allow.
+17. Marks never change which records are accepted.
 
 ## Other rules
 - The baseline for the savings is the declared order, with each prerequisite moved up to just before the first check that needs it. The savings are negative if that order would have done better.
 - In the baseline, a check with no results yet is taken to fail half of the time.
 - A check that's reported as skipped costs what it declared, and the order allows for that work. One that's left out beforehand costs nothing.
 - A check that doesn't apply is tallied as not reached if the record was rejected before its turn.
-- A run keeps the order that it started with. Before there are any results, cheap checks go first.
+- A run keeps the order that it started with. Before there are any results, cheap checks go first, as far as the marks allow.
+- An urgent check's prerequisites go early even on a record that leaves it out.
 - A task's lookups come in the order that its check lists them, and one that's listed twice counts once.
 - A check's failure rate stays as it is until the check next passes or fails, however long that takes.
 - If several checks would fail, which of them a rejection names depends on the order.
 - If the declarations have several cycles, the error names just one of them.
 - A record to which no check applies is accepted.
 - A run can be finished by any checker with the same declarations. `finish` uses up the run even if it fails.
-- Two sets of declarations are the same if they differ only in that one lists a prerequisite where the other has it moved up to. For a save, names count by their text.
+- Two sets of declarations are the same if they differ only in that one lists a prerequisite where the other has it moved up to, and they list the urgent checks in the same order. For a save, names count by their text.
 - A check that's dropped in one release and declared again in a later one is new, if the save between them was made without it.
+- Pooled workers are taken to have begun and ended together, each at its own steady pace, so one that stopped early counts as a slow one.
 - A pool fades by the half-life that it's given, whatever the workers' own were.
 - A pool compares all of a worker's tallies with the start's, even those of checks that it doesn't declare. For a check that the start doesn't have, the start's records count as not reached.
 - If several things are wrong, the error is for the declarations, or else the start, or else the first such worker in my list. All the workers' texts are looked at first, then their counts of records, and then their tallies.
