@@ -3,7 +3,8 @@
 // Ranking the checks one by one goes wrong in two ways. A prerequisite that never fails hides a
 // good check behind it, and a costly lookup looks too dear for each of the checks that would share
 // it. So each check is priced as a bundle, with the prerequisites that it still needs and the
-// checks that would be bargains after it, and the bundle with the lowest price goes next.
+// checks that would be bargains after it, and the bundle with the lowest price goes next. Each
+// stage is finished before the next is begun.
 
 import ./forecast { Forecast, Odds }
 import ./rules { Rules }
@@ -66,14 +67,17 @@ pub fn order(rules: Rules, odds: [Odds]) -> List<Size> {
     is_placed: List.filled(odds.size, false),
   }
 
+  // It takes two sorts, since one would put a price that isn't a number last, whatever its stage.
   var waiting = List<Size>.filled_by(odds.size, check => check)
   waiting.sort_by(check => problem.lowest_price(check))
+  waiting.sort_by_int(check => rules.stages[check])
   while not waiting.is_empty() {
     decreases waiting.size
     invariant draft.is_start(rules) and rules.has_all(waiting)
     invariant every check, is_placed in draft.is_placed { is_placed != waiting.has(check) }
 
-    draft.place_with_prerequisites(problem, draft.best_next(problem, waiting))
+    due = waiting.partition_point(check => rules.stages[check] == rules.stages[waiting[0]])
+    draft.place_with_prerequisites(problem, draft.best_next(problem, waiting[..due]))
     waiting.retain(check => not draft.is_placed[check])
   }
 
@@ -129,7 +133,7 @@ fn Draft.best_next(self, problem: Problem, waiting: [Size]) -> Size {
 
 // Places a check's bundle in a trial. A bargain is a check whose price is below both the bundle's
 // so far and the one to beat. Only those that the bundle has helped can be, as the rest cost what
-// they would by themselves.
+// they would by themselves. A check of a later stage can't be, as it has to wait.
 fn Draft.bundle_price(
   edit self,
   problem: Problem,
@@ -155,6 +159,7 @@ fn Draft.bundle_price(
     decreases (@is_placed.count(is_placed => not is_placed), helped.size)
     invariant @fits(problem.rules) and listed.fits(problem.rules) and problem.rules.has_all(helped)
 
+    if problem.rules.stages[other] > problem.rules.stages[check] { continue }
     limit = min(@forecast.price(), to_beat)
     if problem.lowest_price(other) < limit and @next_price(problem, other) < limit {
       @add_helped(problem, other, edit helped, edit listed)

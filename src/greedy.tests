@@ -33,3 +33,15 @@ test "a check that seldom applies doesn't pay for another's lookup" {
   odds[0].asked = 0.1
   expect order(rules, odds) == [0, 2, 1]
 }
+
+test "the checks after an urgent one don't pay for its lookup" {
+  checks = [rule(10), rule(3, [], [0]), rule(40, [], [0])]
+  odds = failing([0.1, 0.1, 0.001])
+  expect order(Rules.new(checks, [50]), odds) == [0, 1, 2]
+  expect order(Rules.new(checks, [50], urgent: [2]), odds) == [2, 1, 0]
+}
+
+test "an urgent check's prerequisite gets no credit for a check that has to wait" {
+  rules = Rules.new([rule(10), rule(10), rule(1, [0]), rule(1, [0, 1])], [], urgent: [3])
+  expect order(rules, failing([0.01, 0.1, 0.9, 0.001])) == [1, 0, 3, 2]
+}

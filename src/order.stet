@@ -2,7 +2,7 @@
 
 import ./rules { Rules }
 
-// Each check comes exactly once, and after its prerequisites.
+// Each check comes exactly once, after its prerequisites, and after those of earlier stages.
 pub type Order {
   pub readonly rules: Frozen<Rules>,
   pub readonly checks: List<Size>,
@@ -14,7 +14,8 @@ pub type Order {
     every check, place in places { place < checks.size and checks[place] == check },
     every check, rule in rules.checks {
       every prerequisite in rule.prerequisites { places[prerequisite] < places[check] }
-    }
+    },
+    checks.is_sorted_by(check => rules.stages[check])
 
 // Panics unless the checks are in a valid order.
 internal fn Order.new(take rules: Frozen<Rules>, take checks: List<Size>) -> Order {
@@ -46,6 +47,7 @@ pub fn Order.checked(take rules: Frozen<Rules>, take checks: List<Size>) -> Orde
   }
 
   if checks.size != rules.checks.size or checks.any(check => check >= checks.size) { return none }
+  if not checks.is_sorted_by(check => rules.stages[check]) { return none }
   var places = List<Size>.filled(checks.size, 0)
   for place, check in checks {
     invariant every done in 0..place { checks[places[checks[done]]] == checks[done] }

@@ -3,7 +3,7 @@ import tasks
 import ./rules { Rule }
 
 // Check 1 needs check 0.
-fn is_accepted(checks: List<Size>) -> Bool {
+fn is_accepted(checks: List<Size>, urgent: List<Size> = []) -> Bool {
   rules = Rules.new(
     [
       Rule { cost: 1, prerequisites: [], lookups: [] },
@@ -11,6 +11,7 @@ fn is_accepted(checks: List<Size>) -> Bool {
       Rule { cost: 1, prerequisites: [], lookups: [] },
     ],
     [],
+    urgent,
   )
 
   _ = tasks.isolated(() => Order.new(Frozen.of(rules), checks).checks.size) catch _ { return false }
@@ -24,4 +25,12 @@ test "an order can't drop a check, repeat one or put one before its prerequisite
   expect not is_accepted([0, 1, 1])
   expect not is_accepted([0, 1, 3])
   expect not is_accepted([1, 0, 2])
+}
+
+test "an order can't put an urgent check later than it could be" {
+  sim.allow_panics(3)
+  expect is_accepted([0, 1, 2], urgent: [1, 2]) and is_accepted([2, 0, 1], urgent: [2, 1])
+  expect not is_accepted([0, 2, 1], urgent: [1])
+  expect not is_accepted([2, 0, 1], urgent: [1, 2])
+  expect not is_accepted([0, 1, 2], urgent: [2])
 }

@@ -22,6 +22,7 @@ pub fn choose_order(rules: Frozen<Rules>, histories: [History]) -> Frozen<Order>
   // The search can miss what the user knew, such as that dozens of checks pay for one lookup. The
   // forecast is only near, so it takes a sample as well to overrule the search.
   var declared = List<Size>.filled_by(odds.size, check => check)
+  declared.sort_by_int(check => rules.stages[check])
   start = Forecast.new(rules, odds)
   if start.cost_of(rules, declared, odds) < start.cost_of(rules, checks, odds) {
     polish.improve(edit declared, rules, odds)

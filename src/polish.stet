@@ -12,7 +12,15 @@ const widest = 20
 pub type Width = Int where 2 <= it <= widest
 
 // A check in a window. Sets of the window's checks are kept as bits.
-type Member { check: Size, odds: Odds, cost: F64, prerequisites: Int, lookups: List<Shared> }
+type Member {
+  check: Size,
+  odds: Odds,
+  cost: F64,
+  prerequisites: Int,
+  // The members that have to come first. Only its prerequisites decide whether it applies.
+  waits_for: Int,
+  lookups: List<Shared>,
+}
 
 // A lookup, its expected cost to a member at the start of the window, and the members that read it.
 type Shared { cost: F64, readers: Int }
@@ -83,6 +91,7 @@ fn members_of(window: [Size], rules: Rules, odds: [Odds], before: Forecast) -> L
       odds: Odds { ..odds[check], asked: due * odds[check].asked },
       cost: F64(rule.cost),
       prerequisites: set_where(window, other => rule.prerequisites.has(other)),
+      waits_for: set_where(window, other => rules.waits_for(check, other)),
       lookups: rule.lookups.map(lookup => Shared {
         cost: before.unfetched(lookup, check) * F64(rules.lookup_costs[lookup]),
         readers: set_where(window, other => rules.checks[other].lookups.has(lookup)),
@@ -117,7 +126,7 @@ fn cheapest(window: [Size], rules: Rules, odds: [Odds], before: Forecast) -> Lis
   for done in reverse 0..everyone {
     for at, member in members {
       after = done | (1 << at)
-      if after == done or (member.prerequisites & ~done) != 0 { continue }
+      if after == done or (member.waits_for & ~done) != 0 { continue }
       cost = turn_costs[at][done] + rest_cost[after]
       if cost < rest_cost[done] { rest_cost[done] = cost }
     }
@@ -147,15 +156,14 @@ fn arrange(window: [Size], rules: Rules, turn_costs: [List<F64>], rest_cost: [F6
     invariant rules.allows(checks) and every check in checks { window.has(check) }
     invariant every at, check in window { checks.has(check) != waiting.has(at) }
     invariant every check in checks {
-      every at in waiting { not rules.checks[check].prerequisites.has(window[at]) }
+      every at in waiting { not rules.waits_for(check, window[at]) }
     }
 
     // The first is always ready, since the window was in a valid order.
     var best = 0, lowest = F64.infinity()
     for place, at in waiting {
       cost = turn_costs[at][done] + rest_cost[done | (1 << at)]
-      if cost < lowest
-          and not waiting.any(other => rules.checks[window[at]].prerequisites.has(window[other])) {
+      if cost < lowest and not waiting.any(other => rules.waits_for(window[at], window[other])) {
         (best, lowest) = (place, cost)
       }
     }

@@ -15,10 +15,17 @@ test "an order that fits in a window is the cheapest of all" (seed: Int, size: F
   expect made.cost(made.solve(10)) <= made.lowest_cost() * (1.0 + 1e-12)
 }
 
+test "with marks, it's the cheapest that honors them" (seed: Int, size: Few, marks: Few) {
+  made = problem(seed, size).marked(seed, marks)
+  expect made.honoring_orders().has(made.solve(10))
+  expect made.cost(made.solve(10)) <= made.lowest_cost() * (1.0 + 1e-12)
+}
+
 // With seed 8, among others, a window that's one check narrower than the order misses the cheapest.
 test "an order of seven to ten checks is the cheapest too, at the default width" {
   set_time_limit(120s)
-  made = problem(each(0..25), each(7..=10))
+  seed = each(0..25)
+  made = problem(seed, each(7..=10)).marked(seed, each(0, 1, 3))
   var checks = made.solve(none)
   improve(edit checks, made.rules, made.odds)
   expect made.cost(checks) <= made.lowest_cost_by_sets() * (1.0 + 1e-12)
@@ -72,7 +79,7 @@ test "the forecast pays once for a lookup whose readers are behind the same gate
 }
 
 test "a long order stays valid, and gets no dearer" (seed: Int, size: Few) {
-  gated = problem(seed, 10 + 5 * size)
+  gated = problem(seed, 10 + 5 * size).marked(seed, each(0, 3))
   expect gated.solve(5).size == gated.odds.size
 
   made = gated.without_gates()
@@ -150,7 +157,7 @@ test "the windows overlap, so a check can cross from one to the next" {
 }
 
 test "the order is valid even if the odds are zero, or aren't numbers" {
-  var made = problem(each(0..5), each(6, 13))
+  var made = problem(each(0..5), each(6, 13)).marked(0, each(0, 2))
   rejects = each(0.0, 0.0 / 0.0, F64.infinity())
   for edit odds in made.odds { odds.rejects = rejects }
   expect made.solve(10).size == made.odds.size

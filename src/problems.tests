@@ -28,6 +28,13 @@ pub fn problem(seed: Int, size: Size) -> Problem {
   Problem { rules: Rules.new(checks, lookup_costs.map(cost => cost)), odds }
 }
 
+// Marks up to this many of the checks as urgent, as if they'd been declared in any order.
+pub fn Problem.marked(self, seed: Int, count: Size) -> Problem {
+  var rng = random.stream(seed, 1)
+  urgent = rng.sample(List<Size>.filled_by(@odds.size, check => check), min(count, @odds.size))
+  Problem { rules: Rules.new(@rules.checks, @rules.lookup_costs, urgent), odds: @odds }
+}
+
 // The plain model follows every way that a record could go.
 pub fn Problem.cost(
   self,
@@ -56,17 +63,32 @@ pub fn Problem.cost(
   }
 }
 
-// Tries every valid order that begins with these checks.
-pub fn Problem.lowest_cost(self, first: List<Size> = []) -> F64 {
-  if first.size == @odds.size { return @cost(first) }
-  var lowest = F64.infinity()
+// Every order that begins with these checks, and has each check after its prerequisites.
+fn Problem.orders(self, first: List<Size> = []) -> List<List<Size>> {
+  if first.size == @odds.size { return [first] }
+  var orders = List<List<Size>>()
   for check, rule in @rules.checks {
     if not first.has(check) and rule.prerequisites.all(each => first.has(each)) {
-      lowest = min(lowest, @lowest_cost(first + [check]))
+      orders.append(@orders(first + [check]))
     }
   }
 
-  lowest
+  orders
+}
+
+// Keeps the orders that have the first urgent check earliest, then of those the second, and so on.
+pub fn Problem.honoring_orders(self) -> List<List<Size>> {
+  var orders = @orders()
+  for urgent in @rules.urgent {
+    earliest = orders.filter_map(order => order.find(urgent)).min()
+    orders.retain(order => order.find(urgent) == earliest)
+  }
+
+  orders
+}
+
+pub fn Problem.lowest_cost(self) -> F64 {
+  @honoring_orders().map(order => @cost(order)).min() else panic("there's always an order")
 }
 
 // The same, for more checks than every order can be tried of. What the later checks cost doesn't
@@ -78,6 +100,10 @@ pub fn Problem.lowest_cost_by_sets(self) -> F64 {
     for start in starts {
       for check, rule in @rules.checks {
         if start.checks.has(check) or not start.has_all(rule.prerequisites) { continue }
+        if @rules.stages.count(stage => stage < @rules.stages[check]) > start.checks.size {
+          continue
+        }
+
         checks = start.checks + [check]
         found = Start { checks, cost: @cost(checks) }
         edit best = longer.get_or_insert(checks.sorted(), found)
@@ -98,6 +124,16 @@ fn Start.has_all(self, checks: [Size]) -> Bool { checks.all(check => @checks.has
 pub type Few = Int where 0 <= it <= 6
 
 test "going by sets finds the same lowest cost as trying every order" (seed: Int, size: Few) {
-  made = problem(seed, size)
+  made = problem(seed, size).marked(seed, each(0, 2))
   expect (made.lowest_cost_by_sets() - made.lowest_cost()).abs() <= 1e-12 * made.lowest_cost()
+}
+
+test "the orders that keep to the stages are just those that honor the marks" (
+  seed: Int,
+  size: Few,
+  marks: Few,
+) {
+  made = problem(seed, size).marked(seed, marks)
+  staged = made.orders().filter(order => order.is_sorted_by(check => made.rules.stages[check]))
+  expect staged == made.honoring_orders()
 }
