@@ -12,6 +12,9 @@ pub data Check<C: Owned, L: Owned> {
   prerequisites: List<C> = [],
   // The lookups whose results it reads.
   lookups: List<L> = [],
+  // Whether it goes as early as it can, whatever it costs. Urgent checks keep their declared order,
+  // except that prerequisites still come first.
+  is_urgent: Bool = false,
 }
 
 // Something that's fetched at most once for a record, and then shared by the checks that read it.
@@ -128,8 +131,9 @@ pub fn Catalog.new(checks: [Check<C, L>], lookups: [Lookup<L>]) -> Catalog<C, L>
 
   lookup_costs = lookups.map(lookup => checked_cost(lookup.cost, lookup.name))
   prove every number, lookup in lookups { lookup_costs[number] == lookup.cost }
+  urgent = checks.filter(check => check.is_urgent).map(check => check_numbers[check.name])
   Catalog {
-    rules: Frozen.of(Rules.new(rules, lookup_costs)),
+    rules: Frozen.of(Rules.new(rules, lookup_costs, urgent)),
     check_names,
     lookup_names,
     check_numbers,

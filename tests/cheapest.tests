@@ -12,7 +12,7 @@ fn Setup.cost(self, order: [Int], passed: List<Int> = [], fetched: List<Int> = [
   }
 
   Rates { left_out, skipped, failed } = @rates[name]
-  fresh = check.lookups.filter(lookup => not fetched.has(lookup))
+  fresh = Set.of(check.lookups).keys().filter(lookup => not fetched.has(lookup))
   var cost = F64(check.cost + fresh.sum(lookup => @lookups[lookup].cost))
   cost += (1.0 - skipped) * (1.0 - failed) * @cost(order[1..], passed + [name], fetched + fresh)
   if skipped > 0.0 { cost += skipped * @cost(order[1..], passed, fetched + fresh) }
@@ -25,6 +25,7 @@ fn Setup.cost(self, order: [Int], passed: List<Int> = [], fetched: List<Int> = [
 
 // Tries every valid order that begins with these checks.
 fn Setup.lowest_cost(self, first: List<Int> = []) -> F64 {
+  if not @honors_marks(first) { return F64.infinity() }
   if first.size == @checks.size { return @cost(first) }
   var lowest = F64.infinity()
   for name, check in @checks {
@@ -85,6 +86,15 @@ test "no valid order is cheaper, however the prerequisites are tangled and skipp
   }
 
   expect setup.cost(setup.learned_order(edit rng)) <= 1.01 * setup.lowest_cost()
+}
+
+test "no valid order that honors the marks is cheaper" {
+  set_time_limit(120s)
+  var rng = random.new(each(0..12))
+  var setup = model.random_setup(edit rng, 7, is_shuffled: true)
+  setup.mark(0.25, edit rng)
+  order = setup.learned_order(edit rng)
+  expect setup.honors_marks(order) and setup.cost(order) <= 1.01 * setup.lowest_cost()
 }
 
 test "a long order has the rival in a good place" {

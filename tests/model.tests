@@ -36,6 +36,11 @@ pub fn random_setup(edit rng: random.Rng, size: Size, is_shuffled: Bool) -> Setu
   Setup { checks, lookups, rates }
 }
 
+// Makes each check urgent with this chance.
+pub fn Setup.mark(edit self, chance: F64, edit rng: random.Rng) {
+  for edit check in @checks { check.is_urgent = rng.chance(chance) }
+}
+
 // Declares the next check.
 pub fn Setup.add(
   edit self,
@@ -106,6 +111,20 @@ pub fn Setup.declared_cost(self, record: Record) -> Int {
   cost + fetched.keys().sum(name => @lookups[name].cost)
 }
 
+// Only what an urgent check needs comes between it and the last one that's declared before it, or
+// else the start of the order.
+pub fn Setup.honors_marks(self, order: [Int]) -> Bool {
+  for place, name in order {
+    if not @checks[name].is_urgent { continue }
+    for other in reverse order[..place] {
+      if @checks[other].is_urgent and other < name { break }
+      if not @needs(name, other) { return false }
+    }
+  }
+
+  true
+}
+
 // Takes a record through the package, holds each task to the rules, and returns the cost.
 pub fn Setup.judge(
   self,
@@ -132,7 +151,7 @@ pub fn Setup.judge(
     cost += check.cost
   }
 
-  expect done == checker.order().filter(name => done.has(name))
+  expect done == checker.order().filter(name => done.has(name)) and @honors_marks(checker.order())
   match checker.finish(run) {
     :accepted => expect @accepts(record)
       and @checks.all(check => done.has(check.name) or not @applies(record, check.name))
@@ -192,6 +211,7 @@ test "every record gets the model's verdict, by the rules, as the order changes"
   var rng = random.new(seed), spent = 0, ran = List.filled(size, List<Outcome>())
   var setup = random_setup(edit rng, size, is_shuffled: true)
   if each(false, true) { setup = setup.crowded(edit rng) }
+  if each(false, true) { setup.mark(rng.float(), edit rng) }
   var checker = Checker.new(setup.checks, setup.lookups)
   for _ in 0..25 {
     spent += setup.judge(edit checker, setup.random_record(edit rng), edit ran)
@@ -210,7 +230,9 @@ test "every record gets the model's verdict, by the rules, as the order changes"
 test "the estimate of the declared order's cost is within 3% of what it would really have been" {
   set_time_limit(120s)
   var rng = random.new(each(0..8)), baseline = 0, ran = List.filled(7, List<Outcome>())
-  setup = random_setup(edit rng, 7, is_shuffled: false)
+  var setup = random_setup(edit rng, 7, is_shuffled: false)
+  is_marked = each(false, true)
+  if is_marked { setup.checks[rng.between(3, 6)].is_urgent = true }
   var checker = Checker.new(setup.checks, setup.lookups)
   for _ in 0..3_000 {
     record = setup.random_record(edit rng)
@@ -219,5 +241,5 @@ test "the estimate of the declared order's cost is within 3% of what it would re
   }
 
   expect (checker.savings.baseline / F64(baseline) - 1.0).abs() < 0.03
-  expect checker.savings.spent < 1.01 * F64(baseline)
+  expect is_marked or checker.savings.spent < 1.01 * F64(baseline)
 }

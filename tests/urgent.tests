@@ -1,0 +1,146 @@
+// Checks that are marked as urgent.
+
+import checkorder { Check, Checker, Lookup, Outcome, Tally, Task, Verdict }
+import random
+import ./model { Rates, Setup }
+import ./releases { Release, Shop, counts, feed }
+
+fn screening(is_urgent: Bool = true) -> Release {
+  Release {
+    checks: [
+      Check { name: "form", cost: 1 },
+      Check { name: "credit", cost: 3, lookups: ["account"] },
+      Check { name: "stock", cost: 10 },
+      Check { name: "sanctions", cost: 40, lookups: ["account"], is_urgent },
+    ],
+    lookups: [Lookup { name: "account", cost: 50 }],
+  }
+}
+
+// Each task is given as its check and then its lookups.
+data Told { tasks: List<Text>, verdict: Verdict<Text> }
+
+fn judge(edit shop: Shop, failing: [Text], skipped: [Text] = [], left_out: [Text] = []) -> Told {
+  var run = shop.start(left_out), tasks = List<Text>()
+  while run.next() is some(Task { check, lookups }) {
+    outcome: Outcome = if failing.has(check) { :failed } else { :passed }
+    run.report(check, if skipped.has(check) { :skipped } else { outcome })
+    tasks.push(([check] + lookups).join(" "))
+  }
+
+  Told { tasks, verdict: shop.finish(run) }
+}
+
+test "an urgent check goes first from the first record" {
+  var shop = screening().fresh()
+  expect shop.order()[0] == "sanctions"
+  expect judge(edit shop, ["form", "sanctions"])
+    == Told { tasks: ["sanctions account"], verdict: :rejected("sanctions") }
+  expect shop.savings.spent == 90.0
+
+  shop = screening(is_urgent: false).fresh()
+  expect judge(edit shop, ["form", "sanctions"])
+    == Told { tasks: ["form"], verdict: :rejected("form") }
+  expect shop.savings.spent == 1.0
+}
+
+test "the savings show what a mark costs" {
+  var shop = screening().fresh()
+  for _ in 0..1_000 {
+    expect judge(edit shop, ["form"]).tasks == ["sanctions account", "form"]
+  }
+
+  expect shop.savings.spent == 91_000.0 and shop.savings.baseline == 1_000.0
+  expect shop.savings.saved() == -90_000.0
+  expect counts(shop, "sanctions") == [1_000, 0, 0, 0, 0] and shop.failure_rate("sanctions") == 0.0
+}
+
+test "the rest are ordered for a low cost, given the lookups that urgent checks fetch" {
+  is_urgent = each(true, false)
+  var shop = screening(is_urgent).fresh(), rng = random.new(each(0..3))
+  others: List<Text> = ["form", "credit", "stock"]
+  for _ in 0..10_000 { _ = judge(edit shop, others.filter(_ => rng.chance(0.1))) }
+  expect shop.order().join(" ")
+    == if is_urgent { "sanctions form credit stock" } else { "form stock credit sanctions" }
+}
+
+test "an urgent check can be left out or skipped" {
+  var shop = screening().fresh()
+  told = judge(edit shop, [], left_out: ["sanctions"])
+  expect told.tasks.sorted() == ["credit account", "form", "stock"] and told.verdict == :accepted
+  expect shop.savings.spent == 64.0
+  expect judge(edit shop, ["stock"], skipped: ["sanctions"]).verdict == :rejected("stock")
+  expect counts(shop, "sanctions") == [0, 0, 1, 1, 0] and shop.failure_rate("sanctions") is none
+}
+
+fn with_age() -> Release {
+  var release = screening()
+  release.checks.push(Check { name: "age", cost: 1, is_urgent: true })
+  release
+}
+
+test "urgent checks keep their declared order" {
+  var shop = with_age().fresh()
+  feed(edit shop, 1_000, "age")
+  expect shop.order()[..2] == ["sanctions", "age"] and shop.savings.spent == 91_000.0
+}
+
+test "if every check is urgent, the order is the declared one" {
+  var release = with_age()
+  for edit check in release.checks { check.is_urgent = true }
+  var shop = release.fresh()
+  for _ in 0..1_000 {
+    expect shop.order() == ["form", "credit", "stock", "sanctions", "age"]
+    feed(edit shop, 1, "age")
+  }
+
+  expect shop.savings.spent == 105_000.0 and shop.savings.saved() == 0.0
+}
+
+test "an urgent check begins a long order, however dear it is" {
+  set_time_limit(120s)
+  var setup = Setup { checks: [], lookups: [], rates: [] }, rng = random.new(1)
+  for _ in 0..39 { setup.add(1, Rates { failed: 0.05 }) }
+  setup.add(1_000_000, Rates {})
+  setup.checks[39].is_urgent = true
+  var checker = Checker.new(setup.checks), ran = List.filled(40, List<Outcome>())
+  for _ in 0..2_000 {
+    expect checker.order()[0] == 39
+    _ = setup.judge(edit checker, setup.random_record(edit rng), edit ran)
+  }
+
+  expect checker.order()[0] == 39 and checker.tally(39) == Tally { passed: 2_000 }
+}
+
+fn plain(name: Text, prerequisites: [Text] = []) -> Check<Text, Text> {
+  Check { name, cost: 1, prerequisites }
+}
+
+fn urgent(name: Text, prerequisites: [Text] = []) -> Check<Text, Text> {
+  Check { name, cost: 100, prerequisites, is_urgent: true }
+}
+
+fn order_of(checks: [Check<Text, Text>]) -> Text { Checker.new(checks).order().join(" ") }
+
+test "an urgent check's prerequisites come just before it, in their cheapest order" {
+  var shop = Checker.new([plain("a"), plain("b"), plain("c"), urgent("d", ["b", "c"])])
+  expect shop.order() == ["b", "c", "d", "a"]
+  for _ in 0..100 { _ = judge(edit shop, ["a"]) }
+  for _ in 0..100 { _ = judge(edit shop, ["a", "c"]) }
+  expect shop.order() == ["c", "b", "d", "a"]
+}
+
+test "an urgent check doesn't lose its turn to one that an ordinary check needs" {
+  expect order_of([plain("a", ["c"]), urgent("b"), urgent("c")]) == "b c a"
+}
+
+test "an urgent check that an earlier one needs is moved up" {
+  expect order_of([urgent("a", ["c"]), urgent("b"), urgent("c")]) == "c a b"
+  expect order_of([urgent("a", ["b", "d", "c"]), plain("b"), urgent("c"), urgent("d")]) == "c d b a"
+}
+
+test "a run can't be finished by a checker with other marks" {
+  var run = screening(is_urgent: false).fresh().start(), shop = screening().fresh()
+  while run.next() is some(task) { run.report(task.check, :passed) }
+  expect shop.finish(run) fails :other_checker
+}
