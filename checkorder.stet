@@ -142,6 +142,7 @@ spec fn is_release<C: Key + Copy + Owned + Shown, L: Key + Copy + Owned + Shown>
     and release.lookups == catalog.lookup_names.map(name => "{name}")
     and release.rules == catalog.rules.checks
     and release.lookup_costs == catalog.rules.lookup_costs
+    and release.urgent == catalog.rules.urgent
     and release.half_life == options.half_life
     and release.reorder_every == options.reorder_every
 }
@@ -283,6 +284,7 @@ fn release_of<C: Key + Copy + Owned + Shown, L: Key + Copy + Owned + Shown>(
     lookups: catalog.lookup_names.map(name => "{name}"),
     rules: catalog.rules.checks,
     lookup_costs: catalog.rules.lookup_costs,
+    urgent: catalog.rules.urgent,
     half_life: options.half_life,
     reorder_every: options.reorder_every,
   }

@@ -54,6 +54,8 @@ pub data Release {
   lookup_costs: List<Cost>,
   half_life: Int,
   reorder_every: Int,
+  // The first version's saves don't have this.
+  urgent: List<Size> = [],
 }
 
 // What carries over to any release.

@@ -25,7 +25,8 @@ fn drawn_save(setup: Setup, edit rng: random.Rng) -> Text {
 
 test "a forged order breaks no rule" (seed: Int, records_until_reorder: Int) {
   var rng = random.new(seed)
-  setup = model.random_setup(edit rng, 5, is_shuffled: true)
+  var setup = model.random_setup(edit rng, 5, is_shuffled: true)
+  if each(false, true) { setup.mark(0.3, edit rng) }
   var save = Save.parse(drawn_save(setup, edit rng))
   match rng.below(5) {
     0 => rng.shuffle(edit save.order)
@@ -39,9 +40,20 @@ test "a forged order breaks no rule" (seed: Int, records_until_reorder: Int) {
   judge_some(setup, edit checker, edit rng)
 }
 
+test "a forged order that's otherwise valid doesn't move an urgent check back" (seed: Int) {
+  var rng = random.new(seed)
+  var setup = model.random_setup(edit rng, 5, is_shuffled: true)
+  unmarked = Save.parse(drawn_save(setup, edit rng))
+  setup.mark(0.3, edit rng)
+  save = Save { ..Save.parse(drawn_save(setup, edit rng)), order: unmarked.order }
+  var checker = Checker.restore(save.text(), setup.checks, setup.lookups)
+  judge_some(setup, edit checker, edit rng)
+}
+
 test "forged bytes are refused, or break no rule" (seed: Int) {
   var rng = random.new(seed)
-  setup = model.random_setup(edit rng, 5, is_shuffled: true)
+  var setup = model.random_setup(edit rng, 5, is_shuffled: true)
+  if each(false, true) { setup.mark(0.3, edit rng) }
   var contents = envelope.open(drawn_save(setup, edit rng))
 
   // These make floats that are negative, huge or not numbers.

@@ -32,8 +32,10 @@ fn answers(
 
 test "a checker that's restored after every record gives every answer that a lasting one does" {
   set_time_limit(120s)
-  var rng = random.new(each(0..3))
-  setup = model.random_setup(edit rng, 12, is_shuffled: true)
+  seed = each(0..4)
+  var rng = random.new(seed)
+  var setup = model.random_setup(edit rng, 12, is_shuffled: true)
+  if seed == 3 { setup.mark(0.3, edit rng) }
   options = Options { half_life: 50, reorder_every: 7 }
   var lasting = Checker.new(setup.checks, setup.lookups, options)
   var restored = Checker.new(setup.checks, setup.lookups, options)
@@ -165,4 +167,11 @@ const first_version: [u8] = embed "first_version.save"
 test "a save from the first version still reads as it did" {
   saved = first_version.utf8() else panic("a save is ASCII")
   expect first().restore(saved).save() == save_s()
+}
+
+test "a mark is in force at once after a save from the first version" {
+  var release = first()
+  release.checks.push(Check { name: "sanctions", cost: 1_000, is_urgent: true })
+  shop = release.restore(first_version.utf8() else panic("a save is ASCII"))
+  expect shop.order()[0] == "sanctions" and counts(shop, "form") == [8, 2, 0, 0, 0]
 }

@@ -144,3 +144,28 @@ test "a run can't be finished by a checker with other marks" {
   while run.next() is some(task) { run.report(task.check, :passed) }
   expect shop.finish(run) fails :other_checker
 }
+
+// Restores or pools the save of a thousand records that fail `form`.
+fn carried_over(from: Release, to: Release) -> Shop {
+  var shop = from.fresh()
+  feed(edit shop, 1_000, "form")
+  if each(true, false) { to.restore(shop.save()) } else { to.pool(none, [shop.save()]) }
+}
+
+test "a mark that's added is in force at once" {
+  shop = carried_over(screening(is_urgent: false), screening())
+  expect shop.order()[0] == "sanctions" and shop.records == 1_000 and shop.savings.spent == 1_000.0
+  expect counts(shop, "sanctions") == [0, 0, 0, 0, 1_000]
+}
+
+test "a mark that's removed is gone at once, and the check keeps its results" {
+  shop = carried_over(screening(), screening(is_urgent: false))
+  expect shop.order()[0] == "form"
+  expect counts(shop, "sanctions") == [1_000, 0, 0, 0, 0] and shop.failure_rate("sanctions") == 0.0
+}
+
+test "urgent checks that trade places do so at once, though the baseline's order is the same" {
+  before = Release { checks: [plain("form", ["b", "c"]), urgent("b"), urgent("c")] }
+  after = Release { checks: [plain("form", ["b", "c"]), urgent("c"), urgent("b")] }
+  expect carried_over(before, after).order() == ["c", "b", "form"]
+}
