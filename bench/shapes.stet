@@ -21,8 +21,9 @@ fn Ties.prerequisites(self, name: Size, edit rng: random.Rng) -> List<Int> {
   }
 }
 
-// Each check reads one of the lookups, and is left out with the chance that's given.
-fn slowest_call(ties: Ties, lookup_count: Size, left_out: F64) -> Duration {
+// Each check reads one of the lookups, and is left out with the chance that's given. The last
+// `urgent` checks are marked.
+fn slowest_call(ties: Ties, lookup_count: Size, left_out: F64, urgent: Size = 0) -> Duration {
   var rng = random.new(1)
   lookups = List.filled_by(lookup_count, name => Lookup { name, cost: 1_000 })
   checks = List.filled_by(size, name => Check<Int, Int> {
@@ -30,6 +31,7 @@ fn slowest_call(ties: Ties, lookup_count: Size, left_out: F64) -> Duration {
     cost: rng.between(1, 30),
     prerequisites: ties.prerequisites(name, edit rng),
     lookups: [rng.below(lookup_count)],
+    is_urgent: name >= size - urgent,
   })
 
   start = Clock.monotonic()
@@ -58,6 +60,12 @@ fn main() -> u8 {
         Console.print("{ties}, {lookup_count} lookups, {left_out} left out: {slowest.ms()} ms")
         if slowest > limit { is_too_slow = true }
       }
+    }
+
+    for urgent in [1, size] {
+      slowest = slowest_call(ties, 20, 0.0, urgent)
+      Console.print("{ties}, {urgent} urgent: {slowest.ms()} ms")
+      if slowest > limit { is_too_slow = true }
     }
   }
 
