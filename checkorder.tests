@@ -12,6 +12,7 @@ fn checker_for(made: Problem, options: Options) -> Checker<Int, Int> {
       cost: rule.cost,
       prerequisites: rule.prerequisites.map(each => Int(each)),
       lookups: rule.lookups.map(each => Int(each)),
+      is_urgent: made.rules.urgent.has(name),
     }
   })
 
@@ -35,11 +36,12 @@ fn judge(edit checker: Checker<Int, Int>, made: Problem, edit rng: random.Rng) {
 test "with up to ten checks, no order is cheaper for the estimates that have been learned" {
   set_time_limit(120s)
   seed = each(0..25)
-  made = problem(seed, each(7..=10))
+  made = problem(seed, each(7..=10)).marked(seed, each(0, 2))
   var checker = checker_for(made, Options { reorder_every: 1 }), rng = random.new(seed)
   for _ in 0..each(0, 60) { judge(edit checker, made, edit rng) }
 
-  learned = Problem { ..made, odds: checker.histories.map(history => history.hopeful_odds()) }
+  odds = checker.histories.map(history => history.hopeful_odds())
+  learned = Problem { rules: checker.catalog.rules, odds }
   order = checker.order().map(name => Size(name))
   expect learned.cost(order) <= learned.lowest_cost_by_sets() * (1.0 + 1e-12)
 }

@@ -129,8 +129,9 @@ test "polishing makes an order that misleads the forecast at most 10% dearer" {
 
 test "orders of 14 checks are close to the cheapest" {
   set_time_limit(120s)
+  marks = each(0, 1, 3)
   ratios = List.filled_by(40, seed => {
-    made = problem(seed, 14)
+    made = problem(seed, 14).marked(seed, marks)
     made.cost(made.solve(10)) / made.cost(made.solve(14))
   })
 

@@ -24,6 +24,19 @@ test "a costly check doesn't go ahead of fifty fields that share a lookup" {
   expect setup.spent_ratio(edit rng) < 1.02
 }
 
+// Only the urgent check makes the lookup worth using, and the declared order is no help.
+test "a long order makes use of the lookup that an urgent check has fetched" {
+  set_time_limit(120s)
+  var setup = Setup { checks: [], lookups: [Lookup { name: 0, cost: 100_000 }], rates: [] }
+  for _ in 0..20 { setup.add(100, Rates { failed: 0.02 }) }
+  for _ in 0..20 { setup.add(1, Rates { failed: 0.02 }, lookups: [0]) }
+  setup.add(1_000, Rates {}, lookups: [0])
+  setup.checks[40].is_urgent = true
+  var rng = random.new(1)
+  order = setup.trial(2_000, _ => setup.random_record(edit rng)).checker.order()
+  expect order[0] == 40 and order[1..21].all(name => name >= 20)
+}
+
 // Dozens of weak checks share one cost, a lookup or a prerequisite, that's only worth paying for
 // all of them. Each is behind some cheap checks of its own. A rival is worth less than all of them
 // together, and more than a few, and is declared before or after them.
