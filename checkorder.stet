@@ -69,7 +69,7 @@ Misuse is Shown {
 pub type Checker<C: Key + Copy + Owned + Shown, L: Key + Copy + Owned + Shown> {
   internal readonly catalog: Frozen<Catalog<C, L>>,
   internal readonly options: Options,
-  current_order: Frozen<Order>,
+  internal readonly current_order: Frozen<Order>,
   histories: List<History>,
   // How many records have been finished.
   pub readonly records: Int = 0,

@@ -6,8 +6,11 @@
 must only panic explicitly
 
 import ./checkorder { Check, Checker, Lookup, Options, Outcome, Run, Task, Verdict }
-import ./src/catalog
+import ./src/catalog { Catalog }
+import ./src/order { Order }
+import ./src/rules { Rules }
 import ./src/saves
+import ./src/urgency
 
 type Checks = [Check<Text, Text>]
 type Tasks = [Task<Text, Text>]
@@ -66,6 +69,47 @@ pub fn restart(
   Checker.restore(checker.save(), checks, lookups, checker.options)
 }
 
+// Nothing that a checker has learned, and no cost, puts an urgent check later than it has to be.
+pub fn shown_order(
+  checker: Checker<Text, Text>,
+  checks: Checks,
+  lookups: [Lookup<Text>],
+) -> List<Text> {
+  proved require checker.catalog.describes(checks, lookups)
+
+  claim every check in checks { result.has(check.name) }
+  claim every rank, urgent in catalog.urgent_names(checks) {
+    every place, name in result {
+      if name == urgent {
+        is_held_up_fairly(result, place, catalog.urgent_names(checks)[..rank], checks)
+      }
+    }
+  }
+
+  names = checker.order()
+  spec order = checker.current_order
+  spec urgent = catalog.urgent_names(checks)
+  proof needs_are_declared(checker.catalog, checks, lookups)
+  prove every rank, number in order.rules.urgent {
+    every earlier in 0..order.places[number] {
+      urgency.needs(order.rules.checks, number, order.checks[earlier])
+        or any between in earlier..order.places[number] { urgent[..rank].has(names[between]) }
+    }
+  } by {
+    senior_is_between(checker.catalog, order, names, urgent, rank, earlier)
+  }
+
+  names
+}
+
+// Only what this check needs comes between it and the last of its seniors, or else the start.
+spec fn is_held_up_fairly(order: [Text], place: Int, seniors: [Text], checks: Checks) -> Bool {
+  0 <= place < order.size and every earlier in 0..place {
+    needs(checks, order[place], order[earlier], checks.size)
+      or any between in earlier..place { seniors.has(order[between]) }
+  }
+}
+
 pub fn judge(
   edit checker: Checker<Text, Text>,
   checks: Checks,
@@ -97,6 +141,15 @@ pub fn judge(
     was_handed(name, result.tasks) and record.outcome(name) is :failed
   }
 
+  // No ordinary check's failure hides an urgent one's, unless an urgent check needs it.
+  claim if succeeds and result.verdict is :rejected(name) {
+    every check in checks {
+      if check.is_urgent and applies(checks, record, check.name, checks.size) {
+        was_handed(check.name, result.tasks) or is_urgent_or_needed(checks, name)
+      }
+    }
+  }
+
   claim succeeds and are_by_the_rules(result.tasks, checks, record)
 
   // A check's tally gains just what the user reported of it, if anything.
@@ -124,6 +177,7 @@ pub fn judge(
     statuses_follow_record(run, checks, lookups, record, tasks, number, checks.size)
   }
 
+  proof only_needs_come_first(run.catalog, run.progress.order, checks, lookups)
   Transcript { tasks, verdict: checker.finish(run) }
 }
 
@@ -140,6 +194,22 @@ spec fn applies(checks: Checks, record: Record, name: Text, depth: Int) -> Bool 
         every each in check.prerequisites { applies(checks, record, each, depth - 1) }
       }
     }
+}
+
+// Whether the other is a prerequisite of the named check, at any depth up to this one.
+spec fn needs(checks: Checks, name: Text, other: Text, depth: Int) -> Bool {
+  decreases max(depth, 0)
+
+  depth > 0 and any check in checks {
+    check.prerequisites.has(other)
+      and (check.name == name or needs(checks, name, check.name, depth - 1))
+  }
+}
+
+spec fn is_urgent_or_needed(checks: Checks, name: Text) -> Bool {
+  any check in checks {
+    check.is_urgent and (check.name == name or needs(checks, check.name, name, checks.size))
+  }
 }
 
 spec fn are_by_the_rules(tasks: Tasks, checks: Checks, record: Record) -> Bool {
@@ -261,7 +331,7 @@ spec fn remembers(run: Run<Text, Text>, record: Record, tasks: Tasks) -> Bool {
     }
 }
 
-// A check that passed or failed applies, and in an accepted run, one that applies has passed.
+// A check that passed or failed applies, and one that applies has passed if the run got past it.
 spec fn status_follows(
   run: Run<Text, Text>,
   checks: Checks,
@@ -273,7 +343,9 @@ spec fn status_follows(
     status = run.progress.statuses[number]
     does_apply = applies(checks, record, run.catalog.check_names[number], depth)
     (if status is :reported(:passed | :failed) { does_apply })
-      and if run.progress.stage is :accepted and does_apply { status is :reported(:passed) }
+      and if run.progress.order.places[number] < run.progress.place and does_apply {
+        status is :reported(:passed)
+      }
   }
 }
 
@@ -296,5 +368,141 @@ proof fn statuses_follow_record(
     status_follows(run, checks, record, each, depth - 1)
   } by {
     statuses_follow_record(run, checks, lookups, record, tasks, each, depth - 1)
+  }
+}
+
+// What a check needs by its number, it needs by its name.
+proof fn needs_are_declared(made: Catalog<Text, Text>, checks: Checks, lookups: [Lookup<Text>]) {
+  require made.describes(checks, lookups)
+
+  claim every number, name in made.check_names {
+    every other, other_name in made.check_names {
+      if urgency.needs(made.rules.checks, number, other) {
+        needs(checks, name, other_name, checks.size)
+      }
+    }
+  } by {
+    need_is_declared(made, checks, lookups, number, other, checks.size)
+  }
+}
+
+proof fn need_is_declared(
+  made: Catalog<Text, Text>,
+  checks: Checks,
+  lookups: [Lookup<Text>],
+  number: Size,
+  other: Size,
+  depth: Int,
+) {
+  require made.describes(checks, lookups),
+    number < checks.size,
+    other < checks.size,
+    number - other <= depth
+  decreases checks.size - other
+
+  claim if urgency.needs(made.rules.checks, number, other) {
+    needs(checks, made.check_names[number], made.check_names[other], depth)
+  }
+
+  prove every next in other + 1..number + 1 {
+    if urgency.needs(made.rules.checks, number, next) {
+      needs(checks, made.check_names[number], made.check_names[next], depth - 1)
+    }
+  } by {
+    need_is_declared(made, checks, lookups, number, next, depth - 1)
+  }
+}
+
+proof fn senior_is_between(
+  made: Catalog<Text, Text>,
+  order: Order,
+  names: [Text],
+  urgent: [Text],
+  rank: Size,
+  earlier: Size,
+) {
+  require order.rules == made.rules, made.marks(urgent), rank < urgent.size
+  require names == order.checks.map(check => made.check_names[check])
+  require earlier < order.places[order.rules.urgent[rank]]
+
+  spec number = order.rules.urgent[rank]
+  claim urgency.needs(order.rules.checks, number, order.checks[earlier])
+    or any between in earlier..order.places[number] { urgent[..rank].has(names[between]) }
+
+  if not urgency.needs(order.rules.checks, number, order.checks[earlier]) {
+    stages = order.rules.stages
+    senior = order.rules.urgent[..rank].find_where(
+      each => stages[order.checks[earlier]] <= stages[each] <= stages[number]
+    ) else never
+    between = order.places[order.rules.urgent[senior]]
+    prove names[between] == urgent[senior]
+    prove earlier <= between < order.places[number]
+  }
+}
+
+proof fn only_needs_come_first(
+  made: Catalog<Text, Text>,
+  order: Order,
+  checks: Checks,
+  lookups: [Lookup<Text>],
+) {
+  require made.describes(checks, lookups), order.rules == made.rules
+
+  claim every check in checks {
+    every other, name in made.check_names {
+      if check.is_urgent
+          and made.number_of(check.name) is some(number)
+          and order.places[other] <= order.places[number] {
+        is_urgent_or_needed(checks, name)
+      }
+    }
+  }
+
+  needs_are_declared(made, checks, lookups)
+  prove every rank, number in made.rules.urgent {
+    every other, stage in made.rules.stages {
+      if stage <= made.rules.stages[number] { is_ahead_for_a_mark(made.rules, other) }
+    }
+  } by {
+    ahead_for_a_mark(made.rules, rank, other)
+  }
+
+  prove every number in made.rules.urgent {
+    any check in checks { check.is_urgent and check.name == made.check_names[number] }
+  }
+
+  prove every other, name in made.check_names {
+    if is_ahead_for_a_mark(made.rules, other) { is_urgent_or_needed(checks, name) }
+  }
+
+  prove every check in checks {
+    if check.is_urgent and made.number_of(check.name) is some(number) {
+      made.rules.urgent.has(number)
+    }
+  }
+}
+
+spec fn is_ahead_for_a_mark(rules: Rules, check: Size) -> Bool {
+  any urgent in rules.urgent {
+    urgent == check or urgency.needs(rules.checks, urgent, check)
+  }
+}
+
+proof fn ahead_for_a_mark(rules: Rules, rank: Size, check: Size) {
+  require rank < rules.urgent.size, check < rules.checks.size
+  decreases rank
+
+  claim if rules.stages[check] <= rules.stages[rules.urgent[rank]] {
+    is_ahead_for_a_mark(rules, check)
+  }
+
+  if rank > 0 {
+    prove every senior in 0..rank {
+      if rules.stages[check] <= rules.stages[rules.urgent[senior]] {
+        is_ahead_for_a_mark(rules, check)
+      }
+    } by {
+      ahead_for_a_mark(rules, senior, check)
+    }
   }
 }

@@ -70,6 +70,19 @@ pub spec fn Catalog.describes(self, checks: [Check<C, L>], lookups: [Lookup<L>])
     })
     and @lookup_names == lookups.map(lookup => lookup.name)
     and every number, lookup in lookups { @rules.lookup_costs[number] == lookup.cost }
+    and @marks(urgent_names(checks))
+}
+
+// In their declared order.
+pub spec fn urgent_names<C: Key + Copy + Owned, L: Key + Copy + Owned>(
+  checks: [Check<C, L>],
+) -> [C] {
+  checks.filter(check => check.is_urgent).map(check => check.name)
+}
+
+pub spec fn Catalog.marks(self, names: [C]) -> Bool {
+  @rules.urgent.size == names.size
+    and every rank, number in @rules.urgent { @check_names.get(number) == names[rank] }
 }
 
 pub spec fn is_rule_for<C: Key + Copy + Owned, L: Key + Copy + Owned>(

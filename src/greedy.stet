@@ -45,13 +45,22 @@ spec fn Draft.fits(self, rules: Rules) -> Bool {
 }
 
 // It has just the checks that it marks as placed, each of them once and after its prerequisites.
+// None of the rest is of an earlier stage.
 spec fn Draft.is_start(self, rules: Rules) -> Bool {
   @fits(rules) and rules.allows(@added) and every check, is_placed in @is_placed {
     is_placed == @added.has(check)
       and if is_placed {
-        every each in rules.checks[check].prerequisites { @is_placed[each] }
+        @is_due(rules, check)
+          and every each in rules.checks[check].prerequisites { @is_placed[each] }
       }
   }
+}
+
+// Every check of an earlier stage has been placed.
+spec fn Draft.is_due(self, rules: Rules, check: Size) -> Bool {
+  require @fits(rules) and check < rules.checks.size
+
+  every other, is_placed in @is_placed { is_placed or rules.stages[check] <= rules.stages[other] }
 }
 
 // Every one of the odds has to be above 0.
@@ -75,9 +84,11 @@ pub fn order(rules: Rules, odds: [Odds]) -> List<Size> {
     decreases waiting.size
     invariant draft.is_start(rules) and rules.has_all(waiting)
     invariant every check, is_placed in draft.is_placed { is_placed != waiting.has(check) }
+    invariant waiting.sorted((a, b) => rules.stages[a] < rules.stages[b])
 
-    due = waiting.partition_point(check => rules.stages[check] == rules.stages[waiting[0]])
-    draft.place_with_prerequisites(problem, draft.best_next(problem, waiting[..due]))
+    stage = rules.stages[waiting[0]]
+    end = waiting.find_where(check => rules.stages[check] > stage) else waiting.size
+    draft.place_with_prerequisites(problem, draft.best_next(problem, waiting[..end]))
     waiting.retain(check => not draft.is_placed[check])
   }
 
@@ -214,6 +225,7 @@ fn Draft.with_prerequisites(self, rules: Rules, check: Size) -> List<Size> {
   claim rules.has_all(result) and result.has(check)
   claim result.is_sorted() and result.all_distinct(each => each)
   claim every each in result { each == check or not @is_placed[each] }
+  claim every each in result { rules.stages[each] <= rules.stages[check] }
   claim every each in result {
     every prerequisite in rules.checks[each].prerequisites {
       @is_placed[prerequisite] or result.has(prerequisite)
@@ -224,6 +236,7 @@ fn Draft.with_prerequisites(self, rules: Rules, check: Size) -> List<Size> {
   while at < needed.size {
     decreases is_covered.count(is_done => not is_done) + needed.size - at
     invariant @is_gathering(check, needed, is_covered) and 0 <= at <= needed.size
+    invariant every each in needed { rules.stages[each] <= rules.stages[check] }
 
     spec room = is_covered.count(is_done => not is_done) + needed.size
     for done, prerequisite in rules.checks[needed[at]].prerequisites {
@@ -254,6 +267,7 @@ spec fn Draft.is_gathering(self, check: Size, needed: [Size], is_covered: [Bool]
 
 fn Draft.place_with_prerequisites(edit self, problem: Problem, check: Size) {
   proved require @is_start(problem.rules) and check < problem.odds.size and not @is_placed[check]
+  proved require @is_due(problem.rules, check)
 
   claim @is_start(problem.rules) and @is_placed[check]
   claim every each, was_placed in old @is_placed {

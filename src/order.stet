@@ -14,8 +14,10 @@ pub type Order {
     every check, place in places { place < checks.size and checks[place] == check },
     every check, rule in rules.checks {
       every prerequisite in rule.prerequisites { places[prerequisite] < places[check] }
-    },
-    checks.is_sorted_by(check => rules.stages[check])
+    }
+  claim every place, check in @checks {
+    every earlier in 0..place { @rules.stages[@checks[earlier]] <= @rules.stages[check] }
+  }
 
 // Panics unless the checks are in a valid order.
 internal fn Order.new(take rules: Frozen<Rules>, take checks: List<Size>) -> Order {
@@ -47,7 +49,6 @@ pub fn Order.checked(take rules: Frozen<Rules>, take checks: List<Size>) -> Orde
   }
 
   if checks.size != rules.checks.size or checks.any(check => check >= checks.size) { return none }
-  if not checks.is_sorted_by(check => rules.stages[check]) { return none }
   var places = List<Size>.filled(checks.size, 0)
   for place, check in checks {
     invariant every done in 0..place { checks[places[checks[done]]] == checks[done] }
@@ -64,6 +65,11 @@ pub fn Order.checked(take rules: Frozen<Rules>, take checks: List<Size>) -> Orde
 
     if checks[places[check]] != check or places[checks[check]] != check { return none }
     if rule.prerequisites.any(each => places[each] >= places[check]) { return none }
+  }
+
+  if not checks.is_sorted_by(check => rules.stages[check]) { return none }
+  prove every order: Order {
+    if order.rules == rules and order.checks == checks { order.places == places }
   }
 
   Order { rules, checks, places }

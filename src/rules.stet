@@ -21,6 +21,7 @@ pub type Rules {
       (every prerequisite in rule.prerequisites { prerequisite < check })
         and every lookup in rule.lookups { lookup < lookup_costs.size }
     }
+  claim urgency.can_be_kept(@stages, @checks) and urgency.honors(@stages, @checks, @urgent)
 
 internal fn Rules.new(
   take checks: List<Rule>,
@@ -31,6 +32,8 @@ internal fn Rules.new(
     (every prerequisite in rule.prerequisites { prerequisite < check })
       and every lookup in rule.lookups { lookup < lookup_costs.size }
   }
+
+  proved require every check in urgent { check < checks.size }
 
   stages = urgency.stages_of(checks, urgent)
 

@@ -6,13 +6,43 @@ import ./rules { Rule }
 
 // Each urgent check in turn goes as early as those before it in the list leave room for.
 internal fn stages_of(checks: [Rule], urgent: [Size]) -> List<Int> {
+  proved require are_numbered(checks) and every check in urgent { check < checks.size }
+
+  claim can_be_kept(result, checks) and honors(result, checks, urgent)
+
   var stages = List.filled(checks.size, 0)
-  for check in urgent { stages = split_at(check, stages, checks) }
+  for rank, check in urgent {
+    invariant can_be_kept(stages, checks) and honors(stages, checks, urgent[..rank])
+    invariant every stage in stages { 0 <= stage <= 2 * rank }
+    invariant every stage in stages {
+      every other in stages {
+        if stage < other { is_between(stages, urgent[..rank], stage, other) }
+      }
+    }
+
+    stages = split_at(check, stages, checks)
+  }
+
   stages
 }
 
 // Splits an urgent check's stage in three: what it needs, the check itself, and the rest.
 fn split_at(urgent: Size, stages: [Int], checks: [Rule]) -> List<Int> {
+  proved require are_numbered(checks) and urgent < checks.size and can_be_kept(stages, checks)
+  proved require every stage in stages { stage <= Int.max_value() - 2 }
+
+  claim can_be_kept(result, checks)
+  claim every check, stage in stages {
+    if check == urgent {
+      result[check] == stage + 1
+    } else if stage < stages[urgent] {
+      result[check] == stage
+    } else {
+      result[check] == stage + 2
+        or (result[check] == stage and stage == stages[urgent] and needs(checks, urgent, check))
+    }
+  }
+
   is_needed = needed_by(urgent, checks)
   List.filled_by(stages.size, check => {
     stage = stages[check]
@@ -23,12 +53,79 @@ fn split_at(urgent: Size, stages: [Int], checks: [Rule]) -> List<Int> {
 
 // For each check, whether it's a prerequisite of this one, at any depth.
 fn needed_by(urgent: Size, checks: [Rule]) -> List<Bool> {
+  proved require are_numbered(checks) and urgent < checks.size
+
+  claim result.size == checks.size
+  claim every check, is_needed in result {
+    if is_needed { needs(checks, urgent, check) }
+  }
+
+  claim every check, rule in checks {
+    if check == urgent or result[check] {
+      every each in rule.prerequisites { result[each] }
+    }
+  }
+
   var is_needed = List.filled(checks.size, false)
   for check in reverse 0..urgent + 1 {
+    invariant is_needed.size == checks.size
+    invariant every other, is_found in is_needed {
+      if is_found { needs(checks, urgent, other) }
+    }
+
+    invariant every done in check..urgent + 1 {
+      if done == urgent or is_needed[done] {
+        every each in checks[done].prerequisites { is_needed[each] }
+      }
+    }
+
     if check == urgent or is_needed[check] {
       for prerequisite in checks[check].prerequisites { is_needed[prerequisite] = true }
     }
   }
 
   is_needed
+}
+
+spec fn are_numbered(checks: [Rule]) -> Bool {
+  every check, rule in checks {
+    every prerequisite in rule.prerequisites { prerequisite < check }
+  }
+}
+
+// No check is in an earlier stage than one of its prerequisites.
+pub spec fn can_be_kept(stages: [Int], checks: [Rule]) -> Bool {
+  stages.size == checks.size and every check, rule in checks {
+    every each in rule.prerequisites { each < stages.size and stages[each] <= stages[check] }
+  }
+}
+
+// Whether the other is a prerequisite of this check, at any depth.
+pub spec fn needs(checks: [Rule], check: Size, other: Size) -> Bool {
+  claim if result { other < check }
+  decreases max(check - other, 0)
+
+  any next: Size {
+    other < next <= check < checks.size
+      and checks[next].prerequisites.has(other)
+      and (next == check or needs(checks, check, next))
+  }
+}
+
+// Each urgent check is alone in its stage. Whatever is in an earlier one is something that it
+// needs, or else comes no later than an urgent check that's listed and staged before it.
+pub spec fn honors(stages: [Int], checks: [Rule], urgent: [Size]) -> Bool {
+  every rank, check in urgent {
+    check < stages.size and every other, stage in stages {
+      if other != check and stage <= stages[check] {
+        stage < stages[check]
+          and (needs(checks, check, other)
+            or is_between(stages, urgent[..rank], stage, stages[check]))
+      }
+    }
+  }
+}
+
+pub spec fn is_between(stages: [Int], urgent: [Size], low: Int, high: Int) -> Bool {
+  any check in urgent { check < stages.size and low <= stages[check] <= high }
 }
