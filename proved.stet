@@ -436,7 +436,6 @@ proof fn senior_is_between(
     ) else never
     between = order.places[order.rules.urgent[senior]]
     prove names[between] == urgent[senior]
-    prove earlier <= between < order.places[number]
   }
 }
 

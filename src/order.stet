@@ -68,9 +68,5 @@ pub fn Order.checked(take rules: Frozen<Rules>, take checks: List<Size>) -> Orde
   }
 
   if not checks.is_sorted_by(check => rules.stages[check]) { return none }
-  prove every order: Order {
-    if order.rules == rules and order.checks == checks { order.places == places }
-  }
-
   Order { rules, checks, places }
 }

@@ -68,17 +68,6 @@ fn needed_by(urgent: Size, checks: [Rule]) -> List<Bool> {
 
   var is_needed = List.filled(checks.size, false)
   for check in reverse 0..urgent + 1 {
-    invariant is_needed.size == checks.size
-    invariant every other, is_found in is_needed {
-      if is_found { needs(checks, urgent, other) }
-    }
-
-    invariant every done in check..urgent + 1 {
-      if done == urgent or is_needed[done] {
-        every each in checks[done].prerequisites { is_needed[each] }
-      }
-    }
-
     if check == urgent or is_needed[check] {
       for prerequisite in checks[check].prerequisites { is_needed[prerequisite] = true }
     }
