@@ -77,6 +77,38 @@ A call that's out of turn, or that names an unknown check, fails with a `Misuse`
 - **Fetch all of a task's lookups, even if you then skip its check,** since they won't be requested again.
 - **If a lookup or a check breaks,** retry it yourself or drop the run. Don't report it as skipped, which could let the record through. Nothing is learned from a dropped run.
 
+## Urgent checks
+A dear check that seldom fails goes to the back, where a record that fails a cheap one never meets it. If you have to know its result, declare it with `is_urgent: true`.
+
+```stet
+import local/checkorder { Check, Checker }
+
+fn main() {
+  var checker = Checker<Text, Text>.new([
+    Check { name: "form", cost: 1 },
+    Check { name: "sanctions", cost: 40, is_urgent: true },
+  ])
+
+  Console.print(checker.order().join(", then "))
+  var run = checker.start()
+  while run.next() is some(task) {
+    run.report(task.check, if task.check == "form" { :failed } else { :passed })
+  }
+
+  _ = checker.finish(run)
+  Console.print("Spent {checker.savings.spent}, saved {checker.savings.saved()}")
+}
+```
+```text
+sanctions, then form
+Spent 41, saved -40
+```
+An urgent check comes as early as it can, from the first record, whatever it costs and however seldom it fails. Urgent checks keep their declared order, and the rest are ordered for a low cost, allowing for the lookups that those will have fetched. An urgent check can be left out or skipped, and has a tally and a rate, like any other. Marks don't change which records are accepted, or the baseline, so the savings show what they cost you.
+
+- **Prerequisites still come first.** They're moved up with the urgent check, and ordered for a low cost among themselves. One that's urgent too is moved up even if it's declared later.
+- **A record still stops at its first failure.** So an urgent check isn't reached if one of its prerequisites fails, or an earlier urgent check, or one of that check's prerequisites.
+- **A mark is part of the declarations.** If you restore or pool with one added or removed, that's in force at once, and the check keeps what was learned of it.
+
 ## Restarts, releases and workers
 ```stet
 import local/checkorder { Check, Checker }
@@ -117,7 +149,7 @@ fn main() {
 Restarted with 2 records
 Pooled 5 records, 2 too long
 ```
-**Saving** changes nothing, and leaves out open runs. A save takes about 700 bytes for each check, and hardly grows with the records. Later versions of the package will read it.
+**Saving** changes nothing, and leaves out open runs. A save takes about 700 bytes for each check, and hardly grows with the records. Later versions of the package will read it. The version from before urgent checks can't, even if none is marked, so update whatever restores or pools before what saves.
 
 **Restoring** with the same declarations and options carries on exactly as the saved checker would have. Otherwise the ones that you give are in force, and the order is worked out again at once. Checks are matched by their names as text. One that's still declared keeps its tally, rate and results, a new one counts the earlier records as not reached, and one that's gone is forgotten. The count of records and the savings carry on, and aren't repriced.
 
@@ -125,12 +157,12 @@ Pooled 5 records, 2 too long
 - **It's your job to give just one save from each worker, and only from workers that began from that start.** A save with fewer records than the start, or a lower count in a tally, is refused. But not every stranger or repeated worker can be told apart, and the pool would count its records.
 - Until a half-life falls due on the pooled count, a failure rate is exactly that of all the results together. Beyond it, results fade about as if one checker had finished the workers' records side by side. Where a rate jumped from 100% to 0% during a round, the pool's was 1.5 points from that checker's on average, and 11 at worst. It's rougher if the half-life, divided by the number of workers, is under four or over a million.
 
-These three calls fail with a `BadSave` if two checks' names have the same text, or for a text that isn't a save, is cut short, has a character changed or brings the records to more than 2^62. It says which save was at fault: `:start`, which is also the one that you restore, or `:worker(index)`. White space around a text is ignored, and bad declarations fail as they do for `Checker.new`. A save's checksum shows damage, and not forgery. A forged one can give wrong figures and a dear order, but can't change which records are accepted.
+These three calls fail with a `BadSave` if two checks' names have the same text, or for a text that isn't a save, is cut short, has a character changed or brings the records to more than 2^62. It says which save was at fault: `:start`, which is also the one that you restore, or `:worker(index)`. White space around a text is ignored, and bad declarations fail as they do for `Checker.new`. A save's checksum shows damage, and not forgery. A forged one can give wrong figures and a dear order, but can't change which records are accepted, or move an urgent check back.
 
 ## How the order is chosen
 A check that few records reach is judged only on those records, and is taken to fail as often as they leave plausible. So it gets moved forward and tried if it could be worth it. Old results fade, by half every `half_life` records (10,000), and the order is worked out again at least every `reorder_every` records (100). Both are `Options`. A short half-life means more trying out, which in the worst setup tried cost 0.2% at the default, 3% at 1,000 and 52% at 100.
 
-With up to ten checks, the order is the cheapest one for those estimates, however often a prerequisite is skipped. With more it's a heuristic's, which in 2,600 random trials of 12 to 20 checks averaged within 0.1% of the cheapest, and was about 4% dearer at worst. That isn't a bound. A search for bad cases found orders of 11 checks that were 75% dearer than the cheapest, and about as much can be lost where dozens of checks share a lookup and each has a prerequisite of its own. So declare a long list in the best order that you know. Where that's clearly cheaper than the heuristic's, the package starts from yours instead.
+With up to ten checks, the order is the cheapest one that honors the marks, for those estimates, however often a prerequisite is skipped. With more it's a heuristic's, which in 2,600 random trials of 12 to 20 checks averaged within 0.1% of the cheapest, and was about 4% dearer at worst. That isn't a bound. A search for bad cases found orders of 11 checks that were 75% dearer than the cheapest, and about as much can be lost where dozens of checks share a lookup and each has a prerequisite of its own. So declare a long list in the best order that you know. Where that's clearly cheaper than the heuristic's, the package starts from yours instead.
 
 The savings are measured against the declared order, which would also have stopped at the first failure and shared its lookups. An accepted record costs the same in any order. A rejected one is replayed in the declared order, with outcomes drawn from their history for the checks that it never reached. For that, a check's results don't fade below a weight of 2,000, unless its recent ones show that the records have changed. The draws are seeded, so the same calls always give the same figures.
 
@@ -148,13 +180,15 @@ With 1,000 checks, bench/saves.stet saves or restores in about a millisecond, an
 
 ## What's proved
 proved.stet follows a record through `start`, `next`, `report` and `finish`. These are proved of it, by the names that you declared, for any checks and outcomes, and whatever the checker has learned, even if it was restored or pooled from forged texts:
-- A record is accepted exactly when every check that applies to it passes, and only after each was handed out. So the order never changes acceptance. A rejection names a check that was handed out and failed.
+- A record is accepted exactly when every check that applies to it passes, and only after each was handed out. So neither the order nor a mark ever changes acceptance. A rejection names a check that was handed out and failed.
+- A record isn't rejected until each urgent check that applies to it has been handed out, unless the check that failed is urgent too, or is an urgent check's prerequisite at some depth.
 - No check is handed out if you left it out, or before its prerequisites have passed, or twice, or after a failure.
 - No lookup is requested twice for a record. A check's lookups have all been requested by the time it's handed out, and a task asks for no others.
 - If you report on each task in turn, no call is refused, and `next` returns none in the end.
 - Each check's tally gains just the pass, failure or skip that you reported for it, and otherwise counts it as left out or not reached. One that's skipped, left out or not reached keeps its failure rate.
 
-These are proved of the calls themselves (checkorder.stet, src/ and `restart` in proved.stet):
+These are proved of the calls themselves (checkorder.stet, src/, and `restart` and `shown_order` in proved.stet):
+- Going back through `order()` from an urgent check, there are only its own prerequisites, at any depth, until the start or an urgent check that's declared before it. That holds whatever the costs, results and saved texts.
 - A `next`, `report` or `finish` that's out of turn is refused, and so is a `start` that names an unknown check. A refused call changes nothing, except that `finish` uses up its run.
 - No call panics, except a `finish` of a checker's 2^63rd record.
 - A checker of up to 2^62 records that's saved, and restored with the declarations and options that it was made from, is the same in every part, so it gives the same answers. Saving is refused just if two names have the same text, and restoring is never refused for such a save.
@@ -165,12 +199,12 @@ These are proved of the calls themselves (checkorder.stet, src/ and `restart` in
 The proofs assume that memory doesn't run out, and that Stet's libraries do what they say. Those about names are checked for Text, and the calls' own claims for Int too, and for the demo's variants where it makes those calls. If your own claims rely on the package, your build proves the package's for your types.
 
 **Only tested:**
-- How cheap the order is. Up to ten checks, it's compared with the cheapest of all at the learned estimates. On drawn checks, longer orders are held to limits and to the declared order's cost, but no limit holds for all of them.
+- How cheap the order is. Up to ten checks, it's compared with the cheapest of all that honor the marks, at the learned estimates. On drawn checks, longer orders are held to limits and to the declared order's cost, but no limit holds for all of them.
 - The failure rates' values, their fading, and how often the order is worked out again.
 - The savings, which are compared with what the declared order really costs on simulated records, with prerequisites that are often skipped, and with short and long half-lives.
 - A pool's rates, fading and savings, which are compared with one checker's, and that the order of its workers doesn't matter.
 - That a damaged text is refused, that a pool refuses just the workers that it should, and that the first version's saves still read.
-- That the order is worked out again after a release or a pool, and that a new check has no rate.
+- That the order is worked out again after a release or a pool, even if only a mark was removed, and that a new check has no rate.
 - That no call takes more than a few seconds with 1,000 checks, in the setups of bench/shapes.stet and bench/saves.stet.
 - That `Checker.new` accepts every valid declaration, which error a refusal gives, that a run follows `order()`, and whether a check that wasn't handed out counts as left out or as not reached.
 - That `Checker.new`, `finish`, `save`, `restore` and `pool` return, and that the same calls give the same figures. None of them can use a clock or any other port.

@@ -21,7 +21,7 @@ cd "$work/user"
 rm -f src/*.tests
 stet add "$package" local/checkorder
 
-for example in 2 1; do
+for example in 3 2 1; do
   # The README's example prints what it says.
   readme_block stet $example > src/main.stet
   stet run src/main.stet > "$work/printed"
