@@ -12,15 +12,7 @@ const widest = 20
 pub type Width = Int where 2 <= it <= widest
 
 // A check in a window. Sets of the window's checks are kept as bits.
-type Member {
-  check: Size,
-  odds: Odds,
-  cost: F64,
-  prerequisites: Int,
-  // The members that have to come first. Only its prerequisites decide whether it applies.
-  waits_for: Int,
-  lookups: List<Shared>,
-}
+type Member { check: Size, odds: Odds, cost: F64, prerequisites: Int, lookups: List<Shared> }
 
 // A lookup, its expected cost to a member at the start of the window, and the members that read it.
 type Shared { cost: F64, readers: Int }
@@ -91,7 +83,6 @@ fn members_of(window: [Size], rules: Rules, odds: [Odds], before: Forecast) -> L
       odds: Odds { ..odds[check], asked: due * odds[check].asked },
       cost: F64(rule.cost),
       prerequisites: set_where(window, other => rule.prerequisites.has(other)),
-      waits_for: set_where(window, other => rules.waits_for(check, other)),
       lookups: rule.lookups.map(lookup => Shared {
         cost: before.unfetched(lookup, check) * F64(rules.lookup_costs[lookup]),
         readers: set_where(window, other => rules.checks[other].lookups.has(lookup)),
@@ -119,14 +110,15 @@ fn cheapest(window: [Size], rules: Rules, odds: [Odds], before: Forecast) -> Lis
   claim is_arrangement(result, window, rules)
 
   members = members_of(window, rules, odds, before)
+  awaited = window.map(check => set_where(window, other => rules.waits_for(check, other)))
   everyone = (1 << members.size) - 1
   turn_costs = turn_costs_of(members)
   var rest_cost = List.filled(everyone + 1, F64.infinity())
   rest_cost[everyone] = 0.0
   for done in reverse 0..everyone {
-    for at, member in members {
+    for at, earlier in awaited {
       after = done | (1 << at)
-      if after == done or (member.waits_for & ~done) != 0 { continue }
+      if after == done or (earlier & ~done) != 0 { continue }
       cost = turn_costs[at][done] + rest_cost[after]
       if cost < rest_cost[done] { rest_cost[done] = cost }
     }

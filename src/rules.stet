@@ -43,7 +43,8 @@ internal fn Rules.new(
 
 // Whether the other check has to come first, as a prerequisite or to honor the marks.
 internal fn Rules.waits_for(self, check: Size, other: Size) -> Bool {
-  proved require check < @checks.size and other < @checks.size
+  // A user's build couldn't prove this inside the search's closures, so it isn't `proved`.
+  require check < @checks.size and other < @checks.size
 
   @stages[other] < @stages[check] or @checks[check].prerequisites.has(other)
 }
