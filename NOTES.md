@@ -2,6 +2,7 @@
 
 ## Open questions
 - **Where should an urgent check go if it needs one that's declared later, and is urgent too?** It can't keep its declared order, since rule 3 comes first. Here the first urgent check that I declare goes as early as it can, then the second as early as that leaves room for, and so on. So if `a`, `b` and `c` are urgent and `a` needs `c`, the order is `c`, `a`, `b`, and not `b`, `c`, `a`.
+- **Is it all right that the mark is a new field, of `Check` and of a save?** A program that marks nothing can notice that in two ways. A pattern that lists all of a `Check`'s fields, with no `..`, has to add it. And the previous version of the package can't read this one's saves, which rule 15 doesn't promise.
 
 ## Rules that must always hold
 1. A record is accepted only after every check that applies to it has passed.

@@ -102,7 +102,8 @@ pub fn shown_order(
   names
 }
 
-// Only what this check needs comes between it and the last of its seniors, or else the start.
+// Only what this check needs comes between it and the start, or the nearest of its seniors, which
+// are the urgent checks that are declared before it.
 spec fn is_held_up_fairly(order: [Text], place: Int, seniors: [Text], checks: Checks) -> Bool {
   0 <= place < order.size and every earlier in 0..place {
     needs(checks, order[place], order[earlier], checks.size)
@@ -413,6 +414,7 @@ proof fn need_is_declared(
   }
 }
 
+// It says by places and names what `urgency.honors` says by stages and numbers.
 proof fn senior_is_between(
   made: Catalog<Text, Text>,
   order: Order,
@@ -439,6 +441,7 @@ proof fn senior_is_between(
   }
 }
 
+// Whatever comes no later than an urgent check is urgent itself, or is needed by one that is.
 proof fn only_needs_come_first(
   made: Catalog<Text, Text>,
   order: Order,

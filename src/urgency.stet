@@ -76,6 +76,7 @@ fn needed_by(urgent: Size, checks: [Rule]) -> List<Bool> {
   is_needed
 }
 
+// Each check has a higher number than its prerequisites.
 spec fn are_numbered(checks: [Rule]) -> Bool {
   every check, rule in checks {
     every prerequisite in rule.prerequisites { prerequisite < check }
