@@ -179,7 +179,7 @@ The package's own work for a record, as bench/main.stet measures it, is about 2 
 With 1,000 checks, bench/saves.stet saves or restores in about a millisecond, and pools 100 workers in about 0.7 s. A pool, or a restore after a release, takes one reordering as well.
 
 ## What's proved
-proved.stet follows a record through `start`, `next`, `report` and `finish`. These are proved of it, by the names that you declared, for any checks and outcomes, and whatever the checker has learned, even if it was restored or pooled from forged texts:
+These are proved of a record, from `start` to `finish` (proved.stet). They hold for any checks and outcomes, and whatever the checker has learned, even from forged saves. A check *applies* unless it's left out or skipped, or one of its prerequisites doesn't apply.
 - A record is accepted exactly when every check that applies to it passes, and only after each was handed out. So neither the order nor a mark ever changes acceptance. A rejection names a check that was handed out and failed.
 - A record isn't rejected until each urgent check that applies to it has been handed out, unless the check that failed is urgent too, or is an urgent check's prerequisite at some depth.
 - No check is handed out if you left it out, or before its prerequisites have passed, or twice, or after a failure.
@@ -188,23 +188,23 @@ proved.stet follows a record through `start`, `next`, `report` and `finish`. The
 - Each check's tally gains just the pass, failure or skip that you reported for it, and otherwise counts it as left out or not reached. One that's skipped, left out or not reached keeps its failure rate.
 
 These are proved of the calls themselves (checkorder.stet, src/, and `restart` and `shown_order` in proved.stet):
-- Going back through `order()` from an urgent check, there are only its own prerequisites, at any depth, until the start or an urgent check that's declared before it. That holds whatever the costs, results and saved texts.
+- No cost, result or saved text moves an urgent check back in `order()`. Only its own prerequisites, at any depth, come between it and the start, or the nearest urgent check that you declared before it. That a run follows `order()` is only tested.
 - A `next`, `report` or `finish` that's out of turn is refused, and so is a `start` that names an unknown check. A refused call changes nothing, except that `finish` uses up its run.
-- No call panics, except a `finish` of a checker's 2^63rd record.
-- A checker of up to 2^62 records that's saved, and restored with the declarations and options that it was made from, is the same in every part, so it gives the same answers. Saving is refused just if two names have the same text, and restoring is never refused for such a save.
-- After any restore, the records and savings are the save's, a check that it has keeps all of its history, and any other's tally has the earlier records as not reached.
-- A pool's records, and each count of each tally, are the start's plus what each worker added.
+- No call panics, except a `finish` of a checker's 2^63rd record. But both `Options` have to be at least 1, and your own code panics if it builds them with less.
+- A checker of up to 2^62 records that's saved, and restored with the declarations and options that it was made from, is the same in every part, so it gives the same answers. That restore is never refused, and saving is refused only if two checks' names have the same text.
+- If a restore succeeds, the count of records and the savings are the save's. A check that was saved keeps all that was learned of it, and a new one counts the earlier records as not reached.
+- If a pool succeeds, its count of records and its tallies are the start's plus what each worker added. Reading the start's figures from its save is only tested.
 - The search for an order always ends, with each check once and after its prerequisites. That's also checked at run time, by a test that's proved never to fail.
 
-The proofs assume that memory doesn't run out, and that Stet's libraries do what they say. Those about names are checked for Text, and the calls' own claims for Int too, and for the demo's variants where it makes those calls. If your own claims rely on the package, your build proves the package's for your types.
+The proofs assume that memory doesn't run out, and that Stet's libraries do what they say. They're checked with Texts as names. Those outside proved.stet are also checked with Ints, and with the demo's variants for the calls that it makes. If your own claims rely on the package, your build proves the package's for your types.
 
 **Only tested:**
 - How cheap the order is. Up to ten checks, it's compared with the cheapest of all that honor the marks, at the learned estimates. On drawn checks, longer orders are held to limits and to the declared order's cost, but no limit holds for all of them.
 - The failure rates' values, their fading, and how often the order is worked out again.
 - The savings, which are compared with what the declared order really costs on simulated records, with prerequisites that are often skipped, and with short and long half-lives.
 - A pool's rates, fading and savings, which are compared with one checker's, and that the order of its workers doesn't matter.
-- That a damaged text is refused, that a pool refuses just the workers that it should, and that the first version's saves still read.
+- That a damaged text is refused, that a good save is accepted after a release, that a pool refuses just the workers that it should, and that the first version's saves still read.
 - That the order is worked out again after a release or a pool, even if only a mark was removed, and that a new check has no rate.
-- That no call takes more than a few seconds with 1,000 checks, in the setups of bench/shapes.stet and bench/saves.stet.
-- That `Checker.new` accepts every valid declaration, which error a refusal gives, that a run follows `order()`, and whether a check that wasn't handed out counts as left out or as not reached.
+- That no call takes more than a few seconds with 1,000 checks, in the setups of bench/shapes.stet and bench/saves.stet. If each check reads several lookups and most are left out, a `finish` can take over a minute (REVIEWS.md).
+- That `Checker.new` accepts every valid declaration, which error a refusal gives, and whether a check that wasn't handed out counts as left out or as not reached.
 - That `Checker.new`, `finish`, `save`, `restore` and `pool` return, and that the same calls give the same figures. None of them can use a clock or any other port.
