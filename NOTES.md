@@ -1,9 +1,5 @@
 # Notes
 
-## Open questions
-- **Where should an urgent check go if it needs one that's declared later, and is urgent too?** It can't keep its declared order, since rule 3 comes first. Here the first urgent check that I declare goes as early as it can, then the second as early as that leaves room for, and so on. So if `a`, `b` and `c` are urgent and `a` needs `c`, the order is `c`, `a`, `b`, and not `b`, `c`, `a`.
-- **Is it all right that the mark is a new field, of `Check` and of a save?** A program that marks nothing can notice that in two ways. A pattern that lists all of a `Check`'s fields, with no `..`, has to add it. And the previous version of the package can't read this one's saves, which rule 15 doesn't promise.
-
 ## Rules that must always hold
 1. A record is accepted only after every check that applies to it has passed.
 2. A record is rejected only if one of its checks failed. With rule 1, that means that the order never changes which records are accepted.
@@ -29,6 +25,7 @@
 - A check that's reported as skipped costs what it declared, and the order allows for that work. One that's left out beforehand costs nothing.
 - A check that doesn't apply is tallied as not reached if the record was rejected before its turn.
 - A run keeps the order that it started with. Before there are any results, cheap checks go first, as far as the marks allow.
+- An urgent check takes along a later urgent one that it needs. So if `a`, `b` and `c` are urgent and `a` needs `c`, the order is `c`, `a`, `b`.
 - An urgent check's prerequisites go early even on a record that leaves it out.
 - A task's lookups come in the order that its check lists them, and one that's listed twice counts once.
 - A check's failure rate stays as it is until the check next passes or fails, however long that takes.
