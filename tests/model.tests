@@ -162,6 +162,12 @@ pub fn Setup.judge(
   cost
 }
 
+pub fn finish(edit checker: Checker<Int, Int>, record: Record) {
+  var run = checker.start(record.skipping)
+  while run.next() is some(task) { run.report(task.check, record.outcomes[task.check]) }
+  _ = checker.finish(run)
+}
+
 // A checker that has seen some records, and what the declared order really costs on them.
 pub data Trial { checker: Checker<Int, Int>, declared_cost: Int }
 
@@ -169,9 +175,7 @@ pub fn Setup.trial(self, records: Size, record_at: fn(Int) -> Record) -> Trial {
   var checker = Checker.new(@checks, @lookups, @options), declared_cost = 0
   for number in 0..records {
     record = record_at(number)
-    var run = checker.start(record.skipping)
-    while run.next() is some(task) { run.report(task.check, record.outcomes[task.check]) }
-    _ = checker.finish(run)
+    finish(edit checker, record)
     declared_cost += @declared_cost(record)
   }
 

@@ -2,7 +2,7 @@
 
 import checkorder { Check, Checker, Options, Outcome, Tally }
 import random
-import ./model { Rates, Record, Setup }
+import ./model { Rates, Setup, finish }
 import ./releases { Release, Shop, counts, feed }
 
 fn lone_check(half_life: Int) -> Release {
@@ -135,12 +135,6 @@ test "a pool counts each record once, on any releases, and its workers' order do
       expect end.failure_rate(name) is some(share) and 0.0 <= share <= 1.0
     }
   }
-}
-
-fn finish(edit checker: Checker<Int, Int>, record: Record) {
-  var run = checker.start(record.skipping)
-  while run.next() is some(task) { run.report(task.check, record.outcomes[task.check]) }
-  _ = checker.finish(run)
 }
 
 test "rounds of pooling cost about what one checker does, and keep the baseline within 3%" {
