@@ -1,6 +1,6 @@
 // Checks that few records reach.
 
-import checkorder { Outcome }
+import checkorder { Checker, Lookup, Options, Outcome }
 import random
 import ./model { Rates, Record, Setup, Trial }
 
@@ -73,4 +73,92 @@ test "one of the businesses' checks that begins to fail is moved up" {
 
   expect checker.savings.spent - before < 0.5 * F64(declared_cost)
   expect checker.order()[..2] == [business, 9]
+}
+
+// The first check is all that the other records meet, and is a prerequisite, or urgent, or cheap.
+// One of the rest is dear and often fails, and the others seldom do.
+fn drawn_businesses(edit rng: random.Rng, barrier: Barrier) -> Setup {
+  var setup = Setup { checks: [], lookups: [Lookup { name: 0, cost: 200 }], rates: [] }
+  is_needed = barrier is :left_out | :skipped or (barrier is :failed and rng.chance(0.4))
+  is_urgent = not is_needed and rng.chance(0.5)
+  setup.add(if is_needed or is_urgent { 500 * rng.below(2) } else { 1 }, Rates {})
+  setup.checks[business].is_urgent = is_urgent
+
+  gate = List.filled(Int(is_needed), business)
+  setup.add(1_000, Rates { failed: 0.5 + 0.5 * rng.float() }, gate)
+  for name in 2..rng.between(5, 12) {
+    rates = Rates { left_out: 0.3 * F64(rng.below(2)), failed: 0.05 * rng.float().powi(3) }
+    prerequisites = if name > 2 and rng.chance(0.2) { [name - 1][..] } else { gate[..] }
+    setup.add(rng.between(50, 300), rates, prerequisites, List.filled(Int(rng.chance(0.3)), 0))
+  }
+
+  setup
+}
+
+// What 500 businesses cost, if each is followed by some private customers. Two workers share them
+// if there's more than one round, and are pooled after each.
+fn Setup.cost_of_businesses(self, barrier: Barrier, customers: Int, rounds: Int) -> F64 {
+  options = Options { half_life: 1_000, reorder_every: 1 + customers }
+  private = @private_record(barrier)
+  var checker = Checker.new(@checks, @lookups, options), rng = random.new(1), cost = 0.0
+  for _ in 0..rounds {
+    var workers = List.filled(min(rounds, 2), checker)
+    for number in 0..500 / rounds {
+      edit worker = workers[number % workers.size]
+      before = worker.savings.spent
+      model.finish(edit worker, @random_record(edit rng))
+      cost += worker.savings.spent - before
+      for _ in 0..customers { model.finish(edit worker, private) }
+    }
+
+    saves = workers.map(worker => worker.save())
+    checker = Checker.pool(checker.save(), saves, @checks, @lookups, options)
+  }
+
+  cost
+}
+
+test "checks that few records reach cost about what they would if those were the only records" {
+  set_time_limit(120s)
+  seed = each(0..24)
+  var rng = random.new(seed)
+  barrier = Barrier.all[seed % Barrier.all.size]
+  setup = drawn_businesses(edit rng, barrier)
+  (customers, rounds) = (rng.between(20, 400), each(1, 50))
+  expect setup.cost_of_businesses(barrier, customers, rounds)
+    <= 1.03 * setup.cost_of_businesses(barrier, 0, rounds)
+}
+
+// The owner's check stops every business, so nothing shows that the other has begun to.
+test "a check that none of those records reaches is tried again within a half-life or two of them" {
+  set_time_limit(120s)
+  var setup = businesses(others: 1), rng = random.new(1)
+  setup.rates[1].failed = 1.0
+  (private, gap) =
+    (setup.private_record(each(Barrier.left_out, :skipped, :failed)), each(1, 9, 200))
+  var checker = Checker.new(setup.checks, [], Options { half_life: 200, reorder_every: gap })
+  for number in 0..700 * gap {
+    if number == 300 * gap { setup.rates[2].failed = 0.9 }
+    record = if number % gap == 0 { setup.random_record(edit rng) } else { private }
+    model.finish(edit checker, record)
+  }
+
+  expect checker.order() == [business, 2, 1] and checker.tally(2).failed > 100
+}
+
+// Each limit is what this takes if the order goes by the recent results alone.
+test "where the records are common, the older results don't hold back a check that begins to fail" {
+  set_time_limit(120s)
+  (owner, gap, limit) = each((0.5, 1, 900), (0.9, 1, 1_400), (0.9, 3, 1_500), (1.0, 1, 15_100))
+  var setup = businesses(others: 1), rng = random.new(1)
+  setup.rates[1].failed = owner
+  private = setup.private_record(:left_out)
+  var checker = Checker.new(setup.checks)
+  for number in 0..55_000 + limit {
+    if number == 55_000 { setup.rates[2].failed = 0.9 }
+    record = if number % gap == 0 { setup.random_record(edit rng) } else { private }
+    model.finish(edit checker, record)
+  }
+
+  expect checker.order() == [business, 2, 1]
 }
