@@ -1,5 +1,8 @@
 # Notes
 
+## Open questions
+- **Is a rougher baseline all right where seldom-reached checks are of just the same worth?** Rules 9 and 18 pull apart there. The longer the order remembers, the longer a check that was lucky stays at the back, where few records correct its rate. With eight such checks before a costly one, each reached about 4,000 times, the baseline was 5.5% too high on average. The previous version's was 1.3% too high, or about 4% with a long half-life. Only trying the checks out again and again kept it that low, so I've let the order's cost come first.
+
 ## Rules that must always hold
 1. A record is accepted only after every check that applies to it has passed.
 2. A record is rejected only if one of its checks failed. With rule 1, that means that the order never changes which records are accepted.
@@ -18,6 +21,7 @@
 15. Later versions of the package still read what this one saves.
 16. No cost, result or saved text moves an urgent check back. It comes as early as its prerequisites, and the urgent checks that are declared before it, allow.
 17. Marks never change which records are accepted.
+18. Checks that few records reach are ordered about as cheaply as if those were the only records.
 
 ## Other rules
 - The baseline for the savings is the declared order, with each prerequisite moved up to just before the first check that needs it. The savings are negative if that order would have done better.
@@ -29,6 +33,7 @@
 - An urgent check's prerequisites go early even on a record that leaves it out.
 - A task's lookups come in the order that its check lists them, and one that's listed twice counts once.
 - A check's failure rate stays as it is until the check next passes or fails, however long that takes.
+- An earlier version's save has no older results for the order, so its seldom-reached checks are tried out once more.
 - If several checks would fail, which of them a rejection names depends on the order.
 - If the declarations have several cycles, the error names just one of them.
 - A record to which no check applies is accepted.

@@ -9,6 +9,7 @@ pub module
 
 import ./src/catalog { Catalog }
 import ./src/history { History }
+import ./src/misses
 import ./src/order { Order }
 import ./src/plan { choose_order }
 import ./src/pooling
@@ -427,8 +428,10 @@ fn Checker.learn(edit self, done: Progress) {
   }
 
   @records = records
+  misses.count(edit @histories, done)
   if @records % @options.half_life == 0 {
-    for edit each in @histories { each.fade() }
+    all = trail.Span { from: 0, to: @records }.weight(@options.half_life)
+    for edit each in @histories { each.fade(all, @options.half_life) }
   }
 
   due = trail.levels_due(@records)

@@ -3,11 +3,15 @@
 import bytes { Bytes }
 import ./forecast { Odds }
 import ./progress { Outcome, Status }
-import ./trail { HalfLife, Round, Trail, sum_of }
+import ./trail { HalfLife, Round, Span, Trail, sum_of }
 
 // The baseline's results don't fade to less than this weight. The order puts a check that has been
 // lucky lately at the back, where few records correct that, so a few results err on the low side.
 const enough_results = 2_000.0
+
+// The more results the order goes by, the longer such luck lasts. So the baseline's don't fade to
+// less than this many times the older ones either.
+const enough_for_older = 8.0
 
 // Results that have faded to this weight are too faint for a pool to work out a rate from.
 const faint = 1e-30
@@ -51,6 +55,46 @@ fn Results.plus(self, other: Results) -> Results {
   }
 }
 
+// A pool's counts are only near, so one could come out a little below 0.
+fn Results.less(self, other: Results) -> Results {
+  Results {
+    passed: max(@passed - other.passed, 0.0),
+    failed: max(@failed - other.failed, 0.0),
+    skipped: max(@skipped - other.skipped, 0.0),
+  }
+}
+
+// The highest chance of a rejection that they leave plausible, which is Wilson's upper bound at two
+// standard deviations. A reported skip isn't a pass, but it's work that didn't reject the record.
+fn Results.hopeful_rejects(self) -> F64 {
+  asked = @total()
+  variance = if asked > 0.0 { @failed * (@passed + @skipped) / asked } else { 0.0 }
+
+  // Rounding can take the bound just past 1.
+  min((@failed + 2.0 + 2.0 * (variance + 1.0).sqrt()) / (asked + 4.0), 1.0)
+}
+
+// Whether these results show that the records have changed since the earlier ones.
+fn Results.rule_out(self, earlier: Results) -> Bool {
+  (few, many) = (@total(), earlier.total())
+  many > 0.0
+    and (is_unlikely(@failed, few, earlier.failed / many)
+      or is_unlikely(@skipped, few, earlier.skipped / many))
+}
+
+// What has faded from a check's recent results and exclusions, but still counts for the order.
+// Without it, one that few records reach would have to be tried out again in every half-life.
+data Older { results: Results = Results {}, excluded: F64 = 0.0 }
+
+// Adds what some half-lives have taken from the recent counts. In each, the older ones lose the
+// share of the records that the check was handed or missed. So they last for about a half-life of
+// such records, and a check that's handed every record has none.
+fn Older.add(edit self, faded: Older, share: F64, half_lives: F64) {
+  kept = if share < 1.0 { (1.0 - share) / (1.0 + (half_lives - 1.0) * share) } else { 0.0 }
+  @results = @results.plus(faded.results).times(kept)
+  @excluded = (@excluded + faded.excluded) * kept
+}
+
 data Trails {
   passed: Trail = Trail {},
   failed: Trail = Trail {},
@@ -70,6 +114,12 @@ pub type History {
   rate: F64? = none,
   // When the recent results and exclusions happened. Only pooling reads these.
   trails: Trails = Trails {},
+  // Saves from earlier versions have none of the rest.
+  older: Older = Older {},
+  // How many records it has missed, as misses.stet describes, since its results last faded.
+  missed: F64 = 0.0,
+  // The same since it was new. Only pooling reads this.
+  ever_missed: F64 = 0.0,
 }
   claim @tally.passed >= 0 and @tally.failed >= 0 and @tally.skipped >= 0
   claim @tally.left_out >= 0 and @tally.unreached >= 0
@@ -178,13 +228,33 @@ pub fn History.add(edit self, status: Status, prerequisites_passed: Bool) {
 }
 
 // Halves the weight of all that's been seen so far, so that the rate follows a change in the
-// records.
-pub fn History.fade(edit self) {
+// records. `all` is the weight that's then left of all the finished records.
+pub fn History.fade(edit self, all: F64, half_life: HalfLife) {
   claim @tally == old @tally and identical(@failure_rate(), (old self).failure_rate())
 
   @recent = @recent.halved()
   @excluded /= 2.0
-  if @lasting.total() >= 2.0 * enough_results { @lasting = @lasting.halved() }
+  share = @recent.total() / all + @missed / F64(half_life)
+  @older.add(Older { results: @recent, excluded: @excluded }, share, half_lives: 1.0)
+  @missed = 0.0
+  if @lasting.total() >= 2.0 * @lasting_floor() { @lasting = @lasting.halved() }
+}
+
+fn History.lasting_floor(self) -> F64 {
+  max(enough_results, enough_for_older * @older.results.total())
+}
+
+// Whether the recent results alone would, once they next fade, make the check worth trying at this
+// cost, to save what's been spent.
+pub fn History.is_worth_trying(self, cost: F64, spent: F64) -> Bool {
+  cost < spent * @recent.halved().hopeful_rejects()
+}
+
+pub fn History.miss(edit self, records: F64) {
+  claim @tally == old @tally and identical(@failure_rate(), (old self).failure_rate())
+
+  @missed += records
+  @ever_missed += records
 }
 
 pub fn History.fade_trails(edit self, due: Size) {
@@ -217,11 +287,11 @@ internal fn History.pooled(self, workers: [History], round: Round, half_life: Ha
 
   kept = round.pooled.kept(half_life)
   recent = @recent.times(kept).plus(added)
-  unfaded = @lasting.plus(results_between(@tally, tally))
-  History {
+  var pooled = History {
+    ..self,
     tally,
     recent,
-    lasting: if kept < 1.0 { unfaded.faded_to(recent) } else { unfaded },
+    lasting: @lasting.plus(results_between(@tally, tally)),
     excluded: @excluded * kept + round.added(@trails.excluded, exclusions, half_life),
     rate: if added.passed + added.failed > faint {
       recent.failed / (recent.passed + recent.failed)
@@ -235,6 +305,31 @@ internal fn History.pooled(self, workers: [History], round: Round, half_life: Ha
       excluded: round.trail(@trails.excluded, exclusions),
     },
   }
+
+  // A worker that dropped the check and declared it again can have missed fewer than the start.
+  pooled.miss(sum_of(workers.map(worker => max(worker.ever_missed - @ever_missed, 0.0))))
+  if kept < 1.0 { pooled.fade_since(self, round.pooled, half_life) }
+  pooled
+}
+
+// Does for a pool's older and lasting counts what `fade` would have, at each half-life since the
+// start.
+fn History.fade_since(edit self, start: History, round: Span, half_life: HalfLife) {
+  proved require is_at_least(@tally, Tally {}) and is_at_least(start.tally, Tally {})
+
+  claim @tally == old @tally
+
+  all = Span { from: 0, to: round.to }.weight(half_life)
+  missed_share = @missed / F64(round.to - round.from + round.from % half_life)
+  new_exclusions = @trails.excluded.total - start.trails.excluded.total
+  faded = Older {
+    results: start.recent.plus(results_between(start.tally, @tally)).less(@recent),
+    excluded: max(start.excluded + new_exclusions - @excluded, 0.0),
+  }
+
+  @older.add(faded, @recent.total() / all + missed_share, round.half_lives(half_life))
+  @missed = missed_share * F64(round.to % half_life)
+  @lasting = @lasting.faded_to(@recent, @lasting_floor())
 }
 
 pub spec fn can_pool(start: Tally, workers: [History]) -> Bool {
@@ -286,9 +381,9 @@ fn results_between(before: Tally, after: Tally) -> Results {
 }
 
 // Fades lasting results as far as the recent ones, but keeps enough of them.
-fn Results.faded_to(self, recent: Results) -> Results {
-  if @total() < 2.0 * enough_results { return self }
-  recent.plus(@times(max(enough_results - recent.total(), 0.0) / @total()))
+fn Results.faded_to(self, recent: Results, enough: F64) -> Results {
+  if @total() < 2.0 * enough { return self }
+  recent.plus(@times(max(enough - recent.total(), 0.0) / @total()))
 }
 
 // The workers' own rates, by how many passes and failures each added, or else the start's.
@@ -306,20 +401,29 @@ fn History.last_rate(self, workers: [History]) -> F64? {
 // all the records instead would make a check look safer just for being late in the order.
 pub fn History.failure_rate(self) -> F64? { @rate }
 
-// The odds to plan by. A check is taken to reject as often as its results leave plausible (Wilson's
-// upper bound, at two standard deviations). So one that's seldom reached moves forward until it's
-// been tried, if it could be worth it, and isn't stuck at the back on a few early passes.
+// The odds to plan by. A check is taken to reject as often as its results leave plausible. So one
+// that's seldom reached moves forward until it's been tried, if it could be worth it, and isn't
+// stuck at the back on a few early passes. The older counts are used unless the records have
+// changed.
 pub fn History.hopeful_odds(self) -> Odds {
-  // A reported skip isn't a pass, but it's work that didn't reject the record.
-  Results { passed, failed, skipped } = @recent
-  asked = @recent.total()
-  variance = if asked > 0.0 { failed * (passed + skipped) / asked } else { 0.0 }
+  both = @recent.plus(@older.results)
+  results = if @recent.rule_out(@older.results) { @recent } else { both }
   Odds {
-    asked: (asked + 1.0) / (asked + @excluded + 1.0),
-    // Rounding can take the bound just past 1.
-    rejects: min((failed + 2.0 + 2.0 * (variance + 1.0).sqrt()) / (asked + 4.0), 1.0),
-    passes_otherwise: (passed + 1.0) / (passed + skipped + 1.0),
+    asked: @chance_asked(),
+    rejects: results.hopeful_rejects(),
+    passes_otherwise: (results.passed + 1.0) / (results.passed + results.skipped + 1.0),
   }
+}
+
+fn History.chance_asked(self) -> F64 {
+  var asked = @recent.total(), turns = asked + @excluded
+  older_turns = @older.results.total() + @older.excluded
+  if older_turns > 0.0 and not is_unlikely(asked, turns, @older.results.total() / older_turns) {
+    asked += @older.results.total()
+    turns += older_turns
+  }
+
+  (asked + 1.0) / (turns + 1.0)
 }
 
 // The best guess at the chance that the check rejects a record that it's handed. It's a half until
@@ -335,14 +439,15 @@ pub fn History.likely_passes_otherwise(self) -> F64 {
   if skipped > 0.0 { passed / (passed + skipped) } else { 1.0 }
 }
 
-// The lasting results, unless the recent ones show that the records have changed.
-fn History.best_evidence(self) -> Results {
-  (few, many) = (@recent.total(), @lasting.total())
-  has_changed = many > 0.0
-    and (is_unlikely(@recent.failed, few, @lasting.failed / many)
-      or is_unlikely(@recent.skipped, few, @lasting.skipped / many))
+// About how often it passes a record that it's handed.
+pub fn History.likely_passes(self) -> F64 { (@lasting.passed + 1.0) / (@lasting.total() + 1.0) }
 
-  if has_changed { @recent } else { @lasting }
+// The lasting results, unless the recent ones, alone or with the older ones, show that the records
+// have changed.
+fn History.best_evidence(self) -> Results {
+  if @recent.rule_out(@lasting) { return @recent }
+  both = @recent.plus(@older.results)
+  if both.rule_out(@lasting) { both } else { @lasting }
 }
 
 // Whether a count is more than two standard deviations, and one result, from what's expected.

@@ -6,6 +6,9 @@ fn history_of(statuses: [Status]) -> History {
   history
 }
 
+// Fades it as a check that's been handed every record.
+fn History.fade_as_usual(edit self) { @fade(all: @recent.total() / 2.0, half_life: 1) }
+
 test "the rate is of passes and failures alone" (statuses: List<Status>) {
   passed = statuses.count(status => status is :reported(:passed))
   failed = statuses.count(status => status is :reported(:failed))
@@ -20,7 +23,7 @@ test "the rate is of passes and failures alone" (statuses: List<Status>) {
 
 test "fading keeps the rate and the tally, and gives later results more weight" {
   var history = history_of([:reported(:passed), :reported(:passed)])
-  history.fade()
+  history.fade_as_usual()
   expect history.failure_rate() == 0.0
   history.add(:reported(:failed), prerequisites_passed: true)
   expect history.failure_rate() == 0.5
@@ -58,7 +61,7 @@ test "the hopeful odds are chances, however the results have faded" (seed: Int) 
   for record in 0..400 {
     status: Status = if record < 5 { :reported(:passed) } else { :reported(:failed) }
     history.add(status, prerequisites_passed: true)
-    if rng.chance(0.4) { history.fade() }
+    if rng.chance(0.4) { history.fade_as_usual() }
     expect 0.0 < history.hopeful_odds().rejects <= 1.0
   }
 }
@@ -66,7 +69,7 @@ test "the hopeful odds are chances, however the results have faded" (seed: Int) 
 test "fading halves the weight of every kind of result" {
   once: List<Status> = [:reported(:passed), :reported(:failed), :reported(:skipped), :left_out]
   var twice = history_of(once + once)
-  twice.fade()
+  twice.fade_as_usual()
   expect twice.hopeful_odds() == history_of(once).hopeful_odds()
 }
 
@@ -82,9 +85,9 @@ fn repeated(outcome: Outcome, count: Size) -> List<Status> {
   List<Status>.filled(count, :reported(outcome))
 }
 
-test "the likely odds go by the older results too, until the recent ones rule those out" {
+test "the likely odds go by the lasting results too, until the recent ones rule those out" {
   var history = history_of(repeated(:passed, 500) + repeated(:failed, 500))
-  for _ in 0..20 { history.fade() }
+  for _ in 0..20 { history.fade_as_usual() }
   outcome = each(Outcome.passed, :failed, :skipped)
   history.add(:reported(outcome), prerequisites_passed: true)
   expect 0.49 < history.likely_rejects() < 0.51 and history.likely_passes_otherwise() > 0.99
@@ -94,17 +97,22 @@ test "the likely odds go by the older results too, until the recent ones rule th
   expect (history.likely_passes_otherwise() < 0.01) == (outcome is :skipped)
 }
 
-test "the older results fade too, while there are plenty of them" {
+test "the lasting results fade too, while there are plenty of them" {
   var history = history_of(repeated(:failed, 16_000))
-  for _ in 0..20 { history.fade() }
+  for _ in 0..20 { history.fade_as_usual() }
   expect history.lasting == Results { failed: 2_000.0 }
 }
 
 // Finishes the records after `from`, which take these statuses in turn.
 fn History.follow(edit self, from: Int, to: Int, statuses: [Status], half_life: Int) {
   for record in from + 1..=to {
-    @add(statuses[record % statuses.size], prerequisites_passed: true)
-    if record % half_life == 0 { @fade() }
+    status = statuses[record % statuses.size]
+    @add(status, prerequisites_passed: true)
+    if status is :unreached { @miss(0.25) }
+    if record % half_life == 0 {
+      @fade(Span { from: 0, to: record }.weight(half_life), half_life)
+    }
+
     @fade_trails(trail.levels_due(record))
   }
 }
@@ -131,8 +139,67 @@ test "a pool weighs every kind of result as one checker would, and keeps enough 
   expect is_near(pooled.recent.failed, alone.recent.failed)
   expect is_near(pooled.recent.skipped, alone.recent.skipped)
   if half_life == 1_000 and size == 7_000 {
-    expect is_near(pooled.lasting.total(), enough_results)
+    expect is_near(pooled.lasting.total(), 8.0 * alone.older.results.total())
   } else {
     expect pooled.lasting == alone.lasting
   }
+}
+
+test "a check keeps about a half-life of its own results, and none if it's handed every record" {
+  gap = each(1, 2, 10, 100)
+  var history = History.new()
+  history.follow(0, 1_000 * gap, repeated(:passed, 1) + List.filled(gap - 1, Status.left_out), 100)
+  expect is_near(history.recent.plus(history.older.results).total(), 100.0)
+  expect gap > 1 or history.older.results.total() < 1e-9
+}
+
+test "the older results are gone once a check has missed a half-life's records" {
+  var history = history_of(repeated(:passed, 64))
+  history.fade(all: 1e9, half_life: 1_000)
+  expect is_near(history.hopeful_odds().rejects, 4.0 / 68.0)
+  history.miss(1_000.0)
+  history.fade(all: 1e9, half_life: 1_000)
+  expect history.hopeful_odds().rejects == 4.0 / 20.0
+}
+
+test "the hopeful odds go by the older counts too, until the recent ones rule those out" {
+  var history = history_of(repeated(:passed, 1_000) + List.filled(9_000, Status.left_out))
+  for _ in 0..20 { history.fade(all: 1e9, half_life: 1_000) }
+  expect history.hopeful_odds().rejects < 0.005 and history.hopeful_odds().asked < 0.11
+
+  outcome = each(Outcome.passed, :failed, :skipped)
+  for status in repeated(outcome, 5) { history.add(status, prerequisites_passed: true) }
+  odds = history.hopeful_odds()
+  expect odds.asked > 0.99 and (odds.rejects > 0.99) == (outcome is :failed)
+  expect (odds.passes_otherwise < 0.2) == (outcome is :skipped)
+}
+
+test "a pool keeps about the older counts that one checker would" {
+  turns = repeated(:passed, 1) + [:left_out] + List.filled(each(3, 48), Status.unreached)
+  (size, rounds) = each((50, 100), (450, 11), (5_000, 1))
+  var pooled = History.new(), alone = History.new()
+  for from in 0..3 * size * rounds by 3 * size {
+    var worker = copy pooled
+    worker.follow(from, from + size, turns, 1_000)
+    alone.follow(from, from + 3 * size, turns, 1_000)
+    round = Round {
+      pooled: Span { from, to: from + 3 * size },
+      workers: List.filled(3, Span { from, to: from + size }),
+    }
+
+    pooled = pooled.pooled(List.filled(3, worker), round, 1_000)
+  }
+
+  expect is_near(pooled.missed, alone.missed)
+  expect 0.75 < pooled.older.results.passed / alone.older.results.passed < 1.1
+  expect 0.75 < pooled.older.excluded / alone.older.excluded < 1.1
+}
+
+test "the lasting results outlast the older ones, which can rule them out too" {
+  var history = history_of(repeated(:passed, 8_000))
+  for _ in 0..20 { history.fade(all: 1e9, half_life: 1_000) }
+  expect history.lasting == Results { passed: 8_000.0 }
+
+  history.lasting = Results { passed: 90_000.0, failed: 10_000.0 }
+  expect history.likely_rejects() == 0.0
 }

@@ -45,7 +45,7 @@ pub fn add(edit savings: Savings, done: Progress, histories: [History], number: 
   }
 }
 
-fn cost_of(done: Progress) -> F64 {
+pub fn cost_of(done: Progress) -> F64 {
   rules = done.order.rules
   var cost = 0.0
   for check, rule in rules.checks {

@@ -56,16 +56,19 @@ pub data Span { from: Int, to: Int } where 0 <= from <= to
 
 fn Span.size(self) -> F64 { F64(@to - @from) }
 
-// How much of its weight an earlier result keeps through these records.
-pub fn Span.kept(self, half_life: HalfLife) -> F64 {
-  0.5.pow(F64(@to / half_life - @from / half_life))
+// How many half-lives fall due in these records.
+pub fn Span.half_lives(self, half_life: HalfLife) -> F64 {
+  F64(@to / half_life - @from / half_life)
 }
+
+// How much of its weight an earlier result keeps through them.
+pub fn Span.kept(self, half_life: HalfLife) -> F64 { 0.5.pow(@half_lives(half_life)) }
 
 // No half-life falls due between two of these records, so they all fade alike.
 fn Span.is_even(self, half_life: HalfLife) -> Bool { @to - @from <= half_life - @from % half_life }
 
 // What these records weigh together, once the last has been finished.
-fn Span.weight(self, half_life: HalfLife) -> F64 {
+pub fn Span.weight(self, half_life: HalfLife) -> F64 {
   kept = @kept(half_life)
   if @is_even(half_life) { return @size() * kept }
   F64(half_life - @from % half_life) * kept
