@@ -1,6 +1,6 @@
 // Orders that are too long to be the cheapest, against the order that was declared.
 
-import checkorder { Lookup }
+import checkorder { Lookup, Options }
 import random
 import ./model { Rates, Setup }
 
@@ -73,4 +73,21 @@ test "a long order costs no more than the declared one" {
   }
 
   expect setup.spent_ratio(edit rng) < 1.02
+}
+
+// slow/long_list.sh runs this for millions of records, and with the default options.
+test "202 checks behind a gate that's often skipped cost about what the declared order does" {
+  set_time_limit(120s)
+  var setup = Setup { checks: [], lookups: [Lookup { name: 0, cost: 1_000 }], rates: [] }
+  setup.options = Options { half_life: 10_000_000, reorder_every: 5_000 }
+  setup.add(1, Rates { skipped: 0.9 })
+  for pair in 0..100 {
+    setup.add(1, Rates { skipped: 0.8 }, prerequisites: [0])
+    setup.add(1, Rates { failed: 0.2 }, prerequisites: [2 * pair + 1], lookups: [0])
+  }
+
+  setup.add(2_000, Rates { failed: 0.9 }, prerequisites: [0])
+  var rng = random.new(1)
+  trial = setup.trial(100_000, _ => setup.random_record(edit rng))
+  expect trial.checker.savings.spent <= 1.05 * F64(trial.declared_cost)
 }
