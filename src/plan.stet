@@ -1,6 +1,6 @@
 // Chooses the order, from what's been learned.
 
-import ./forecast { Forecast }
+import ./forecast { Forecast, Odds }
 import ./greedy
 import ./history { History }
 import ./order { Order }
@@ -15,7 +15,15 @@ pub fn choose_order(rules: Frozen<Rules>, histories: [History]) -> Frozen<Order>
   claim never panics
   claim result.rules == rules
 
-  odds = histories.map(each => each.hopeful_odds())
+  Frozen.of(Order.new(rules, search(rules, histories.map(each => each.hopeful_odds()))))
+}
+
+fn search(rules: Rules, odds: [Odds]) -> List<Size> {
+  proved require odds.size == rules.checks.size
+
+  claim terminates
+  claim rules.is_order(result)
+
   var checks = greedy.order(rules, odds)
   polish.improve(edit checks, rules, odds)
 
@@ -29,5 +37,5 @@ pub fn choose_order(rules: Frozen<Rules>, histories: [History]) -> Frozen<Order>
     if sampling.is_surely_cheaper(declared, checks, rules, odds) { checks = declared }
   }
 
-  Frozen.of(Order.new(rules, checks))
+  checks
 }

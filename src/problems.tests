@@ -35,6 +35,50 @@ pub fn Problem.marked(self, seed: Int, count: Size) -> Problem {
   Problem { rules: Rules.new(@rules.checks, @rules.lookup_costs, urgent), odds: @odds }
 }
 
+// Puts all the checks behind a chain of free gates, which let this share of the records through.
+pub fn Problem.behind(self, gates: Size, share: F64) -> Problem {
+  chain = List.filled_by(gates, gate => Rule {
+    cost: 0,
+    prerequisites: if gate == 0 { [] } else { [gate - 1] },
+    lookups: [],
+  })
+
+  checks = @rules.checks.map(rule => Rule {
+    ..rule,
+    prerequisites: rule.prerequisites.map(each => Size(each + gates)) + [Size(gates - 1)],
+  })
+
+  urgent = @rules.urgent.map(check => Size(check + gates))
+  passes = share.pow(0.5 / F64(gates))
+  odds = List.filled(gates, Odds { asked: passes, rejects: 1e-9, passes_otherwise: passes })
+  Problem { rules: Rules.new(chain + checks, @rules.lookup_costs, urgent), odds: odds + @odds }
+}
+
+// Leaves those gates out of an order, and numbers the rest as they were.
+pub fn past_gates(checks: [Size], gates: Size) -> List<Size> {
+  checks.filter_map(check => Size.of(check - gates))
+}
+
+// For orders that are too long for `cost`. Each is priced on the same drawn records.
+pub fn Problem.sampled_cost(self, checks: [Size]) -> F64 {
+  var rng = random.new(1), cost = 0.0
+  for _ in 0..2_000 {
+    draws = @odds.map(odds => (rng.chance(odds.asked), rng.chance(odds.passes_otherwise)))
+    var has_passed = @odds.map(_ => false), fetched = List<Size>(), going = 1.0
+    for check in checks {
+      (rule, (is_asked, passes)) = (@rules.checks[check], draws[check])
+      if not is_asked or rule.prerequisites.any(each => not has_passed[each]) { continue }
+      fresh = rule.lookups.filter(lookup => not fetched.has(lookup))
+      cost += going * F64(rule.cost + fresh.sum(lookup => @rules.lookup_costs[lookup]))
+      fetched.extend(fresh)
+      going *= 1.0 - @odds[check].rejects
+      has_passed[check] = passes
+    }
+  }
+
+  cost / 2_000.0
+}
+
 // The plain model follows every way that a record could go.
 pub fn Problem.cost(
   self,

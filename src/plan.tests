@@ -1,0 +1,35 @@
+import random
+import ./problems { Problem, past_gates, problem }
+import ./rules { Rule }
+
+// Dozens of checks pay for one lookup between them, and each has a prerequisite that may not apply.
+// The last check is their rival, which may be worth more or less than all of them together.
+fn pairs(seed: Int) -> Problem {
+  var rng = random.new(seed), checks = List<Rule>(), odds = List<Odds>()
+  (count, applies) = (rng.between(20, 60), 0.1 + 0.9 * rng.float().powi(2))
+  for pair in 0..count {
+    checks.push(Rule { cost: 1, prerequisites: [], lookups: [] })
+    odds.push(Odds { asked: 1.0, rejects: 1e-4, passes_otherwise: applies })
+    checks.push(Rule { cost: 1, prerequisites: [2 * pair], lookups: [0] })
+    odds.push(Odds { asked: 1.0, rejects: min(3.0 / (applies * F64(count)), 0.9) })
+  }
+
+  checks.push(Rule { cost: rng.between(500, 4_000), prerequisites: [], lookups: [] })
+  odds.push(Odds { asked: 1.0, rejects: 0.9 })
+  Problem { rules: Rules.new(checks, [1_000]), odds }
+}
+
+test "a long order is never clearly dearer than the declared one, however seldom its gates pass" {
+  set_time_limit(120s)
+  seed = each(0..40)
+  var rng = random.new(seed)
+  drawn = if seed % 4 == 0 { problem(seed, rng.between(11, 60)) } else { pairs(seed) }
+  made = drawn.marked(seed, Int(rng.chance(0.3)))
+  gates = each(1, rng.between(2, 12))
+  gated = made.behind(gates, share: 0.1.pow(6.0 * rng.float()))
+
+  declared = List<Size>.filled_by(made.odds.size, check => check)
+  allowed = declared.sorted_by(check => made.rules.stages[check])
+  found = past_gates(search(gated.rules, gated.odds), gates)
+  expect made.sampled_cost(found) <= 1.03 * made.sampled_cost(allowed)
+}
