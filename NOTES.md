@@ -22,6 +22,7 @@
 16. No cost, result or saved text moves an urgent check back. It comes as early as its prerequisites, and the urgent checks that are declared before it, allow.
 17. Marks never change which records are accepted.
 18. Checks that few records reach are ordered about as cheaply as if those were the only records.
+19. A long list doesn't go on being run in an order that's clearly dearer, for what's been learned, than the one I declared, as far as the marks allow.
 
 ## Other rules
 - The baseline for the savings is the declared order, with each prerequisite moved up to just before the first check that needs it. The savings are negative if that order would have done better.

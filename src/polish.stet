@@ -11,13 +11,15 @@ const widest = 20
 
 pub type Width = Int where 2 <= it <= widest
 
+pub const usual_width = 10
+
 // A check in a window. Sets of the window's checks are kept as bits.
 type Member { check: Size, odds: Odds, cost: F64, prerequisites: Int, lookups: List<Shared> }
 
 // A lookup, its expected cost to a member at the start of the window, and the members that read it.
 type Shared { cost: F64, readers: Int }
 
-internal fn improve(edit checks: [Size], rules: Rules, odds: [Odds], width: Width = 10) {
+internal fn improve(edit checks: [Size], rules: Rules, odds: [Odds], width: Width = usual_width) {
   proved require rules.is_order(checks) and odds.size == rules.checks.size
 
   claim terminates

@@ -52,7 +52,7 @@ fn split_at(urgent: Size, stages: [Int], checks: [Rule]) -> List<Int> {
 }
 
 // For each check, whether it's a prerequisite of this one, at any depth.
-fn needed_by(urgent: Size, checks: [Rule]) -> List<Bool> {
+internal fn needed_by(urgent: Size, checks: [Rule]) -> List<Bool> {
   proved require are_numbered(checks) and urgent < checks.size
 
   claim result.size == checks.size
