@@ -118,12 +118,15 @@ fn cheapest(window: [Size], rules: Rules, odds: [Odds], before: Forecast) -> Lis
   var rest_cost = List.filled(everyone + 1, F64.infinity())
   rest_cost[everyone] = 0.0
   for done in reverse 0..everyone {
+    // A member that's already done needs no test, since this set's own cost is still infinite.
+    var lowest = F64.infinity()
     for at, earlier in awaited {
-      after = done | (1 << at)
-      if after == done or (earlier & ~done) != 0 { continue }
-      cost = turn_costs[at][done] + rest_cost[after]
-      if cost < rest_cost[done] { rest_cost[done] = cost }
+      if (earlier & ~done) != 0 { continue }
+      cost = turn_costs[at][done] + rest_cost[done | (1 << at)]
+      if cost < lowest { lowest = cost }
     }
+
+    rest_cost[done] = lowest
   }
 
   arrange(window, rules, turn_costs, rest_cost)
