@@ -33,3 +33,27 @@ test "a long order is never clearly dearer than the declared one, however seldom
   found = past_gates(search(gated.rules, gated.odds), gates)
   expect made.sampled_cost(found) <= 1.03 * made.sampled_cost(allowed)
 }
+
+// Many checks that seldom apply share two lookups, and three dear ones are their rivals.
+fn readers(seed: Int) -> Problem {
+  var rng = random.new(seed)
+  rivals =
+    List.filled_by(3, _ => Rule { cost: rng.between(500, 3_000), prerequisites: [], lookups: [] })
+  checks = List.filled_by(rng.between(20, 80), _ => {
+    Rule { cost: 1, prerequisites: [], lookups: [rng.below(2)] }
+  })
+
+  odds = List.filled(3, Odds { asked: 1.0, rejects: 0.6 })
+    + checks.map(_ => Odds { asked: 0.2, rejects: 0.01 + 0.6 * rng.float() })
+
+  Problem { rules: Rules.new(rivals + checks, [1_000, 1_000]), odds }
+}
+
+test "a long list is ordered as cheaply behind a gate that seldom passes as it is alone" {
+  set_time_limit(120s)
+  seed = each(0..20)
+  made = each(readers(seed), problem(seed, 40))
+  gated = made.behind(1, share: 0.002)
+  found = past_gates(search(gated.rules, gated.odds), 1)
+  expect made.sampled_cost(found) <= 1.01 * made.sampled_cost(search(made.rules, made.odds))
+}
