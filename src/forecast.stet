@@ -33,10 +33,15 @@ fn Odds.has_passed(self) -> F64 { (1.0 - @was_left_out()) * @passes_otherwise }
 
 // The readers of one lookup that have had their turns.
 type Readers {
-  // The chance that none was asked, of those that aren't followed.
-  none_asked: F64 = 1.0,
   followed: List<Reader> = [],
+  // Of the rest, those behind one gate are kept together, since they apply to the same records.
+  group: Group? = none,
+  // The chance that none of the others was asked.
+  none_asked: F64 = 1.0,
 }
+
+// A gate, and the chance that none of the group's readers was asked if it passed.
+type Group { gate: Size, none_asked: F64 = 1.0 }
 
 // A check, and the chance that it was asked if its gates passed.
 type Reader { check: Size, was_asked: F64 }
@@ -54,7 +59,8 @@ pub type Forecast {
 }
   claim @gates.size == @has_passed.size and are_below(@gates, @gates.size)
   claim every readers in @readers {
-    every reader in readers.followed { reader.check < @gates.size }
+    (every reader in readers.followed { reader.check < @gates.size })
+      and if readers.group is some(group) { group.gate < @gates.size }
   }
 
 spec fn are_below(gates: [List<Size>], limit: Int) -> Bool {
@@ -122,6 +128,7 @@ internal fn Forecast.take_back(edit self, rules: Rules, checks: [Size], start: F
     for gate in @gates[check] { @has_passed[gate] = start.has_passed[gate] }
     for lookup in rules.checks[check].lookups {
       @readers[lookup].none_asked = start.readers[lookup].none_asked
+      @readers[lookup].group = start.readers[lookup].group
       @readers[lookup].followed.clear()
       @readers[lookup].followed.extend(start.readers[lookup].followed)
     }
@@ -152,6 +159,11 @@ internal fn Forecast.unfetched(self, lookup: Size, check: Size) -> F64 {
   proved require lookup < @readers.size and check < @gates.size
 
   var chance = @readers[lookup].none_asked
+  if @readers[lookup].group is some(group) {
+    due = if @is_behind(check, group.gate) { 1.0 } else { @has_passed[group.gate] }
+    chance *= 1.0 - due * (1.0 - group.none_asked)
+  }
+
   for reader in @readers[lookup].followed {
     if @is_behind(check, reader.check) { return 0.0 }
     chance *= 1.0 - reader.was_asked * @chance_due(reader.check, gate => @is_behind(check, gate))
@@ -216,8 +228,17 @@ fn Forecast.follow(edit self, lookup: Size, reader: Reader) {
   claim @gates.size == old @gates.size and @readers.size == old @readers.size
 
   @readers[lookup].followed.push(reader)
-  if @readers[lookup].followed.size > most_followed {
-    oldest = @readers[lookup].followed.remove(0)
+  if @readers[lookup].followed.size <= most_followed { return }
+  oldest = @readers[lookup].followed.remove(0)
+  if @readers[lookup].group is none {
+    shared = @gates[oldest.check].filter(gate => @is_behind(reader.check, gate))
+    @readers[lookup].group = shared.min_by(gate => @has_passed[gate]).map(gate => Group { gate })
+  }
+
+  if @readers[lookup].group is some(group) and @is_behind(oldest.check, group.gate) {
+    was_asked = oldest.was_asked * @chance_due(oldest.check, gate => gate == group.gate)
+    @readers[lookup].group = Group { ..group, none_asked: group.none_asked * (1.0 - was_asked) }
+  } else {
     @readers[lookup].none_asked *= 1.0 - oldest.was_asked * @chance_due(oldest.check, _ => false)
   }
 }

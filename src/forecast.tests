@@ -34,3 +34,13 @@ test "of too many gates, those that pass the least are followed" {
   rules = Rules.new(gates + [Rule { cost: 1, prerequisites: first_checks(6), lookups: [] }], [])
   expect find_gates(rules, [0.9, 0.1, 0.3, 0.8, 0.2, 0.4, 1.0])[6] == [1, 2, 4, 5]
 }
+
+test "too many readers behind one gate count toward their lookup on the records that pass it" {
+  gate = Rule { cost: 0, prerequisites: [], lookups: [] }
+  readers = List.filled(9, Rule { cost: 0, prerequisites: [0], lookups: [0] })
+  odds = [Odds { asked: 0.01, rejects: 0.1 }] + List.filled(9, Odds { asked: 0.3, rejects: 0.2 })
+  made = Problem { rules: Rules.new([gate] + readers, [1_000]), odds }
+  var forecast = Forecast.new(made.rules, odds)
+  forecast.add_all(made, first_checks(10))
+  expect (forecast.cost - made.cost(first_checks(10))).abs() < 1e-9
+}

@@ -74,10 +74,14 @@ fn members_of(window: [Size], rules: Rules, odds: [Odds], before: Forecast) -> L
   window.map(check => {
     rule = rules.checks[check]
 
-    // The gates that its prerequisites in the window don't answer for count as leaving it out.
+    // The gates that its prerequisites in the window don't answer for count as leaving it out. One
+    // that the whole window is behind doesn't, as the records that it stops cost the same in any
+    // order.
     inside = rule.prerequisites.filter(prerequisite => window.has(prerequisite))
     due = before.chance_due(check, gate => {
-      window.has(gate) or inside.any(prerequisite => before.is_behind(prerequisite, gate))
+      window.has(gate)
+        or inside.any(prerequisite => before.is_behind(prerequisite, gate))
+        or window.all(other => before.is_behind(other, gate))
     })
 
     Member {
