@@ -7,3 +7,4 @@ trap 'rm -rf "$work"' EXIT
 
 stet build bench/lookups.stet -o "$work/lookups"
 "$work/lookups"
+"$work/lookups" 6
