@@ -185,6 +185,13 @@ internal fn Forecast.task_cost(self, rules: Rules, check: Size) -> F64 {
   cost
 }
 
+// About how much work `task_cost` is. A lookup counts as 1 for a check that's behind no gates.
+internal fn Forecast.effort_to_price(self, rules: Rules, check: Size) -> F64 {
+  proved require @fits(rules) and check < rules.checks.size
+
+  F64(rules.checks[check].lookups.size) * (1.0 + 1.5 * F64(@gates[check].size))
+}
+
 internal fn Forecast.add(edit self, rules: Rules, check: Size, odds: Odds) {
   proved require @fits(rules) and check < rules.checks.size
 

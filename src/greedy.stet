@@ -17,6 +17,17 @@ const negligible = 0.01
 // other, searching every one of those bundles would take minutes.
 const most_listed = 4_000
 
+// Checks that read several lookups help so many others that it takes a limit on the whole search
+// too. Effort is counted in lookups priced, of about 10 ns each. An order has this much for each
+// pair of checks, which few use up.
+const effort_for_pair = 40.0
+
+// Once it has, each later turn has this much for each check, and takes the best that it has found.
+const effort_for_turn = 15.0
+
+// A list that's shorter than this has as much effort as one of this size.
+const long_list = 1_000
+
 type Problem {
   rules: read Rules,
   odds: [Odds],
@@ -80,6 +91,8 @@ pub fn order(rules: Rules, odds: [Odds]) -> List<Size> {
   var waiting = List<Size>.filled_by(odds.size, check => check)
   waiting.sort_by(check => problem.lowest_price(check))
   waiting.sort_by_int(check => rules.stages[check])
+  size = F64(max(odds.size, long_list))
+  var effort = effort_for_pair * size * size
   while not waiting.is_empty() {
     decreases waiting.size
     invariant draft.is_start(rules) and rules.has_all(waiting)
@@ -88,7 +101,8 @@ pub fn order(rules: Rules, odds: [Odds]) -> List<Size> {
 
     stage = rules.stages[waiting[0]]
     end = waiting.find_where(check => rules.stages[check] > stage) else waiting.size
-    draft.place_with_prerequisites(problem, draft.best_next(problem, waiting[..end]))
+    effort = max(effort, effort_for_turn * size)
+    draft.place_with_prerequisites(problem, draft.best_next(problem, waiting[..end], edit effort))
     waiting.retain(check => not draft.is_placed[check])
   }
 
@@ -117,8 +131,18 @@ fn Problem.lowest_price(self, check: Size) -> F64 {
   F64(@rules.checks[check].cost) / @odds[check].rejects
 }
 
-// Returns the check with the cheapest bundle. The waiting checks are sorted by their lowest prices.
-fn Draft.best_next(self, problem: Problem, waiting: [Size]) -> Size {
+// Of going through this many of a check's prerequisites.
+fn effort_to_scan(prerequisites: Int) -> F64 { 0.5 + F64(prerequisites) / 16.0 }
+
+fn Draft.effort_to_place(self, problem: Problem, check: Size) -> F64 {
+  proved require @fits(problem.rules) and check < problem.odds.size
+
+  2.0 + 3.0 * @forecast.effort_to_price(problem.rules, check)
+}
+
+// Returns the check with the cheapest bundle, of those that there's effort left to try. The waiting
+// checks are sorted by their lowest prices.
+fn Draft.best_next(self, problem: Problem, waiting: [Size], edit effort: F64) -> Size {
   proved require @fits(problem.rules) and problem.rules.has_all(waiting) and waiting.size > 0
 
   claim waiting.has(result)
@@ -133,8 +157,8 @@ fn Draft.best_next(self, problem: Problem, waiting: [Size]) -> Size {
   }
 
   for check in waiting {
-    if problem.lowest_price(check) >= best_price { break }
-    price = trial.bundle_price(problem, check, best_price, edit listed)
+    if problem.lowest_price(check) >= best_price or effort <= 0.0 { break }
+    price = trial.bundle_price(problem, check, best_price, edit listed, edit effort)
     trial.take_back(problem.rules, self)
     if price < best_price { (best, best_price) = (check, price) }
   }
@@ -151,13 +175,20 @@ fn Draft.bundle_price(
   check: Size,
   to_beat: F64,
   edit listed: Listed,
+  edit effort: F64,
 ) -> F64 {
   proved require @fits(problem.rules) and listed.fits(problem.rules) and check < problem.odds.size
 
   claim @fits(problem.rules) and listed.fits(problem.rules)
 
+  bundle = @with_prerequisites(problem.rules, check)
+  for needed in bundle {
+    effort -= effort_to_scan(problem.rules.checks[needed].prerequisites.size)
+  }
+
   var helped = List<Size>()
-  for needed in @with_prerequisites(problem.rules, check) {
+  for needed in bundle {
+    effort -= @effort_to_place(problem, needed)
     @add_helped(problem, needed, edit helped, edit listed)
     @place(problem, needed)
 
@@ -166,13 +197,24 @@ fn Draft.bundle_price(
     if @forecast.cost >= to_beat * (1.0 - spared) { return F64.infinity() }
   }
 
-  while helped.pop() is some(other) {
+  while effort > 0.0 and helped.pop() is some(other) {
     decreases (@is_placed.count(is_placed => not is_placed), helped.size)
     invariant @fits(problem.rules) and listed.fits(problem.rules) and problem.rules.has_all(helped)
 
-    if problem.rules.stages[other] > problem.rules.stages[check] { continue }
+    effort -= 1.0
+    if @is_placed[other] or problem.rules.stages[other] > problem.rules.stages[check] { continue }
     limit = min(@forecast.price(), to_beat)
-    if problem.lowest_price(other) < limit and @next_price(problem, other) < limit {
+    if problem.lowest_price(other) >= limit { continue }
+
+    prerequisites = problem.rules.checks[other].prerequisites
+    if prerequisites.find_where(each => not @is_placed[each]) is some(scanned) {
+      effort -= effort_to_scan(scanned)
+      continue
+    }
+
+    effort -= effort_to_scan(prerequisites.size) + @forecast.effort_to_price(problem.rules, other)
+    if @next_price(problem, other) < limit {
+      effort -= @effort_to_place(problem, other)
       @add_helped(problem, other, edit helped, edit listed)
       @place(problem, other)
     }
