@@ -160,3 +160,51 @@ test "rounds of pooling cost about what one checker does, and keep the baseline 
   expect (pooled.savings.spent / alone.savings.spent - 1.0).abs() < 0.02
   expect (pooled.savings.baseline / F64(declared_cost) - 1.0).abs() < 0.03
 }
+
+// The first 50,000 records all have one outcome. Of the rest, the check is handed one in 100, and
+// fails those whose numbers divide by `failing`.
+data Thinning { early: Outcome, failing: Int }
+
+fn Thinning.feed(self, edit shop: Shop, from: Int, to: Int) {
+  for record in from..to {
+    later = record - 50_000
+    outcome: Outcome = if later < 0 {
+      @early
+    } else if later % @failing == 0 {
+      :failed
+    } else {
+      :passed
+    }
+
+    var run = shop.start(if later < 0 or later % 100 == 0 { [] } else { ["only"] })
+    while run.next() is some(task) { run.report(task.check, outcome) }
+    _ = shop.finish(run)
+  }
+}
+
+test "a pool of one worker has its rate, though the check has come to apply less often" {
+  set_time_limit(120s)
+  release = lone_check(10_000)
+  var worker = release.fresh()
+  Thinning { early: :failed, failing: 1_000 }.feed(edit worker, 0, 150_000)
+  pooled = release.pool(none, [worker.save()])
+  expect counts(pooled, "only") == [900, 50_100, 0, 99_000, 0]
+  expect rate(pooled) == rate(worker) and rate(pooled).to_fixed(3) == "0.178"
+}
+
+test "a pool has one worker's rate if there was a start, and the others finished nothing" {
+  set_time_limit(120s)
+  (records, expected) = each(
+    (Thinning { early: :failed, failing: 1_000 }, "0.178"),
+    (Thinning { early: :passed, failing: 200 }, "0.457"),
+  )
+
+  release = lone_check(10_000)
+  var worker = release.fresh()
+  records.feed(edit worker, 0, 20_000)
+  start = worker.save()
+  worker = release.restore(start)
+  records.feed(edit worker, 20_000, 150_000)
+  pooled = release.pool(start, [start, worker.save(), start])
+  expect rate(pooled) == rate(worker) and rate(pooled).to_fixed(3) == expected
+}
