@@ -226,6 +226,22 @@ pub fn Checker.pool(
       }
   }
 
+  // If just one worker added records, at this half-life, the checks that it declared have its
+  // rates.
+  claim if succeeds and not workers.is_empty() {
+    (before, afters) = (saves.learned_at_start(start), saves.learned_by_workers(workers))
+    every at, text in workers {
+      save = Save.parse(text, :worker(at))
+      if pooling.is_alone(at, before, afters) and save.release.half_life == options.half_life {
+        every check, name in result.catalog.check_names {
+          if save.learned.histories.get("{name}") is some(own) {
+            identical(result.histories[check].failure_rate(), own.failure_rate())
+          }
+        }
+      }
+    }
+  }
+
   if workers.is_empty() and start is some(saved) {
     return Checker.restore(saved, checks, lookups, options)
   }

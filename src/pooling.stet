@@ -59,6 +59,12 @@ spec fn added_by(worker: Learned, start: Learned, name: Text, count: Count) -> I
   }
 }
 
+// This worker added records, and no other did.
+pub spec fn is_alone(at: Int, start: Learned, workers: [Learned]) -> Bool {
+  0 <= at < workers.size
+    and every other, worker in workers { (worker.records > start.records) == (other == at) }
+}
+
 // Counts never fall, so a worker with a lower one than the start's didn't begin there.
 pub spec fn follows(worker: Learned, start: Learned) -> Bool {
   worker.records >= start.records and every name, _ in worker.histories {
