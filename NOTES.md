@@ -23,6 +23,7 @@
 17. Marks never change which records are accepted.
 18. Checks that few records reach are ordered about as cheaply as if those were the only records.
 19. A long list doesn't go on being run in an order that's clearly dearer, for what's been learned, than the one I declared, as far as the marks allow.
+20. Pooling a lone worker at its own half-life doesn't change its failure rates.
 
 ## Other rules
 - The baseline for the savings is the declared order, with each prerequisite moved up to just before the first check that needs it. The savings are negative if that order would have done better.
@@ -42,6 +43,6 @@
 - Two sets of declarations are the same if they differ only in that one lists a prerequisite where the other has it moved up to, and they list the urgent checks in the same order. For a save, names count by their text.
 - A check that's dropped in one release and declared again in a later one is new, if the save between them was made without it.
 - Pooled workers are taken to have begun and ended together, each at its own steady pace, so one that stopped early counts as a slow one.
-- A pool fades by the half-life that it's given, whatever the workers' own were.
+- A pool fades by the half-life that it's given, whatever the workers' own were. For rule 20, a worker's half-life is the one that it had when it saved.
 - A pool compares all of a worker's tallies with the start's, even those of checks that it doesn't declare. For a check that the start doesn't have, the start's records count as not reached.
 - If several things are wrong, the error is for the declarations, or else the start, or else the first such worker in my list. All the workers' texts are looked at first, then their counts of records, and then their tallies.

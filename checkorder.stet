@@ -231,10 +231,10 @@ pub fn Checker.pool(
   claim if succeeds and not workers.is_empty() {
     (before, afters) = (saves.learned_at_start(start), saves.learned_by_workers(workers))
     every at, text in workers {
-      save = Save.parse(text, :worker(at))
-      if pooling.is_alone(at, before, afters) and save.release.half_life == options.half_life {
+      if pooling.is_alone(at, before, afters)
+          and Save.parse(text, :worker(at)).release.half_life == options.half_life {
         every check, name in result.catalog.check_names {
-          if save.learned.histories.get("{name}") is some(own) {
+          if afters[at].histories.get("{name}") is some(own) {
             identical(result.histories[check].failure_rate(), own.failure_rate())
           }
         }
@@ -249,7 +249,15 @@ pub fn Checker.pool(
   catalog = Catalog.new(checks, lookups)
   names = saves.texts_of(catalog.check_names)
   (before, afters) = (saves.learned_at_start(start), saves.learned_by_workers(workers))
-  Checker.reordered(catalog, options, names, pooling.pool(names, before, afters, options.half_life))
+  exact = if pooling.lone_worker(before, afters) is some(at)
+      and Save.parse(workers[at], :worker(at)).release.half_life == options.half_life {
+    at
+  } else {
+    none
+  }
+
+  learned = pooling.pool(names, before, afters, options.half_life, exact)
+  Checker.reordered(catalog, options, names, learned)
 }
 
 fn Checker.reordered(

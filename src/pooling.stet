@@ -4,9 +4,17 @@ import ./history { Count }
 import ./saves { BadSave, Learned }
 import ./trail { HalfLife, Round, Span }
 
-// Returns what's been learned of the checks with these names.
-pub fn pool(names: [Text], start: Learned, workers: [Learned], half_life: HalfLife) -> Learned
-    fails BadSave {
+// Returns what's been learned of the checks with these names. How their results have faded is an
+// estimate, unless `exact` names a worker that has already faded them just as the pool would.
+pub fn pool(
+  names: [Text],
+  start: Learned,
+  workers: [Learned],
+  half_life: HalfLife,
+  exact: Size?,
+) -> Learned fails BadSave {
+  require if exact is some(at) { at < workers.size }
+
   claim never panics
   claim succeeds
     == ((every worker in workers { follows(worker, start) })
@@ -16,6 +24,15 @@ pub fn pool(names: [Text], start: Learned, workers: [Learned], half_life: HalfLi
     every name in names {
       every count: Count {
         result.count_of(name, count) == total_of(start, workers, name, count)
+      }
+    }
+  }
+
+  claim if succeeds and exact is some(at) {
+    every name in names {
+      if workers[at].histories.get(name) is some(own) {
+        result.histories.get(name) is some(pooled)
+          and identical(pooled.failure_rate(), own.failure_rate())
       }
     }
   }
@@ -32,11 +49,20 @@ pub fn pool(names: [Text], start: Learned, workers: [Learned], half_life: HalfLi
     workers: workers.map(worker => Span { from: start.records, to: worker.records }),
   }
 
-  histories = names.map(name => pool_check(name, start, workers, round, half_life))
+  histories = names.map(name => pool_check(name, start, workers, round, half_life, exact))
   savings = start.savings.pooled(workers.map(worker => worker.savings))
 
   // allow(slow-guard): it's one sum for each check.
   Learned.new(records, savings, names, histories)
+}
+
+pub fn lone_worker(start: Learned, workers: [Learned]) -> Size? {
+  claim every at: Int {
+    (result is some(found) and found == at) == is_alone(at, start, workers)
+  }
+
+  first = try workers.find_where(worker => worker.records > start.records)
+  if workers[first + 1..].any(worker => worker.records > start.records) { none } else { first }
 }
 
 // The start's records, once, and those that each worker added.
@@ -111,7 +137,9 @@ fn pool_check(
   workers: [Learned],
   round: Round,
   half_life: HalfLife,
+  exact: Size?,
 ) -> history.History {
+  proved require if exact is some(at) { at < workers.size }
   proved require round.workers.size == workers.size
     and records_of(start, workers) <= Int.max_value()
   proved require every worker in workers { follows(worker, start) }
@@ -121,6 +149,10 @@ fn pool_check(
     count.of(result.tally) == total_of(start, workers, name, count)
   }
 
+  claim if exact is some(at) and workers[at].histories.get(name) is some(own) {
+    identical(result.failure_rate(), own.failure_rate())
+  }
+
   before = start.history_of(name)
 
   // A worker that didn't declare the check has only added records that never reached it.
@@ -128,5 +160,10 @@ fn pool_check(
     worker.histories.get(name) else before.with_unreached(worker.records - start.records)
   })
 
-  before.pooled(afters, round, half_life)
+  pooled = before.pooled(afters, round, half_life)
+  if exact is some(at) and workers[at].histories.get(name) is some(own) {
+    return pooled.weighed_as(own)
+  }
+
+  pooled
 }
