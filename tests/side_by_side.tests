@@ -20,6 +20,13 @@ fn half_failed(release: Release, records: Int) -> Text {
 
 fn rate(shop: Shop) -> F64 { shop.failure_rate("only") else panic("it has no rate") }
 
+fn leave_out(edit shop: Shop, records: Int) {
+  for _ in 0..records {
+    var run = shop.start(skipping: ["only"])
+    expect run.next() is none and shop.finish(run) == :accepted
+  }
+}
+
 test "old results fade by the pooled count, though no worker reaches a half-life" {
   release = lone_check(1_000)
   var start = half_failed(release, 10_000)
@@ -44,8 +51,8 @@ test "a worker's own early results fade too" {
   expect 0.02 < rate(release.pool(start, [worker.save()])) < 0.05
 }
 
-// This is the hardest case, since a pool has only a rough idea of when each result came. In 20,000
-// such rounds, it was 1.5 points out on average and 11 at worst.
+// A pool has only a rough idea of when each result came. In 20,000 such rounds, it was 1.5 points
+// out on average and 11 at worst.
 test "a pool follows a rate that jumps from 100% to 0% in the middle of a round" (seed: Int) {
   set_time_limit(120s)
   var rng = random.new(seed)
@@ -69,10 +76,7 @@ test "a check keeps its rate in a pool, through a long time in which it doesn't 
   start = half_failed(release, 100)
   var worker = release.restore(start)
   feed(edit worker, each(0, 10), "only")
-  for _ in 0..each(100, 2_000, 20_000) {
-    var run = worker.start(skipping: ["only"])
-    expect run.next() is none and worker.finish(run) == :accepted
-  }
+  leave_out(edit worker, each(100, 2_000, 20_000))
 
   pooled = release.pool(start, [worker.save()])
   if worker.tally("only").failed == 50 {
@@ -165,7 +169,7 @@ test "rounds of pooling cost about what one checker does, and keep the baseline 
 // fails those whose numbers divide by `failing`.
 data Thinning { early: Outcome, failing: Int }
 
-fn Thinning.feed(self, edit shop: Shop, from: Int, to: Int) {
+fn Thinning.finish(self, edit shop: Shop, from: Int, to: Int) {
   for record in from..to {
     later = record - 50_000
     outcome: Outcome = if later < 0 {
@@ -176,9 +180,11 @@ fn Thinning.feed(self, edit shop: Shop, from: Int, to: Int) {
       :passed
     }
 
-    var run = shop.start(if later < 0 or later % 100 == 0 { [] } else { ["only"] })
-    while run.next() is some(task) { run.report(task.check, outcome) }
-    _ = shop.finish(run)
+    if later < 0 or later % 100 == 0 {
+      feed(edit shop, 1, "only", outcome)
+    } else {
+      leave_out(edit shop, 1)
+    }
   }
 }
 
@@ -186,7 +192,7 @@ test "a pool of one worker has its rate, though the check has come to apply less
   set_time_limit(120s)
   release = lone_check(10_000)
   var worker = release.fresh()
-  Thinning { early: :failed, failing: 1_000 }.feed(edit worker, 0, 150_000)
+  Thinning { early: :failed, failing: 1_000 }.finish(edit worker, 0, 150_000)
   pooled = release.pool(none, [worker.save()])
   expect counts(pooled, "only") == [900, 50_100, 0, 99_000, 0]
   expect rate(pooled) == rate(worker) and rate(pooled).to_fixed(3) == "0.178"
@@ -201,10 +207,56 @@ test "a pool has one worker's rate if there was a start, and the others finished
 
   release = lone_check(10_000)
   var worker = release.fresh()
-  records.feed(edit worker, 0, 20_000)
+  records.finish(edit worker, 0, 20_000)
   start = worker.save()
   worker = release.restore(start)
-  records.feed(edit worker, 20_000, 150_000)
+  records.finish(edit worker, 20_000, 150_000)
   pooled = release.pool(start, [start, worker.save(), start])
   expect rate(pooled) == rate(worker) and rate(pooled).to_fixed(3) == expected
+}
+
+// The rest aren't rules. They keep true what README.md says of how far out a pool can be.
+fn percent(shop: Shop) -> Text { (100.0 * rate(shop)).to_fixed(0) }
+
+test "four workers that take those records in turns of 100 are 18 points out" {
+  set_time_limit(120s)
+  release = lone_check(10_000)
+  var workers = List.filled(4, release.fresh())
+  for turn in 0..1_500 {
+    Thinning { early: :failed, failing: 1_000 }.finish(
+      edit workers[turn % 4],
+      100 * turn,
+      100 * turn + 100,
+    )
+  }
+
+  expect percent(release.pool(none, workers.map(worker => worker.save()))) == "36"
+}
+
+test "five workers side by side are 57 points out, after a long gap in a check's results" {
+  set_time_limit(120s)
+  release = lone_check(10_000)
+  [worker, alone] = [1, 5].map(times => {
+    var shop = release.fresh()
+    feed(edit shop, 8_600 * times, "only")
+    leave_out(edit shop, 23_800 * times)
+    feed(edit shop, times, "only")
+    feed(edit shop, 5 * times)
+    shop
+  }) else never
+
+  expect percent(release.pool(none, List.filled(5, worker.save()))) == "81"
+    and percent(alone) == "24"
+}
+
+test "a hundred workers are 99 points out, if the one whose records pass came after the rest" {
+  set_time_limit(120s)
+  release = lone_check(100)
+  var early = release.fresh(), late = release.fresh(), alone = release.fresh()
+  feed(edit early, 1_000, "only")
+  feed(edit late, 1_000)
+  feed(edit alone, 99_000, "only")
+  feed(edit alone, 1_000)
+  saves = List.filled(99, early.save()) + [late.save()]
+  expect percent(release.pool(none, saves)) == "99" and percent(alone) == "0"
 }
