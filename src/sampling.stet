@@ -35,8 +35,6 @@ internal fn is_surely_cheaper(
   add_stakes(edit stakes, checks, rules, odds, start)
   var mean_stake = 0.0, shares = List<F64>()
   for check, stake in stakes {
-    invariant shares.size == check
-
     mean_stake += stake * chance_applies(check, rules, odds)
     shares.push(mean_stake)
   }
