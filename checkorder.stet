@@ -191,6 +191,7 @@ pub fn Checker.restore(
     }
   }
 
+  // allow(slow-guard): it's one text for each check.
   Checker.reordered(catalog, options, release.checks, save.learned)
 }
 
@@ -249,14 +250,10 @@ pub fn Checker.pool(
   catalog = Catalog.new(checks, lookups)
   names = saves.texts_of(catalog.check_names)
   (before, afters) = (saves.learned_at_start(start), saves.learned_by_workers(workers))
-  exact = if pooling.lone_worker(before, afters) is some(at)
-      and Save.parse(workers[at], :worker(at)).release.half_life == options.half_life {
-    at
-  } else {
-    none
-  }
-
+  exact = pooling.exact_worker(before, afters, workers, options.half_life)
   learned = pooling.pool(names, before, afters, options.half_life, exact)
+
+  // allow(slow-guard): it's one text for each check.
   Checker.reordered(catalog, options, names, learned)
 }
 
@@ -266,7 +263,8 @@ fn Checker.reordered(
   names: [Text],
   learned: Learned,
 ) -> Checker<C, L> {
-  proved require names == catalog.check_names.map(name => "{name}")
+  // A user's build couldn't prove this for a pool, so it isn't `proved`.
+  require names == catalog.check_names.map(name => "{name}")
 
   claim identical(result.catalog, Frozen.of(catalog)) and result.options == options
   claim result.has_all_of(learned)

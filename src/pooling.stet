@@ -1,7 +1,7 @@
 // Adds up what several workers have learned since a common start.
 
 import ./history { Count }
-import ./saves { BadSave, Learned }
+import ./saves { BadSave, Learned, Save }
 import ./trail { HalfLife, Round, Span }
 
 // Returns what's been learned of the checks with these names. How their results have faded is an
@@ -56,13 +56,23 @@ pub fn pool(
   Learned.new(records, savings, names, histories)
 }
 
-pub fn lone_worker(start: Learned, workers: [Learned]) -> Size? {
-  claim every at: Int {
-    (result is some(found) and found == at) == is_alone(at, start, workers)
+// The only worker that added records, if its save has this half-life.
+pub fn exact_worker(start: Learned, workers: [Learned], texts: [Text], half_life: HalfLife) -> Size?
+    fails BadSave {
+  require texts.size == workers.size
+
+  claim if succeeds and result is some(at) { is_alone(at, start, workers) }
+  claim if succeeds {
+    every at, text in texts {
+      if is_alone(at, start, workers) {
+        (result is not none) == (Save.parse(text, :worker(at)).release.half_life == half_life)
+      }
+    }
   }
 
-  first = try workers.find_where(worker => worker.records > start.records)
-  if workers[first + 1..].any(worker => worker.records > start.records) { none } else { first }
+  at = try workers.find_where(worker => worker.records > start.records)
+  if workers[at + 1..].any(worker => worker.records > start.records) { return none }
+  if Save.parse(texts[at], :worker(at)).release.half_life == half_life { at } else { none }
 }
 
 // The start's records, once, and those that each worker added.
