@@ -39,9 +39,15 @@ pub fn Release.pool(self, start: Str?, workers: [Text]) -> Shop {
 }
 
 // Finishes records on which every check passes, but for the one that's named.
-pub fn feed(edit shop: Shop, records: Int, check: Text? = none, outcome: Outcome = :failed) {
+pub fn feed(
+  edit shop: Shop,
+  records: Int,
+  check: Text? = none,
+  outcome: Outcome = :failed,
+  skipping: [Text] = [],
+) {
   for _ in 0..records {
-    var run = shop.start()
+    var run = shop.start(skipping)
     while run.next() is some(task) {
       run.report(task.check, if task.check == check { outcome } else { :passed })
     }

@@ -175,3 +175,29 @@ test "a mark is in force at once after a save from the first version" {
   shop = release.restore(first_version.utf8() else panic("a save is ASCII"))
   expect shop.order()[0] == "sanctions" and counts(shop, "form") == [8, 2, 0, 0, 0]
 }
+
+// The third version of the format wrote that file, so never write it again. These records leave a
+// figure in each field that it added.
+const third_version: [u8] = embed "third_version.save"
+
+test "the same records give the text that the third version saved, and so does restoring that" {
+  release = Release {
+    checks: [
+      Check { name: "business", cost: 0 },
+      Check { name: "owner", cost: 1_000, prerequisites: ["business"] },
+      Check { name: "address", cost: 100, prerequisites: ["business"] },
+      Check { name: "sanctions", cost: 40, is_urgent: true },
+    ],
+    options: Options { half_life: 100 },
+  }
+
+  var shop = release.fresh()
+  for number in 0..1_050 {
+    feed(edit shop, 1, "owner", skipping: if number % 10 == 0 { [] } else { ["business"] })
+  }
+
+  saved = third_version.trim().utf8() else panic("a save is ASCII")
+  restored = release.restore(saved)
+  expect shop.save() == saved and restored.save() == saved
+  expect restored.records == 1_050 and counts(restored, "owner") == [0, 105, 0, 945, 0]
+}
