@@ -100,6 +100,22 @@ test "a run can be finished by another checker only if all the declarations are 
   }
 }
 
+test "declarations are the same if one just lists a prerequisite where the other has it moved up" {
+  (a, c) = (Check<Text, Text> { name: "a", cost: 1 }, Check<Text, Text> { name: "c", cost: 1 })
+  b = Check<Text, Text> { name: "b", cost: 1, prerequisites: ["c"] }
+  starter = Checker.new([a, b, c])
+  var run = starter.start()
+  while run.next() is some(task) { run.report(task.check, :passed) }
+
+  var same = Checker.new([a, c, b]), other = Checker.new([c, a, b])
+  expect same.save() == starter.save() and other.save() != starter.save()
+  if each(true, false) {
+    expect same.finish(run) == :accepted
+  } else {
+    expect other.finish(run) fails :other_checker
+  }
+}
+
 fn judge(edit checker: Checker<Test, Source>, known: Outcome, skipping: [Test] = []) {
   var run = checker.start(skipping)
   while run.next() is some(task) {

@@ -1,17 +1,19 @@
 // Pooling's counts and refusals. How results fade in a pool is in side_by_side.tests.
 
 import checkorder { BadDeclaration, BadSave, Check, Checker, Options }
-import ./releases { Release, counts, feed, first, save_s, second }
+import ./releases { Release, Shop, counts, feed, first, save_s, second }
 
-// A worker that begins from S, and finishes records that pass.
-fn after_passes(release: Release, records: Int) -> Text {
-  var shop = release.restore(save_s())
+// The save of a worker that begins from `start`, and finishes records that pass.
+fn passes_after(release: Release, start: Str, records: Int) -> Text {
+  var shop = release.restore(start)
   feed(edit shop, records)
   shop.save()
 }
 
-fn save_a() -> Text { after_passes(first(), 4) }
-fn save_c() -> Text { after_passes(second(), 1) }
+fn only(name: Text) -> Release { Release { checks: [Check { name, cost: 1 }] } }
+
+fn save_a() -> Text { passes_after(first(), save_s(), 4) }
+fn save_c() -> Text { passes_after(second(), save_s(), 1) }
 
 fn save_b(release: Release = first()) -> Text {
   var shop = release.restore(save_s())
@@ -96,6 +98,17 @@ test "pooling refuses all that restoring does, and says which save it was" {
   ) fails BadDeclaration.unknown_lookup("account")
 }
 
+test "of several faults, the error is for the declarations, then the start, then a worker's text" {
+  release = only("a")
+  (empty, start) = (release.fresh().save(), passes_after(release, release.fresh().save(), 1_000))
+  expect release.pool(start, [empty]) fails BadSave.fewer_records(:worker(0))
+  expect release.pool(start, [empty, "hello"]) fails BadSave.not_a_save(:worker(1))
+  expect release.pool("hello", [empty, "hello"]) fails BadSave.not_a_save(:start)
+
+  negative = Release { checks: [Check { name: "a", cost: -1 }] }
+  expect negative.pool("hello", [empty, "hello"]) fails BadDeclaration.negative_cost("a")
+}
+
 test "a pool that would have too many records is refused" {
   var saved = save_s()
   for _ in 0..58 { saved = first().pool(none, [saved, saved]).save() }
@@ -107,4 +120,28 @@ test "a refusal's message says what's wrong, and with which save" {
   expect "{BadSave.damaged(:start)}" == "the save to start from has been cut short or changed"
   expect "{BadSave.lower_tally(:worker(2), "form")}"
     == "the worker's save at index 2 has a lower count than the start in the tally of form"
+}
+
+// The rest keep true what README.md warns of.
+
+// Pools a worker that drops `b`, declares it again and then finishes ten records.
+fn pool_after_rollback(records_at_start: Int) -> Shop {
+  both = Release { checks: only("a").checks + only("b").checks }
+  start = passes_after(both, both.fresh().save(), records_at_start)
+  both.pool(start, [passes_after(both, only("a").restore(start).save(), 10)])
+}
+
+test "a worker that drops a check and declares it again loses the start's results, or is refused" {
+  shop = pool_after_rollback(records_at_start: 5)
+  expect counts(shop, "a") == [15, 0, 0, 0, 0] and counts(shop, "b") == [10, 0, 0, 0, 5]
+  expect pool_after_rollback(records_at_start: 1_000) fails BadSave.lower_tally(:worker(0), "b")
+}
+
+test "pooling with an earlier start than the workers' counts the records between for each of them" {
+  release = only("a")
+  earlier = release.fresh().save()
+  start = passes_after(release, earlier, 1_000)
+  workers = List.filled(2, passes_after(release, start, 10))
+  expect release.pool(start, workers).records == 1_020
+  expect release.pool(earlier, workers).records == 2_020
 }

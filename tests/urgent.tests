@@ -139,6 +139,21 @@ test "an urgent check that an earlier one needs is moved up" {
   expect order_of([urgent("a", ["b", "d", "c"]), plain("b"), urgent("c"), urgent("d")]) == "c d b a"
 }
 
+test "an urgent check's prerequisite goes early even on a record that leaves that check out" {
+  var shop = Checker<Text, Text>.new([
+    Check { name: "form", cost: 1 },
+    Check { name: "age", cost: 2, prerequisites: ["form"], is_urgent: true },
+    Check { name: "sanctions", cost: 40, is_urgent: true },
+  ])
+
+  expect judge(edit shop, ["form", "sanctions"], left_out: ["age"])
+    == Told { tasks: ["form"], verdict: :rejected("form") }
+  expect judge(edit shop, ["age"], left_out: ["form"])
+    == Told { tasks: ["sanctions"], verdict: :accepted }
+  expect shop.savings.spent == 41.0 and counts(shop, "form") == [0, 1, 0, 1, 0]
+  expect counts(shop, "age") == [0, 0, 0, 1, 1] and counts(shop, "sanctions") == [1, 0, 0, 0, 1]
+}
+
 test "a run can't be finished by a checker with other marks" {
   var run = screening(is_urgent: false).fresh().start(), shop = screening().fresh()
   while run.next() is some(task) { run.report(task.check, :passed) }
