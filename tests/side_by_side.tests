@@ -27,6 +27,10 @@ fn leave_out(edit shop: Shop, records: Int) {
   }
 }
 
+// A pool takes a lone worker's rate as it is if that worker's save has the pool's half-life. This
+// save has another, and the same results, so the pool has to estimate.
+fn save_to_estimate(worker: Shop) -> Text { lone_check(1).restore(worker.save()).save() }
+
 test "old results fade by the pooled count, though no worker reaches a half-life" {
   release = lone_check(1_000)
   var start = half_failed(release, 10_000)
@@ -48,7 +52,8 @@ test "a worker's own early results fade too" {
   feed(edit worker, 5_000, "only")
   feed(edit worker, 5_000)
   expect (rate(worker) - 0.0308).abs() < 0.0001
-  expect 0.02 < rate(release.pool(start, [worker.save()])) < 0.05
+  saved = each(worker.save(), save_to_estimate(worker))
+  expect 0.02 < rate(release.pool(start, [saved])) < 0.05
 }
 
 // A pool has only a rough idea of when each result came. In 20,000 such rounds, it was 1.5 points
@@ -78,12 +83,26 @@ test "a check keeps its rate in a pool, through a long time in which it doesn't 
   feed(edit worker, each(0, 10), "only")
   leave_out(edit worker, each(100, 2_000, 20_000))
 
-  pooled = release.pool(start, [worker.save()])
+  pooled = release.pool(start, [each(worker.save(), save_to_estimate(worker))])
   if worker.tally("only").failed == 50 {
     expect rate(pooled) == rate(worker)
   } else {
     expect (rate(pooled) - rate(worker)).abs() < 0.05
   }
+}
+
+test "a pool of two workers has their rate, once their results have all but faded away" {
+  set_time_limit(120s)
+  release = lone_check(10)
+  start = half_failed(release, 100)
+  gap = each(2_000, 20_000)
+  var worker = release.restore(start)
+  feed(edit worker, 10, "only")
+  leave_out(edit worker, gap)
+
+  pooled = release.pool(start, List.filled(2, worker.save()))
+  expect rate(worker).to_fixed(3) == "0.750" and rate(pooled) == rate(worker)
+  expect counts(pooled, "only") == [50, 70, 0, 2 * gap, 0]
 }
 
 fn Setup.pool(self, start: Str?, workers: [Text]) -> Checker<Int, Int> {
