@@ -34,7 +34,9 @@ test "the baseline is within 3%, however many checks come before the costly one"
 }
 
 // Each is reached more than 1,500 times, but only now and then, and they keep changing places.
-test "the baseline is within 3% where checks of the same worth are seldom reached" {
+// This isn't a rule: on 16 of 24 seeds the baseline was over 3% out, and about 7% at worst. So if a
+// change to the order fails it, compare many seeds before and after.
+test "on one seed, the baseline is within 3% where checks of the same worth are seldom reached" {
   set_time_limit(120s)
   var setup = Setup { checks: [], lookups: [], rates: [] }, rng = random.new(1)
   for _ in 0..8 { setup.add(15, Rates { failed: 0.4 }) }
