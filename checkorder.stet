@@ -17,6 +17,7 @@ import ./src/progress { Progress }
 import ./src/saves { Learned, Release, Save }
 import ./src/savings
 import ./src/trail
+import ./src/tallies
 
 pub type Check<C: Owned, L: Owned> = catalog.Check<C, L>
 pub type Lookup<L: Owned> = catalog.Lookup<L>
@@ -24,7 +25,7 @@ pub type BadDeclaration = catalog.BadDeclaration
 pub type BadSave = saves.BadSave
 pub type WhichSave = saves.WhichSave
 pub type Outcome = progress.Outcome
-pub type Tally = history.Tally
+pub type Tally = tallies.Tally
 pub type Savings = savings.Savings
 
 pub type Records = Int where it >= 1
@@ -81,7 +82,7 @@ pub type Checker<C: Key + Copy + Owned + Shown, L: Key + Copy + Owned + Shown> {
   claim 1 <= @records_until_reorder <= @options.reorder_every and @records >= 0
 
   // Each finished record is in exactly one of each check's counts.
-  claim every each in @histories { history.records_in(each.tally) == @records }
+  claim every each in @histories { tallies.records_in(each.tally) == @records }
 
 // One record's checking. It can't be copied, as both copies would request the same lookups.
 pub unique type Run<C: Key + Copy + Owned + Shown, L: Key + Copy + Owned + Shown> {
@@ -220,7 +221,7 @@ pub fn Checker.pool(
     (before, afters) = (saves.learned_at_start(start), saves.learned_by_workers(workers))
     result.records == pooling.records_of(before, afters)
       and every check, name in result.catalog.check_names {
-        every count: history.Count {
+        every count: tallies.Count {
           count.of(result.histories[check].tally)
             == pooling.total_of(before, afters, "{name}", count)
         }
@@ -287,7 +288,7 @@ spec fn Checker.has_all_of(self, learned: Learned) -> Bool {
     and identical(@savings, learned.savings)
     and every check, name in @catalog.check_names {
       (if learned.histories.get("{name}") is some(saved) { identical(@histories[check], saved) })
-        and every count: history.Count {
+        and every count: tallies.Count {
           count.of(@histories[check].tally) == learned.count_of("{name}", count)
         }
     }
@@ -420,7 +421,7 @@ spec fn Checker.has_learned(self, done: Progress, before: Checker<C, L>) -> Bool
     and done.statuses.size == @histories.size
     and every check, status in done.statuses {
       (now, then) = (@histories[check], before.histories[check])
-      history.is_counted(status, then.tally, now.tally)
+      tallies.is_counted(status, then.tally, now.tally)
         and (status is :reported(:passed | :failed)
           or identical(now.failure_rate(), then.failure_rate()))
     }

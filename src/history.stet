@@ -4,6 +4,7 @@ import bytes { Bytes }
 import ./forecast { Odds }
 import ./progress { Outcome, Status }
 import ./trail { HalfLife, Round, Span, Trail, sum_of }
+import ./tallies { Count, Tally }
 
 // The baseline's results don't fade to less than this weight. The order puts a check that has been
 // lucky lately at the back, where few records correct that, so a few results err on the low side.
@@ -15,18 +16,6 @@ const enough_for_older = 8.0
 
 // Results that have faded to this weight are too faint for a pool to work out a rate from.
 const faint = 1e-30
-
-// How many finished records a check has had in each state.
-pub data Tally {
-  passed: Int = 0,
-  failed: Int = 0,
-  // It was handed out, and reported as skipped.
-  skipped: Int = 0,
-  // Its turn came, but it was known not to apply, so it wasn't handed out.
-  left_out: Int = 0,
-  // The record was rejected before its turn.
-  unreached: Int = 0,
-}
 
 // Counts of what was reported, which can fade.
 data Results { passed: F64 = 0.0, failed: F64 = 0.0, skipped: F64 = 0.0 }
@@ -130,69 +119,19 @@ pub fn History.new() -> History { History {} }
 
 // Adds records that were finished while the check wasn't declared.
 internal fn History.with_unreached(self, records: Int) -> History {
-  proved require records >= 0 and records_in(@tally) + records <= Int.max_value()
+  proved require records >= 0 and tallies.records_in(@tally) + records <= Int.max_value()
 
   History { ..self, tally: Tally { ..@tally, unreached: @tally.unreached + records } }
 }
 
-pub spec fn records_in(tally: Tally) -> Int {
-  tally.passed + tally.failed + tally.skipped + tally.left_out + tally.unreached
-}
-
-// Names one of a tally's counts, for claims about all of them.
-pub type Count = passed | failed | skipped | left_out | unreached
-
-pub spec fn Count.of(self, tally: Tally) -> Int {
-  match self {
-    :passed => tally.passed
-    :failed => tally.failed
-    :skipped => tally.skipped
-    :left_out => tally.left_out
-    :unreached => tally.unreached
-  }
-}
-
-// The same as `records_in`, for a contract.
-pub fn History.has_records(self, records: Int) -> Bool {
-  claim result == (records_in(@tally) == records)
-
-  Tally { passed, failed, skipped, left_out, unreached } = @tally
-  i128(passed) + failed + skipped + left_out + unreached == records
-}
-
-pub fn is_at_least(tally: Tally, other: Tally) -> Bool {
-  claim result == every count: Count { count.of(tally) >= count.of(other) }
-
-  tally.passed >= other.passed
-    and tally.failed >= other.failed
-    and tally.skipped >= other.skipped
-    and tally.left_out >= other.left_out
-    and tally.unreached >= other.unreached
-}
-
-// There's one more record, in the count for its status.
-pub spec fn is_counted(status: Status, before: Tally, after: Tally) -> Bool {
-  after.passed == before.passed + Int(status is :reported(:passed))
-    and after.failed == before.failed + Int(status is :reported(:failed))
-    and after.skipped == before.skipped + Int(status is :reported(:skipped))
-    and after.left_out == before.left_out + Int(status is :left_out)
-    and after.unreached == before.unreached + Int(status is :unreached)
-}
-
-// The same of a history, whose failure rate only a pass or a failure changes.
+// The tally has one more record, and only a pass or a failure changes the failure rate.
 pub spec fn is_added(status: Status, before: History, after: History) -> Bool {
-  is_counted(status, before.tally, after.tally)
+  tallies.is_counted(status, before.tally, after.tally)
     and (status is :reported(:passed | :failed)
       or identical(after.failure_rate(), before.failure_rate()))
 }
 
 pub fn History.add(edit self, status: Status, prerequisites_passed: Bool) {
-  claim @tally.passed == old @tally.passed + Int(status is :reported(:passed))
-  claim @tally.failed == old @tally.failed + Int(status is :reported(:failed))
-  claim if status is not :reported(:passed | :failed) {
-    identical(@failure_rate(), (old self).failure_rate())
-  }
-
   claim is_added(status, old self, self)
 
   match status {
@@ -315,7 +254,8 @@ internal fn History.pooled(self, workers: [History], round: Round, half_life: Ha
 // Does for a pool's older and lasting counts what `fade` would have, at each half-life since the
 // start.
 fn History.fade_since(edit self, start: History, round: Span, half_life: HalfLife) {
-  proved require is_at_least(@tally, Tally {}) and is_at_least(start.tally, Tally {})
+  proved require tallies.is_at_least(@tally, Tally {})
+    and tallies.is_at_least(start.tally, Tally {})
 
   claim @tally == old @tally
 
@@ -340,17 +280,18 @@ pub fn History.weighed_as(self, other: History) -> History {
 }
 
 pub spec fn can_pool(start: Tally, workers: [History]) -> Bool {
-  (every worker in workers { is_at_least(worker.tally, start) })
+  (every worker in workers { tallies.is_at_least(worker.tally, start) })
     and pooled_records(start, workers) <= Int.max_value()
 }
 
 pub spec fn pooled_records(start: Tally, workers: [History]) -> Int {
-  records_in(start) + workers.sum(worker => records_in(worker.tally) - records_in(start))
+  tallies.records_in(start)
+    + workers.sum(worker => tallies.records_in(worker.tally) - tallies.records_in(start))
 }
 
 pub spec fn is_pooled(tally: Tally, start: Tally, workers: [History]) -> Bool {
-  is_at_least(tally, start)
-    and records_in(tally) == pooled_records(start, workers)
+  tallies.is_at_least(tally, start)
+    and tallies.records_in(tally) == pooled_records(start, workers)
     and every count: Count {
       count.of(tally)
         == count.of(start) + workers.sum(worker => count.of(worker.tally) - count.of(start))
@@ -358,7 +299,7 @@ pub spec fn is_pooled(tally: Tally, start: Tally, workers: [History]) -> Bool {
 }
 
 fn pooled_tally(start: Tally, workers: [History]) -> Tally {
-  proved require is_at_least(start, Tally {}) and can_pool(start, workers)
+  proved require tallies.is_at_least(start, Tally {}) and can_pool(start, workers)
 
   claim is_pooled(result, start, workers)
 
@@ -378,7 +319,7 @@ fn pooled_tally(start: Tally, workers: [History]) -> Tally {
 }
 
 fn results_between(before: Tally, after: Tally) -> Results {
-  proved require is_at_least(before, Tally {}) and is_at_least(after, Tally {})
+  proved require tallies.is_at_least(before, Tally {}) and tallies.is_at_least(after, Tally {})
 
   Results {
     passed: F64(after.passed - before.passed),

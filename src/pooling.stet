@@ -1,8 +1,9 @@
 // Adds up what several workers have learned since a common start.
 
-import ./history { Count }
+import ./history
 import ./saves { BadSave, Learned, Save }
 import ./trail { HalfLife, Round, Span }
+import ./tallies { Count }
 
 // Returns what's been learned of the checks with these names. How their results have faded is an
 // estimate, unless `exact` names a worker that has already faded them just as the pool would.
@@ -135,7 +136,7 @@ fn check_tallies(worker: Learned, start: Learned, at: Size) {
   claim succeeds == follows(worker, start)
 
   for name, each in worker.histories {
-    if not history.is_at_least(each.tally, start.history_of(name).tally) {
+    if not tallies.is_at_least(each.tally, start.history_of(name).tally) {
       fail BadSave.lower_tally(:worker(at), name)
     }
   }
@@ -154,7 +155,7 @@ fn pool_check(
     and records_of(start, workers) <= Int.max_value()
   proved require every worker in workers { follows(worker, start) }
 
-  claim history.records_in(result.tally) == records_of(start, workers)
+  claim tallies.records_in(result.tally) == records_of(start, workers)
   claim every count: Count {
     count.of(result.tally) == total_of(start, workers, name, count)
   }

@@ -2,9 +2,10 @@
 
 import bytes { Bytes }
 import ./envelope
-import ./history { Count, History }
+import ./history { History }
 import ./rules { Cost, Rule }
 import ./savings { Savings }
+import ./tallies { Count }
 
 // It's half of what can be counted, so no text leaves a checker without room for more records.
 pub const most_records = 1 << 62
@@ -65,7 +66,7 @@ pub type Learned {
   pub readonly histories: Map<Text, History>,
 }
   claim @records >= 0
-  claim every _, each in @histories { history.records_in(each.tally) == @records }
+  claim every _, each in @histories { tallies.records_in(each.tally) == @records }
 
 pub Learned is Bytes
 
@@ -79,7 +80,7 @@ pub data Save is Bytes {
 
 pub fn Learned.new(records: Int, savings: Savings, names: [Text], histories: [History]) -> Learned {
   require names.size == histories.size and records >= 0
-  require every each in histories { each.has_records(records) }
+  require every each in histories { tallies.has_records(each.tally, records) }
 
   claim result.records == records and identical(result.savings, savings)
   claim every name in names {
@@ -105,7 +106,7 @@ pub spec fn Learned.count_of(self, name: Text, count: Count) -> Int {
 }
 
 pub fn Learned.history_of(self, name: Text) -> History {
-  claim history.records_in(result.tally) == @records
+  claim tallies.records_in(result.tally) == @records
   claim every count: Count { count.of(result.tally) == @count_of(name, count) }
   claim if @histories.get(name) is some(saved) { identical(result, saved) }
 
