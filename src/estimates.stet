@@ -5,11 +5,11 @@ part of history
 
 // The odds to plan by. A check is taken to reject as often as its results leave plausible. So one
 // that's seldom reached moves forward until it's been tried, if it could be worth it, and isn't
-// stuck at the back on a few early passes. The older counts are used unless the records have
+// stuck at the back on a few early passes. The faded counts are used unless the records have
 // changed.
 pub fn History.hopeful_odds(self) -> Odds {
-  both = @recent.plus(@older.results)
-  results = if @recent.rule_out(@older.results) { @recent } else { both }
+  both = @recent.plus(@for_order.results)
+  results = if @recent.rule_out(@for_order.results) { @recent } else { both }
   Odds {
     asked: @chance_asked(),
     rejects: results.hopeful_rejects(),
@@ -19,10 +19,10 @@ pub fn History.hopeful_odds(self) -> Odds {
 
 fn History.chance_asked(self) -> F64 {
   var asked = @recent.total(), turns = asked + @excluded
-  older_turns = @older.results.total() + @older.excluded
-  if older_turns > 0.0 and not is_unlikely(asked, turns, @older.results.total() / older_turns) {
-    asked += @older.results.total()
-    turns += older_turns
+  faded_turns = @for_order.results.total() + @for_order.excluded
+  if faded_turns > 0.0 and not is_unlikely(asked, turns, @for_order.results.total() / faded_turns) {
+    asked += @for_order.results.total()
+    turns += faded_turns
   }
 
   (asked + 1.0) / (turns + 1.0)
@@ -48,14 +48,16 @@ pub fn History.likely_passes_otherwise(self) -> F64 {
 }
 
 // About how often it passes a record that it's handed.
-pub fn History.likely_passes(self) -> F64 { (@lasting.passed + 1.0) / (@lasting.total() + 1.0) }
+pub fn History.likely_passes(self) -> F64 {
+  (@for_baseline.passed + 1.0) / (@for_baseline.total() + 1.0)
+}
 
-// The lasting results, unless the recent ones, alone or with the older ones, show that the records
+// The baseline's results, unless the recent ones, alone or with the order's, show that the records
 // have changed.
 fn History.best_evidence(self) -> Results {
-  if @recent.rule_out(@lasting) { return @recent }
-  both = @recent.plus(@older.results)
-  if both.rule_out(@lasting) { both } else { @lasting }
+  if @recent.rule_out(@for_baseline) { return @recent }
+  both = @recent.plus(@for_order.results)
+  if both.rule_out(@for_baseline) { both } else { @for_baseline }
 }
 
 // The highest chance of a rejection that they leave plausible, which is Wilson's upper bound at two

@@ -36,7 +36,7 @@ test "the hopeful odds are chances, however the results have faded" (seed: Int) 
   }
 }
 
-test "the hopeful odds go by the older counts too, until the recent ones rule those out" {
+test "the hopeful odds go by the faded counts too, until the recent ones rule those out" {
   var history = history_of(repeated(:passed, 1_000) + List.filled(9_000, Status.left_out))
   for _ in 0..20 { history.fade(all: 1e9, half_life: 1_000) }
   expect history.hopeful_odds().rejects < 0.005 and history.hopeful_odds().asked < 0.11
@@ -56,7 +56,7 @@ test "the likely odds are the results' shares, with a skip as work that didn't r
   expect history.likely_rejects() == 0.2 and history.likely_passes_otherwise() == 0.25
 }
 
-test "the likely odds go by the lasting results too, until the recent ones rule those out" {
+test "the likely odds go by the baseline's results too, until the recent ones rule those out" {
   var history = history_of(repeated(:passed, 500) + repeated(:failed, 500))
   for _ in 0..20 { history.fade_as_usual() }
   outcome = each(Outcome.passed, :failed, :skipped)

@@ -1,20 +1,31 @@
-// What's been seen of one check, and the chances that follow from it.
+// What's been seen of one check. Besides its exact tally, it keeps three counts of its results,
+// each with a memory that suits its job.
+//
+// - `recent` gives the failure rate. It halves in every half-life.
+// - `for_order` is what has faded from `recent`, and the order goes by the two together. It lasts
+//   for about a half-life of the records that the check is handed or misses.
+// - `for_baseline` is what the baseline goes by. It has every result, like `recent`, but only fades
+//   while there are plenty of them.
+//
+// Two uses cross over. If newer results show that the records have changed, the order or the
+// baseline goes by those alone. And misses.stet, which sets how fast `for_order` fades, takes a
+// prerequisite's chance of passing from `for_baseline`.
 
 part estimates, pooled_history
 
 import bytes { Bytes }
 import ./forecast { Odds }
 import ./progress { Outcome, Status }
-import ./trail { HalfLife, Round, Span, Trail, sum_of }
 import ./tallies { Count, Tally }
+import ./trail { HalfLife, Round, Span, Trail, sum_of }
 
 // The baseline's results don't fade to less than this weight. The order puts a check that has been
 // lucky lately at the back, where few records correct that, so a few results err on the low side.
 const enough_results = 2_000.0
 
 // The more results the order goes by, the longer such luck lasts. So the baseline's don't fade to
-// less than this many times the older ones either.
-const enough_for_older = 8.0
+// less than this many times those in `for_order` either.
+const enough_for_each_faded = 8.0
 
 // Counts of what was reported, which can fade.
 data Results { passed: F64 = 0.0, failed: F64 = 0.0, skipped: F64 = 0.0 }
@@ -45,12 +56,11 @@ fn Results.plus(self, other: Results) -> Results {
 
 // What has faded from a check's recent results and exclusions, but still counts for the order.
 // Without it, one that few records reach would have to be tried out again in every half-life.
-data Older { results: Results = Results {}, excluded: F64 = 0.0 }
+data Faded { results: Results = Results {}, excluded: F64 = 0.0 }
 
-// Adds what some half-lives have taken from the recent counts. In each, the older ones lose the
-// share of the records that the check was handed or missed. So they last for about a half-life of
-// such records, and a check that's handed every record has none.
-fn Older.add(edit self, faded: Older, share: F64, half_lives: F64) {
+// Adds what some half-lives have taken from the recent counts. In each, these lose the share of the
+// records that the check was handed or missed, so a check that's handed every record has none.
+fn Faded.add(edit self, faded: Faded, share: F64, half_lives: F64) {
   kept = if share < 1.0 { (1.0 - share) / (1.0 + (half_lives - 1.0) * share) } else { 0.0 }
   @results = @results.plus(faded.results).times(kept)
   @excluded = (@excluded + faded.excluded) * kept
@@ -66,8 +76,7 @@ data Trails {
 pub type History {
   pub readonly tally: Tally = Tally {},
   recent: Results = Results {},
-  // The same results, but these only fade while there are plenty of them.
-  lasting: Results = Results {},
+  for_baseline: Results = Results {},
   // How often it was lately left out though its prerequisites had passed.
   excluded: F64 = 0.0,
   // The failure rate as of its last pass or failure. Counts that have almost faded away can't give
@@ -75,8 +84,8 @@ pub type History {
   rate: F64? = none,
   // When the recent results and exclusions happened. Only pooling reads these.
   trails: Trails = Trails {},
-  // Saves from earlier versions have none of the rest.
-  older: Older = Older {},
+  // The first two versions' saves have none of the rest.
+  for_order: Faded = Faded {},
   // How many records it has missed, as misses.stet describes, since its results last faded.
   missed: F64 = 0.0,
   // The same since it was new. Only pooling reads this.
@@ -85,7 +94,8 @@ pub type History {
   claim @tally.passed >= 0 and @tally.failed >= 0 and @tally.skipped >= 0
   claim @tally.left_out >= 0 and @tally.unreached >= 0
 
-pub History is Bytes
+// Saves know these fields by their first names.
+pub History is Bytes { for_baseline as "lasting", for_order as "older" }
 
 pub fn History.new() -> History { History {} }
 
@@ -124,7 +134,7 @@ pub fn History.add(edit self, status: Status, prerequisites_passed: Bool) {
       }
 
       @recent.add(outcome)
-      @lasting.add(outcome)
+      @for_baseline.add(outcome)
       if outcome is not :skipped { @rate = @recent.failed / (@recent.passed + @recent.failed) }
     }
     :left_out => {
@@ -146,13 +156,13 @@ pub fn History.fade(edit self, all: F64, half_life: HalfLife) {
   @recent = @recent.halved()
   @excluded /= 2.0
   share = @recent.total() / all + @missed / F64(half_life)
-  @older.add(Older { results: @recent, excluded: @excluded }, share, half_lives: 1.0)
+  @for_order.add(Faded { results: @recent, excluded: @excluded }, share, half_lives: 1.0)
   @missed = 0.0
-  if @lasting.total() >= 2.0 * @lasting_floor() { @lasting = @lasting.halved() }
+  if @for_baseline.total() >= 2.0 * @baseline_floor() { @for_baseline = @for_baseline.halved() }
 }
 
-fn History.lasting_floor(self) -> F64 {
-  max(enough_results, enough_for_older * @older.results.total())
+fn History.baseline_floor(self) -> F64 {
+  max(enough_results, enough_for_each_faded * @for_order.results.total())
 }
 
 pub fn History.miss(edit self, records: F64) {

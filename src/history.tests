@@ -39,10 +39,10 @@ fn repeated(outcome: Outcome, count: Size) -> List<Status> {
   List<Status>.filled(count, :reported(outcome))
 }
 
-test "the lasting results fade too, while there are plenty of them" {
+test "the baseline's results fade too, while there are plenty of them" {
   var history = history_of(repeated(:failed, 16_000))
   for _ in 0..20 { history.fade_as_usual() }
-  expect history.lasting == Results { failed: 2_000.0 }
+  expect history.for_baseline == Results { failed: 2_000.0 }
 }
 
 // Finishes the records after `from`, which take these statuses in turn.
@@ -65,11 +65,11 @@ test "a check keeps about a half-life of its own results, and none if it's hande
   gap = each(1, 2, 10, 100)
   var history = History.new()
   history.follow(0, 1_000 * gap, repeated(:passed, 1) + List.filled(gap - 1, Status.left_out), 100)
-  expect is_near(history.recent.plus(history.older.results).total(), 100.0)
-  expect gap > 1 or history.older.results.total() < 1e-9
+  expect is_near(history.recent.plus(history.for_order.results).total(), 100.0)
+  expect gap > 1 or history.for_order.results.total() < 1e-9
 }
 
-test "the older results are gone once a check has missed a half-life's records" {
+test "the order's faded results are gone once a check has missed a half-life's records" {
   var history = history_of(repeated(:passed, 64))
   history.fade(all: 1e9, half_life: 1_000)
   expect is_near(history.hopeful_odds().rejects, 4.0 / 68.0)
@@ -78,11 +78,11 @@ test "the older results are gone once a check has missed a half-life's records" 
   expect history.hopeful_odds().rejects == 4.0 / 20.0
 }
 
-test "the lasting results outlast the older ones, which can rule them out too" {
+test "the baseline's results outlast the order's, which can rule them out too" {
   var history = history_of(repeated(:passed, 8_000))
   for _ in 0..20 { history.fade(all: 1e9, half_life: 1_000) }
-  expect history.lasting == Results { passed: 8_000.0 }
+  expect history.for_baseline == Results { passed: 8_000.0 }
 
-  history.lasting = Results { passed: 90_000.0, failed: 10_000.0 }
+  history.for_baseline = Results { passed: 90_000.0, failed: 10_000.0 }
   expect history.likely_rejects() == 0.0
 }

@@ -29,7 +29,7 @@ internal fn History.pooled(self, workers: [History], round: Round, half_life: Ha
     ..self,
     tally,
     recent,
-    lasting: @lasting.plus(results_between(@tally, tally)),
+    for_baseline: @for_baseline.plus(results_between(@tally, tally)),
     excluded: @excluded * kept + round.added(@trails.excluded, exclusions, half_life),
     rate: if added.passed + added.failed > faint {
       recent.failed / (recent.passed + recent.failed)
@@ -50,8 +50,8 @@ internal fn History.pooled(self, workers: [History], round: Round, half_life: Ha
   pooled
 }
 
-// Does for a pool's older and lasting counts what `fade` would have, at each half-life since the
-// start.
+// Does for a pool's `for_order` and `for_baseline` what `fade` would have, at each half-life since
+// the start.
 fn History.fade_since(edit self, start: History, round: Span, half_life: HalfLife) {
   proved require tallies.is_at_least(@tally, Tally {})
     and tallies.is_at_least(start.tally, Tally {})
@@ -61,14 +61,14 @@ fn History.fade_since(edit self, start: History, round: Span, half_life: HalfLif
   all = Span { from: 0, to: round.to }.weight(half_life)
   missed_share = @missed / F64(round.to - round.from + round.from % half_life)
   new_exclusions = @trails.excluded.total - start.trails.excluded.total
-  faded = Older {
+  faded = Faded {
     results: start.recent.plus(results_between(start.tally, @tally)).less(@recent),
     excluded: max(start.excluded + new_exclusions - @excluded, 0.0),
   }
 
-  @older.add(faded, @recent.total() / all + missed_share, round.half_lives(half_life))
+  @for_order.add(faded, @recent.total() / all + missed_share, round.half_lives(half_life))
   @missed = missed_share * F64(round.to % half_life)
-  @lasting = @lasting.faded_to(@recent, @lasting_floor())
+  @for_baseline = @for_baseline.faded_to(@recent, @baseline_floor())
 }
 
 // This tally, with all else as the other has it.
@@ -127,7 +127,7 @@ fn results_between(before: Tally, after: Tally) -> Results {
   }
 }
 
-// Fades lasting results as far as the recent ones, but keeps enough of them.
+// Fades the baseline's results as far as the recent ones, but keeps enough of them.
 fn Results.faded_to(self, recent: Results, enough: F64) -> Results {
   if @total() < 2.0 * enough { return self }
   recent.plus(@times(max(enough - recent.total(), 0.0) / @total()))

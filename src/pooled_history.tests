@@ -18,13 +18,13 @@ test "a pool weighs every kind of result as one checker would, and keeps enough 
   expect is_near(pooled.recent.failed, alone.recent.failed)
   expect is_near(pooled.recent.skipped, alone.recent.skipped)
   if half_life == 1_000 and size == 7_000 {
-    expect is_near(pooled.lasting.total(), 8.0 * alone.older.results.total())
+    expect is_near(pooled.for_baseline.total(), 8.0 * alone.for_order.results.total())
   } else {
-    expect pooled.lasting == alone.lasting
+    expect pooled.for_baseline == alone.for_baseline
   }
 }
 
-test "a pool keeps about the older counts that one checker would" {
+test "a pool keeps about the faded counts that one checker would" {
   turns = repeated(:passed, 1) + [:left_out] + List.filled(each(3, 48), Status.unreached)
   (size, rounds) = each((50, 100), (450, 11), (5_000, 1))
   var pooled = History.new(), alone = History.new()
@@ -41,6 +41,6 @@ test "a pool keeps about the older counts that one checker would" {
   }
 
   expect is_near(pooled.missed, alone.missed)
-  expect 0.75 < pooled.older.results.passed / alone.older.results.passed < 1.1
-  expect 0.75 < pooled.older.excluded / alone.older.excluded < 1.1
+  expect 0.75 < pooled.for_order.results.passed / alone.for_order.results.passed < 1.1
+  expect 0.75 < pooled.for_order.excluded / alone.for_order.excluded < 1.1
 }

@@ -147,7 +147,7 @@ test "a check that none of those records reaches is tried again within a half-li
 }
 
 // Each limit is what this takes if the order goes by the recent results alone.
-test "where the records are common, the older results don't hold back a check that begins to fail" {
+test "where the records are common, the faded results don't hold back a check that begins to fail" {
   set_time_limit(120s)
   (owner, gap, limit) = each((0.5, 1, 900), (0.9, 1, 1_400), (0.9, 3, 1_500), (1.0, 1, 15_100))
   var setup = businesses(others: 1), rng = random.new(1)
