@@ -14,7 +14,7 @@ import ./src/order { Order }
 import ./src/plan { choose_order }
 import ./src/pooling
 import ./src/progress { Progress }
-import ./src/saves { Learned, Release, Save }
+import ./src/saves { Learned, Release, Save, Worker }
 import ./src/savings
 import ./src/trail
 import ./src/tallies
@@ -212,35 +212,13 @@ pub fn Checker.pool(
 
   claim if succeeds { result.records <= saves.most_records }
 
-  // Each record is counted exactly once, in the total and in every tally.
-  claim if succeeds and workers.is_empty() and start is some(saved) {
-    result.has_all_of(Save.parse(saved).learned)
-  }
-
-  claim if succeeds and not (workers.is_empty() and start is not none) {
-    (before, afters) = (saves.learned_at_start(start), saves.learned_by_workers(workers))
-    result.records == pooling.records_of(before, afters)
-      and every check, name in result.catalog.check_names {
-        every count: tallies.Count {
-          count.of(result.histories[check].tally)
-            == pooling.total_of(before, afters, "{name}", count)
-        }
-      }
-  }
-
-  // If just one worker added records, at this half-life, the checks that it declared have its
-  // rates.
-  claim if succeeds and not workers.is_empty() {
-    (before, afters) = (saves.learned_at_start(start), saves.learned_by_workers(workers))
-    every at, text in workers {
-      if pooling.is_alone(at, before, afters)
-          and Save.parse(text, :worker(at)).release.half_life == options.half_life {
-        every check, name in result.catalog.check_names {
-          if afters[at].histories.get("{name}") is some(own) {
-            identical(result.histories[check].failure_rate(), own.failure_rate())
-          }
-        }
-      }
+  // This is one claim, since a user's own proofs can get stuck if several of these read the saves.
+  claim if succeeds {
+    if workers.is_empty() and start is some(saved) {
+      result.has_all_of(Save.parse(saved).learned)
+    } else {
+      (before, afters) = (saves.learned_at_start(start), saves.parse_workers(workers))
+      result.counts_once(before, afters) and result.keeps_lone_rates(before, afters)
     }
   }
 
@@ -250,12 +228,33 @@ pub fn Checker.pool(
 
   catalog = Catalog.new(checks, lookups)
   names = saves.texts_of(catalog.check_names)
-  (before, afters) = (saves.learned_at_start(start), saves.learned_by_workers(workers))
-  exact = pooling.exact_worker(before, afters, workers, options.half_life)
-  learned = pooling.pool(names, before, afters, options.half_life, exact)
+  (before, afters) = (saves.learned_at_start(start), saves.parse_workers(workers))
+  learned = pooling.pool(names, before, afters, options.half_life)
 
   // allow(slow-guard): it's one text for each check.
   Checker.reordered(catalog, options, names, learned)
+}
+
+// Each record is counted exactly once, in the total and in every tally.
+spec fn Checker.counts_once(self, start: Learned, workers: [Worker]) -> Bool {
+  @records == pooling.records_of(start, workers) and every check, name in @catalog.check_names {
+    every count: tallies.Count {
+      count.of(@histories[check].tally) == pooling.total_of(start, workers, "{name}", count)
+    }
+  }
+}
+
+// If just one worker added records, at this half-life, the checks that it declared have its rates.
+spec fn Checker.keeps_lone_rates(self, start: Learned, workers: [Worker]) -> Bool {
+  every at, worker in workers {
+    if pooling.is_lone(at, start, workers, @options.half_life) {
+      every check, name in @catalog.check_names {
+        if worker.learned.histories.get("{name}") is some(own) {
+          identical(@histories[check].failure_rate(), own.failure_rate())
+        }
+      }
+    }
+  }
 }
 
 fn Checker.reordered(

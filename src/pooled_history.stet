@@ -71,13 +71,6 @@ fn History.fade_since(edit self, start: History, round: Span, half_life: HalfLif
   @for_baseline = @for_baseline.faded_to(@recent, @baseline_floor())
 }
 
-// This tally, with all else as the other has it.
-pub fn History.weighed_as(self, other: History) -> History {
-  claim result.tally == @tally and identical(result.failure_rate(), other.failure_rate())
-
-  History { ..other, tally: @tally }
-}
-
 pub spec fn can_pool(start: Tally, workers: [History]) -> Bool {
   (every worker in workers { tallies.is_at_least(worker.tally, start) })
     and pooled_records(start, workers) <= Int.max_value()

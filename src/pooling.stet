@@ -1,24 +1,17 @@
 // Adds up what several workers have learned since a common start.
 
-import ./history
-import ./saves { BadSave, Learned, Save }
-import ./trail { HalfLife, Round, Span }
+import ./history { History }
+import ./saves { BadSave, Learned, Worker }
 import ./tallies { Count }
+import ./trail { HalfLife, Round, Span }
 
 // Returns what's been learned of the checks with these names. How their results have faded is an
-// estimate, unless `exact` names a worker that has already faded them just as the pool would.
-pub fn pool(
-  names: [Text],
-  start: Learned,
-  workers: [Learned],
-  half_life: HalfLife,
-  exact: Size?,
-) -> Learned fails BadSave {
-  require if exact is some(at) { at < workers.size }
-
+// estimate, except that a lone worker's histories are taken as they are.
+pub fn pool(names: [Text], start: Learned, workers: [Worker], half_life: HalfLife) -> Learned
+    fails BadSave {
   claim never panics
   claim succeeds
-    == ((every worker in workers { follows(worker, start) })
+    == ((every worker in workers { follows(worker.learned, start) })
       and (workers.is_empty() or records_of(start, workers) <= saves.most_records))
   claim if succeeds { result.records == records_of(start, workers) }
   claim if succeeds {
@@ -29,61 +22,50 @@ pub fn pool(
     }
   }
 
-  claim if succeeds and exact is some(at) {
-    every name in names {
-      if workers[at].histories.get(name) is some(own) {
-        result.histories.get(name) is some(pooled)
-          and identical(pooled.failure_rate(), own.failure_rate())
+  claim if succeeds {
+    every at, worker in workers {
+      if is_lone(at, start, workers, half_life) {
+        every name in names {
+          if worker.learned.histories.get(name) is some(own) {
+            identical(result.histories.get(name), own)
+          }
+        }
       }
     }
   }
 
   records = count_records(start, workers)
   for at, worker in workers {
-    invariant every each in workers[..at] { follows(each, start) }
+    invariant every each in workers[..at] { follows(each.learned, start) }
 
-    check_tallies(worker, start, at)
+    check_tallies(worker.learned, start, at)
   }
 
   round = Round {
     pooled: Span { from: start.records, to: records },
-    workers: workers.map(worker => Span { from: start.records, to: worker.records }),
+    workers: workers.map(worker => Span { from: start.records, to: worker.learned.records }),
   }
 
-  histories = names.map(name => pool_check(name, start, workers, round, half_life, exact))
-  savings = start.savings.pooled(workers.map(worker => worker.savings))
+  proof lone_tallies_are_totals(start, workers, half_life)
+  lone = lone_worker(start, workers, half_life)
+  histories = names.map(name => {
+    lone?.histories.get(name) else estimate(name, start, workers, round, half_life)
+  })
+
+  savings = start.savings.pooled(workers.map(worker => worker.learned.savings))
 
   // allow(slow-guard): it's one sum for each check.
   Learned.new(records, savings, names, histories)
 }
 
-// The only worker that added records, if its save has this half-life.
-pub fn exact_worker(start: Learned, workers: [Learned], texts: [Text], half_life: HalfLife) -> Size?
-    fails BadSave {
-  require texts.size == workers.size
-
-  claim if succeeds and result is some(at) { is_alone(at, start, workers) }
-  claim if succeeds {
-    every at, text in texts {
-      if is_alone(at, start, workers) {
-        (result is not none) == (Save.parse(text, :worker(at)).release.half_life == half_life)
-      }
-    }
-  }
-
-  at = try workers.find_where(worker => worker.records > start.records)
-  if workers[at + 1..].any(worker => worker.records > start.records) { return none }
-  if Save.parse(texts[at], :worker(at)).release.half_life == half_life { at } else { none }
-}
-
 // The start's records, once, and those that each worker added.
-pub spec fn records_of(start: Learned, workers: [Learned]) -> Int {
-  start.records + workers.sum(worker => worker.records - start.records)
+pub spec fn records_of(start: Learned, workers: [Worker]) -> Int {
+  start.records + workers.sum(worker => worker.learned.records - start.records)
 }
 
 // The same for one count of a check's tally.
-pub spec fn total_of(start: Learned, workers: [Learned], name: Text, count: Count) -> Int {
-  start.count_of(name, count) + workers.sum(worker => added_by(worker, start, name, count))
+pub spec fn total_of(start: Learned, workers: [Worker], name: Text, count: Count) -> Int {
+  start.count_of(name, count) + workers.sum(worker => added_by(worker.learned, start, name, count))
 }
 
 spec fn added_by(worker: Learned, start: Learned, name: Text, count: Count) -> Int {
@@ -96,10 +78,11 @@ spec fn added_by(worker: Learned, start: Learned, name: Text, count: Count) -> I
   }
 }
 
-// This worker added records, and no other did.
-pub spec fn is_alone(at: Int, start: Learned, workers: [Learned]) -> Bool {
+// This worker added records and no other did, and its save has this half-life.
+pub spec fn is_lone(at: Int, start: Learned, workers: [Worker], half_life: Int) -> Bool {
   0 <= at < workers.size
-    and every other, worker in workers { (worker.records > start.records) == (other == at) }
+    and workers[at].half_life == half_life
+    and every other, worker in workers { (worker.learned.records > start.records) == (other == at) }
 }
 
 // Counts never fall, so a worker with a lower one than the start's didn't begin there.
@@ -109,9 +92,9 @@ pub spec fn follows(worker: Learned, start: Learned) -> Bool {
   }
 }
 
-fn count_records(start: Learned, workers: [Learned]) -> Int {
+fn count_records(start: Learned, workers: [Worker]) -> Int {
   claim succeeds
-    == ((every worker in workers { worker.records >= start.records })
+    == ((every worker in workers { worker.learned.records >= start.records })
       and (workers.is_empty() or records_of(start, workers) <= saves.most_records))
   claim if succeeds {
     result == records_of(start, workers) and result >= start.records
@@ -121,8 +104,8 @@ fn count_records(start: Learned, workers: [Learned]) -> Int {
   for at, worker in workers {
     invariant records == records_of(start, workers[..at]) and records >= start.records
 
-    if worker.records < start.records { fail BadSave.fewer_records(:worker(at)) }
-    added = worker.records - start.records
+    added = worker.learned.records - start.records
+    if added < 0 { fail BadSave.fewer_records(:worker(at)) }
     if added > saves.most_records - records { fail BadSave.too_many_records(:worker(at)) }
     records += added
   }
@@ -142,39 +125,81 @@ fn check_tallies(worker: Learned, start: Learned, at: Size) {
   }
 }
 
-fn pool_check(
+// What the lone worker has learned, if there's one. Its tallies are already the pool's, and it has
+// faded its results just as the pool would.
+fn lone_worker(start: Learned, workers: [Worker], half_life: HalfLife) -> read Learned? {
+  claim (result is not none) == any at in 0..workers.size { is_lone(at, start, workers, half_life) }
+  claim every at, worker in workers {
+    if is_lone(at, start, workers, half_life) { identical(result, worker.learned) }
+  }
+
+  at = try workers.find_where(worker => worker.learned.records > start.records)
+  if workers[at + 1..].any(worker => worker.learned.records > start.records) { return none }
+  if workers[at].half_life == half_life { workers[at].learned } else { none }
+}
+
+// One check's history, from all of the workers'.
+fn estimate(
   name: Text,
   start: Learned,
-  workers: [Learned],
+  workers: [Worker],
   round: Round,
   half_life: HalfLife,
-  exact: Size?,
-) -> history.History {
-  proved require if exact is some(at) { at < workers.size }
+) -> History {
   proved require round.workers.size == workers.size
     and records_of(start, workers) <= Int.max_value()
-  proved require every worker in workers { follows(worker, start) }
+  proved require every worker in workers { follows(worker.learned, start) }
 
   claim tallies.records_in(result.tally) == records_of(start, workers)
   claim every count: Count {
     count.of(result.tally) == total_of(start, workers, name, count)
   }
 
-  claim if exact is some(at) and workers[at].histories.get(name) is some(own) {
-    identical(result.failure_rate(), own.failure_rate())
-  }
-
   before = start.history_of(name)
 
   // A worker that didn't declare the check has only added records that never reached it.
   afters = workers.map(worker => {
-    worker.histories.get(name) else before.with_unreached(worker.records - start.records)
+    worker.learned.histories.get(name)
+      else before.with_unreached(worker.learned.records - start.records)
   })
 
-  pooled = before.pooled(afters, round, half_life)
-  if exact is some(at) and workers[at].histories.get(name) is some(own) {
-    return pooled.weighed_as(own)
-  }
+  before.pooled(afters, round, half_life)
+}
 
-  pooled
+proof fn lone_tallies_are_totals(start: Learned, workers: [Worker], half_life: Int) {
+  require every worker in workers { follows(worker.learned, start) }
+
+  claim every at, worker in workers {
+    every name, own in worker.learned.histories {
+      every count: Count {
+        if is_lone(at, start, workers, half_life) {
+          total_of(start, workers, name, count) == count.of(own.tally)
+        }
+      }
+    }
+  } by {
+    if is_lone(at, start, workers, half_life) {
+      idle_workers_add_nothing(at, start, workers, name, count)
+    }
+  }
+}
+
+proof fn idle_workers_add_nothing(
+  busy: Size,
+  start: Learned,
+  workers: [Worker],
+  name: Text,
+  count: Count,
+) {
+  require every worker in workers { follows(worker.learned, start) }
+  require every at, worker in workers { at == busy or worker.learned.records == start.records }
+  decreases workers.size
+
+  claim total_of(start, workers, name, count)
+    == start.count_of(name, count)
+      + if busy < workers.size { added_by(workers[busy].learned, start, name, count) } else { 0 }
+
+  if not workers.is_empty() {
+    idle_workers_add_nothing(busy, start, workers[..workers.size - 1], name, count)
+  }
 }

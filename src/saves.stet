@@ -161,13 +161,22 @@ pub fn learned_at_start(start: Str?) -> Learned fails BadSave {
   Learned { records: 0, savings: savings.none_yet(), histories: Map() }
 }
 
-pub fn learned_by_workers(texts: [Text]) -> List<Learned> fails BadSave {
+// What a pool needs of a worker's save.
+pub data Worker { learned: Learned, half_life: Int }
+
+pub fn parse_workers(texts: [Text]) -> List<Worker> fails BadSave {
   claim if succeeds {
-    result.size == texts.size
-      and every at, text in texts { identical(result[at], Save.parse(text, :worker(at)).learned) }
+    result.size == texts.size and every at, text in texts {
+      save = Save.parse(text, :worker(at))
+      identical(result[at].learned, save.learned) and result[at].half_life == save.release.half_life
+    }
   }
 
-  var workers = List<Learned>()
-  for at, text in texts { workers.push(Save.parse(text, :worker(at)).learned) }
+  var workers = List<Worker>()
+  for at, text in texts {
+    save = Save.parse(text, :worker(at))
+    workers.push(Worker { half_life: save.release.half_life, learned: take save.learned })
+  }
+
   workers
 }
