@@ -339,13 +339,13 @@ pub fn Checker.start(self, skipping: [C] = []) -> Run<C, L> fails Misuse {
 // Returns the next thing to do, or none when the run is ready to be finished.
 pub fn Run.next(edit self) -> Task<C, L>? fails Misuse {
   claim never panics
-  claim fails == (old @progress.stage is :waiting)
+  claim fails == (old @progress.state is :waiting)
   claim if fails { identical(self, old self) }
   claim if succeeds and result is some(task) {
     task.check == @current_name() and @newly_needs(task.lookups, old @progress.is_requested)
   }
 
-  if @progress.stage is :waiting { fail Misuse.not_reported("{@current_name()}") }
+  if @progress.state is :waiting { fail Misuse.not_reported("{@current_name()}") }
   request = try @progress.next()
   Task {
     check: @catalog.check_names[request.check],
@@ -355,7 +355,7 @@ pub fn Run.next(edit self) -> Task<C, L>? fails Misuse {
 
 // These are the current check's lookups that hadn't been requested, once each, and now they have.
 spec fn Run.newly_needs(self, lookups: [L], was_requested: [Bool]) -> Bool {
-  require @progress.stage is :waiting and was_requested.size == @catalog.lookup_names.size
+  require @progress.state is :waiting and was_requested.size == @catalog.lookup_names.size
 
   needed = @catalog.rules.checks[@progress.current()].lookups
   lookups.all_distinct(name => name)
@@ -370,10 +370,10 @@ spec fn Run.newly_needs(self, lookups: [L], was_requested: [Bool]) -> Bool {
 // be taken for another check's.
 pub fn Run.report(edit self, check: C, outcome: Outcome) fails Misuse {
   claim never panics
-  claim succeeds == (old @progress.stage is :waiting and check == (old self).current_name())
+  claim succeeds == (old @progress.state is :waiting and check == (old self).current_name())
   claim if fails { identical(self, old self) }
 
-  if @progress.stage is not :waiting or check != @current_name() {
+  if @progress.state is not :waiting or check != @current_name() {
     fail Misuse.not_awaited("{check}")
   }
 
@@ -383,20 +383,20 @@ pub fn Run.report(edit self, check: C, outcome: Outcome) fails Misuse {
 // Ends a run whose `next` has returned none, learns from it and returns its verdict.
 pub fn Checker.finish(edit self, take run: Run<C, L>) -> Verdict<C> fails Misuse uses nothing {
   claim never panics except [too_many_records]
-  claim succeeds == (run.catalog == old @catalog and run.progress.stage is :accepted | :rejected)
+  claim succeeds == (run.catalog == old @catalog and run.progress.state is :accepted | :rejected)
   claim if fails { identical(self, old self) }
   claim if succeeds { @has_learned(run.progress, old self) }
   claim if succeeds {
     match result {
-      :accepted => run.progress.stage is :accepted
-      :rejected(check) => run.progress.stage is :rejected and check == run.current_name()
+      :accepted => run.progress.state is :accepted
+      :rejected(check) => run.progress.state is :rejected and check == run.current_name()
     }
   }
 
   if run.catalog != @catalog { fail Misuse.other_checker }
-  if run.progress.stage is :ready | :waiting { fail Misuse.unfinished }
+  if run.progress.state is :ready | :waiting { fail Misuse.unfinished }
   @learn(run.progress)
-  if run.progress.stage is :accepted { :accepted } else { :rejected(run.current_name()) }
+  if run.progress.state is :accepted { :accepted } else { :rejected(run.current_name()) }
 }
 
 // How often a check has lately failed, of the times that it passed or failed. It's none until then.
@@ -476,7 +476,7 @@ fn Checker.number_of(self, check: C) -> Size {
 }
 
 fn Run.current_name(self) -> C {
-  require @progress.stage is :waiting | :rejected
+  require @progress.state is :waiting | :rejected
 
   @catalog.check_names[@progress.current()]
 }

@@ -270,19 +270,19 @@ fn do_tasks(
   record: Record,
 ) -> List<Task<Text, Text>> {
   proved require run.catalog.describes(checks, lookups)
-  proved require run.progress.stage is :ready and remembers(run, record, [])
+  proved require run.progress.state is :ready and remembers(run, record, [])
 
   // A record that the user keeps reporting on is ready for its verdict in the end.
   claim terminates
-  claim succeeds and run.progress.stage is :accepted | :rejected
+  claim succeeds and run.progress.state is :accepted | :rejected
   claim identical(run.catalog, old run.catalog)
   claim succeeds and remembers(run, record, result)
   claim succeeds and are_by_the_rules(result, checks, record)
 
   var tasks = List<Task<Text, Text>>()
   loop {
-    decreases checks.size - run.progress.place + Int(run.progress.stage is :ready)
-    invariant identical(run.catalog, old run.catalog) and run.progress.stage is :ready | :rejected
+    decreases checks.size - run.progress.place + Int(run.progress.state is :ready)
+    invariant identical(run.catalog, old run.catalog) and run.progress.state is :ready | :rejected
     invariant remembers(run, record, tasks)
     invariant are_by_the_rules(tasks, checks, record)
 

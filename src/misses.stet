@@ -15,7 +15,7 @@ pub fn count(edit histories: [History], done: Progress) {
     now.tally == then.tally and identical(now.failure_rate(), then.failure_rate())
   }
 
-  if done.stage is not :rejected { return }
+  if done.state is not :rejected { return }
   rules = done.order.rules
   (spent, stage) = (savings.cost_of(done), rules.stages[done.current()])
 

@@ -14,20 +14,21 @@ pub type Status = unreached | left_out | reported(Outcome)
 // A check to run, and those of its lookups that no earlier check has requested.
 pub data Request { check: Size, lookups: List<Size> }
 
-pub type Stage = ready | waiting | accepted | rejected
+// How far a run has got. It's ready to hand out a check, is waiting for a report, or has a verdict.
+pub type State = ready | waiting | accepted | rejected
 
 pub type Progress {
   pub readonly order: Frozen<Order>,
   pub readonly is_excluded: List<Bool>,
   pub readonly statuses: List<Status>,
   pub readonly is_requested: List<Bool>,
-  pub readonly stage: Stage,
+  pub readonly state: State,
   // How many checks of the order are behind us. The next is the one that's awaited, or that failed.
   pub readonly place: Size,
 }
   claim @is_excluded.size == @order.checks.size and @statuses.size == @order.checks.size
   claim @is_requested.size == @order.rules.lookup_costs.size
-  claim match @stage {
+  claim match @state {
     :ready => @place <= @order.checks.size
     :waiting | :rejected => @place < @order.checks.size
     :accepted => @place == @order.checks.size
@@ -38,9 +39,9 @@ pub type Progress {
     is_due = is_due_given(@order.rules.checks[check], @is_excluded[check], @statuses)
     if @order.places[check] < @place {
       if is_due { status is :reported(:passed | :skipped) } else { status is :left_out }
-    } else if @order.places[check] == @place and @stage is :waiting {
+    } else if @order.places[check] == @place and @state is :waiting {
       is_due and status is :unreached
-    } else if @order.places[check] == @place and @stage is :rejected {
+    } else if @order.places[check] == @place and @state is :rejected {
       is_due and status is :reported(:failed)
     } else {
       status is :unreached
@@ -58,24 +59,24 @@ pub fn Progress.new(take order: Frozen<Order>, take is_excluded: List<Bool>) -> 
 
   statuses = List.filled(order.checks.size, Status.unreached)
   is_requested = List.filled(order.rules.lookup_costs.size, false)
-  Progress { order, is_excluded, statuses, is_requested, stage: :ready, place: 0 }
+  Progress { order, is_excluded, statuses, is_requested, state: :ready, place: 0 }
 }
 
 // The check that's awaited, or that rejected the record.
 pub fn Progress.current(self) -> Size {
-  require @stage is :waiting | :rejected
+  require @state is :waiting | :rejected
 
   @order.checks[@place]
 }
 
 // Hands out the next check that applies, or returns none if the record has its verdict.
 pub fn Progress.next(edit self) -> Request? {
-  require @stage is not :waiting
+  require @state is not :waiting
 
   claim identical(@order, old @order) and @is_excluded == old @is_excluded
-  claim if old @stage is not :ready { result is none and identical(self, old self) }
+  claim if old @state is not :ready { result is none and identical(self, old self) }
   claim if result is none {
-    @stage is :accepted | :rejected and @is_requested == old @is_requested
+    @state is :accepted | :rejected and @is_requested == old @is_requested
   }
 
   claim @place >= old @place
@@ -85,7 +86,7 @@ pub fn Progress.next(edit self) -> Request? {
   }
 
   claim if result is some(handed) {
-    @stage is :waiting
+    @state is :waiting
       and handed.check == @order.checks[@place]
       and requests_once(
         @order.rules.checks[handed.check].lookups,
@@ -95,7 +96,7 @@ pub fn Progress.next(edit self) -> Request? {
       )
   }
 
-  if @stage is not :ready { return none }
+  if @state is not :ready { return none }
   while @place < @order.checks.size {
     check = @order.checks[@place]
     rule = @order.rules.checks[check]
@@ -103,7 +104,7 @@ pub fn Progress.next(edit self) -> Request? {
       and rule.prerequisites.all(prerequisite => @statuses[prerequisite] is :reported(:passed))
 
     if is_due {
-      @stage = :waiting
+      @state = :waiting
       return Request { check, lookups: request(edit @is_requested, rule.lookups) }
     }
 
@@ -111,7 +112,7 @@ pub fn Progress.next(edit self) -> Request? {
     @place += 1
   }
 
-  @stage = :accepted
+  @state = :accepted
   none
 }
 
@@ -144,14 +145,14 @@ fn request(edit is_requested: [Bool], lookups: [Size]) -> List<Size> {
 
 // Records the outcome of the check that's awaited.
 pub fn Progress.report(edit self, outcome: Outcome) {
-  require @stage is :waiting
+  require @state is :waiting
 
   check = @current()
   @statuses[check] = :reported(outcome)
   if outcome is :failed {
-    @stage = :rejected
+    @state = :rejected
   } else {
-    @stage = :ready
+    @state = :ready
     @place += 1
   }
 }

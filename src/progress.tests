@@ -28,7 +28,7 @@ test "a shared lookup is requested by whichever check comes first" {
   expect progress.answer(:passed) == Request { check: 1, lookups: [0] }
   expect progress.answer(:passed) == Request { check: 2, lookups: [1] }
   expect progress.answer(:passed) == Request { check: 3, lookups: [] }
-  expect progress.next() is none and progress.stage == :accepted
+  expect progress.next() is none and progress.state == :accepted
 
   progress = start([2, 0, 1, 3])
   expect progress.answer(:passed) == Request { check: 2, lookups: [1, 0] }
@@ -39,7 +39,7 @@ test "a shared lookup is requested by whichever check comes first" {
 test "one failure rejects the record, and nothing more is handed out" {
   var progress = start([2, 0, 1, 3])
   _ = progress.answer(:failed)
-  expect progress.next() is none and progress.stage == :rejected and progress.current() == 2
+  expect progress.next() is none and progress.state == :rejected and progress.current() == 2
   expect progress.statuses == [:unreached, :unreached, :reported(:failed), :unreached]
 }
 
@@ -47,13 +47,13 @@ test "a skipped check takes those that depend on it along" {
   var progress = start([0, 1, 3, 2])
   _ = progress.answer(:skipped)
   expect progress.answer(:passed) == Request { check: 2, lookups: [1, 0] }
-  expect progress.next() is none and progress.stage == :accepted
+  expect progress.next() is none and progress.state == :accepted
   expect progress.statuses == [:reported(:skipped), :left_out, :reported(:passed), :left_out]
 }
 
 test "an excluded check's lookups aren't requested" {
   var progress = start([2, 0, 1, 3], excluded: [1, 2])
   expect progress.answer(:passed).check == 0
-  expect progress.next() is none and progress.stage == :accepted
+  expect progress.next() is none and progress.state == :accepted
   expect progress.is_requested == [false, false]
 }

@@ -38,7 +38,7 @@ pub fn add(edit savings: Savings, done: Progress, histories: [History], number: 
   savings.spent += spent
 
   // An accepted record needs the same work in any order.
-  savings.baseline += if done.stage is :accepted {
+  savings.baseline += if done.state is :accepted {
     spent
   } else {
     declared_cost(done, histories, number)
