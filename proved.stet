@@ -11,6 +11,7 @@ import ./src/order { Order }
 import ./src/rules { Rules }
 import ./src/saves
 import ./src/urgency
+import ./src/dependencies
 
 type Checks = [Check<Text, Text>]
 type Tasks = [Task<Text, Text>]
@@ -92,7 +93,7 @@ pub fn shown_order(
   proof needs_are_declared(checker.catalog, checks, lookups)
   prove every rank, number in order.rules.urgent {
     every earlier in 0..order.places[number] {
-      urgency.needs(order.rules.checks, number, order.checks[earlier])
+      dependencies.needs(order.rules.checks, number, order.checks[earlier])
         or any between in earlier..order.places[number] { urgent[..rank].has(names[between]) }
     }
   } by {
@@ -378,7 +379,7 @@ proof fn needs_are_declared(made: Catalog<Text, Text>, checks: Checks, lookups: 
 
   claim every number, name in made.check_names {
     every other, other_name in made.check_names {
-      if urgency.needs(made.rules.checks, number, other) {
+      if dependencies.needs(made.rules.checks, number, other) {
         needs(checks, name, other_name, checks.size)
       }
     }
@@ -401,12 +402,12 @@ proof fn need_is_declared(
     number - other <= depth
   decreases checks.size - other
 
-  claim if urgency.needs(made.rules.checks, number, other) {
+  claim if dependencies.needs(made.rules.checks, number, other) {
     needs(checks, made.check_names[number], made.check_names[other], depth)
   }
 
   prove every next in other + 1..number + 1 {
-    if urgency.needs(made.rules.checks, number, next) {
+    if dependencies.needs(made.rules.checks, number, next) {
       needs(checks, made.check_names[number], made.check_names[next], depth - 1)
     }
   } by {
@@ -428,10 +429,10 @@ proof fn senior_is_between(
   require earlier < order.places[order.rules.urgent[rank]]
 
   spec number = order.rules.urgent[rank]
-  claim urgency.needs(order.rules.checks, number, order.checks[earlier])
+  claim dependencies.needs(order.rules.checks, number, order.checks[earlier])
     or any between in earlier..order.places[number] { urgent[..rank].has(names[between]) }
 
-  if not urgency.needs(order.rules.checks, number, order.checks[earlier]) {
+  if not dependencies.needs(order.rules.checks, number, order.checks[earlier]) {
     stages = order.rules.stages
     senior = order.rules.urgent[..rank].find_where(
       each => stages[order.checks[earlier]] <= stages[each] <= stages[number]
@@ -486,7 +487,7 @@ proof fn only_needs_come_first(
 
 spec fn is_ahead_for_a_mark(rules: Rules, check: Size) -> Bool {
   any urgent in rules.urgent {
-    urgent == check or urgency.needs(rules.checks, urgent, check)
+    urgent == check or dependencies.needs(rules.checks, urgent, check)
   }
 }
 

@@ -8,7 +8,7 @@
 import random
 import ./forecast { Forecast, Odds }
 import ./rules { Rules }
-import ./urgency
+import ./dependencies
 
 // It stops after any batch that leaves no doubt.
 const batches = 32
@@ -86,7 +86,7 @@ fn chance_applies(check: Size, rules: Rules, odds: [Odds]) -> F64 {
   proved require check < odds.size and odds.size == rules.checks.size
 
   var chance = odds[check].asked
-  for other, is_needed in urgency.needed_by(check, rules.checks) {
+  for other, is_needed in dependencies.needed_by(check, rules.checks) {
     if is_needed { chance *= odds[other].asked * odds[other].passes_otherwise }
   }
 
@@ -102,7 +102,7 @@ fn draw_fates(edit rng: random.Rng, picked: Size?, rules: Rules, odds: [Odds]) -
   var fates = odds.map(each => draw_fate(edit rng, each))
   if picked is some(check) {
     fates[check] = draw_fate(edit rng, Odds { ..odds[check], asked: 1.0 })
-    for other, is_needed in urgency.needed_by(check, rules.checks) {
+    for other, is_needed in dependencies.needed_by(check, rules.checks) {
       if is_needed { fates[other] = :passed }
     }
   }

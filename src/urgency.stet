@@ -3,6 +3,7 @@
 // prerequisites, share theirs, and are left for the search to arrange.
 
 import ./rules { Rule }
+import ./dependencies { are_numbered, needed_by, needs }
 
 // Each urgent check in turn goes as early as those before it in the list leave room for.
 internal fn stages_of(checks: [Rule], urgent: [Size]) -> List<Int> {
@@ -51,54 +52,10 @@ fn split_at(urgent: Size, stages: [Int], checks: [Rule]) -> List<Int> {
   })
 }
 
-// For each check, whether it's a prerequisite of this one, at any depth.
-internal fn needed_by(urgent: Size, checks: [Rule]) -> List<Bool> {
-  proved require are_numbered(checks) and urgent < checks.size
-
-  claim result.size == checks.size
-  claim every check, is_needed in result {
-    if is_needed { needs(checks, urgent, check) }
-  }
-
-  claim every check, rule in checks {
-    if check == urgent or result[check] {
-      every each in rule.prerequisites { result[each] }
-    }
-  }
-
-  var is_needed = List.filled(checks.size, false)
-  for check in reverse 0..urgent + 1 {
-    if check == urgent or is_needed[check] {
-      for prerequisite in checks[check].prerequisites { is_needed[prerequisite] = true }
-    }
-  }
-
-  is_needed
-}
-
-// Each check has a higher number than its prerequisites.
-spec fn are_numbered(checks: [Rule]) -> Bool {
-  every check, rule in checks {
-    every prerequisite in rule.prerequisites { prerequisite < check }
-  }
-}
-
 // No check is in an earlier stage than one of its prerequisites.
 pub spec fn can_be_kept(stages: [Int], checks: [Rule]) -> Bool {
   stages.size == checks.size and every check, rule in checks {
     every each in rule.prerequisites { each < stages.size and stages[each] <= stages[check] }
-  }
-}
-
-// Whether the other is a prerequisite of this check, at any depth.
-pub spec fn needs(checks: [Rule], check: Size, other: Size) -> Bool {
-  claim if result { other < check }
-  decreases max(check - other, 0)
-
-  any next: Size {
-    other < next <= check < checks.size
-      and checks[next].prerequisites.has(other)
-      and (next == check or needs(checks, check, next))
   }
 }
 
