@@ -327,13 +327,13 @@ pub fn Checker.start(self, skipping: [C] = []) -> Run<C, L> fails Misuse {
   claim succeeds == every name in skipping { @catalog.check_names.has(name) }
   claim if succeeds {
     every check, name in @catalog.check_names {
-      result.progress.is_excluded[check] == skipping.has(name)
+      result.progress.is_in_skipping[check] == skipping.has(name)
     }
   }
 
-  var is_excluded = List.filled(@current_order.checks.size, false)
-  for name in skipping { is_excluded[@number_of(name)] = true }
-  Run { catalog: @catalog, progress: Progress.new(@current_order, is_excluded) }
+  var is_in_skipping = List.filled(@current_order.checks.size, false)
+  for name in skipping { is_in_skipping[@number_of(name)] = true }
+  Run { catalog: @catalog, progress: Progress.new(@current_order, is_in_skipping) }
 }
 
 // Returns the next thing to do, or none when the run is ready to be finished.

@@ -321,7 +321,7 @@ spec fn remembers(run: Run<Text, Text>, record: Record, tasks: Tasks) -> Bool {
   (every task in tasks { run.catalog.check_names.has(task.check) })
     and (every number, name in run.catalog.check_names {
       status = run.progress.statuses[number]
-      run.progress.is_excluded[number] == record.skipping.has(name)
+      run.progress.is_in_skipping[number] == record.skipping.has(name)
         and if was_handed(name, tasks) {
           status == :reported(record.outcome(name))
         } else {

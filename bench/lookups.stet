@@ -16,7 +16,7 @@ data Shape {
   reads: Size,
   lookups: Size,
   // The chance that a check is left out.
-  left_out: F64,
+  in_skipping: F64,
   // The most prerequisites that a check has.
   needs: Size = 0,
   source: Source = :first(0),
@@ -29,7 +29,7 @@ fn draw_shape(seed: Int) -> Shape {
   Shape {
     reads: rng.choice([2, 5, 20, 20]) else never,
     lookups: rng.choice([20, 60, 300, 2_000]) else never,
-    left_out: rng.choice([0.0, 0.05, 0.5, 0.95]) else never,
+    in_skipping: rng.choice([0.0, 0.05, 0.5, 0.95]) else never,
     needs: rng.choice([0, 1, 4, size]) else never,
     source: if rng.chance(0.5) { :first(among) } else { :nearest(among) },
     most_cost: rng.choice([1, 30]) else never,
@@ -59,7 +59,7 @@ fn Shape.is_in_time(self, records: Int) -> Bool {
   var checker = Checker.new(checks, lookups)
   var slowest = Clock.monotonic() - start
   while checker.records < records and slowest <= limit {
-    var run = checker.start(checker.order().filter(_ => rng.chance(@left_out)))
+    var run = checker.start(checker.order().filter(_ => rng.chance(@in_skipping)))
     while run.next() is some(task) { run.report(task.check, :passed) }
 
     before = Clock.monotonic()
@@ -79,9 +79,9 @@ fn main() -> u8 {
   }
 
   shapes = [
-    Shape { reads: 5, lookups: 300, left_out: 0.95 },
-    Shape { reads: 20, lookups: 300, left_out: 0.95 },
-    Shape { reads: 20, lookups: 2_000, left_out: 0.0 },
+    Shape { reads: 5, lookups: 300, in_skipping: 0.95 },
+    Shape { reads: 20, lookups: 300, in_skipping: 0.95 },
+    Shape { reads: 20, lookups: 2_000, in_skipping: 0.0 },
   ]
 
   if shapes.all(shape => shape.is_in_time(records: 100)) { 0 } else { 1 }

@@ -23,7 +23,7 @@ fn Ties.prerequisites(self, name: Size, edit rng: random.Rng) -> List<Int> {
 
 // Each check reads one of the lookups, and is left out with the chance that's given. The last
 // `urgent` checks are marked.
-fn slowest_call(ties: Ties, lookup_count: Size, left_out: F64, urgent: Size = 0) -> Duration {
+fn slowest_call(ties: Ties, lookup_count: Size, in_skipping: F64, urgent: Size = 0) -> Duration {
   var rng = random.new(1)
   lookups = List.filled_by(lookup_count, name => Lookup { name, cost: 1_000 })
   checks = List.filled_by(size, name => Check<Int, Int> {
@@ -38,7 +38,7 @@ fn slowest_call(ties: Ties, lookup_count: Size, left_out: F64, urgent: Size = 0)
   var checker = Checker.new(checks, lookups)
   var slowest = Clock.monotonic() - start
   while checker.records < records and slowest <= limit {
-    var run = checker.start(checker.order().filter(_ => rng.chance(left_out)))
+    var run = checker.start(checker.order().filter(_ => rng.chance(in_skipping)))
     while run.next() is some(task) {
       run.report(task.check, if rng.chance(0.001) { :failed } else { :passed })
     }
@@ -55,9 +55,9 @@ fn main() -> u8 {
   var is_too_slow = false
   for ties in Ties.all {
     for lookup_count in [1, 20] {
-      for left_out in [0.0, 0.98] {
-        slowest = slowest_call(ties, lookup_count, left_out)
-        Console.print("{ties}, {lookup_count} lookups, {left_out} left out: {slowest.ms()} ms")
+      for in_skipping in [0.0, 0.98] {
+        slowest = slowest_call(ties, lookup_count, in_skipping)
+        Console.print("{ties}, {lookup_count} lookups, {in_skipping} left out: {slowest.ms()} ms")
         if slowest > limit { is_too_slow = true }
       }
     }

@@ -18,8 +18,8 @@ pub fn History.hopeful_odds(self) -> Odds {
 }
 
 fn History.chance_asked(self) -> F64 {
-  var asked = @recent.total(), turns = asked + @excluded
-  faded_turns = @for_order.results.total() + @for_order.excluded
+  var asked = @recent.total(), turns = asked + @in_skipping
+  faded_turns = @for_order.results.total() + @for_order.in_skipping
   if faded_turns > 0.0 and not is_unlikely(asked, turns, @for_order.results.total() / faded_turns) {
     asked += @for_order.results.total()
     turns += faded_turns

@@ -23,13 +23,13 @@ pub data Odds {
 // The chance that a check's turn is the record's last.
 pub fn Odds.stops(self) -> F64 { @asked * @rejects }
 
-// The chance that a check was left out, given that the record got past its turn.
-fn Odds.was_left_out(self) -> F64 {
+// The chance that a check was in `skipping`, given that the record got past its turn.
+fn Odds.was_in_skipping(self) -> F64 {
   if @asked == 1.0 { 0.0 } else { (1.0 - @asked) / (1.0 - @stops()) }
 }
 
 // The chance that it passed, given the same.
-fn Odds.has_passed(self) -> F64 { (1.0 - @was_left_out()) * @passes_otherwise }
+fn Odds.has_passed(self) -> F64 { (1.0 - @was_in_skipping()) * @passes_otherwise }
 
 // The readers of one lookup that have had their turns.
 type Readers {
@@ -203,7 +203,7 @@ internal fn Forecast.add(edit self, rules: Rules, check: Size, odds: Odds) {
     unfetched = @unfetched(lookup, check)
     cost += unfetched * F64(rules.lookup_costs[lookup])
     if unfetched > 0.0 {
-      @follow(lookup, Reader { check, was_asked: 1.0 - odds.was_left_out() })
+      @follow(lookup, Reader { check, was_asked: 1.0 - odds.was_in_skipping() })
     }
   }
 

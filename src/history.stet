@@ -54,35 +54,35 @@ fn Results.plus(self, other: Results) -> Results {
   }
 }
 
-// What has faded from a check's recent results and exclusions, but still counts for the order.
+// What has faded from a check's recent counts, but still counts for the order.
 // Without it, one that few records reach would have to be tried out again in every half-life.
-data Faded { results: Results = Results {}, excluded: F64 = 0.0 }
+data Faded { results: Results = Results {}, in_skipping: F64 = 0.0 }
 
 // Adds what some half-lives have taken from the recent counts. In each, these lose the share of the
 // records that the check was handed or missed, so a check that's handed every record has none.
 fn Faded.add(edit self, faded: Faded, share: F64, half_lives: F64) {
   kept = if share < 1.0 { (1.0 - share) / (1.0 + (half_lives - 1.0) * share) } else { 0.0 }
   @results = @results.plus(faded.results).times(kept)
-  @excluded = (@excluded + faded.excluded) * kept
+  @in_skipping = (@in_skipping + faded.in_skipping) * kept
 }
 
 data Trails {
   passed: Trail = Trail {},
   failed: Trail = Trail {},
   skipped: Trail = Trail {},
-  excluded: Trail = Trail {},
+  in_skipping: Trail = Trail {},
 }
 
 pub type History {
   pub readonly tally: Tally = Tally {},
   recent: Results = Results {},
   for_baseline: Results = Results {},
-  // How often it was lately left out though its prerequisites had passed.
-  excluded: F64 = 0.0,
+  // How often its prerequisites lately passed, but the user had named it in `skipping`.
+  in_skipping: F64 = 0.0,
   // The failure rate as of its last pass or failure. Counts that have almost faded away can't give
   // it.
   rate: F64? = none,
-  // When the recent results and exclusions happened. Only pooling reads these.
+  // When the things that `recent` and `in_skipping` count happened. Only pooling reads these.
   trails: Trails = Trails {},
   // The first two versions' saves have none of the rest.
   for_order: Faded = Faded {},
@@ -95,7 +95,12 @@ pub type History {
   claim @tally.left_out >= 0 and @tally.unreached >= 0
 
 // Saves know these fields by their first names.
-pub History is Bytes { for_baseline as "lasting", for_order as "older" }
+pub History is Bytes {
+  for_baseline as "lasting", for_order as "older", in_skipping as "excluded"
+}
+
+Faded is Bytes { in_skipping as "excluded" }
+Trails is Bytes { in_skipping as "excluded" }
 
 pub fn History.new() -> History { History {} }
 
@@ -140,8 +145,8 @@ pub fn History.add(edit self, status: Status, prerequisites_passed: Bool) {
     :left_out => {
       @tally.left_out += 1
       if prerequisites_passed {
-        @excluded += 1.0
-        @trails.excluded.add()
+        @in_skipping += 1.0
+        @trails.in_skipping.add()
       }
     }
     :unreached => @tally.unreached += 1
@@ -154,9 +159,9 @@ pub fn History.fade(edit self, all: F64, half_life: HalfLife) {
   claim @tally == old @tally and identical(@failure_rate(), (old self).failure_rate())
 
   @recent = @recent.halved()
-  @excluded /= 2.0
+  @in_skipping /= 2.0
   share = @recent.total() / all + @missed / F64(half_life)
-  @for_order.add(Faded { results: @recent, excluded: @excluded }, share, half_lives: 1.0)
+  @for_order.add(Faded { results: @recent, in_skipping: @in_skipping }, share, half_lives: 1.0)
   @missed = 0.0
   if @for_baseline.total() >= 2.0 * @baseline_floor() { @for_baseline = @for_baseline.halved() }
 }
@@ -180,7 +185,7 @@ pub fn History.fade_trails(edit self, due: Size) {
   @trails.passed.fade(due)
   @trails.failed.fade(due)
   @trails.skipped.fade(due)
-  @trails.excluded.fade(due)
+  @trails.in_skipping.fade(due)
 }
 
 // The failures' share of the passes and failures, or none if there have been neither. Dividing by

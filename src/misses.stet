@@ -23,7 +23,7 @@ pub fn count(edit histories: [History], done: Progress) {
   var passes = List.filled(histories.size, 0.0)
   for check, rule in rules.checks {
     if done.statuses[check] is :reported(:passed) { passes[check] = 1.0 }
-    if done.statuses[check] is not :unreached or done.is_excluded[check] { continue }
+    if done.statuses[check] is not :unreached or done.is_in_skipping[check] { continue }
     if rules.stages[check] > stage { continue }
 
     var due = 1.0, cost = F64(rule.cost)

@@ -7,10 +7,10 @@ fn rule(cost: Size, prerequisites: [Size] = [], lookups: [Size] = []) -> Rule {
 }
 
 // Runs the checks as they're numbered, until one of the outcomes ends the record.
-fn judged(rules: Rules, outcomes: [Outcome], left_out: Size? = none) -> Progress {
+fn judged(rules: Rules, outcomes: [Outcome], skipping: Size? = none) -> Progress {
   checks = List<Size>.filled_by(rules.checks.size, check => check)
   order = Frozen.of(Order.new(Frozen.of(rules), checks))
-  var done = Progress.new(order, checks.map(check => check == left_out))
+  var done = Progress.new(order, checks.map(check => check == skipping))
   while done.next() is some(request) { done.report(outcomes[request.check]) }
   done
 }
@@ -42,7 +42,7 @@ test "a record is missed by the checks that would have cost less, given the look
 
 test "it isn't missed by a check that doesn't apply to it" {
   checks = [rule(0), rule(100), rule(1, [0]), rule(1, [1]), rule(1, [3]), rule(1), rule(1)]
-  done = judged(Rules.new(checks, []), [:skipped, :failed], left_out: 5)
+  done = judged(Rules.new(checks, []), [:skipped, :failed], skipping: 5)
   expect missed_when_new(done) == [0.0, 0.0, 0.0, 0.0, 0.0, 0.0, 1.0]
 }
 

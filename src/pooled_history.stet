@@ -16,7 +16,7 @@ internal fn History.pooled(self, workers: [History], round: Round, half_life: Ha
   passes = workers.map(worker => worker.trails.passed)
   failures = workers.map(worker => worker.trails.failed)
   skips = workers.map(worker => worker.trails.skipped)
-  exclusions = workers.map(worker => worker.trails.excluded)
+  in_skipping = workers.map(worker => worker.trails.in_skipping)
   added = Results {
     passed: round.added(@trails.passed, passes, half_life),
     failed: round.added(@trails.failed, failures, half_life),
@@ -30,7 +30,7 @@ internal fn History.pooled(self, workers: [History], round: Round, half_life: Ha
     tally,
     recent,
     for_baseline: @for_baseline.plus(results_between(@tally, tally)),
-    excluded: @excluded * kept + round.added(@trails.excluded, exclusions, half_life),
+    in_skipping: @in_skipping * kept + round.added(@trails.in_skipping, in_skipping, half_life),
     rate: if added.passed + added.failed > faint {
       recent.failed / (recent.passed + recent.failed)
     } else {
@@ -40,7 +40,7 @@ internal fn History.pooled(self, workers: [History], round: Round, half_life: Ha
       passed: round.trail(@trails.passed, passes),
       failed: round.trail(@trails.failed, failures),
       skipped: round.trail(@trails.skipped, skips),
-      excluded: round.trail(@trails.excluded, exclusions),
+      in_skipping: round.trail(@trails.in_skipping, in_skipping),
     },
   }
 
@@ -60,10 +60,10 @@ fn History.fade_since(edit self, start: History, round: Span, half_life: HalfLif
 
   all = Span { from: 0, to: round.to }.weight(half_life)
   missed_share = @missed / F64(round.to - round.from + round.from % half_life)
-  new_exclusions = @trails.excluded.total - start.trails.excluded.total
+  new_in_skipping = @trails.in_skipping.total - start.trails.in_skipping.total
   faded = Faded {
     results: start.recent.plus(results_between(start.tally, @tally)).less(@recent),
-    excluded: max(start.excluded + new_exclusions - @excluded, 0.0),
+    in_skipping: max(start.in_skipping + new_in_skipping - @in_skipping, 0.0),
   }
 
   @for_order.add(faded, @recent.total() / all + missed_share, round.half_lives(half_life))

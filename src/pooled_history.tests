@@ -13,7 +13,7 @@ test "a pool weighs every kind of result as one checker would, and keeps enough 
   }
 
   pooled = start.pooled(List.filled(3, worker), round, half_life)
-  expect pooled.tally == alone.tally and is_near(pooled.excluded, alone.excluded)
+  expect pooled.tally == alone.tally and is_near(pooled.in_skipping, alone.in_skipping)
   expect is_near(pooled.recent.passed, alone.recent.passed)
   expect is_near(pooled.recent.failed, alone.recent.failed)
   expect is_near(pooled.recent.skipped, alone.recent.skipped)
@@ -42,5 +42,5 @@ test "a pool keeps about the faded counts that one checker would" {
 
   expect is_near(pooled.missed, alone.missed)
   expect 0.75 < pooled.for_order.results.passed / alone.for_order.results.passed < 1.1
-  expect 0.75 < pooled.for_order.excluded / alone.for_order.excluded < 1.1
+  expect 0.75 < pooled.for_order.in_skipping / alone.for_order.in_skipping < 1.1
 }

@@ -8,7 +8,7 @@ import ./rules { Rule }
 pub type Outcome = passed | failed | skipped
 
 // A check is left out, and never handed to the user, if it's known beforehand not to apply: the
-// user excluded it, or one of its prerequisites was skipped or left out.
+// user named it in `skipping`, or one of its prerequisites was skipped or left out.
 pub type Status = unreached | left_out | reported(Outcome)
 
 // A check to run, and those of its lookups that no earlier check has requested.
@@ -19,14 +19,15 @@ pub type State = ready | waiting | accepted | rejected
 
 pub type Progress {
   pub readonly order: Frozen<Order>,
-  pub readonly is_excluded: List<Bool>,
+  // Whether the user named each check in `skipping`, which is one of the ways to be left out.
+  pub readonly is_in_skipping: List<Bool>,
   pub readonly statuses: List<Status>,
   pub readonly is_requested: List<Bool>,
   pub readonly state: State,
   // How many checks of the order are behind us. The next is the one that's awaited, or that failed.
   pub readonly place: Size,
 }
-  claim @is_excluded.size == @order.checks.size and @statuses.size == @order.checks.size
+  claim @is_in_skipping.size == @order.checks.size and @statuses.size == @order.checks.size
   claim @is_requested.size == @order.rules.lookup_costs.size
   claim match @state {
     :ready => @place <= @order.checks.size
@@ -36,7 +37,7 @@ pub type Progress {
 
   // A check that's behind us was left out exactly if it wasn't due, and didn't fail.
   claim every check, status in @statuses {
-    is_due = is_due_given(@order.rules.checks[check], @is_excluded[check], @statuses)
+    is_due = is_due_given(@order.rules.checks[check], @is_in_skipping[check], @statuses)
     if @order.places[check] < @place {
       if is_due { status is :reported(:passed | :skipped) } else { status is :left_out }
     } else if @order.places[check] == @place and @state is :waiting {
@@ -48,18 +49,18 @@ pub type Progress {
     }
   }
 
-pub spec fn is_due_given(rule: Rule, is_excluded: Bool, statuses: [Status]) -> Bool {
-  not is_excluded and every prerequisite in rule.prerequisites {
+pub spec fn is_due_given(rule: Rule, is_in_skipping: Bool, statuses: [Status]) -> Bool {
+  not is_in_skipping and every prerequisite in rule.prerequisites {
     statuses.get(prerequisite) is some(:reported(:passed))
   }
 }
 
-pub fn Progress.new(take order: Frozen<Order>, take is_excluded: List<Bool>) -> Progress {
-  require is_excluded.size == order.checks.size
+pub fn Progress.new(take order: Frozen<Order>, take is_in_skipping: List<Bool>) -> Progress {
+  require is_in_skipping.size == order.checks.size
 
   statuses = List.filled(order.checks.size, Status.unreached)
   is_requested = List.filled(order.rules.lookup_costs.size, false)
-  Progress { order, is_excluded, statuses, is_requested, state: :ready, place: 0 }
+  Progress { order, is_in_skipping, statuses, is_requested, state: :ready, place: 0 }
 }
 
 // The check that's awaited, or that rejected the record.
@@ -73,7 +74,7 @@ pub fn Progress.current(self) -> Size {
 pub fn Progress.next(edit self) -> Request? {
   require @state is not :waiting
 
-  claim identical(@order, old @order) and @is_excluded == old @is_excluded
+  claim identical(@order, old @order) and @is_in_skipping == old @is_in_skipping
   claim if old @state is not :ready { result is none and identical(self, old self) }
   claim if result is none {
     @state is :accepted | :rejected and @is_requested == old @is_requested
@@ -100,7 +101,7 @@ pub fn Progress.next(edit self) -> Request? {
   while @place < @order.checks.size {
     check = @order.checks[@place]
     rule = @order.rules.checks[check]
-    is_due = not @is_excluded[check]
+    is_due = not @is_in_skipping[check]
       and rule.prerequisites.all(prerequisite => @statuses[prerequisite] is :reported(:passed))
 
     if is_due {

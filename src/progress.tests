@@ -1,7 +1,7 @@
 import ./rules { Rule, Rules }
 
 // Check 1 needs check 0 and lookup 0. Check 2 needs both lookups, and check 3 needs check 1.
-fn start(checks: [Size], excluded: [Size] = []) -> Progress {
+fn start(checks: [Size], skipping: [Size] = []) -> Progress {
   rules = Rules.new(
     [
       Rule { cost: 1, prerequisites: [], lookups: [] },
@@ -13,7 +13,7 @@ fn start(checks: [Size], excluded: [Size] = []) -> Progress {
   )
 
   order = Order.new(Frozen.of(rules), checks)
-  Progress.new(Frozen.of(order), List.filled_by(4, check => excluded.has(check)))
+  Progress.new(Frozen.of(order), List.filled_by(4, check => skipping.has(check)))
 }
 
 fn Progress.answer(edit self, outcome: Outcome) -> Request {
@@ -51,8 +51,8 @@ test "a skipped check takes those that depend on it along" {
   expect progress.statuses == [:reported(:skipped), :left_out, :reported(:passed), :left_out]
 }
 
-test "an excluded check's lookups aren't requested" {
-  var progress = start([2, 0, 1, 3], excluded: [1, 2])
+test "a check that's in `skipping` doesn't have its lookups requested" {
+  var progress = start([2, 0, 1, 3], skipping: [1, 2])
   expect progress.answer(:passed).check == 0
   expect progress.next() is none and progress.state == :accepted
   expect progress.is_requested == [false, false]

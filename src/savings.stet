@@ -76,7 +76,7 @@ fn declared_cost(done: Progress, histories: [History], number: Int) -> F64 {
   var passed = List<Replays>.filled(rules.checks.size, 0)
   var fetched = List<Replays>.filled(rules.lookup_costs.size, 0)
   for check, rule in rules.checks {
-    var asked = if done.is_excluded[check] { 0 } else { going }
+    var asked = if done.is_in_skipping[check] { 0 } else { going }
     for prerequisite in rule.prerequisites { asked &= passed[prerequisite] }
     if asked == 0 { continue }
 

@@ -8,7 +8,8 @@ pub data Tally {
   failed: Int = 0,
   // It was handed out, and reported as skipped.
   skipped: Int = 0,
-  // Its turn came, but it was known not to apply, so it wasn't handed out.
+  // Its turn came, but it wasn't handed out. Either it was in `skipping`, or one of its
+  // prerequisites was skipped or left out.
   left_out: Int = 0,
   // The record was rejected before its turn.
   unreached: Int = 0,

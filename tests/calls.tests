@@ -38,7 +38,7 @@ test "a rejection names the check that failed" {
   expect checker.finish(run) == :rejected(:known)
 }
 
-test "a check that's skipped from the start isn't handed out, nor those that depend on it" {
+test "a check that's in `skipping` isn't handed out, nor those that depend on it" {
   var checker = shop(), run = checker.start(skipping: [:known])
   expect run.next()?.check == :format
   run.report(:format, :passed)

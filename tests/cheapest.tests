@@ -11,13 +11,13 @@ fn Setup.cost(self, order: [Int], passed: List<Int> = [], fetched: List<Int> = [
     return @cost(order[1..], passed, fetched)
   }
 
-  Rates { left_out, skipped, failed } = @rates[name]
+  Rates { in_skipping, skipped, failed } = @rates[name]
   fresh = Set.of(check.lookups).keys().filter(lookup => not fetched.has(lookup))
   var cost = F64(check.cost + fresh.sum(lookup => @lookups[lookup].cost))
   cost += (1.0 - skipped) * (1.0 - failed) * @cost(order[1..], passed + [name], fetched + fresh)
   if skipped > 0.0 { cost += skipped * @cost(order[1..], passed, fetched + fresh) }
-  if left_out > 0.0 {
-    cost += left_out * (@cost(order[1..], passed, fetched) - cost)
+  if in_skipping > 0.0 {
+    cost += in_skipping * (@cost(order[1..], passed, fetched) - cost)
   }
 
   cost
@@ -47,7 +47,7 @@ fn families(edit rng: random.Rng, count: Size, readers: Size) -> Setup {
     for prerequisites in [List<Int>(), List.filled(rng.below(2), first)] {
       setup.checks.push(Check { name: setup.checks.size, cost: 1, prerequisites })
       setup.rates.push(Rates {
-        left_out: 0.3 * F64(rng.below(2)),
+        in_skipping: 0.3 * F64(rng.below(2)),
         skipped: 0.2 + 0.5 * rng.float(),
       })
     }

@@ -13,7 +13,7 @@ pub data Setup {
 
 // How often the caller leaves a check out, how often it's otherwise skipped, and how often it
 // otherwise fails.
-pub data Rates { left_out: F64 = 0.0, skipped: F64 = 0.0, failed: F64 = 0.0 }
+pub data Rates { in_skipping: F64 = 0.0, skipped: F64 = 0.0, failed: F64 = 0.0 }
 
 // What each check would report, were it run.
 pub data Record { outcomes: List<Outcome>, skipping: List<Int> = [] }
@@ -32,7 +32,8 @@ pub fn random_setup(edit rng: random.Rng, size: Size, is_shuffled: Bool) -> Setu
     }
   })
 
-  rates = checks.map(_ => Rates { left_out: 0.05, skipped: 0.1, failed: 0.5 * rng.float().powi(3) })
+  rates =
+    checks.map(_ => Rates { in_skipping: 0.05, skipped: 0.1, failed: 0.5 * rng.float().powi(3) })
   Setup { checks, lookups, rates }
 }
 
@@ -63,7 +64,7 @@ pub fn often_skipped(edit rng: random.Rng, size: Size) -> Setup {
     if name == 0 or rng.chance(0.2) {
       cheap.push(name)
       checks.push(Check { name, cost: 1, prerequisites })
-      rates.push(Rates { left_out: 0.2 * rng.float(), skipped: 0.7 * rng.float() })
+      rates.push(Rates { in_skipping: 0.2 * rng.float(), skipped: 0.7 * rng.float() })
     } else {
       reads = List.filled_by(Int(rng.chance(0.8)), _ => rng.below(lookups.size))
       cost = rng.below(if reads.is_empty() { 600 } else { 10 })
@@ -82,7 +83,7 @@ pub fn Setup.random_record(self, edit rng: random.Rng) -> Record {
   })
 
   names = @checks.map(check => check.name)
-  Record { outcomes, skipping: names.filter(name => rng.chance(@rates[name].left_out)) }
+  Record { outcomes, skipping: names.filter(name => rng.chance(@rates[name].in_skipping)) }
 }
 
 fn Setup.applies(self, record: Record, name: Int) -> Bool {

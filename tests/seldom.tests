@@ -7,7 +7,7 @@ import ./model { Rates, Record, Setup, Trial }
 const business = 0
 
 // What keeps a private customer from the businesses' checks.
-type Barrier = left_out | skipped | failed | left_out_together
+type Barrier = in_skipping | skipped | failed | all_in_skipping
 
 // Declares `business`, the owner's check, and some more that never fail.
 fn businesses(others: Size = 8, prerequisites: [Int] = [business]) -> Setup {
@@ -21,17 +21,17 @@ fn businesses(others: Size = 8, prerequisites: [Int] = [business]) -> Setup {
 fn Setup.private_record(self, barrier: Barrier) -> Record {
   rest = List.filled(@checks.size - 1, Outcome.passed)
   match barrier {
-    :left_out => Record { outcomes: [Outcome.passed] + rest, skipping: [business] }
+    :in_skipping => Record { outcomes: [Outcome.passed] + rest, skipping: [business] }
     :skipped => Record { outcomes: [Outcome.skipped] + rest }
     :failed => Record { outcomes: [Outcome.failed] + rest }
-    :left_out_together => Record {
+    :all_in_skipping => Record {
       outcomes: [Outcome.passed] + rest,
       skipping: @checks.map(check => check.name),
     }
   }
 }
 
-fn Setup.one_in_500(self, barrier: Barrier = :left_out) -> Trial {
+fn Setup.one_in_500(self, barrier: Barrier = :in_skipping) -> Trial {
   var rng = random.new(1)
   private = @private_record(barrier)
   @trial(1_000_000, number => if number % 500 == 0 { @random_record(edit rng) } else { private })
@@ -40,7 +40,7 @@ fn Setup.one_in_500(self, barrier: Barrier = :left_out) -> Trial {
 test "one business in 500 costs at most 5% more than the cheapest order" {
   set_time_limit(120s)
   barrier = each(Barrier.all)
-  setup = if barrier is :left_out_together { businesses(prerequisites: []) } else { businesses() }
+  setup = if barrier is :all_in_skipping { businesses(prerequisites: []) } else { businesses() }
   trial = setup.one_in_500(barrier)
   expect trial.checker.savings.spent <= 1.05 * F64(trial.declared_cost)
 }
@@ -62,7 +62,7 @@ test "it makes no difference if the owner's check is declared last" {
 test "one of the businesses' checks that begins to fail is moved up" {
   set_time_limit(120s)
   var setup = businesses(), checker = setup.one_in_500().checker, rng = random.new(2)
-  (before, private) = (checker.savings.spent, setup.private_record(:left_out))
+  (before, private) = (checker.savings.spent, setup.private_record(:in_skipping))
   setup.rates[9].failed = 0.9
   var declared_cost = 0
   for number in 0..1_000_000 {
@@ -79,7 +79,7 @@ test "one of the businesses' checks that begins to fail is moved up" {
 // One of the rest is dear and often fails, and the others seldom do.
 fn drawn_businesses(edit rng: random.Rng, barrier: Barrier) -> Setup {
   var setup = Setup { checks: [], lookups: [Lookup { name: 0, cost: 200 }], rates: [] }
-  is_needed = barrier is :left_out | :skipped or (barrier is :failed and rng.chance(0.4))
+  is_needed = barrier is :in_skipping | :skipped or (barrier is :failed and rng.chance(0.4))
   is_urgent = not is_needed and rng.chance(0.5)
   setup.add(if is_needed or is_urgent { 500 * rng.below(2) } else { 1 }, Rates {})
   setup.checks[business].is_urgent = is_urgent
@@ -87,7 +87,7 @@ fn drawn_businesses(edit rng: random.Rng, barrier: Barrier) -> Setup {
   gate = List.filled(Int(is_needed), business)
   setup.add(1_000, Rates { failed: 0.5 + 0.5 * rng.float() }, gate)
   for name in 2..rng.between(5, 12) {
-    rates = Rates { left_out: 0.3 * F64(rng.below(2)), failed: 0.05 * rng.float().powi(3) }
+    rates = Rates { in_skipping: 0.3 * F64(rng.below(2)), failed: 0.05 * rng.float().powi(3) }
     prerequisites = if name > 2 and rng.chance(0.2) { [name - 1][..] } else { gate[..] }
     setup.add(rng.between(50, 300), rates, prerequisites, List.filled(Int(rng.chance(0.3)), 0))
   }
@@ -135,7 +135,7 @@ test "a check that none of those records reaches is tried again within a half-li
   var setup = businesses(others: 1), rng = random.new(1)
   setup.rates[1].failed = 1.0
   (private, gap) =
-    (setup.private_record(each(Barrier.left_out, :skipped, :failed)), each(1, 9, 200))
+    (setup.private_record(each(Barrier.in_skipping, :skipped, :failed)), each(1, 9, 200))
   var checker = Checker.new(setup.checks, [], Options { half_life: 200, reorder_every: gap })
   for number in 0..700 * gap {
     if number == 300 * gap { setup.rates[2].failed = 0.9 }
@@ -152,7 +152,7 @@ test "where the records are common, the faded results don't hold back a check th
   (owner, gap, limit) = each((0.5, 1, 900), (0.9, 1, 1_400), (0.9, 3, 1_500), (1.0, 1, 15_100))
   var setup = businesses(others: 1), rng = random.new(1)
   setup.rates[1].failed = owner
-  private = setup.private_record(:left_out)
+  private = setup.private_record(:in_skipping)
   var checker = Checker.new(setup.checks)
   for number in 0..55_000 + limit {
     if number == 55_000 { setup.rates[2].failed = 0.9 }

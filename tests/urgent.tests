@@ -20,8 +20,8 @@ fn screening(is_urgent: Bool = true) -> Release {
 // Each task is given as its check and then its lookups.
 data Told { tasks: List<Text>, verdict: Verdict<Text> }
 
-fn judge(edit shop: Shop, failing: [Text], skipped: [Text] = [], left_out: [Text] = []) -> Told {
-  var run = shop.start(left_out), tasks = List<Text>()
+fn judge(edit shop: Shop, failing: [Text], skipped: [Text] = [], skipping: [Text] = []) -> Told {
+  var run = shop.start(skipping), tasks = List<Text>()
   while run.next() is some(Task { check, lookups }) {
     outcome: Outcome = if failing.has(check) { :failed } else { :passed }
     run.report(check, if skipped.has(check) { :skipped } else { outcome })
@@ -66,7 +66,7 @@ test "the rest are ordered for a low cost, given the lookups that urgent checks 
 
 test "an urgent check can be left out or skipped" {
   var shop = screening().fresh()
-  told = judge(edit shop, [], left_out: ["sanctions"])
+  told = judge(edit shop, [], skipping: ["sanctions"])
   expect told.tasks.sorted() == ["credit account", "form", "stock"] and told.verdict == :accepted
   expect shop.savings.spent == 64.0
   expect judge(edit shop, ["stock"], skipped: ["sanctions"]).verdict == :rejected("stock")
@@ -146,9 +146,9 @@ test "an urgent check's prerequisite goes early even on a record that leaves tha
     Check { name: "sanctions", cost: 40, is_urgent: true },
   ])
 
-  expect judge(edit shop, ["form", "sanctions"], left_out: ["age"])
+  expect judge(edit shop, ["form", "sanctions"], skipping: ["age"])
     == Told { tasks: ["form"], verdict: :rejected("form") }
-  expect judge(edit shop, ["age"], left_out: ["form"])
+  expect judge(edit shop, ["age"], skipping: ["form"])
     == Told { tasks: ["sanctions"], verdict: :accepted }
   expect shop.savings.spent == 41.0 and counts(shop, "form") == [0, 1, 0, 1, 0]
   expect counts(shop, "age") == [0, 0, 0, 1, 1] and counts(shop, "sanctions") == [1, 0, 0, 0, 1]
