@@ -28,7 +28,8 @@ const effort_for_turn = 15.0
 // A list that's shorter than this has as much effort as one of this size.
 const long_list = 1_000
 
-type Problem {
+// What the search goes by, which is the same in every turn.
+type Search {
   rules: read Rules,
   odds: [Odds],
   // For each check, those that have it as a prerequisite.
@@ -41,7 +42,7 @@ type Problem {
   claim every checks in @dependents { @rules.has_all(checks) }
   claim every checks in @readers { @rules.has_all(checks) }
 
-// How many checks have been listed in this turn, from each of the problem's lists.
+// How many checks have been listed in this turn, from each of the search's lists.
 type Listed { dependents: List<Int>, readers: List<Int> }
 
 spec fn Listed.fits(self, rules: Rules) -> Bool {
@@ -81,7 +82,7 @@ pub fn order(rules: Rules, odds: [Odds]) -> List<Size> {
   claim terminates
   claim rules.is_order(result)
 
-  problem = Problem.new(rules, odds)
+  search = Search.new(rules, odds)
   var draft = Draft {
     forecast: Forecast.new(rules, odds),
     is_placed: List.filled(odds.size, false),
@@ -89,7 +90,7 @@ pub fn order(rules: Rules, odds: [Odds]) -> List<Size> {
 
   // It takes two sorts, since one would put a price that isn't a number last, whatever its stage.
   var waiting = List<Size>.filled_by(odds.size, check => check)
-  waiting.sort_by(check => problem.lowest_price(check))
+  waiting.sort_by(check => search.lowest_price(check))
   waiting.sort_by_int(check => rules.stages[check])
   size = F64(max(odds.size, long_list))
   var effort = effort_for_pair * size * size
@@ -102,14 +103,14 @@ pub fn order(rules: Rules, odds: [Odds]) -> List<Size> {
     stage = rules.stages[waiting[0]]
     end = waiting.find_where(check => rules.stages[check] > stage) else waiting.size
     effort = max(effort, effort_for_turn * size)
-    draft.place_with_prerequisites(problem, draft.best_next(problem, waiting[..end], edit effort))
+    draft.place_with_prerequisites(search, draft.best_next(search, waiting[..end], edit effort))
     waiting.retain(check => not draft.is_placed[check])
   }
 
   draft.added
 }
 
-fn Problem.new(rules: Rules, odds: [Odds]) -> Problem {
+fn Search.new(rules: Rules, odds: [Odds]) -> Search {
   proved require odds.size == rules.checks.size
 
   claim identical(result.rules, rules)
@@ -121,11 +122,11 @@ fn Problem.new(rules: Rules, odds: [Odds]) -> Problem {
     for lookup in rule.lookups { readers[lookup].push(check) }
   }
 
-  Problem { rules, odds, dependents, readers }
+  Search { rules, odds, dependents, readers }
 }
 
 // A check's price once its prerequisites and lookups have been paid for.
-fn Problem.lowest_price(self, check: Size) -> F64 {
+fn Search.lowest_price(self, check: Size) -> F64 {
   proved require check < @odds.size
 
   F64(@rules.checks[check].cost) / @odds[check].rejects
@@ -134,32 +135,32 @@ fn Problem.lowest_price(self, check: Size) -> F64 {
 // Of going through this many of a check's prerequisites.
 fn effort_to_scan(prerequisites: Int) -> F64 { 0.5 + F64(prerequisites) / 16.0 }
 
-fn Draft.effort_to_place(self, problem: Problem, check: Size) -> F64 {
-  proved require @fits(problem.rules) and check < problem.odds.size
+fn Draft.effort_to_place(self, search: Search, check: Size) -> F64 {
+  proved require @fits(search.rules) and check < search.odds.size
 
-  2.0 + 3.0 * @forecast.effort_to_price(problem.rules, check)
+  2.0 + 3.0 * @forecast.effort_to_price(search.rules, check)
 }
 
 // Returns the check with the cheapest bundle, of those that there's effort left to try. The waiting
 // checks are sorted by their lowest prices.
-fn Draft.best_next(self, problem: Problem, waiting: [Size], edit effort: F64) -> Size {
-  proved require @fits(problem.rules) and problem.rules.has_all(waiting) and waiting.size > 0
+fn Draft.best_next(self, search: Search, waiting: [Size], edit effort: F64) -> Size {
+  proved require @fits(search.rules) and search.rules.has_all(waiting) and waiting.size > 0
 
   claim waiting.has(result)
 
   // Starting from the best check by itself keeps the search for each bundle's bargains short.
-  var best = waiting.min_by(check => @next_price(problem, check)) else never
-  var best_price = @next_price(problem, best)
+  var best = waiting.min_by(check => @next_price(search, check)) else never
+  var best_price = @next_price(search, best)
   var trial = Draft { forecast: @forecast.from_here(), is_placed: @is_placed }
   var listed = Listed {
-    dependents: List.filled(problem.dependents.size, 0),
-    readers: List.filled(problem.readers.size, 0),
+    dependents: List.filled(search.dependents.size, 0),
+    readers: List.filled(search.readers.size, 0),
   }
 
   for check in waiting {
-    if problem.lowest_price(check) >= best_price or effort <= 0.0 { break }
-    price = trial.bundle_price(problem, check, best_price, edit listed, edit effort)
-    trial.take_back(problem.rules, self)
+    if search.lowest_price(check) >= best_price or effort <= 0.0 { break }
+    price = trial.bundle_price(search, check, best_price, edit listed, edit effort)
+    trial.take_back(search.rules, self)
     if price < best_price { (best, best_price) = (check, price) }
   }
 
@@ -171,26 +172,26 @@ fn Draft.best_next(self, problem: Problem, waiting: [Size], edit effort: F64) ->
 // they would by themselves. A check of a later stage can't be, as it has to wait.
 fn Draft.bundle_price(
   edit self,
-  problem: Problem,
+  search: Search,
   check: Size,
   to_beat: F64,
   edit listed: Listed,
   edit effort: F64,
 ) -> F64 {
-  proved require @fits(problem.rules) and listed.fits(problem.rules) and check < problem.odds.size
+  proved require @fits(search.rules) and listed.fits(search.rules) and check < search.odds.size
 
-  claim @fits(problem.rules) and listed.fits(problem.rules)
+  claim @fits(search.rules) and listed.fits(search.rules)
 
-  bundle = @with_prerequisites(problem.rules, check)
+  bundle = @with_prerequisites(search.rules, check)
   for needed in bundle {
-    effort -= effort_to_scan(problem.rules.checks[needed].prerequisites.size)
+    effort -= effort_to_scan(search.rules.checks[needed].prerequisites.size)
   }
 
   var helped = List<Size>()
   for needed in bundle {
-    effort -= @effort_to_place(problem, needed)
-    @add_helped(problem, needed, edit helped, edit listed)
-    @place(problem, needed)
+    effort -= @effort_to_place(search, needed)
+    @add_helped(search, needed, edit helped, edit listed)
+    @place(search, needed)
 
     // Even if it went on to reject every record that the check applies to, it would be too dear.
     spared = (1.0 - @forecast.rejected) * (1.0 - @forecast.chance_due(check, _ => false))
@@ -199,24 +200,24 @@ fn Draft.bundle_price(
 
   while effort > 0.0 and helped.pop() is some(other) {
     decreases (@is_placed.count(is_placed => not is_placed), helped.size)
-    invariant @fits(problem.rules) and listed.fits(problem.rules) and problem.rules.has_all(helped)
+    invariant @fits(search.rules) and listed.fits(search.rules) and search.rules.has_all(helped)
 
     effort -= 1.0
-    if @is_placed[other] or problem.rules.stages[other] > problem.rules.stages[check] { continue }
+    if @is_placed[other] or search.rules.stages[other] > search.rules.stages[check] { continue }
     limit = min(@forecast.price(), to_beat)
-    if problem.lowest_price(other) >= limit { continue }
+    if search.lowest_price(other) >= limit { continue }
 
-    prerequisites = problem.rules.checks[other].prerequisites
+    prerequisites = search.rules.checks[other].prerequisites
     if prerequisites.find_where(each => not @is_placed[each]) is some(scanned) {
       effort -= effort_to_scan(scanned)
       continue
     }
 
-    effort -= effort_to_scan(prerequisites.size) + @forecast.effort_to_price(problem.rules, other)
-    if @next_price(problem, other) < limit {
-      effort -= @effort_to_place(problem, other)
-      @add_helped(problem, other, edit helped, edit listed)
-      @place(problem, other)
+    effort -= effort_to_scan(prerequisites.size) + @forecast.effort_to_price(search.rules, other)
+    if @next_price(search, other) < limit {
+      effort -= @effort_to_place(search, other)
+      @add_helped(search, other, edit helped, edit listed)
+      @place(search, other)
     }
   }
 
@@ -226,38 +227,38 @@ fn Draft.bundle_price(
 // Lists the checks that placing this one would make cheaper, or bring nearer to being ready.
 fn Draft.add_helped(
   self,
-  problem: Problem,
+  search: Search,
   check: Size,
   edit helped: List<Size>,
   edit listed: Listed,
 ) {
-  proved require @fits(problem.rules) and check < problem.odds.size
-  proved require problem.rules.has_all(helped) and listed.fits(problem.rules)
+  proved require @fits(search.rules) and check < search.odds.size
+  proved require search.rules.has_all(helped) and listed.fits(search.rules)
 
-  claim problem.rules.has_all(helped) and listed.fits(problem.rules)
+  claim search.rules.has_all(helped) and listed.fits(search.rules)
 
   if listed.dependents[check] < most_listed {
-    listed.dependents[check] += problem.dependents[check].size
-    helped.extend(problem.dependents[check])
+    listed.dependents[check] += search.dependents[check].size
+    helped.extend(search.dependents[check])
   }
 
-  for lookup in problem.rules.checks[check].lookups {
+  for lookup in search.rules.checks[check].lookups {
     if listed.readers[lookup] < most_listed and @forecast.unfetched(lookup, check) > negligible {
-      listed.readers[lookup] += problem.readers[lookup].size
-      helped.extend(problem.readers[lookup])
+      listed.readers[lookup] += search.readers[lookup].size
+      helped.extend(search.readers[lookup])
     }
   }
 }
 
 // A check's own price if it came next, which is infinite if it can't.
-fn Draft.next_price(self, problem: Problem, check: Size) -> F64 {
-  proved require @fits(problem.rules) and check < problem.odds.size
+fn Draft.next_price(self, search: Search, check: Size) -> F64 {
+  proved require @fits(search.rules) and check < search.odds.size
 
   can_be_next = not @is_placed[check]
-    and problem.rules.checks[check].prerequisites.all(prerequisite => @is_placed[prerequisite])
+    and search.rules.checks[check].prerequisites.all(prerequisite => @is_placed[prerequisite])
 
   if not can_be_next { return F64.infinity() }
-  @forecast.task_cost(problem.rules, check) / problem.odds[check].rejects
+  @forecast.task_cost(search.rules, check) / search.odds[check].rejects
 }
 
 // Returns a check after all that it depends on, apart from what's been placed.
@@ -307,37 +308,35 @@ spec fn Draft.is_gathering(self, check: Size, needed: [Size], is_covered: [Bool]
     }
 }
 
-fn Draft.place_with_prerequisites(edit self, problem: Problem, check: Size) {
-  proved require @is_start(problem.rules) and check < problem.odds.size and not @is_placed[check]
-  proved require @is_due(problem.rules, check)
+fn Draft.place_with_prerequisites(edit self, search: Search, check: Size) {
+  proved require @is_start(search.rules) and check < search.odds.size and not @is_placed[check]
+  proved require @is_due(search.rules, check)
 
-  claim @is_start(problem.rules) and @is_placed[check]
+  claim @is_start(search.rules) and @is_placed[check]
   claim every each, was_placed in old @is_placed {
     if was_placed { @is_placed[each] }
   }
 
-  needed = @with_prerequisites(problem.rules, check)
+  needed = @with_prerequisites(search.rules, check)
   for at, each in needed {
     invariant every other, was_placed in old @is_placed {
       @is_placed[other] == (was_placed or needed[..at].has(other))
     }
 
     prove not @is_placed[each]
-    prove every prerequisite in problem.rules.checks[each].prerequisites {
-      @is_placed[prerequisite]
-    }
+    prove every prerequisite in search.rules.checks[each].prerequisites { @is_placed[prerequisite] }
 
-    @place(problem, each)
+    @place(search, each)
   }
 }
 
-fn Draft.place(edit self, problem: Problem, check: Size) {
-  proved require @fits(problem.rules) and check < problem.odds.size
+fn Draft.place(edit self, search: Search, check: Size) {
+  proved require @fits(search.rules) and check < search.odds.size
 
-  claim @fits(problem.rules)
+  claim @fits(search.rules)
   claim @added == old @added + [check] and @is_placed == (old @is_placed).with_item_at(check, true)
 
-  @forecast.add(problem.rules, check, problem.odds[check])
+  @forecast.add(search.rules, check, search.odds[check])
   @is_placed[check] = true
   @added.push(check)
 }
