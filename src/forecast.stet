@@ -185,11 +185,11 @@ internal fn Forecast.task_cost(self, rules: Rules, check: Size) -> F64 {
   cost
 }
 
-// About how much work `task_cost` is. A lookup counts as 1 for a check that's behind no gates.
-internal fn Forecast.effort_to_price(self, rules: Rules, check: Size) -> F64 {
-  proved require @fits(rules) and check < rules.checks.size
+// How many of the gates that a check is behind are followed.
+internal fn Forecast.gate_count(self, check: Size) -> Size {
+  proved require check < @gates.size
 
-  F64(rules.checks[check].lookups.size) * (1.0 + 1.5 * F64(@gates[check].size))
+  @gates[check].size
 }
 
 internal fn Forecast.add(edit self, rules: Rules, check: Size, odds: Odds) {
@@ -253,3 +253,12 @@ fn Forecast.follow(edit self, lookup: Size, reader: Reader) {
 // The cost of each rejection. Of two runs of checks that share nothing, the one with the lower
 // price should go first.
 pub fn Forecast.price(self) -> F64 { @cost / @rejected }
+
+// Whether the price would be no lower than this one, even if free checks went on to reject every
+// record that this check applies to.
+internal fn Forecast.cannot_beat(self, price: F64, check: Size) -> Bool {
+  proved require check < @gates.size
+
+  spared = (1.0 - @rejected) * (1.0 - @chance_due(check, _ => false))
+  @cost >= price * (1.0 - spared)
+}

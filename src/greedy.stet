@@ -4,29 +4,14 @@
 // good check behind it, and a costly lookup looks too dear for each of the checks that would share
 // it. So each check is priced as a bundle, with the prerequisites that it still needs and the
 // checks that would be bargains after it, and the bundle with the lowest price goes next. Each
-// stage is finished before the next is begun.
+// stage is finished before the next is begun. This file builds the order, and bundles.stet prices
+// the bundles.
 
+part bundles
+
+import ./effort { Effort }
 import ./forecast { Forecast, Odds }
 import ./rules { Rules }
-
-// Once a lookup is this unlikely to be still unfetched, another reader hardly helps the rest.
-const negligible = 0.01
-
-// In one turn, a prerequisite or a lookup stops listing the checks that it helps once it has listed
-// this many. Bundles that share it are much alike, and with hundreds of checks that all help each
-// other, searching every one of those bundles would take minutes.
-const most_listed = 4_000
-
-// Checks that read several lookups help so many others that it takes a limit on the whole search
-// too. Effort is counted in lookups priced, of about 10 ns each. An order has this much for each
-// pair of checks, which few use up.
-const effort_for_pair = 40.0
-
-// Once it has, each later turn has this much for each check, and takes the best that it has found.
-const effort_for_turn = 15.0
-
-// A list that's shorter than this has as much effort as one of this size.
-const long_list = 1_000
 
 // What the search goes by, which is the same in every turn.
 type Search {
@@ -41,13 +26,6 @@ type Search {
   claim @readers.size == @rules.lookup_costs.size
   claim every checks in @dependents { @rules.has_all(checks) }
   claim every checks in @readers { @rules.has_all(checks) }
-
-// How many checks have been listed in this turn, from each of the search's lists.
-type Listed { dependents: List<Int>, readers: List<Int> }
-
-spec fn Listed.fits(self, rules: Rules) -> Bool {
-  @dependents.size == rules.checks.size and @readers.size == rules.lookup_costs.size
-}
 
 // The start of an order, or a trial of how it might go on.
 type Draft { forecast: Forecast, is_placed: List<Bool>, added: List<Size> = [] }
@@ -92,8 +70,7 @@ pub fn order(rules: Rules, odds: [Odds]) -> List<Size> {
   var waiting = List<Size>.filled_by(odds.size, check => check)
   waiting.sort_by(check => search.lowest_price(check))
   waiting.sort_by_int(check => rules.stages[check])
-  size = F64(max(odds.size, long_list))
-  var effort = effort_for_pair * size * size
+  var effort = Effort.new(odds.size)
   while not waiting.is_empty() {
     decreases waiting.size
     invariant draft.is_start(rules) and rules.has_all(waiting)
@@ -102,7 +79,7 @@ pub fn order(rules: Rules, odds: [Odds]) -> List<Size> {
 
     stage = rules.stages[waiting[0]]
     end = waiting.find_where(check => rules.stages[check] > stage) else waiting.size
-    effort = max(effort, effort_for_turn * size)
+    effort.begin_turn()
     draft.place_with_prerequisites(search, draft.best_next(search, waiting[..end], edit effort))
     waiting.retain(check => not draft.is_placed[check])
   }
@@ -130,124 +107,6 @@ fn Search.lowest_price(self, check: Size) -> F64 {
   proved require check < @odds.size
 
   F64(@rules.checks[check].cost) / @odds[check].rejects
-}
-
-// Of going through this many of a check's prerequisites.
-fn effort_to_scan(prerequisites: Int) -> F64 { 0.5 + F64(prerequisites) / 16.0 }
-
-fn Draft.effort_to_place(self, search: Search, check: Size) -> F64 {
-  proved require @fits(search.rules) and check < search.odds.size
-
-  2.0 + 3.0 * @forecast.effort_to_price(search.rules, check)
-}
-
-// Returns the check with the cheapest bundle, of those that there's effort left to try. The waiting
-// checks are sorted by their lowest prices.
-fn Draft.best_next(self, search: Search, waiting: [Size], edit effort: F64) -> Size {
-  proved require @fits(search.rules) and search.rules.has_all(waiting) and waiting.size > 0
-
-  claim waiting.has(result)
-
-  // Starting from the best check by itself keeps the search for each bundle's bargains short.
-  var best = waiting.min_by(check => @next_price(search, check)) else never
-  var best_price = @next_price(search, best)
-  var trial = Draft { forecast: @forecast.from_here(), is_placed: @is_placed }
-  var listed = Listed {
-    dependents: List.filled(search.dependents.size, 0),
-    readers: List.filled(search.readers.size, 0),
-  }
-
-  for check in waiting {
-    if search.lowest_price(check) >= best_price or effort <= 0.0 { break }
-    price = trial.bundle_price(search, check, best_price, edit listed, edit effort)
-    trial.take_back(search.rules, self)
-    if price < best_price { (best, best_price) = (check, price) }
-  }
-
-  best
-}
-
-// Places a check's bundle in a trial. A bargain is a check whose price is below both the bundle's
-// so far and the one to beat. Only those that the bundle has helped can be, as the rest cost what
-// they would by themselves. A check of a later stage can't be, as it has to wait.
-fn Draft.bundle_price(
-  edit self,
-  search: Search,
-  check: Size,
-  to_beat: F64,
-  edit listed: Listed,
-  edit effort: F64,
-) -> F64 {
-  proved require @fits(search.rules) and listed.fits(search.rules) and check < search.odds.size
-
-  claim @fits(search.rules) and listed.fits(search.rules)
-
-  bundle = @with_prerequisites(search.rules, check)
-  for needed in bundle {
-    effort -= effort_to_scan(search.rules.checks[needed].prerequisites.size)
-  }
-
-  var helped = List<Size>()
-  for needed in bundle {
-    effort -= @effort_to_place(search, needed)
-    @add_helped(search, needed, edit helped, edit listed)
-    @place(search, needed)
-
-    // Even if it went on to reject every record that the check applies to, it would be too dear.
-    spared = (1.0 - @forecast.rejected) * (1.0 - @forecast.chance_due(check, _ => false))
-    if @forecast.cost >= to_beat * (1.0 - spared) { return F64.infinity() }
-  }
-
-  while effort > 0.0 and helped.pop() is some(other) {
-    decreases (@is_placed.count(is_placed => not is_placed), helped.size)
-    invariant @fits(search.rules) and listed.fits(search.rules) and search.rules.has_all(helped)
-
-    effort -= 1.0
-    if @is_placed[other] or search.rules.stages[other] > search.rules.stages[check] { continue }
-    limit = min(@forecast.price(), to_beat)
-    if search.lowest_price(other) >= limit { continue }
-
-    prerequisites = search.rules.checks[other].prerequisites
-    if prerequisites.find_where(each => not @is_placed[each]) is some(scanned) {
-      effort -= effort_to_scan(scanned)
-      continue
-    }
-
-    effort -= effort_to_scan(prerequisites.size) + @forecast.effort_to_price(search.rules, other)
-    if @next_price(search, other) < limit {
-      effort -= @effort_to_place(search, other)
-      @add_helped(search, other, edit helped, edit listed)
-      @place(search, other)
-    }
-  }
-
-  @forecast.price()
-}
-
-// Lists the checks that placing this one would make cheaper, or bring nearer to being ready.
-fn Draft.add_helped(
-  self,
-  search: Search,
-  check: Size,
-  edit helped: List<Size>,
-  edit listed: Listed,
-) {
-  proved require @fits(search.rules) and check < search.odds.size
-  proved require search.rules.has_all(helped) and listed.fits(search.rules)
-
-  claim search.rules.has_all(helped) and listed.fits(search.rules)
-
-  if listed.dependents[check] < most_listed {
-    listed.dependents[check] += search.dependents[check].size
-    helped.extend(search.dependents[check])
-  }
-
-  for lookup in search.rules.checks[check].lookups {
-    if listed.readers[lookup] < most_listed and @forecast.unfetched(lookup, check) > negligible {
-      listed.readers[lookup] += search.readers[lookup].size
-      helped.extend(search.readers[lookup])
-    }
-  }
 }
 
 // A check's own price if it came next, which is infinite if it can't.
@@ -339,15 +198,4 @@ fn Draft.place(edit self, search: Search, check: Size) {
   @forecast.add(search.rules, check, search.odds[check])
   @is_placed[check] = true
   @added.push(check)
-}
-
-// Empties a trial that began at `start`, for the next bundle.
-fn Draft.take_back(edit self, rules: Rules, start: Draft) {
-  proved require @fits(rules) and start.fits(rules)
-
-  claim @fits(rules)
-
-  @forecast.take_back(rules, @added, start.forecast)
-  for check in @added { @is_placed[check] = false }
-  @added.clear()
 }
