@@ -28,22 +28,48 @@ fn search(rules: Rules, odds: [Odds]) -> List<Size> {
   claim terminates
   claim rules.is_order(result)
 
-  var checks = greedy.order(rules, odds)
-  polish.improve(edit checks, rules, odds)
-  if checks.size <= polish.usual_width { return checks }
+  found = polished(greedy.order(rules, odds), rules, odds)
 
-  // The search can miss what the user knew, such as that dozens of checks pay for one lookup. The
-  // forecast is only near, so it's a sample that has the last word, whatever the forecast says.
-  var declared = List<Size>.filled_by(odds.size, check => check)
-  declared.sort_by_int(check => rules.stages[check])
-  start = Forecast.new(rules, odds)
-  if start.cost_of(rules, declared, odds) < start.cost_of(rules, checks, odds)
-      or sampling.is_surely_cheaper(declared, checks, rules, odds, clearly) {
-    var polished = copy declared
-    polish.improve(edit polished, rules, odds)
-    if sampling.is_surely_cheaper(polished, checks, rules, odds) { checks = polished }
-    if sampling.is_surely_cheaper(declared, checks, rules, odds, clearly) { checks = declared }
-  }
+  // An order that fits in one window is already the cheapest.
+  if found.size <= polish.usual_width { return found }
 
+  // The search can miss what the user knew, such as that dozens of checks pay for one lookup. But
+  // polishing the declared order too takes time, so there has to be a sign that it could win. The
+  // forecast is quick and sees a small gain, and the sample sees one that the forecast misses.
+  declared = declared_order(rules)
+  could_win = is_forecast_cheaper(declared, found, rules, odds)
+    or sampling.is_surely_cheaper(declared, found, rules, odds, clearly)
+
+  if not could_win { return found }
+
+  // The forecast is only near, so it takes a sample to replace what was found.
+  rival = polished(declared, rules, odds)
+  best = if sampling.is_surely_cheaper(rival, found, rules, odds) { rival } else { found }
+
+  // Polishing goes by the forecast too, and can have spoiled the declared order.
+  if sampling.is_surely_cheaper(declared, best, rules, odds, clearly) { declared } else { best }
+}
+
+// The order that the user declared, as far as the marks allow.
+fn declared_order(rules: Rules) -> List<Size> {
+  claim rules.is_order(result)
+
+  var checks = List<Size>.filled_by(rules.checks.size, check => check)
+  checks.sort_by_int(check => rules.stages[check])
   checks
+}
+
+fn polished(take checks: List<Size>, rules: Rules, odds: [Odds]) -> List<Size> {
+  proved require rules.is_order(checks) and odds.size == rules.checks.size
+
+  var improved = checks
+  polish.improve(edit improved, rules, odds)
+  improved
+}
+
+fn is_forecast_cheaper(rival: [Size], checks: [Size], rules: Rules, odds: [Odds]) -> Bool {
+  proved require rules.has_all(rival) and rules.has_all(checks) and odds.size == rules.checks.size
+
+  start = Forecast.new(rules, odds)
+  start.cost_of(rules, rival, odds) < start.cost_of(rules, checks, odds)
 }
