@@ -2,6 +2,7 @@
 
 import random
 import ./src/problems { Problem, problem }
+import ./tests/judging { judge }
 
 // Declares a problem's checks, with their numbers for names.
 fn checker_for(made: Problem, options: Options) -> Checker<Int, Int> {
@@ -21,16 +22,14 @@ fn checker_for(made: Problem, options: Options) -> Checker<Int, Int> {
   Checker.new(checks, lookups, options)
 }
 
-// Judges a record whose outcomes are drawn at the problem's odds.
-fn judge(edit checker: Checker<Int, Int>, made: Problem, edit rng: random.Rng) {
-  var run = checker.start(checker.order().filter(name => not rng.chance(made.odds[name].asked)))
-  while run.next() is some(task) {
+// Finishes a record whose outcomes are drawn at the problem's odds.
+fn feed(edit checker: Checker<Int, Int>, made: Problem, edit rng: random.Rng) {
+  skipping = checker.order().filter(name => not rng.chance(made.odds[name].asked))
+  _ = judge(edit checker, skipping, task => {
     odds = made.odds[task.check]
     outcome: Outcome = if rng.chance(odds.passes_otherwise) { :passed } else { :skipped }
-    run.report(task.check, if rng.chance(odds.rejects) { :failed } else { outcome })
-  }
-
-  _ = checker.finish(run)
+    if rng.chance(odds.rejects) { :failed } else { outcome }
+  })
 }
 
 test "with up to ten checks, no order is cheaper for the estimates that have been learned" {
@@ -38,7 +37,7 @@ test "with up to ten checks, no order is cheaper for the estimates that have bee
   seed = each(0..25)
   made = problem(seed, each(7..=10)).marked(seed, each(0, 2))
   var checker = checker_for(made, Options { reorder_every: 1 }), rng = random.new(seed)
-  for _ in 0..each(0, 60) { judge(edit checker, made, edit rng) }
+  for _ in 0..each(0, 60) { feed(edit checker, made, edit rng) }
 
   odds = checker.histories.map(history => history.hopeful_odds())
   learned = Problem { rules: checker.catalog.rules, odds }

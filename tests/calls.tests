@@ -1,6 +1,7 @@
 // Each call of the package, as a user sees it.
 
 import checkorder { BadDeclaration, Check, Checker, Lookup, Misuse, Options, Outcome, Tally, Task }
+import ./judging { do_tasks, judge }
 
 type Test = format | known | credit
 type Source = customer | bureau
@@ -30,12 +31,9 @@ test "a record is accepted when all of its checks have passed" {
 }
 
 test "a rejection names the check that failed" {
-  var checker = shop(), run = checker.start()
-  while run.next() is some(task) {
-    run.report(task.check, if task.check is :known { :failed } else { :passed })
-  }
-
-  expect checker.finish(run) == :rejected(:known)
+  var checker = shop()
+  verdict = judge(edit checker, [], task => if task.check is :known { :failed } else { :passed })
+  expect verdict == :rejected(:known)
 }
 
 test "a check that's in `skipping` isn't handed out, nor those that depend on it" {
@@ -91,7 +89,7 @@ test "a run can be finished by another checker only if all the declarations are 
   )
 
   var run = Checker.new([a, other_b], lookups, Options { half_life: 5 }).start()
-  while run.next() is some(task) { run.report(task.check, :passed) }
+  do_tasks(edit run, _ => :passed)
   if other_b == b {
     expect checker.finish(run) == :accepted and checker.tally("b").passed == 1
   } else {
@@ -105,7 +103,7 @@ test "declarations are the same if one just lists a prerequisite where the other
   b = Check<Text, Text> { name: "b", cost: 1, prerequisites: ["c"] }
   starter = Checker.new([a, b, c])
   var run = starter.start()
-  while run.next() is some(task) { run.report(task.check, :passed) }
+  do_tasks(edit run, _ => :passed)
 
   var same = Checker.new([a, c, b]), other = Checker.new([c, a, b])
   expect same.save() == starter.save() and other.save() != starter.save()
@@ -116,23 +114,19 @@ test "declarations are the same if one just lists a prerequisite where the other
   }
 }
 
-fn judge(edit checker: Checker<Test, Source>, known: Outcome, skipping: [Test] = []) {
-  var run = checker.start(skipping)
-  while run.next() is some(task) {
-    run.report(task.check, if task.check is :known { known } else { :passed })
-  }
-
-  _ = checker.finish(run)
+// Finishes a record on which every check but `known` passes.
+fn feed(edit checker: Checker<Test, Source>, known: Outcome, skipping: [Test] = []) {
+  _ = judge(edit checker, skipping, task => if task.check is :known { known } else { :passed })
 }
 
 test "checks that were skipped or never reached don't count toward a failure rate" {
   var checker = shop()
-  judge(edit checker, :failed)
+  feed(edit checker, :failed)
   expect checker.failure_rate(:known) == 1.0 and checker.failure_rate(:credit) is none
 
-  judge(edit checker, :passed)
-  judge(edit checker, :skipped)
-  judge(edit checker, :failed, skipping: [:known])
+  feed(edit checker, :passed)
+  feed(edit checker, :skipped)
+  feed(edit checker, :failed, skipping: [:known])
   expect checker.records == 4 and checker.failure_rate(:known) == 0.5
   expect checker.tally(:known) == Tally { passed: 1, failed: 1, skipped: 1, left_out: 1 }
   expect checker.tally(:credit) == Tally { passed: 1, left_out: 2, unreached: 1 }
@@ -141,22 +135,22 @@ test "checks that were skipped or never reached don't count toward a failure rat
 test "old results fade by the half-life" {
   var checker =
     Checker<Test, Source>.new([Check { name: :known, cost: 1 }], [], Options { half_life: 2 })
-  for outcome in [Outcome.passed, :passed, :failed] { judge(edit checker, outcome) }
+  for outcome in [Outcome.passed, :passed, :failed] { feed(edit checker, outcome) }
   expect checker.failure_rate(:known) == 0.5
 }
 
 test "only a rejection can save work, and a worse order shows as a loss" {
   var checker =
     Checker<Test, Source>.new([Check { name: :known, cost: 9 }, Check { name: :format, cost: 1 }])
-  judge(edit checker, :passed)
+  feed(edit checker, :passed)
   expect checker.savings.spent == 10.0 and checker.savings.saved() == 0.0
 
   // The declared order would have stopped before the format check.
-  judge(edit checker, :failed)
+  feed(edit checker, :failed)
   expect checker.savings.spent == 20.0 and checker.savings.saved() == -1.0
 
   checker = Checker.new([Check { name: :format, cost: 9 }, Check { name: :known, cost: 1 }])
-  judge(edit checker, :failed)
+  feed(edit checker, :failed)
   expect checker.savings.spent == 1.0 and checker.savings.saved() == 8.5
 }
 
@@ -186,8 +180,8 @@ test "free and enormous costs, and a memory of one record, give finite figures" 
   )
 
   // That's enough records for the first one's weight to fade to nothing.
-  judge(edit checker, :failed)
-  for _ in 0..1_100 { judge(edit checker, outcome, skipping: [:credit]) }
+  feed(edit checker, :failed)
+  for _ in 0..1_100 { feed(edit checker, outcome, skipping: [:credit]) }
   expect checker.order().size == 3 and checker.savings.saved().is_finite()
   expect checker.failure_rate(:known) == if outcome is :passed { 0.0 } else { 1.0 }
 }

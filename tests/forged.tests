@@ -13,7 +13,7 @@ import ./releases { feed, first, save_s }
 fn judge_some(setup: Setup, edit checker: Checker<Int, Int>, edit rng: random.Rng) {
   var ran = List.filled(setup.checks.size, List<Outcome>())
   for _ in 0..8 {
-    _ = setup.judge(edit checker, setup.random_record(edit rng), edit ran)
+    _ = setup.judge_strictly(edit checker, setup.random_record(edit rng), edit ran)
   }
 }
 

@@ -2,6 +2,7 @@
 
 import checkorder { Check, Checker, Options }
 import random
+import ./judging { judge }
 
 type Name = a | b | c
 
@@ -15,12 +16,11 @@ fn checker_costing(costs: [Int], options: Options = Options {}) -> Checker<Name,
 fn feed(edit checker: Checker<Name, Text>, records: Int, rates: [F64]) {
   var rng = random.new(checker.records)
   for _ in 0..records {
-    var run = checker.start()
-    while run.next() is some(task) {
-      run.report(task.check, if rng.chance(rates[Int(task.check)]) { :failed } else { :passed })
-    }
-
-    _ = checker.finish(run)
+    _ = judge(edit checker, [], task => if rng.chance(rates[Int(task.check)]) {
+      :failed
+    } else {
+      :passed
+    })
   }
 }
 

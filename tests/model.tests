@@ -2,6 +2,7 @@
 
 import checkorder { Check, Checker, Lookup, Options, Outcome, Tally }
 import random
+import ./judging { do_tasks, judge }
 
 // Each name is its own position.
 pub data Setup {
@@ -127,14 +128,14 @@ pub fn Setup.honors_marks(self, order: [Int]) -> Bool {
 }
 
 // Takes a record through the package, holds each task to the rules, and returns the cost.
-pub fn Setup.judge(
+pub fn Setup.judge_strictly(
   self,
   edit checker: Checker<Int, Int>,
   record: Record,
   edit ran: [List<Outcome>],
 ) -> Int {
   var run = checker.start(record.skipping), done = List<Int>(), fetched = List<Int>(), cost = 0
-  while run.next() is some(task) {
+  do_tasks(edit run, task => {
     check = @checks[task.check]
     expect not done.has(check.name) and not record.skipping.has(check.name)
     expect done.all(name => record.outcomes[name] != :failed)
@@ -146,11 +147,11 @@ pub fn Setup.judge(
     }
 
     expect check.lookups.all(lookup => fetched.has(lookup))
-    run.report(check.name, record.outcomes[check.name])
     ran[check.name].push(record.outcomes[check.name])
     done.push(check.name)
     cost += check.cost
-  }
+    record.outcomes[check.name]
+  })
 
   expect done == checker.order().filter(name => done.has(name)) and @honors_marks(checker.order())
   match checker.finish(run) {
@@ -163,10 +164,8 @@ pub fn Setup.judge(
   cost
 }
 
-pub fn finish(edit checker: Checker<Int, Int>, record: Record) {
-  var run = checker.start(record.skipping)
-  while run.next() is some(task) { run.report(task.check, record.outcomes[task.check]) }
-  _ = checker.finish(run)
+pub fn feed(edit checker: Checker<Int, Int>, record: Record) {
+  _ = judge(edit checker, record.skipping, task => record.outcomes[task.check])
 }
 
 // A checker that has seen some records, and what the declared order really costs on them.
@@ -176,7 +175,7 @@ pub fn Setup.trial(self, records: Size, record_at: fn(Int) -> Record) -> Trial {
   var checker = Checker.new(@checks, @lookups, @options), declared_cost = 0
   for number in 0..records {
     record = record_at(number)
-    finish(edit checker, record)
+    feed(edit checker, record)
     declared_cost += @declared_cost(record)
   }
 
@@ -219,7 +218,7 @@ test "every record gets the model's verdict, by the rules, as the order changes"
   if each(false, true) { setup.mark(rng.float(), edit rng) }
   var checker = Checker.new(setup.checks, setup.lookups)
   for _ in 0..25 {
-    spent += setup.judge(edit checker, setup.random_record(edit rng), edit ran)
+    spent += setup.judge_strictly(edit checker, setup.random_record(edit rng), edit ran)
   }
 
   expect checker.savings.spent == F64(spent)
@@ -241,7 +240,7 @@ test "the estimate of the declared order's cost is within 3% of what it would re
   var checker = Checker.new(setup.checks, setup.lookups)
   for _ in 0..3_000 {
     record = setup.random_record(edit rng)
-    _ = setup.judge(edit checker, record, edit ran)
+    _ = setup.judge_strictly(edit checker, record, edit ran)
     baseline += setup.declared_cost(record)
   }
 

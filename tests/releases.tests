@@ -1,6 +1,7 @@
 // The ticket's two releases and its saves, for the tests of restoring and pooling.
 
 import checkorder { Check, Checker, Lookup, Options, Outcome, Tally }
+import ./judging { judge }
 
 pub type Shop = Checker<Text, Text>
 
@@ -47,12 +48,7 @@ pub fn feed(
   skipping: [Text] = [],
 ) {
   for _ in 0..records {
-    var run = shop.start(skipping)
-    while run.next() is some(task) {
-      run.report(task.check, if task.check == check { outcome } else { :passed })
-    }
-
-    _ = shop.finish(run)
+    _ = judge(edit shop, skipping, task => if task.check == check { outcome } else { :passed })
   }
 }
 

@@ -2,6 +2,7 @@
 
 import checkorder { BadDeclaration, BadSave, Check, Checker, Lookup, Options, Task, Verdict }
 import random
+import ./judging { judge }
 import ./model { Record }
 import ./releases { Release, counts, feed, first, save_s, second, twins }
 
@@ -17,17 +18,18 @@ test "a restored checker has what was saved, and saves the same text" {
   expect shop.save() == saved and saved.lines().size == 1
 }
 
-fn answers(
+// All that the user is told of a record.
+fn transcript(
   edit checker: Checker<Int, Int>,
   record: Record,
 ) -> (List<Task<Int, Int>>, Verdict<Int>) {
-  var run = checker.start(record.skipping), tasks = List<Task<Int, Int>>()
-  while run.next() is some(task) {
-    run.report(task.check, record.outcomes[task.check])
+  var tasks = List<Task<Int, Int>>()
+  verdict = judge(edit checker, record.skipping, task => {
     tasks.push(task)
-  }
+    record.outcomes[task.check]
+  })
 
-  (tasks, checker.finish(run))
+  (tasks, verdict)
 }
 
 test "a checker that's restored after every record gives every answer that a lasting one does" {
@@ -41,7 +43,7 @@ test "a checker that's restored after every record gives every answer that a las
   var restored = Checker.new(setup.checks, setup.lookups, options)
   for _ in 0..2_000 {
     record = setup.random_record(edit rng)
-    expect answers(edit restored, record) == answers(edit lasting, record)
+    expect transcript(edit restored, record) == transcript(edit lasting, record)
     restored = Checker.restore(restored.save(), setup.checks, setup.lookups, options)
     expect restored.order() == lasting.order() and restored.save() == lasting.save()
     expect restored.records == lasting.records and restored.savings == lasting.savings

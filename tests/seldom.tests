@@ -67,7 +67,7 @@ test "one of the businesses' checks that begins to fail is moved up" {
   var declared_cost = 0
   for number in 0..1_000_000 {
     record = if number % 500 == 0 { setup.random_record(edit rng) } else { private }
-    model.finish(edit checker, record)
+    model.feed(edit checker, record)
     declared_cost += setup.declared_cost(record)
   }
 
@@ -106,9 +106,9 @@ fn Setup.cost_of_businesses(self, barrier: Barrier, customers: Int, rounds: Int)
     for number in 0..500 / rounds {
       edit worker = workers[number % workers.size]
       before = worker.savings.spent
-      model.finish(edit worker, @random_record(edit rng))
+      model.feed(edit worker, @random_record(edit rng))
       cost += worker.savings.spent - before
-      for _ in 0..customers { model.finish(edit worker, private) }
+      for _ in 0..customers { model.feed(edit worker, private) }
     }
 
     saves = workers.map(worker => worker.save())
@@ -140,7 +140,7 @@ test "a check that none of those records reaches is tried again within a half-li
   for number in 0..700 * gap {
     if number == 300 * gap { setup.rates[2].failed = 0.9 }
     record = if number % gap == 0 { setup.random_record(edit rng) } else { private }
-    model.finish(edit checker, record)
+    model.feed(edit checker, record)
   }
 
   expect checker.order() == [business, 2, 1] and checker.tally(2).failed > 100
@@ -157,7 +157,7 @@ test "where the records are common, the faded results don't hold back a check th
   for number in 0..55_000 + limit {
     if number == 55_000 { setup.rates[2].failed = 0.9 }
     record = if number % gap == 0 { setup.random_record(edit rng) } else { private }
-    model.finish(edit checker, record)
+    model.feed(edit checker, record)
   }
 
   expect checker.order() == [business, 2, 1]

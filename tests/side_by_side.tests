@@ -2,7 +2,7 @@
 
 import checkorder { Check, Checker, Options, Outcome, Tally }
 import random
-import ./model { Rates, Setup, finish }
+import ./model { Rates, Setup }
 import ./releases { Release, Shop, counts, feed }
 
 fn lone_check(half_life: Int) -> Release {
@@ -130,7 +130,7 @@ test "a pool counts each record once, on any releases, and its workers' order do
       release = setup.drawn_release(edit rng)
       var worker = release.pool(start, [])
       for _ in 0..rng.below(12) {
-        spent += release.judge(edit worker, release.random_record(edit rng), edit ran)
+        spent += release.judge_strictly(edit worker, release.random_record(edit rng), edit ran)
         records += 1
       }
 
@@ -172,8 +172,8 @@ test "rounds of pooling cost about what one checker does, and keep the baseline 
     var workers = List.filled(4, pooled)
     for at in 0..400 {
       record = setup.random_record(edit rng)
-      finish(edit workers[at % 4], record)
-      finish(edit alone, record)
+      model.feed(edit workers[at % 4], record)
+      model.feed(edit alone, record)
       declared_cost += setup.declared_cost(record)
     }
 
@@ -188,7 +188,7 @@ test "rounds of pooling cost about what one checker does, and keep the baseline 
 // fails those whose numbers divide by `failing`.
 data Thinning { early: Outcome, failing: Int }
 
-fn Thinning.finish(self, edit shop: Shop, from: Int, to: Int) {
+fn Thinning.feed(self, edit shop: Shop, from: Int, to: Int) {
   for record in from..to {
     later = record - 50_000
     outcome: Outcome = if later < 0 {
@@ -211,7 +211,7 @@ test "a pool of one worker has its rate, though the check has come to apply less
   set_time_limit(120s)
   release = lone_check(10_000)
   var worker = release.fresh()
-  Thinning { early: :failed, failing: 1_000 }.finish(edit worker, 0, 150_000)
+  Thinning { early: :failed, failing: 1_000 }.feed(edit worker, 0, 150_000)
   pooled = release.pool(none, [worker.save()])
   expect counts(pooled, "only") == [900, 50_100, 0, 99_000, 0]
   expect rate(pooled) == rate(worker) and rate(pooled).to_fixed(3) == "0.178"
@@ -226,10 +226,10 @@ test "a pool has one worker's rate if there was a start, and the others finished
 
   release = lone_check(10_000)
   var worker = release.fresh()
-  records.finish(edit worker, 0, 20_000)
+  records.feed(edit worker, 0, 20_000)
   start = worker.save()
   worker = release.restore(start)
-  records.finish(edit worker, 20_000, 150_000)
+  records.feed(edit worker, 20_000, 150_000)
   pooled = release.pool(start, [start, worker.save(), start])
   expect rate(pooled) == rate(worker) and rate(pooled).to_fixed(3) == expected
 }
@@ -242,7 +242,7 @@ test "four workers that take those records in turns of 100 are 18 points out" {
   release = lone_check(10_000)
   var workers = List.filled(4, release.fresh())
   for turn in 0..1_500 {
-    Thinning { early: :failed, failing: 1_000 }.finish(
+    Thinning { early: :failed, failing: 1_000 }.feed(
       edit workers[turn % 4],
       100 * turn,
       100 * turn + 100,

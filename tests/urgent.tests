@@ -2,6 +2,7 @@
 
 import checkorder { Check, Checker, Lookup, Outcome, Tally, Task, Verdict }
 import random
+import ./judging { do_tasks, judge }
 import ./model { Rates, Setup }
 import ./releases { Release, Shop, counts, feed }
 
@@ -20,26 +21,26 @@ fn screening(is_urgent: Bool = true) -> Release {
 // Each task is given as its check and then its lookups.
 data Told { tasks: List<Text>, verdict: Verdict<Text> }
 
-fn judge(edit shop: Shop, failing: [Text], skipped: [Text] = [], skipping: [Text] = []) -> Told {
-  var run = shop.start(skipping), tasks = List<Text>()
-  while run.next() is some(Task { check, lookups }) {
-    outcome: Outcome = if failing.has(check) { :failed } else { :passed }
-    run.report(check, if skipped.has(check) { :skipped } else { outcome })
-    tasks.push(([check] + lookups).join(" "))
-  }
+fn screen(edit shop: Shop, failing: [Text], skipped: [Text] = [], skipping: [Text] = []) -> Told {
+  var tasks = List<Text>()
+  verdict = judge(edit shop, skipping, task => {
+    tasks.push(([task.check] + task.lookups).join(" "))
+    if skipped.has(task.check) { return :skipped }
+    if failing.has(task.check) { :failed } else { :passed }
+  })
 
-  Told { tasks, verdict: shop.finish(run) }
+  Told { tasks, verdict }
 }
 
 test "an urgent check goes first from the first record" {
   var shop = screening().fresh()
   expect shop.order()[0] == "sanctions"
-  expect judge(edit shop, ["form", "sanctions"])
+  expect screen(edit shop, ["form", "sanctions"])
     == Told { tasks: ["sanctions account"], verdict: :rejected("sanctions") }
   expect shop.savings.spent == 90.0
 
   shop = screening(is_urgent: false).fresh()
-  expect judge(edit shop, ["form", "sanctions"])
+  expect screen(edit shop, ["form", "sanctions"])
     == Told { tasks: ["form"], verdict: :rejected("form") }
   expect shop.savings.spent == 1.0
 }
@@ -47,7 +48,7 @@ test "an urgent check goes first from the first record" {
 test "the savings show what a mark costs" {
   var shop = screening().fresh()
   for _ in 0..1_000 {
-    expect judge(edit shop, ["form"]).tasks == ["sanctions account", "form"]
+    expect screen(edit shop, ["form"]).tasks == ["sanctions account", "form"]
   }
 
   expect shop.savings.spent == 91_000.0 and shop.savings.baseline == 1_000.0
@@ -59,17 +60,17 @@ test "the rest are ordered for a low cost, given the lookups that urgent checks 
   is_urgent = each(true, false)
   var shop = screening(is_urgent).fresh(), rng = random.new(each(0..3))
   others: List<Text> = ["form", "credit", "stock"]
-  for _ in 0..10_000 { _ = judge(edit shop, others.filter(_ => rng.chance(0.1))) }
+  for _ in 0..10_000 { _ = screen(edit shop, others.filter(_ => rng.chance(0.1))) }
   expect shop.order().join(" ")
     == if is_urgent { "sanctions form credit stock" } else { "form stock credit sanctions" }
 }
 
 test "an urgent check can be left out or skipped" {
   var shop = screening().fresh()
-  told = judge(edit shop, [], skipping: ["sanctions"])
+  told = screen(edit shop, [], skipping: ["sanctions"])
   expect told.tasks.sorted() == ["credit account", "form", "stock"] and told.verdict == :accepted
   expect shop.savings.spent == 64.0
-  expect judge(edit shop, ["stock"], skipped: ["sanctions"]).verdict == :rejected("stock")
+  expect screen(edit shop, ["stock"], skipped: ["sanctions"]).verdict == :rejected("stock")
   expect counts(shop, "sanctions") == [0, 0, 1, 1, 0] and shop.failure_rate("sanctions") is none
 }
 
@@ -106,7 +107,7 @@ test "an urgent check begins a long order, however dear it is" {
   var checker = Checker.new(setup.checks), ran = List.filled(40, List<Outcome>())
   for _ in 0..2_000 {
     expect checker.order()[0] == 39
-    _ = setup.judge(edit checker, setup.random_record(edit rng), edit ran)
+    _ = setup.judge_strictly(edit checker, setup.random_record(edit rng), edit ran)
   }
 
   expect checker.order()[0] == 39 and checker.tally(39) == Tally { passed: 2_000 }
@@ -125,8 +126,8 @@ fn order_of(checks: [Check<Text, Text>]) -> Text { Checker.new(checks).order().j
 test "an urgent check's prerequisites come just before it, in their cheapest order" {
   var shop = Checker.new([plain("a"), plain("b"), plain("c"), urgent("d", ["b", "c"])])
   expect shop.order() == ["b", "c", "d", "a"]
-  for _ in 0..100 { _ = judge(edit shop, ["a"]) }
-  for _ in 0..100 { _ = judge(edit shop, ["a", "c"]) }
+  for _ in 0..100 { _ = screen(edit shop, ["a"]) }
+  for _ in 0..100 { _ = screen(edit shop, ["a", "c"]) }
   expect shop.order() == ["c", "b", "d", "a"]
 }
 
@@ -146,9 +147,9 @@ test "an urgent check's prerequisite goes early even on a record that leaves tha
     Check { name: "sanctions", cost: 40, is_urgent: true },
   ])
 
-  expect judge(edit shop, ["form", "sanctions"], skipping: ["age"])
+  expect screen(edit shop, ["form", "sanctions"], skipping: ["age"])
     == Told { tasks: ["form"], verdict: :rejected("form") }
-  expect judge(edit shop, ["age"], skipping: ["form"])
+  expect screen(edit shop, ["age"], skipping: ["form"])
     == Told { tasks: ["sanctions"], verdict: :accepted }
   expect shop.savings.spent == 41.0 and counts(shop, "form") == [0, 1, 0, 1, 0]
   expect counts(shop, "age") == [0, 0, 0, 1, 1] and counts(shop, "sanctions") == [1, 0, 0, 0, 1]
@@ -156,7 +157,7 @@ test "an urgent check's prerequisite goes early even on a record that leaves tha
 
 test "a run can't be finished by a checker with other marks" {
   var run = screening(is_urgent: false).fresh().start(), shop = screening().fresh()
-  while run.next() is some(task) { run.report(task.check, :passed) }
+  do_tasks(edit run, _ => :passed)
   expect shop.finish(run) fails :other_checker
 }
 
