@@ -2,6 +2,7 @@
 
 import checkorder { Check, Lookup, Outcome }
 import random
+import ./declarations { Declarations }
 import ./model { Rates, Record, Setup, Trial }
 
 const records = 20_000
@@ -19,7 +20,10 @@ fn setup(middle: [Needs], last_cost: Int = 1) -> Setup {
   }
 
   checks.push(Check { name: checks.size, cost: last_cost })
-  Setup { checks, lookups: [Lookup { name: registry, cost: 1_000 }], rates: [] }
+  Setup {
+    declared: Declarations { checks, lookups: [Lookup { name: registry, cost: 1_000 }] },
+    rates: [],
+  }
 }
 
 fn readers(count: Size, prerequisite: Int = is_business) -> List<Needs> {
@@ -29,7 +33,7 @@ fn readers(count: Size, prerequisite: Int = is_business) -> List<Needs> {
 // The first checks pass or are skipped as given, and the last, the form, fails on odd records.
 fn Setup.record(self, number: Int, passes: [Bool]) -> Record {
   var outcomes = passes.map(does_pass => if does_pass { Outcome.passed } else { :skipped })
-  outcomes.grow_to(@checks.size - 1, :passed)
+  outcomes.grow_to(@declared.checks.size - 1, :passed)
   outcomes.push(if number % 2 == 1 { :failed } else { :passed })
   Record { outcomes }
 }

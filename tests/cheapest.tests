@@ -6,14 +6,14 @@ import ./model { Rates, Setup }
 
 fn Setup.cost(self, order: [Int], passed: List<Int> = [], fetched: List<Int> = []) -> F64 {
   name = order.first() else return 0.0
-  check = @checks[name]
+  check = @declared.checks[name]
   if not check.prerequisites.all(each => passed.has(each)) {
     return @cost(order[1..], passed, fetched)
   }
 
   Rates { in_skipping, skipped, failed } = @rates[name]
   fresh = Set.of(check.lookups).keys().filter(lookup => not fetched.has(lookup))
-  var cost = F64(check.cost + fresh.sum(lookup => @lookups[lookup].cost))
+  var cost = F64(check.cost + fresh.sum(lookup => @declared.lookups[lookup].cost))
   cost += (1.0 - skipped) * (1.0 - failed) * @cost(order[1..], passed + [name], fetched + fresh)
   if skipped > 0.0 { cost += skipped * @cost(order[1..], passed, fetched + fresh) }
   if in_skipping > 0.0 {
@@ -26,9 +26,9 @@ fn Setup.cost(self, order: [Int], passed: List<Int> = [], fetched: List<Int> = [
 // Tries every valid order that begins with these checks.
 fn Setup.lowest_cost(self, first: List<Int> = []) -> F64 {
   if not @honors_marks(first) { return F64.infinity() }
-  if first.size == @checks.size { return @cost(first) }
+  if first.size == @declared.checks.size { return @cost(first) }
   var lowest = F64.infinity()
-  for name, check in @checks {
+  for name, check in @declared.checks {
     if not first.has(name) and check.prerequisites.all(each => first.has(each)) {
       lowest = min(lowest, @lowest_cost(first + [name]))
     }
@@ -40,12 +40,12 @@ fn Setup.lowest_cost(self, first: List<Int> = []) -> F64 {
 // Each family has two checks that often don't apply, and then some that need either or both of
 // those and share a lookup. The last check is their rival, which needs nothing.
 fn families(edit rng: random.Rng, count: Size, readers: Size) -> Setup {
-  var setup = Setup { checks: [], lookups: [], rates: [] }
+  var setup = Setup.new()
   for family in 0..count {
-    setup.lookups.push(Lookup { name: family, cost: 1_000 })
-    (first, second) = (setup.checks.size, setup.checks.size + 1)
+    setup.declared.lookups.push(Lookup { name: family, cost: 1_000 })
+    (first, second) = (setup.declared.checks.size, setup.declared.checks.size + 1)
     for prerequisites in [List<Int>(), List.filled(rng.below(2), first)] {
-      setup.checks.push(Check { name: setup.checks.size, cost: 1, prerequisites })
+      setup.declared.checks.push(Check { name: setup.declared.checks.size, cost: 1, prerequisites })
       setup.rates.push(Rates {
         in_skipping: 0.3 * F64(rng.below(2)),
         skipped: 0.2 + 0.5 * rng.float(),
@@ -54,8 +54,8 @@ fn families(edit rng: random.Rng, count: Size, readers: Size) -> Setup {
 
     for _ in 0..readers {
       prerequisites = rng.sample([first, second], rng.between(1, 2))
-      setup.checks.push(Check {
-        name: setup.checks.size,
+      setup.declared.checks.push(Check {
+        name: setup.declared.checks.size,
         cost: 1,
         prerequisites,
         lookups: [family],
@@ -65,7 +65,11 @@ fn families(edit rng: random.Rng, count: Size, readers: Size) -> Setup {
     }
   }
 
-  setup.checks.push(Check { name: setup.checks.size, cost: rng.between(400, 1_000) })
+  setup.declared.checks.push(Check {
+    name: setup.declared.checks.size,
+    cost: rng.between(400, 1_000),
+  })
+
   setup.rates.push(Rates { failed: 0.4 })
   setup
 }

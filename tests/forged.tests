@@ -11,14 +11,14 @@ import ./releases { feed, first, save_s }
 
 // The model holds each task and verdict to the rules.
 fn judge_some(setup: Setup, edit checker: Checker<Int, Int>, edit rng: random.Rng) {
-  var ran = List.filled(setup.checks.size, List<Outcome>())
+  var ran = List.filled(setup.declared.checks.size, List<Outcome>())
   for _ in 0..8 {
     _ = setup.judge_strictly(edit checker, setup.random_record(edit rng), edit ran)
   }
 }
 
 fn drawn_save(setup: Setup, edit rng: random.Rng) -> Text {
-  var checker = Checker.new(setup.checks, setup.lookups)
+  var checker = setup.declared.fresh()
   judge_some(setup, edit checker, edit rng)
   checker.save()
 }
@@ -36,7 +36,7 @@ test "a forged order breaks no rule" (seed: Int, records_until_reorder: Int) {
     else => save.records_until_reorder = records_until_reorder
   }
 
-  var checker = Checker.restore(save.text(), setup.checks, setup.lookups)
+  var checker = setup.declared.restore(save.text())
   judge_some(setup, edit checker, edit rng)
 }
 
@@ -46,7 +46,7 @@ test "a forged order that's otherwise valid doesn't move an urgent check back" (
   unmarked = Save.parse(drawn_save(setup, edit rng))
   setup.mark(0.3, edit rng)
   save = Save { ..Save.parse(drawn_save(setup, edit rng)), order: unmarked.order }
-  var checker = Checker.restore(save.text(), setup.checks, setup.lookups)
+  var checker = setup.declared.restore(save.text())
   judge_some(setup, edit checker, edit rng)
 }
 
@@ -63,7 +63,7 @@ test "forged bytes are refused, or break no rule" (seed: Int) {
     if rng.chance(0.5) { contents[at + 1] = rng.choice([u8(0xff), 0x7f]) else never }
   }
 
-  var checker = Checker.restore(envelope.seal(contents), setup.checks, setup.lookups) catch e {
+  var checker = setup.declared.restore(envelope.seal(contents)) catch e {
     expect e is BadSave(:not_a_save(:start))
     return
   }

@@ -13,7 +13,7 @@ fn Setup.spent_ratio(self, edit rng: random.Rng) -> F64 {
 // Each field has to be present before it's compared with the customer's record.
 test "a costly check doesn't go ahead of fifty fields that share a lookup" {
   set_time_limit(120s)
-  var setup = Setup { checks: [], lookups: [Lookup { name: 0, cost: 1_000 }], rates: [] }
+  var setup = Setup.new(lookup_costs: [1_000])
   for field in 0..50 {
     setup.add(10, Rates {})
     setup.add(1, Rates { failed: 0.03 }, prerequisites: [2 * field], lookups: [0])
@@ -27,11 +27,11 @@ test "a costly check doesn't go ahead of fifty fields that share a lookup" {
 // Only the urgent check makes the lookup worth using, and the declared order is no help.
 test "a long order makes use of the lookup that an urgent check has fetched" {
   set_time_limit(120s)
-  var setup = Setup { checks: [], lookups: [Lookup { name: 0, cost: 100_000 }], rates: [] }
+  var setup = Setup.new(lookup_costs: [100_000])
   for _ in 0..20 { setup.add(100, Rates { failed: 0.02 }) }
   for _ in 0..20 { setup.add(1, Rates { failed: 0.02 }, lookups: [0]) }
   setup.add(1_000, Rates {}, lookups: [0])
-  setup.checks[40].is_urgent = true
+  setup.declared.checks[40].is_urgent = true
   var rng = random.new(1)
   order = setup.trial(2_000, _ => setup.random_record(edit rng)).checker.order()
   expect order[0] == 40 and order[1..21].all(name => name >= 20)
@@ -41,7 +41,7 @@ test "a long order makes use of the lookup that an urgent check has fetched" {
 // all of them. Each is behind some cheap checks of its own. A rival is worth less than all of them
 // together, and more than a few, and is declared before or after them.
 fn hidden_bargains(edit rng: random.Rng) -> Setup {
-  var setup = Setup { checks: [], lookups: [Lookup { name: 0, cost: 1_000 }], rates: [] }
+  var setup = Setup.new(lookup_costs: [1_000])
   is_lookup = rng.chance(0.5)
   setup.add(if is_lookup { 1 } else { 1_000 }, Rates { skipped: 0.5 * F64(rng.below(2)) })
   (rival_cost, is_rival_first) = (rng.between(1_800, 3_000), rng.chance(0.25))
@@ -51,11 +51,11 @@ fn hidden_bargains(edit rng: random.Rng) -> Setup {
   for _ in 0..count {
     setup.add(rng.between(5, 10), Rates {}, prerequisites: [0])
     if rng.chance(0.3) {
-      setup.add(1, Rates {}, prerequisites: [setup.checks.size - 1])
+      setup.add(1, Rates {}, prerequisites: [setup.declared.checks.size - 1])
     }
 
     lookups = List.filled(Int(is_lookup), 0)
-    setup.add(1, Rates { failed: 1.5 / F64(count) }, [setup.checks.size - 1], lookups)
+    setup.add(1, Rates { failed: 1.5 / F64(count) }, [setup.declared.checks.size - 1], lookups)
   }
 
   if not is_rival_first { setup.add(rival_cost, Rates { failed: 0.5 }) }
@@ -78,8 +78,7 @@ test "a long order costs no more than the declared one" {
 // slow/long_list.sh runs this for millions of records, and with the default options.
 test "202 checks behind a gate that's often skipped cost about what the declared order does" {
   set_time_limit(120s)
-  var setup = Setup { checks: [], lookups: [Lookup { name: 0, cost: 1_000 }], rates: [] }
-  setup.options = Options { half_life: 10_000_000, reorder_every: 5_000 }
+  var setup = Setup.new([1_000], Options { half_life: 10_000_000, reorder_every: 5_000 })
   setup.add(1, Rates { skipped: 0.9 })
   for pair in 0..100 {
     setup.add(1, Rates { skipped: 0.8 }, prerequisites: [0])

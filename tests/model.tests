@@ -2,14 +2,17 @@
 
 import checkorder { Check, Checker, Lookup, Options, Outcome, Tally }
 import random
+import ./declarations { Declarations }
 import ./judging { do_tasks, judge }
 
-// Each name is its own position.
-pub data Setup {
-  checks: List<Check<Int, Int>>,
-  lookups: List<Lookup<Int>>,
-  rates: List<Rates>,
-  options: Options = Options {},
+// Declarations, and how their checks behave. Each name is its own position.
+pub data Setup { declared: Declarations<Int>, rates: List<Rates> }
+
+// It has no checks until they're added.
+pub fn Setup.new(lookup_costs: [Int] = [], options: Options = Options {}) -> Setup {
+  lookups =
+    List.filled_by(lookup_costs.size, name => Lookup<Int> { name, cost: lookup_costs[name] })
+  Setup { declared: Declarations { lookups, options }, rates: [] }
 }
 
 // How often the caller leaves a check out, how often it's otherwise skipped, and how often it
@@ -35,12 +38,12 @@ pub fn random_setup(edit rng: random.Rng, size: Size, is_shuffled: Bool) -> Setu
 
   rates =
     checks.map(_ => Rates { in_skipping: 0.05, skipped: 0.1, failed: 0.5 * rng.float().powi(3) })
-  Setup { checks, lookups, rates }
+  Setup { declared: Declarations { checks, lookups }, rates }
 }
 
 // Makes each check urgent with this chance.
 pub fn Setup.mark(edit self, chance: F64, edit rng: random.Rng) {
-  for edit check in @checks { check.is_urgent = rng.chance(chance) }
+  for edit check in @declared.checks { check.is_urgent = rng.chance(chance) }
 }
 
 // Declares the next check.
@@ -51,7 +54,7 @@ pub fn Setup.add(
   prerequisites: [Int] = [],
   lookups: [Int] = [],
 ) {
-  @checks.push(Check { name: @checks.size, cost, prerequisites, lookups })
+  @declared.checks.push(Check { name: @declared.checks.size, cost, prerequisites, lookups })
   @rates.push(rates)
 }
 
@@ -74,7 +77,7 @@ pub fn often_skipped(edit rng: random.Rng, size: Size) -> Setup {
     }
   }
 
-  Setup { checks, lookups, rates }
+  Setup { declared: Declarations { checks, lookups }, rates }
 }
 
 pub fn Setup.random_record(self, edit rng: random.Rng) -> Record {
@@ -83,24 +86,26 @@ pub fn Setup.random_record(self, edit rng: random.Rng) -> Record {
     if rng.chance(rates.failed) { :failed } else { :passed }
   })
 
-  names = @checks.map(check => check.name)
+  names = @declared.checks.map(check => check.name)
   Record { outcomes, skipping: names.filter(name => rng.chance(@rates[name].in_skipping)) }
 }
 
 fn Setup.applies(self, record: Record, name: Int) -> Bool {
   not record.skipping.has(name)
     and record.outcomes[name] != :skipped
-    and @checks[name].prerequisites.all(each => @applies(record, each))
+    and @declared.checks[name].prerequisites.all(each => @applies(record, each))
 }
 
 fn Setup.accepts(self, record: Record) -> Bool {
-  @checks.all(check => not @applies(record, check.name) or record.outcomes[check.name] == :passed)
+  @declared.checks.all(
+    check => not @applies(record, check.name) or record.outcomes[check.name] == :passed
+  )
 }
 
 // Runs the checks from first to last, which needs them not to be shuffled.
 pub fn Setup.declared_cost(self, record: Record) -> Int {
   var cost = 0, fetched = Set<Int>()
-  for name, check in @checks {
+  for name, check in @declared.checks {
     if record.skipping.has(name) or not check.prerequisites.all(each => @applies(record, each)) {
       continue
     }
@@ -110,16 +115,16 @@ pub fn Setup.declared_cost(self, record: Record) -> Int {
     if record.outcomes[name] == :failed { break }
   }
 
-  cost + fetched.keys().sum(name => @lookups[name].cost)
+  cost + fetched.keys().sum(name => @declared.lookups[name].cost)
 }
 
 // Only what an urgent check needs comes between it and the last one that's declared before it, or
 // else the start of the order.
 pub fn Setup.honors_marks(self, order: [Int]) -> Bool {
   for place, name in order {
-    if not @checks[name].is_urgent { continue }
+    if not @declared.checks[name].is_urgent { continue }
     for other in reverse order[..place] {
-      if @checks[other].is_urgent and other < name { break }
+      if @declared.checks[other].is_urgent and other < name { break }
       if not @needs(name, other) { return false }
     }
   }
@@ -136,14 +141,14 @@ pub fn Setup.judge_strictly(
 ) -> Int {
   var run = checker.start(record.skipping), done = List<Int>(), fetched = List<Int>(), cost = 0
   do_tasks(edit run, task => {
-    check = @checks[task.check]
+    check = @declared.checks[task.check]
     expect not done.has(check.name) and not record.skipping.has(check.name)
     expect done.all(name => record.outcomes[name] != :failed)
     expect check.prerequisites.all(name => done.has(name) and record.outcomes[name] == :passed)
     for lookup in task.lookups {
       expect check.lookups.has(lookup) and not fetched.has(lookup)
       fetched.push(lookup)
-      cost += @lookups[lookup].cost
+      cost += @declared.lookups[lookup].cost
     }
 
     expect check.lookups.all(lookup => fetched.has(lookup))
@@ -156,7 +161,7 @@ pub fn Setup.judge_strictly(
   expect done == checker.order().filter(name => done.has(name)) and @honors_marks(checker.order())
   match checker.finish(run) {
     :accepted => expect @accepts(record)
-      and @checks.all(check => done.has(check.name) or not @applies(record, check.name))
+      and @declared.checks.all(check => done.has(check.name) or not @applies(record, check.name))
     :rejected(name) =>
       expect not @accepts(record) and done.last() == name and record.outcomes[name] == :failed
   }
@@ -172,7 +177,7 @@ pub fn feed(edit checker: Checker<Int, Int>, record: Record) {
 pub data Trial { checker: Checker<Int, Int>, declared_cost: Int }
 
 pub fn Setup.trial(self, records: Size, record_at: fn(Int) -> Record) -> Trial {
-  var checker = Checker.new(@checks, @lookups, @options), declared_cost = 0
+  var checker = @declared.fresh(), declared_cost = 0
   for number in 0..records {
     record = record_at(number)
     feed(edit checker, record)
@@ -189,12 +194,15 @@ pub fn Trial.baseline_error(self) -> F64 {
 // Gives each check up to seven prerequisites and lookups, some of them listed twice.
 fn Setup.crowded(take self, edit rng: random.Rng) -> Setup {
   var setup = self
-  for name in 3..8 { setup.lookups.push(Lookup { name, cost: rng.below(200) }) }
-  for name in 0..setup.checks.size {
+  for name in 3..8 {
+    setup.declared.lookups.push(Lookup { name, cost: rng.below(200) })
+  }
+
+  for name in 0..setup.declared.checks.size {
     for _ in 0..rng.below(6) {
-      setup.checks[name].lookups.push(rng.below(8))
-      other = rng.below(setup.checks.size)
-      if not setup.needs(other, name) { setup.checks[name].prerequisites.push(other) }
+      setup.declared.checks[name].lookups.push(rng.below(8))
+      other = rng.below(setup.declared.checks.size)
+      if not setup.needs(other, name) { setup.declared.checks[name].prerequisites.push(other) }
     }
   }
 
@@ -202,7 +210,7 @@ fn Setup.crowded(take self, edit rng: random.Rng) -> Setup {
 }
 
 fn Setup.needs(self, name: Int, other: Int) -> Bool {
-  name == other or @checks[name].prerequisites.any(each => @needs(each, other))
+  name == other or @declared.checks[name].prerequisites.any(each => @needs(each, other))
 }
 
 type Count = Int where 0 <= it <= 13
@@ -216,7 +224,7 @@ test "every record gets the model's verdict, by the rules, as the order changes"
   var setup = random_setup(edit rng, size, is_shuffled: true)
   if each(false, true) { setup = setup.crowded(edit rng) }
   if each(false, true) { setup.mark(rng.float(), edit rng) }
-  var checker = Checker.new(setup.checks, setup.lookups)
+  var checker = setup.declared.fresh()
   for _ in 0..25 {
     spent += setup.judge_strictly(edit checker, setup.random_record(edit rng), edit ran)
   }
@@ -236,8 +244,8 @@ test "the estimate of the declared order's cost is within 3% of what it would re
   var rng = random.new(each(0..8)), baseline = 0, ran = List.filled(7, List<Outcome>())
   var setup = random_setup(edit rng, 7, is_shuffled: false)
   is_marked = each(false, true)
-  if is_marked { setup.checks[rng.between(3, 6)].is_urgent = true }
-  var checker = Checker.new(setup.checks, setup.lookups)
+  if is_marked { setup.declared.checks[rng.between(3, 6)].is_urgent = true }
+  var checker = setup.declared.fresh()
   for _ in 0..3_000 {
     record = setup.random_record(edit rng)
     _ = setup.judge_strictly(edit checker, record, edit ran)

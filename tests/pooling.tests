@@ -1,21 +1,22 @@
 // Pooling's counts and refusals. How results fade in a pool is in side_by_side.tests.
 
 import checkorder { BadDeclaration, BadSave, Check, Checker, Options }
-import ./releases { Release, Shop, counts, feed, first, save_s, second }
+import ./declarations { Declarations }
+import ./releases { Shop, counts, feed, first, save_s, second }
 
 // The save of a worker that begins from `start`, and finishes records that pass.
-fn passes_after(release: Release, start: Str, records: Int) -> Text {
+fn passes_after(release: Declarations<Text>, start: Str, records: Int) -> Text {
   var shop = release.restore(start)
   feed(edit shop, records)
   shop.save()
 }
 
-fn only(name: Text) -> Release { Release { checks: [Check { name, cost: 1 }] } }
+fn only(name: Text) -> Declarations<Text> { Declarations { checks: [Check { name, cost: 1 }] } }
 
 fn save_a() -> Text { passes_after(first(), save_s(), 4) }
 fn save_c() -> Text { passes_after(second(), save_s(), 1) }
 
-fn save_b(release: Release = first()) -> Text {
+fn save_b(release: Declarations<Text> = first()) -> Text {
   var shop = release.restore(save_s())
   feed(edit shop, 3, "form")
   feed(edit shop, 3, "credit")
@@ -24,11 +25,11 @@ fn save_b(release: Release = first()) -> Text {
 
 test "a pool has the start once, and what each worker added" {
   // A worker's own half-life doesn't matter.
-  b = save_b(Release { ..first(), options: Options { half_life: each(10_000, 1) } })
+  b = save_b(Declarations { ..first(), options: Options { half_life: each(10_000, 1) } })
   with_idle: List<Text> = [b, save_s(), save_a()]
 
   // The 20th record's half-life fades all the results alike.
-  release = Release { ..first(), options: Options { half_life: each(10_000, 21, 20) } }
+  release = Declarations { ..first(), options: Options { half_life: each(10_000, 21, 20) } }
   shop = release.pool(save_s(), if each(false, true) { with_idle } else { [save_a(), b] })
   expect shop.records == 20 and shop.savings.spent == 842.0 and shop.savings.baseline == 842.0
   expect counts(shop, "form") == [15, 5, 0, 0, 0] and shop.failure_rate("form") == 1.0 / 4.0
@@ -61,7 +62,10 @@ test "with no workers, it's the same as restoring the start" {
 }
 
 test "a pool's order is worked out at once" {
-  release = Release { checks: [Check { name: "a", cost: 1 }, Check { name: "b", cost: 1 }] }
+  release = Declarations<Text> {
+    checks: [Check { name: "a", cost: 1 }, Check { name: "b", cost: 1 }],
+  }
+
   var shop = release.fresh()
   feed(edit shop, 100, "a")
   feed(edit shop, 1_000)
@@ -78,8 +82,11 @@ test "a worker that can't have begun from the start is refused, by its index" {
   expect first().pool(a, [b]) fails BadSave.lower_tally(:worker(0), "form")
 
   // The pool needn't declare the check, and nor need the start.
-  expect Release { checks: [] }.pool(a, [b]) fails BadSave.lower_tally(:worker(0), "form")
-  var stranger = Release { checks: second().checks[..1] }.fresh()
+  expect Declarations<Text> { checks: [] }.pool(a, [b]) fails BadSave.lower_tally(
+    :worker(0),
+    "form",
+  )
+  var stranger = Declarations { checks: second().checks[..1] }.fresh()
   feed(edit stranger, 20)
   expect first().pool(s, [stranger.save()]) fails BadSave.lower_tally(:worker(0), "stock")
 }
@@ -93,7 +100,7 @@ test "pooling refuses all that restoring does, and says which save it was" {
   workers = List.filled(each(0, 1), s)
   start: Str? = if each(false, true) { s } else { none }
   expect Checker.pool(start, workers, releases.twins()) fails BadSave.same_name("twin")
-  expect Release { ..first(), lookups: [] }.pool(
+  expect Declarations { ..first(), lookups: [] }.pool(
     start, workers,
   ) fails BadDeclaration.unknown_lookup("account")
 }
@@ -105,7 +112,7 @@ test "of several faults, the error is for the declarations, then the start, then
   expect release.pool(start, [empty, "hello"]) fails BadSave.not_a_save(:worker(1))
   expect release.pool("hello", [empty, "hello"]) fails BadSave.not_a_save(:start)
 
-  negative = Release { checks: [Check { name: "a", cost: -1 }] }
+  negative = Declarations<Text> { checks: [Check { name: "a", cost: -1 }] }
   expect negative.pool("hello", [empty, "hello"]) fails BadDeclaration.negative_cost("a")
 }
 
@@ -126,7 +133,7 @@ test "a refusal's message says what's wrong, and with which save" {
 
 // Pools a worker that drops `b`, declares it again and then finishes ten records.
 fn pool_after_rollback(records_at_start: Int) -> Shop {
-  both = Release { checks: only("a").checks + only("b").checks }
+  both = Declarations { checks: only("a").checks + only("b").checks }
   start = passes_after(both, both.fresh().save(), records_at_start)
   both.pool(start, [passes_after(both, only("a").restore(start).save(), 10)])
 }

@@ -1,18 +1,17 @@
 // The ticket's two releases and its saves, for the tests of restoring and pooling.
 
 import checkorder { Check, Checker, Lookup, Options, Outcome, Tally }
+import ./declarations { Declarations }
 import ./judging { judge }
 
 pub type Shop = Checker<Text, Text>
 
-pub data Release {
-  checks: List<Check<Text, Text>>,
-  lookups: List<Lookup<Text>> = [],
-  options: Options = Options {},
-}
-
-pub fn first(form: Text = "form", known: Text = "known", credit: Text = "credit") -> Release {
-  Release {
+pub fn first(
+  form: Text = "form",
+  known: Text = "known",
+  credit: Text = "credit",
+) -> Declarations<Text> {
+  Declarations {
     checks: [
       Check { name: form, cost: 1 },
       Check { name: known, cost: 2, prerequisites: [form], lookups: ["account"] },
@@ -22,21 +21,11 @@ pub fn first(form: Text = "form", known: Text = "known", credit: Text = "credit"
   }
 }
 
-pub fn second() -> Release {
-  Release {
+pub fn second() -> Declarations<Text> {
+  Declarations {
     checks: [Check<Text, Text> { name: "stock", cost: 4 }] + first().checks[..2],
     lookups: [Lookup { name: "account", cost: 500 }],
   }
-}
-
-pub fn Release.fresh(self) -> Shop { Checker.new(@checks, @lookups, @options) }
-
-pub fn Release.restore(self, saved: Str) -> Shop {
-  Checker.restore(saved, @checks, @lookups, @options)
-}
-
-pub fn Release.pool(self, start: Str?, workers: [Text]) -> Shop {
-  Checker.pool(start, workers, @checks, @lookups, @options)
 }
 
 // Finishes records on which every check passes, but for the one that's named.
@@ -52,7 +41,7 @@ pub fn feed(
   }
 }
 
-pub fn save_s(release: Release = first()) -> Text {
+pub fn save_s(release: Declarations<Text> = first()) -> Text {
   var shop = release.fresh()
   feed(edit shop, 5)
   feed(edit shop, 2, release.checks[0].name)

@@ -2,9 +2,10 @@
 
 import checkorder { BadDeclaration, BadSave, Check, Checker, Lookup, Options, Task, Verdict }
 import random
+import ./declarations { Declarations }
 import ./judging { judge }
 import ./model { Record }
-import ./releases { Release, counts, feed, first, save_s, second, twins }
+import ./releases { counts, feed, first, save_s, second, twins }
 
 test "a restored checker has what was saved, and saves the same text" {
   names = each(["form", "known", "credit"], ["", "a \"quoted\"\nline", "größe"])
@@ -38,13 +39,12 @@ test "a checker that's restored after every record gives every answer that a las
   var rng = random.new(seed)
   var setup = model.random_setup(edit rng, 12, is_shuffled: true)
   if seed == 3 { setup.mark(0.3, edit rng) }
-  options = Options { half_life: 50, reorder_every: 7 }
-  var lasting = Checker.new(setup.checks, setup.lookups, options)
-  var restored = Checker.new(setup.checks, setup.lookups, options)
+  setup.declared.options = Options { half_life: 50, reorder_every: 7 }
+  var lasting = setup.declared.fresh(), restored = setup.declared.fresh()
   for _ in 0..2_000 {
     record = setup.random_record(edit rng)
     expect transcript(edit restored, record) == transcript(edit lasting, record)
-    restored = Checker.restore(restored.save(), setup.checks, setup.lookups, options)
+    restored = setup.declared.restore(restored.save())
     expect restored.order() == lasting.order() and restored.save() == lasting.save()
     expect restored.records == lasting.records and restored.savings == lasting.savings
     for name in 0..12 {
@@ -87,8 +87,8 @@ test "after a release, the checks that are still declared keep their results" {
   expect counts(first().restore(shop.save()), "credit") == [0, 0, 0, 0, 11]
 }
 
-fn pair(b: Check<Text, Text> = Check { name: "b", cost: 1 }) -> Release {
-  Release { checks: [Check { name: "a", cost: 1 }, b] }
+fn pair(b: Check<Text, Text> = Check { name: "b", cost: 1 }) -> Declarations<Text> {
+  Declarations { checks: [Check { name: "a", cost: 1 }, b] }
 }
 
 test "after a release, the order is worked out again at once" {
@@ -104,26 +104,26 @@ test "after a release, the order is worked out again at once" {
 }
 
 test "an order that's out of date is kept, unless any declaration or option has changed" {
-  same = Release { ..pair(), lookups: [Lookup { name: "unread", cost: 1 }] }
+  same = Declarations { ..pair(), lookups: [Lookup { name: "unread", cost: 1 }] }
   var shop = same.fresh()
   feed(edit shop, 100, "a")
   feed(edit shop, 1_000)
   while pair().restore(shop.save()).order() == shop.order() { feed(edit shop, 1, "b") }
   expect same.restore(shop.save()).order() == ["a", "b"]
   changed = each(
-    Release { ..same, checks: same.checks.reversed() },
-    Release { ..same, checks: pair(Check { name: "b", cost: 0 }).checks },
-    Release { ..same, lookups: [Lookup { name: "unread", cost: 2 }] },
-    Release { ..same, lookups: [Lookup { name: "renamed", cost: 1 }] },
-    Release { ..same, options: Options { half_life: 10_001 } },
-    Release { ..same, options: Options { reorder_every: 101 } },
+    Declarations { ..same, checks: same.checks.reversed() },
+    Declarations { ..same, checks: pair(Check { name: "b", cost: 0 }).checks },
+    Declarations { ..same, lookups: [Lookup { name: "unread", cost: 2 }] },
+    Declarations { ..same, lookups: [Lookup { name: "renamed", cost: 1 }] },
+    Declarations { ..same, options: Options { half_life: 10_001 } },
+    Declarations { ..same, options: Options { reorder_every: 101 } },
   )
 
   expect changed.restore(shop.save()).order() == ["b", "a"]
 }
 
 test "after a release, the new options are in force" {
-  var shop = Release { ..first(), options: Options { half_life: 11 } }.restore(save_s())
+  var shop = Declarations { ..first(), options: Options { half_life: 11 } }.restore(save_s())
   feed(edit shop, 1)
   feed(edit shop, 1, "form")
   expect shop.failure_rate("form") == (1.0 + 1.0) / (5.5 + 1.0)
@@ -183,7 +183,7 @@ test "a mark is in force at once after a save from the first version" {
 const third_version: [u8] = embed "third_version.save"
 
 test "the same records give the text that the third version saved, and so does restoring that" {
-  release = Release {
+  release = Declarations<Text> {
     checks: [
       Check { name: "business", cost: 0 },
       Check { name: "owner", cost: 1_000, prerequisites: ["business"] },

@@ -2,13 +2,14 @@
 
 import checkorder { Check, Lookup, Options }
 import random
+import ./declarations { Declarations }
 import ./model { Rates, Setup }
 
 // The declared order ends with a free check that fails half of the time. The package moves it to
 // the front, and so has to estimate all of the others on the records that it rejects.
 fn Setup.with_form(take self) -> Setup {
   var setup = self
-  setup.checks.push(Check { name: setup.checks.size, cost: 0 })
+  setup.declared.checks.push(Check { name: setup.declared.checks.size, cost: 0 })
   setup.rates.push(Rates { failed: 0.5 })
   setup
 }
@@ -28,7 +29,11 @@ test "the baseline is within 3%, however many checks come before the costly one"
   })
 
   lookups = [Lookup { name: 0, cost: 1_000 }]
-  setup = Setup { checks, lookups, rates: List.filled(size, Rates {}) }.with_form()
+  setup = Setup {
+    declared: Declarations { checks, lookups },
+    rates: List.filled(size, Rates {}),
+  }.with_form()
+
   var rng = random.new(size)
   expect setup.trial(3_000, _ => setup.random_record(edit rng)).baseline_error() < 0.03
 }
@@ -38,7 +43,7 @@ test "the baseline is within 3%, however many checks come before the costly one"
 // change to the order fails it, compare many seeds before and after.
 test "on one seed, the baseline is within 3% where checks of the same worth are seldom reached" {
   set_time_limit(120s)
-  var setup = Setup { checks: [], lookups: [], rates: [] }, rng = random.new(1)
+  var setup = Setup.new(), rng = random.new(1)
   for _ in 0..8 { setup.add(15, Rates { failed: 0.4 }) }
   setup.add(10_000, Rates { failed: 0.01 })
   setup.add(10, Rates { failed: 0.9 })
@@ -48,7 +53,7 @@ test "on one seed, the baseline is within 3% where checks of the same worth are 
 // Some checks of about the same worth guard a costly one. The last, the form, goes before them all,
 // so they're reached on only some of the records.
 fn rivals(edit rng: random.Rng, half_life: Int) -> Setup {
-  var setup = Setup { checks: [], lookups: [], rates: [], options: Options { half_life } }
+  var setup = Setup.new(options: Options { half_life })
   count = rng.between(3, 12)
   skipped = 0.3 * F64(rng.below(2))
   for _ in 0..count {
@@ -72,7 +77,7 @@ test "the baseline is within 3%, however quickly results fade and the checks cha
 
 test "the baseline follows a change in the records, which a short half-life is for" {
   set_time_limit(120s)
-  var before = Setup { checks: [], lookups: [], rates: [], options: Options { half_life: 300 } }
+  var before = Setup.new(options: Options { half_life: 300 })
   for (cost, failed) in [(10, 0.9), (1_000, 0.01), (10, 0.1)] { before.add(cost, Rates { failed }) }
   var after = Setup { ..before, rates: before.rates.reversed() }, rng = random.new(1)
   trial = before.trial(120_000, number => {

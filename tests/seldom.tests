@@ -2,6 +2,7 @@
 
 import checkorder { Checker, Lookup, Options, Outcome }
 import random
+import ./declarations { Declarations }
 import ./model { Rates, Record, Setup, Trial }
 
 const business = 0
@@ -11,7 +12,7 @@ type Barrier = in_skipping | skipped | failed | all_in_skipping
 
 // Declares `business`, the owner's check, and some more that never fail.
 fn businesses(others: Size = 8, prerequisites: [Int] = [business]) -> Setup {
-  var setup = Setup { checks: [], lookups: [], rates: [] }
+  var setup = Setup.new()
   if prerequisites.has(business) { setup.add(0, Rates {}) }
   setup.add(1_000, Rates { failed: 0.9 }, prerequisites)
   for _ in 0..others { setup.add(100, Rates {}, prerequisites) }
@@ -19,14 +20,14 @@ fn businesses(others: Size = 8, prerequisites: [Int] = [business]) -> Setup {
 }
 
 fn Setup.private_record(self, barrier: Barrier) -> Record {
-  rest = List.filled(@checks.size - 1, Outcome.passed)
+  rest = List.filled(@declared.checks.size - 1, Outcome.passed)
   match barrier {
     :in_skipping => Record { outcomes: [Outcome.passed] + rest, skipping: [business] }
     :skipped => Record { outcomes: [Outcome.skipped] + rest }
     :failed => Record { outcomes: [Outcome.failed] + rest }
     :all_in_skipping => Record {
       outcomes: [Outcome.passed] + rest,
-      skipping: @checks.map(check => check.name),
+      skipping: @declared.checks.map(check => check.name),
     }
   }
 }
@@ -55,7 +56,7 @@ test "it makes no difference if the owner's check is declared last" {
   set_time_limit(120s)
   var setup = businesses(others: 8)
   setup.rates.swap(1, 9)
-  (setup.checks[1].cost, setup.checks[9].cost) = (100, 1_000)
+  (setup.declared.checks[1].cost, setup.declared.checks[9].cost) = (100, 1_000)
   expect setup.one_in_500().checker.savings.spent <= 1.05 * 2_160_000.0
 }
 
@@ -78,11 +79,11 @@ test "one of the businesses' checks that begins to fail is moved up" {
 // The first check is all that the other records meet, and is a prerequisite, or urgent, or cheap.
 // One of the rest is dear and often fails, and the others seldom do.
 fn drawn_businesses(edit rng: random.Rng, barrier: Barrier) -> Setup {
-  var setup = Setup { checks: [], lookups: [Lookup { name: 0, cost: 200 }], rates: [] }
+  var setup = Setup.new(lookup_costs: [200])
   is_needed = barrier is :in_skipping | :skipped or (barrier is :failed and rng.chance(0.4))
   is_urgent = not is_needed and rng.chance(0.5)
   setup.add(if is_needed or is_urgent { 500 * rng.below(2) } else { 1 }, Rates {})
-  setup.checks[business].is_urgent = is_urgent
+  setup.declared.checks[business].is_urgent = is_urgent
 
   gate = List.filled(Int(is_needed), business)
   setup.add(1_000, Rates { failed: 0.5 + 0.5 * rng.float() }, gate)
@@ -98,9 +99,13 @@ fn drawn_businesses(edit rng: random.Rng, barrier: Barrier) -> Setup {
 // What 500 businesses cost, if each is followed by some private customers. Two workers share them
 // if there's more than one round, and are pooled after each.
 fn Setup.cost_of_businesses(self, barrier: Barrier, customers: Int, rounds: Int) -> F64 {
-  options = Options { half_life: 1_000, reorder_every: 1 + customers }
+  declared = Declarations {
+    ..@declared,
+    options: Options { half_life: 1_000, reorder_every: 1 + customers },
+  }
+
   private = @private_record(barrier)
-  var checker = Checker.new(@checks, @lookups, options), rng = random.new(1), cost = 0.0
+  var checker = declared.fresh(), rng = random.new(1), cost = 0.0
   for _ in 0..rounds {
     var workers = List.filled(min(rounds, 2), checker)
     for number in 0..500 / rounds {
@@ -112,7 +117,7 @@ fn Setup.cost_of_businesses(self, barrier: Barrier, customers: Int, rounds: Int)
     }
 
     saves = workers.map(worker => worker.save())
-    checker = Checker.pool(checker.save(), saves, @checks, @lookups, options)
+    checker = declared.pool(checker.save(), saves)
   }
 
   cost
@@ -136,7 +141,8 @@ test "a check that none of those records reaches is tried again within a half-li
   setup.rates[1].failed = 1.0
   (private, gap) =
     (setup.private_record(each(Barrier.in_skipping, :skipped, :failed)), each(1, 9, 200))
-  var checker = Checker.new(setup.checks, [], Options { half_life: 200, reorder_every: gap })
+  setup.declared.options = Options { half_life: 200, reorder_every: gap }
+  var checker = setup.declared.fresh()
   for number in 0..700 * gap {
     if number == 300 * gap { setup.rates[2].failed = 0.9 }
     record = if number % gap == 0 { setup.random_record(edit rng) } else { private }
@@ -153,7 +159,7 @@ test "where the records are common, the faded results don't hold back a check th
   var setup = businesses(others: 1), rng = random.new(1)
   setup.rates[1].failed = owner
   private = setup.private_record(:in_skipping)
-  var checker = Checker.new(setup.checks)
+  var checker = setup.declared.fresh()
   for number in 0..55_000 + limit {
     if number == 55_000 { setup.rates[2].failed = 0.9 }
     record = if number % gap == 0 { setup.random_record(edit rng) } else { private }

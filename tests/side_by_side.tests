@@ -2,14 +2,15 @@
 
 import checkorder { Check, Checker, Options, Outcome, Tally }
 import random
+import ./declarations { Declarations }
 import ./model { Rates, Setup }
-import ./releases { Release, Shop, counts, feed }
+import ./releases { Shop, counts, feed }
 
-fn lone_check(half_life: Int) -> Release {
-  Release { checks: [Check { name: "only", cost: 1 }], options: Options { half_life } }
+fn lone_check(half_life: Int) -> Declarations<Text> {
+  Declarations { checks: [Check { name: "only", cost: 1 }], options: Options { half_life } }
 }
 
-fn half_failed(release: Release, records: Int) -> Text {
+fn half_failed(release: Declarations<Text>, records: Int) -> Text {
   var shop = release.fresh()
   for record in 0..records {
     feed(edit shop, 1, "only", if record % 2 == 1 { :failed } else { :passed })
@@ -105,15 +106,14 @@ test "a pool of two workers has their rate, once their results have all but fade
   expect counts(pooled, "only") == [50, 70, 0, 2 * gap, 0]
 }
 
-fn Setup.pool(self, start: Str?, workers: [Text]) -> Checker<Int, Int> {
-  Checker.pool(start, workers, @checks, @lookups, @options)
-}
-
 // A release has only the first few of the checks, and a half-life of its own.
 fn Setup.drawn_release(self, edit rng: random.Rng) -> Setup {
-  size = rng.between(3, @checks.size)
+  size = rng.between(3, @declared.checks.size)
   options = Options { half_life: rng.choice([1, 7, 10_000]) else never }
-  Setup { checks: @checks[..size], lookups: @lookups, rates: @rates[..size], options }
+  Setup {
+    declared: Declarations { ..@declared, checks: @declared.checks[..size], options },
+    rates: @rates[..size],
+  }
 }
 
 test "a pool counts each record once, on any releases, and its workers' order doesn't matter" (
@@ -122,13 +122,13 @@ test "a pool counts each record once, on any releases, and its workers' order do
   set_time_limit(120s)
   var rng = random.new(seed), records = 0, spent = 0, ran = List.filled(5, List<Outcome>())
   setup = model.random_setup(edit rng, 5, is_shuffled: false)
-  pooled_on = Setup { ..setup, options: Options { half_life: each(10_000, 9) } }
+  pooled_on = Declarations { ..setup.declared, options: Options { half_life: each(10_000, 9) } }
   var start = pooled_on.pool(none, []).save()
   for _ in 0..2 {
     var workers = List<Text>()
     for _ in 0..rng.below(5) {
       release = setup.drawn_release(edit rng)
-      var worker = release.pool(start, [])
+      var worker = release.declared.restore(start)
       for _ in 0..rng.below(12) {
         spent += release.judge_strictly(edit worker, release.random_record(edit rng), edit ran)
         records += 1
@@ -166,8 +166,8 @@ test "rounds of pooling cost about what one checker does, and keep the baseline 
 
   // This goes to the front, so the others have to be estimated on half of the records.
   setup.add(0, Rates { failed: 0.5 })
-  setup.options = Options { half_life: each(300, 10_000) }
-  var alone = setup.pool(none, []), pooled = setup.pool(none, [])
+  setup.declared.options = Options { half_life: each(300, 10_000) }
+  var alone = setup.declared.fresh(), pooled = setup.declared.fresh()
   for _ in 0..60 {
     var workers = List.filled(4, pooled)
     for at in 0..400 {
@@ -177,7 +177,7 @@ test "rounds of pooling cost about what one checker does, and keep the baseline 
       declared_cost += setup.declared_cost(record)
     }
 
-    pooled = setup.pool(pooled.save(), workers.map(worker => worker.save()))
+    pooled = setup.declared.pool(pooled.save(), workers.map(worker => worker.save()))
   }
 
   expect (pooled.savings.spent / alone.savings.spent - 1.0).abs() < 0.02

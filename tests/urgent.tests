@@ -2,12 +2,13 @@
 
 import checkorder { Check, Checker, Lookup, Outcome, Tally, Task, Verdict }
 import random
+import ./declarations { Declarations }
 import ./judging { do_tasks, judge }
 import ./model { Rates, Setup }
-import ./releases { Release, Shop, counts, feed }
+import ./releases { Shop, counts, feed }
 
-fn screening(is_urgent: Bool = true) -> Release {
-  Release {
+fn screening(is_urgent: Bool = true) -> Declarations<Text> {
+  Declarations {
     checks: [
       Check { name: "form", cost: 1 },
       Check { name: "credit", cost: 3, lookups: ["account"] },
@@ -74,7 +75,7 @@ test "an urgent check can be left out or skipped" {
   expect counts(shop, "sanctions") == [0, 0, 1, 1, 0] and shop.failure_rate("sanctions") is none
 }
 
-fn with_age() -> Release {
+fn with_age() -> Declarations<Text> {
   var release = screening()
   release.checks.push(Check { name: "age", cost: 1, is_urgent: true })
   release
@@ -100,11 +101,11 @@ test "if every check is urgent, the order is the declared one" {
 
 test "an urgent check begins a long order, however dear it is" {
   set_time_limit(120s)
-  var setup = Setup { checks: [], lookups: [], rates: [] }, rng = random.new(1)
+  var setup = Setup.new(), rng = random.new(1)
   for _ in 0..39 { setup.add(1, Rates { failed: 0.05 }) }
   setup.add(1_000_000, Rates {})
-  setup.checks[39].is_urgent = true
-  var checker = Checker.new(setup.checks), ran = List.filled(40, List<Outcome>())
+  setup.declared.checks[39].is_urgent = true
+  var checker = setup.declared.fresh(), ran = List.filled(40, List<Outcome>())
   for _ in 0..2_000 {
     expect checker.order()[0] == 39
     _ = setup.judge_strictly(edit checker, setup.random_record(edit rng), edit ran)
@@ -162,7 +163,7 @@ test "a run can't be finished by a checker with other marks" {
 }
 
 // Restores or pools the save of a thousand records that fail `form`.
-fn carried_over(from: Release, to: Release) -> Shop {
+fn carried_over(from: Declarations<Text>, to: Declarations<Text>) -> Shop {
   var shop = from.fresh()
   feed(edit shop, 1_000, "form")
   if each(true, false) { to.restore(shop.save()) } else { to.pool(none, [shop.save()]) }
@@ -181,7 +182,7 @@ test "a mark that's removed is gone at once, and the check keeps its results" {
 }
 
 test "urgent checks that trade places do so at once, though the baseline's order is the same" {
-  before = Release { checks: [plain("form", ["b", "c"]), urgent("b"), urgent("c")] }
-  after = Release { checks: [plain("form", ["b", "c"]), urgent("c"), urgent("b")] }
+  before = Declarations { checks: [plain("form", ["b", "c"]), urgent("b"), urgent("c")] }
+  after = Declarations { checks: [plain("form", ["b", "c"]), urgent("c"), urgent("b")] }
   expect carried_over(before, after).order() == ["c", "b", "form"]
 }
