@@ -7,7 +7,7 @@ import ../src/history { History }
 import ../src/saves { Learned, Save }
 import ../src/savings
 import ./model { Setup }
-import ./releases { feed, first, save_s }
+import ./shop { feed, first, ten_records }
 
 // The model holds each task and verdict to the rules.
 fn judge_some(setup: Setup, edit checker: Checker<Int, Int>, edit rng: random.Rng) {
@@ -73,7 +73,7 @@ test "forged bytes are refused, or break no rule" (seed: Int) {
 
 fn with_records(records: Int) -> Text {
   learned = Learned.new(records, savings.none_yet(), List<Text>(), List<History>())
-  Save { ..Save.parse(save_s()), learned }.text()
+  Save { ..Save.parse(ten_records()), learned }.text()
 }
 
 test "no text leaves a checker without room to count more records" {

@@ -2,7 +2,7 @@
 
 import checkorder { BadDeclaration, BadSave, Check, Checker, Options }
 import ./declarations { Declarations }
-import ./releases { Shop, counts, feed, first, save_s, second }
+import ./shop { Shop, counts, feed, first, second, ten_records, twins }
 
 // The save of a worker that begins from `start`, and finishes records that pass.
 fn passes_after(release: Declarations<Text>, start: Str, records: Int) -> Text {
@@ -13,11 +13,12 @@ fn passes_after(release: Declarations<Text>, start: Str, records: Int) -> Text {
 
 fn only(name: Text) -> Declarations<Text> { Declarations { checks: [Check { name, cost: 1 }] } }
 
-fn save_a() -> Text { passes_after(first(), save_s(), 4) }
-fn save_c() -> Text { passes_after(second(), save_s(), 1) }
+// Three workers that begin from `ten_records`.
+fn four_passes() -> Text { passes_after(first(), ten_records(), 4) }
+fn one_pass_on_second() -> Text { passes_after(second(), ten_records(), 1) }
 
-fn save_b(release: Declarations<Text> = first()) -> Text {
-  var shop = release.restore(save_s())
+fn six_failures(release: Declarations<Text> = first()) -> Text {
+  var shop = release.restore(ten_records())
   feed(edit shop, 3, "form")
   feed(edit shop, 3, "credit")
   shop.save()
@@ -25,12 +26,16 @@ fn save_b(release: Declarations<Text> = first()) -> Text {
 
 test "a pool has the start once, and what each worker added" {
   // A worker's own half-life doesn't matter.
-  b = save_b(Declarations { ..first(), options: Options { half_life: each(10_000, 1) } })
-  with_idle: List<Text> = [b, save_s(), save_a()]
+  failing =
+    six_failures(Declarations { ..first(), options: Options { half_life: each(10_000, 1) } })
+  with_idle: List<Text> = [failing, ten_records(), four_passes()]
 
   // The 20th record's half-life fades all the results alike.
   release = Declarations { ..first(), options: Options { half_life: each(10_000, 21, 20) } }
-  shop = release.pool(save_s(), if each(false, true) { with_idle } else { [save_a(), b] })
+  shop = release.pool(
+    ten_records(),
+    if each(false, true) { with_idle } else { [four_passes(), failing] },
+  )
   expect shop.records == 20 and shop.savings.spent == 842.0 and shop.savings.baseline == 842.0
   expect counts(shop, "form") == [15, 5, 0, 0, 0] and shop.failure_rate("form") == 1.0 / 4.0
   expect counts(shop, "known") == [14, 1, 0, 0, 5] and shop.failure_rate("known") == 1.0 / 15.0
@@ -38,14 +43,15 @@ test "a pool has the start once, and what each worker added" {
 }
 
 test "with no start, all of each worker's records count" {
-  shop = first().pool(none, [save_s(), save_s()])
+  shop = first().pool(none, [ten_records(), ten_records()])
   expect shop.records == 20 and shop.savings.spent == 894.0
   expect counts(shop, "form") == [16, 4, 0, 0, 0]
 }
 
 test "workers can be on different releases" {
-  workers = [save_a(), save_c()]
-  (on_first, on_second) = (first().pool(save_s(), workers), second().pool(save_s(), workers))
+  workers = [four_passes(), one_pass_on_second()]
+  (on_first, on_second) =
+    (first().pool(ten_records(), workers), second().pool(ten_records(), workers))
   for shop in [on_first, on_second] {
     expect shop.records == 15 and shop.savings.spent == 1_178.0
     expect counts(shop, "form") == [13, 2, 0, 0, 0]
@@ -57,7 +63,7 @@ test "workers can be on different releases" {
 
 test "with no workers, it's the same as restoring the start" {
   release = each(first(), second())
-  expect release.pool(save_b(), []).save() == release.restore(save_b()).save()
+  expect release.pool(six_failures(), []).save() == release.restore(six_failures()).save()
   expect release.pool(none, []).save() == release.fresh().save()
 }
 
@@ -76,30 +82,30 @@ test "a pool's order is worked out at once" {
 }
 
 test "a worker that can't have begun from the start is refused, by its index" {
-  (a, b, s) = (save_a(), save_b(), save_s())
-  expect first().pool(a, [b, s]) fails BadSave.fewer_records(:worker(1))
-  expect first().pool(a, [a, b]) fails BadSave.lower_tally(:worker(1), "form")
-  expect first().pool(a, [b]) fails BadSave.lower_tally(:worker(0), "form")
+  (passing, failing, ten) = (four_passes(), six_failures(), ten_records())
+  expect first().pool(passing, [failing, ten]) fails BadSave.fewer_records(:worker(1))
+  expect first().pool(passing, [passing, failing]) fails BadSave.lower_tally(:worker(1), "form")
+  expect first().pool(passing, [failing]) fails BadSave.lower_tally(:worker(0), "form")
 
   // The pool needn't declare the check, and nor need the start.
-  expect Declarations<Text> { checks: [] }.pool(a, [b]) fails BadSave.lower_tally(
+  expect Declarations<Text> { checks: [] }.pool(passing, [failing]) fails BadSave.lower_tally(
     :worker(0),
     "form",
   )
   var stranger = Declarations { checks: second().checks[..1] }.fresh()
   feed(edit stranger, 20)
-  expect first().pool(s, [stranger.save()]) fails BadSave.lower_tally(:worker(0), "stock")
+  expect first().pool(ten, [stranger.save()]) fails BadSave.lower_tally(:worker(0), "stock")
 }
 
 test "pooling refuses all that restoring does, and says which save it was" {
-  s = save_s()
-  expect first().pool("hello", [s]) fails BadSave.not_a_save(:start)
-  expect first().pool(s, [s, ""]) fails BadSave.not_a_save(:worker(1))
-  expect first().pool(none, [s, s, s[..s.size - 1]]) fails BadSave.damaged(:worker(2))
+  ten = ten_records()
+  expect first().pool("hello", [ten]) fails BadSave.not_a_save(:start)
+  expect first().pool(ten, [ten, ""]) fails BadSave.not_a_save(:worker(1))
+  expect first().pool(none, [ten, ten, ten[..ten.size - 1]]) fails BadSave.damaged(:worker(2))
 
-  workers = List.filled(each(0, 1), s)
-  start: Str? = if each(false, true) { s } else { none }
-  expect Checker.pool(start, workers, releases.twins()) fails BadSave.same_name("twin")
+  workers = List.filled(each(0, 1), ten)
+  start: Str? = if each(false, true) { ten } else { none }
+  expect Checker.pool(start, workers, twins()) fails BadSave.same_name("twin")
   expect Declarations { ..first(), lookups: [] }.pool(
     start, workers,
   ) fails BadDeclaration.unknown_lookup("account")
@@ -117,7 +123,7 @@ test "of several faults, the error is for the declarations, then the start, then
 }
 
 test "a pool that would have too many records is refused" {
-  var saved = save_s()
+  var saved = ten_records()
   for _ in 0..58 { saved = first().pool(none, [saved, saved]).save() }
   expect first().restore(saved).records == 10 << 58
   expect first().pool(none, List.filled(5, saved)) fails BadSave.too_many_records(:worker(1))

@@ -5,12 +5,12 @@ import random
 import ./declarations { Declarations }
 import ./judging { judge }
 import ./model { Record }
-import ./releases { counts, feed, first, save_s, second, twins }
+import ./shop { counts, feed, first, second, ten_records, twins }
 
 test "a restored checker has what was saved, and saves the same text" {
   names = each(["form", "known", "credit"], ["", "a \"quoted\"\nline", "größe"])
   release = first(names[0], names[1], names[2])
-  saved = save_s(release)
+  saved = ten_records(release)
   shop = release.restore(saved + each("", "\n"))
   expect shop.records == 10 and shop.savings.spent == 447.0 and shop.savings.baseline == 447.0
   expect names.map(name => counts(shop, name))
@@ -55,10 +55,10 @@ test "a checker that's restored after every record gives every answer that a las
 }
 
 test "open runs aren't part of a save, and a restored checker can finish them" {
-  var shop = first().restore(save_s()), one = shop.start(), other = shop.start()
+  var shop = first().restore(ten_records()), one = shop.start(), other = shop.start()
   expect one.next()?.check == "form" and other.next()?.check == "form"
   one.report("form", :failed)
-  expect shop.save() == save_s()
+  expect shop.save() == ten_records()
 
   var restored = first().restore(shop.save())
   other.report("form", :failed)
@@ -74,7 +74,7 @@ test "a save's length hardly goes by the number of records" {
 }
 
 test "after a release, the checks that are still declared keep their results" {
-  var shop = second().restore(save_s())
+  var shop = second().restore(ten_records())
   expect shop.records == 10 and shop.savings.spent == 447.0 and shop.savings.baseline == 447.0
   expect counts(shop, "form") == [8, 2, 0, 0, 0] and shop.failure_rate("form") == 1.0 / 5.0
   expect counts(shop, "known") == [7, 1, 0, 0, 2] and shop.failure_rate("known") == 1.0 / 8.0
@@ -123,7 +123,7 @@ test "an order that's out of date is kept, unless any declaration or option has 
 }
 
 test "after a release, the new options are in force" {
-  var shop = Declarations { ..first(), options: Options { half_life: 11 } }.restore(save_s())
+  var shop = Declarations { ..first(), options: Options { half_life: 11 } }.restore(ten_records())
   feed(edit shop, 1)
   feed(edit shop, 1, "form")
   expect shop.failure_rate("form") == (1.0 + 1.0) / (5.5 + 1.0)
@@ -132,14 +132,14 @@ test "after a release, the new options are in force" {
 type Test = form | known
 
 test "a name is matched by its text, whatever its type" {
-  checker = Checker<Test, Int>.restore(save_s(), [Check { name: :known, cost: 1 }])
+  checker = Checker<Test, Int>.restore(ten_records(), [Check { name: :known, cost: 1 }])
   expect checker.failure_rate(:known) == 1.0 / 8.0
 }
 
 test "a text that isn't a save, is cut short or has a character changed is refused" {
   set_time_limit(120s)
   expect first().restore(each("", "hello")) fails BadSave.not_a_save(:start)
-  saved = save_s()
+  saved = ten_records()
   for at in 0..saved.size {
     (before, after) = (saved[..at], saved[at + 1..])
     for text in [before] + ["A", "B", "0", " ", ".", "ö"].map(other => "{before}{other}{after}") {
@@ -155,20 +155,21 @@ test "a text that isn't a save, is cut short or has a character changed is refus
 
 test "two checks whose names have the same text can't be saved or restored" {
   expect Checker.new(twins()).save() fails BadSave.same_name("twin")
-  expect Checker.restore(save_s(), twins()) fails BadSave.same_name("twin")
+  expect Checker.restore(ten_records(), twins()) fails BadSave.same_name("twin")
 }
 
 test "bad declarations are refused as they are for a new checker" {
   release = pair(Check { name: "a", cost: 1 })
-  expect release.restore(each(save_s(), "hello")) fails BadDeclaration.duplicate_check("a")
+  expect release.restore(each(ten_records(), "hello")) fails BadDeclaration.duplicate_check("a")
 }
 
-// That file is S as the first version wrote it. Users have texts like it, so never write it again.
+// That file is `ten_records` as the first version wrote it. Users have texts like it, so never
+// write it again.
 const first_version: [u8] = embed "first_version.save"
 
 test "a save from the first version still reads as it did" {
   saved = first_version.utf8() else panic("a save is ASCII")
-  expect first().restore(saved).save() == save_s()
+  expect first().restore(saved).save() == ten_records()
 }
 
 test "a mark is in force at once after a save from the first version" {

@@ -4,7 +4,7 @@ import checkorder { Check, Checker, Options, Outcome, Tally }
 import random
 import ./declarations { Declarations }
 import ./model { Rates, Setup }
-import ./releases { Shop, counts, feed }
+import ./shop { Shop, counts, feed }
 
 fn lone_check(half_life: Int) -> Declarations<Text> {
   Declarations { checks: [Check { name: "only", cost: 1 }], options: Options { half_life } }

@@ -5,7 +5,7 @@ import random
 import ./declarations { Declarations }
 import ./judging { do_tasks, judge }
 import ./model { Rates, Setup }
-import ./releases { Shop, counts, feed }
+import ./shop { Shop, counts, feed }
 
 fn screening(is_urgent: Bool = true) -> Declarations<Text> {
   Declarations {

@@ -1,4 +1,4 @@
-// The ticket's two releases and its saves, for the tests of restoring and pooling.
+// A small shop's checks in two releases, and helpers for the tests whose names are Texts.
 
 import checkorder { Check, Checker, Lookup, Options, Outcome, Tally }
 import ./declarations { Declarations }
@@ -6,6 +6,7 @@ import ./judging { judge }
 
 pub type Shop = Checker<Text, Text>
 
+// The first release. Each check needs the one before it.
 pub fn first(
   form: Text = "form",
   known: Text = "known",
@@ -21,6 +22,7 @@ pub fn first(
   }
 }
 
+// The second adds `stock`, drops `credit` and has a dearer lookup.
 pub fn second() -> Declarations<Text> {
   Declarations {
     checks: [Check<Text, Text> { name: "stock", cost: 4 }] + first().checks[..2],
@@ -41,7 +43,9 @@ pub fn feed(
   }
 }
 
-pub fn save_s(release: Declarations<Text> = first()) -> Text {
+// The save that most tests start from. Five of its records pass, two fail `form`, one fails
+// `known`, one fails `credit` and one skips it.
+pub fn ten_records(release: Declarations<Text> = first()) -> Text {
   var shop = release.fresh()
   feed(edit shop, 5)
   feed(edit shop, 2, release.checks[0].name)
@@ -56,6 +60,7 @@ pub fn counts(shop: Shop, check: Text) -> [Int; 5] {
   [passed, failed, skipped, left_out, unreached]
 }
 
+// Names that differ, but have the same text.
 pub data Twin { number: Int }
 
 pub Twin is Shown {
