@@ -1,8 +1,4 @@
-import ./rules { Rule }
-
-fn rule(cost: Size, prerequisites: [Size] = [], lookups: [Size] = []) -> Rule {
-  Rule { cost, prerequisites, lookups }
-}
+import ./problems { rule }
 
 fn failing(rates: [F64]) -> List<Odds> { rates.map(rate => Odds { asked: 1.0, rejects: rate }) }
 

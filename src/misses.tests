@@ -1,10 +1,7 @@
 import ./order { Order }
+import ./problems { rule }
 import ./progress { Outcome }
-import ./rules { Rule, Rules }
-
-fn rule(cost: Size, prerequisites: [Size] = [], lookups: [Size] = []) -> Rule {
-  Rule { cost, prerequisites, lookups }
-}
+import ./rules { Rules }
 
 // Runs the checks as they're numbered, until one of the outcomes ends the record.
 fn judged(rules: Rules, outcomes: [Outcome], skipping: Size? = none) -> Progress {

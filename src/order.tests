@@ -1,18 +1,10 @@
 import sim
 import tasks
-import ./rules { Rule }
+import ./problems { rule }
 
 // Check 1 needs check 0.
 fn three_checks(urgent: List<Size> = []) -> Rules {
-  Rules.new(
-    [
-      Rule { cost: 1, prerequisites: [], lookups: [] },
-      Rule { cost: 1, prerequisites: [0], lookups: [] },
-      Rule { cost: 1, prerequisites: [], lookups: [] },
-    ],
-    [],
-    urgent,
-  )
+  Rules.new([rule(1), rule(1, [0]), rule(1)], [], urgent)
 }
 
 fn is_accepted(checks: List<Size>) -> Bool {

@@ -1,5 +1,5 @@
 import random
-import ./problems { Problem, past_gates, problem }
+import ./problems { Problem, past_gates, problem, rule }
 import ./rules { Rule }
 
 // Dozens of checks pay for one lookup between them, and each has a prerequisite that may not apply.
@@ -8,13 +8,13 @@ fn pairs(seed: Int) -> Problem {
   var rng = random.new(seed), checks = List<Rule>(), odds = List<Odds>()
   (count, applies) = (rng.between(20, 60), 0.1 + 0.9 * rng.float().powi(2))
   for pair in 0..count {
-    checks.push(Rule { cost: 1, prerequisites: [], lookups: [] })
+    checks.push(rule(1))
     odds.push(Odds { asked: 1.0, rejects: 1e-4, passes_otherwise: applies })
-    checks.push(Rule { cost: 1, prerequisites: [2 * pair], lookups: [0] })
+    checks.push(rule(1, [2 * pair], [0]))
     odds.push(Odds { asked: 1.0, rejects: min(3.0 / (applies * F64(count)), 0.9) })
   }
 
-  checks.push(Rule { cost: rng.between(500, 4_000), prerequisites: [], lookups: [] })
+  checks.push(rule(rng.between(500, 4_000)))
   odds.push(Odds { asked: 1.0, rejects: 0.9 })
   Problem { rules: Rules.new(checks, [1_000]), odds }
 }
@@ -37,11 +37,8 @@ test "a long order is never clearly dearer than the declared one, however seldom
 // Many checks that seldom apply share two lookups, and three dear ones are their rivals.
 fn readers(seed: Int) -> Problem {
   var rng = random.new(seed)
-  rivals =
-    List.filled_by(3, _ => Rule { cost: rng.between(500, 3_000), prerequisites: [], lookups: [] })
-  checks = List.filled_by(rng.between(20, 80), _ => {
-    Rule { cost: 1, prerequisites: [], lookups: [rng.below(2)] }
-  })
+  rivals = List.filled_by(3, _ => rule(rng.between(500, 3_000)))
+  checks = List.filled_by(rng.between(20, 80), _ => rule(1, [], [rng.below(2)]))
 
   odds = List.filled(3, Odds { asked: 1.0, rejects: 0.6 })
     + checks.map(_ => Odds { asked: 0.2, rejects: 0.01 + 0.6 * rng.float() })

@@ -1,8 +1,7 @@
 import random
 import ./greedy
 import ./order { Order }
-import ./problems { Few, Problem, problem }
-import ./rules { Rule }
+import ./problems { Few, Problem, problem, rule }
 
 fn Problem.solve(self, width: Width?) -> List<Size> {
   var checks = greedy.order(@rules, @odds)
@@ -31,53 +30,7 @@ test "an order of seven to ten checks is the cheapest too, at the default width"
   expect made.cost(checks) <= made.lowest_cost_by_sets() * (1.0 + 1e-12)
 }
 
-// Makes each prerequisite always apply. The forecast is then exact.
-fn Problem.without_gates(self) -> Problem {
-  var odds = copy @odds
-  for rule in @rules.checks {
-    for each in rule.prerequisites {
-      odds[each] = Odds { asked: 1.0, rejects: odds[each].rejects }
-    }
-  }
-
-  Problem { rules: @rules, odds }
-}
-
-// It's also exact with gates that branch like a tree, if no lookup is shared.
-fn Problem.untangled(self) -> Problem {
-  checks = @rules.checks.map(rule => {
-    Rule { cost: rule.cost, prerequisites: rule.prerequisites.first_items(1), lookups: [] }
-  })
-
-  Problem { rules: Rules.new(checks, []), odds: @odds }
-}
-
-// The plain model is too slow for long orders, so they're priced by the forecast that it checks
-// here.
-fn Problem.forecast(self, checks: [Size]) -> F64 {
-  var forecast = Forecast.new(@rules, @odds)
-  for check in checks { forecast.add(@rules, check, @odds[check]) }
-  forecast.cost
-}
-
-test "the forecast agrees with the plain model" (seed: Int, size: Few) {
-  made = each(problem(seed, size).without_gates(), problem(seed, size).untangled())
-  checks = made.solve(none)
-  expect (made.forecast(checks) - made.cost(checks)).abs() <= 1e-12 * made.cost(checks)
-}
-
-test "the forecast pays once for a lookup whose readers are behind the same gates" {
-  readers = List.filled(6, Rule { cost: 1, prerequisites: [0, 1], lookups: [0] })
-  gates = List.filled(2, Rule { cost: 1, prerequisites: [], lookups: [] })
-  rules =
-    Rules.new(gates + readers + [Rule { cost: 600, prerequisites: [], lookups: [0] }], [1_000])
-  var odds = List.filled(9, Odds { asked: 1.0, rejects: 0.4 })
-  (odds[0].passes_otherwise, odds[1].asked) = (0.3, 0.5)
-  made = Problem { rules, odds }
-  checks = List<Size>.filled_by(9, check => check)
-  expect (made.forecast(checks) - made.cost(checks)).abs() <= 1e-12 * made.cost(checks)
-}
-
+// The plain model is too slow for long orders, so they're priced by the forecast.
 test "a long order stays valid, and gets no dearer" (seed: Int, size: Few) {
   gated = problem(seed, 10 + 5 * size).marked(seed, each(0, 3))
   expect gated.solve(5).size == gated.odds.size
@@ -99,10 +52,6 @@ test "with skipped prerequisites, polishing makes drawn orders cheaper, and none
     (worst + List.filled_by(100, seed => seed)).map(seed => problem(seed, size).polish_ratio())
   expect ratios.all(ratio => ratio < 1.025)
   expect ratios.sum() < F64(ratios.size)
-}
-
-fn rule(cost: Size, prerequisites: [Size] = [], lookups: [Size] = []) -> Rule {
-  Rule { cost, prerequisites, lookups }
 }
 
 // A search for the forecast's weak spots found this. Most readers of each lookup are behind check

@@ -1,8 +1,12 @@
 // Drawn checks and odds, and a plain model of what an order of them costs.
 
 import random
-import ./forecast { Odds }
+import ./forecast { Forecast, Odds }
 import ./rules { Rule, Rules }
+
+pub fn rule(cost: Size, prerequisites: [Size] = [], lookups: [Size] = []) -> Rule {
+  Rule { cost, prerequisites, lookups }
+}
 
 pub data Problem { rules: Rules, odds: List<Odds> }
 
@@ -57,6 +61,26 @@ pub fn Problem.behind(self, gates: Size, share: F64) -> Problem {
 // Leaves those gates out of an order, and numbers the rest as they were.
 pub fn past_gates(checks: [Size], gates: Size) -> List<Size> {
   checks.filter_map(check => Size.of(check - gates))
+}
+
+// Makes each prerequisite always apply. The forecast is then exact.
+pub fn Problem.without_gates(self) -> Problem {
+  var odds = copy @odds
+  for rule in @rules.checks {
+    for each in rule.prerequisites {
+      odds[each] = Odds { asked: 1.0, rejects: odds[each].rejects }
+    }
+  }
+
+  Problem { rules: @rules, odds }
+}
+
+// What the package's own forecast makes of an order. It's no part of the plain model, which
+// forecast.tests compares it with.
+pub fn Problem.forecast(self, checks: [Size]) -> F64 {
+  var forecast = Forecast.new(@rules, @odds)
+  for check in checks { forecast.add(@rules, check, @odds[check]) }
+  forecast.cost
 }
 
 // For orders that are too long for `cost`. Each is priced on the same drawn records.

@@ -1,16 +1,9 @@
-import ./rules { Rule, Rules }
+import ./problems { rule }
+import ./rules { Rules }
 
 // Check 1 needs check 0 and lookup 0. Check 2 needs both lookups, and check 3 needs check 1.
 fn start(checks: [Size], skipping: [Size] = []) -> Progress {
-  rules = Rules.new(
-    [
-      Rule { cost: 1, prerequisites: [], lookups: [] },
-      Rule { cost: 1, prerequisites: [0], lookups: [0] },
-      Rule { cost: 1, prerequisites: [], lookups: [1, 0] },
-      Rule { cost: 1, prerequisites: [1], lookups: [] },
-    ],
-    [10, 20],
-  )
+  rules = Rules.new([rule(1), rule(1, [0], [0]), rule(1, [], [1, 0]), rule(1, [1])], [10, 20])
 
   order = Order.new(Frozen.of(rules), checks)
   Progress.new(Frozen.of(order), List.filled_by(4, check => skipping.has(check)))
