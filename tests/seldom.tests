@@ -1,4 +1,4 @@
-// Checks that few records reach.
+// Checks that few records reach. They're for businesses, and most records are private customers.
 
 import checkorder { Checker, Lookup, Options, Outcome }
 import random

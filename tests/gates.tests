@@ -1,4 +1,5 @@
-// Several checks follow a prerequisite that's skipped for private customers, and share a lookup.
+// The baseline and the order, where several checks share a lookup behind a gate. A gate is a
+// prerequisite that's often skipped or left out.
 
 import checkorder { Check, Lookup, Outcome }
 import random
@@ -6,15 +7,15 @@ import ./declarations { Declarations }
 import ./model { Rates, Record, Setup, Trial }
 
 const records = 20_000
-const is_business = 0
+const gate = 0
 const registry = 0
 
 // A check's prerequisites and lookups.
 type Needs = (List<Int>, List<Int>)
 
-// Declares is_business, then these checks, and then one that needs nothing.
+// Declares the gate, then these checks, and then one that needs nothing.
 fn setup(middle: [Needs], last_cost: Int = 1) -> Setup {
-  var checks: List<Check<Int, Int>> = [Check { name: is_business, cost: 1 }]
+  var checks: List<Check<Int, Int>> = [Check { name: gate, cost: 1 }]
   for (prerequisites, lookups) in middle {
     checks.push(Check { name: checks.size, cost: 1, prerequisites, lookups })
   }
@@ -26,7 +27,7 @@ fn setup(middle: [Needs], last_cost: Int = 1) -> Setup {
   }
 }
 
-fn readers(count: Size, prerequisite: Int = is_business) -> List<Needs> {
+fn readers(count: Size, prerequisite: Int = gate) -> List<Needs> {
   List<Needs>.filled(count, ([prerequisite], [registry]))
 }
 
@@ -38,29 +39,28 @@ fn Setup.record(self, number: Int, passes: [Bool]) -> Record {
   Record { outcomes }
 }
 
-fn Setup.one_business_in_ten(self) -> Trial {
+fn Setup.one_in_ten_through(self) -> Trial {
   @trial(records, number => @record(number, [number % 20 < 2]))
 }
 
-test "the baseline pays for the registry once for each business, however many checks read it" {
+test "the baseline pays for the registry once for each record past the gate, however many read it" {
   set_time_limit(120s)
   (count, cost) = each((5, 2_050_000), (30, 2_100_000))
-  trial = setup(readers(count)).one_business_in_ten()
+  trial = setup(readers(count)).one_in_ten_through()
   expect trial.declared_cost == cost and trial.baseline_error() < 0.03
 }
 
 test "the baseline follows prerequisites that are two deep" {
   set_time_limit(120s)
-  is_foreign: Needs = ([is_business], [])
-  made = setup([is_foreign] + readers(3, prerequisite: 1))
+  inner_gate: Needs = ([gate], [])
+  made = setup([inner_gate] + readers(3, prerequisite: 1))
   trial = made.trial(records, number => made.record(number, [number % 40 < 4, number % 40 < 2]))
   expect trial.declared_cost == 1_045_000 and trial.baseline_error() < 0.03
 }
 
 test "the baseline follows two prerequisites that apply together" {
   set_time_limit(120s)
-  trial =
-    setup([([is_business], []), ([is_business], []), ([1, 2], [registry])]).one_business_in_ten()
+  trial = setup([([gate], []), ([gate], []), ([1, 2], [registry])]).one_in_ten_through()
   expect trial.declared_cost == 2_046_000 and trial.baseline_error() < 0.03
 }
 
@@ -69,13 +69,13 @@ test "the baseline follows a prerequisite that the caller leaves out" {
   made = setup(readers(5))
   trial = made.trial(records, number => Record {
     ..made.record(number, []),
-    skipping: if number % 20 < 2 { [] } else { [is_business] },
+    skipping: if number % 20 < 2 { [] } else { [gate] },
   })
 
   expect trial.declared_cost == 2_032_000 and trial.baseline_error() < 0.03
 }
 
-// Three records in ten are businesses, and each other check fails on four in ten. The last of them
+// Three records in ten pass the gate, and each other check fails on four in ten. The last of them
 // is the fraud check.
 fn screen(fraud_cost: Int) -> Trial {
   var made = setup(readers(4), fraud_cost), rng = random.new(1)
@@ -92,18 +92,18 @@ test "a costly fraud check stays behind the checks that share the registry" {
 test "a cheaper fraud check goes before them" {
   set_time_limit(120s)
   trial = screen(fraud_cost: 300)
-  expect trial.checker.order()[..2].has(5) and trial.checker.order()[..2].has(is_business)
+  expect trial.checker.order()[..2].has(5) and trial.checker.order()[..2].has(gate)
   expect trial.baseline_error() < 0.03
 }
 
 test "the order is the same if the caller leaves out the prerequisite, with or without the rest" {
   set_time_limit(120s)
-  private = each(List<Int>.filled(1, is_business), List<Int>.filled_by(5, name => name))
+  skipping = each(List<Int>.filled(1, gate), List<Int>.filled_by(5, name => name))
   var made = setup(readers(4), last_cost: 600), rng = random.new(1)
   made.rates = [Rates {}] + List.filled(5, Rates { failed: 0.4 })
   trial = made.trial(records, _ => Record {
     ..made.random_record(edit rng),
-    skipping: if rng.chance(0.3) { [] } else { private },
+    skipping: if rng.chance(0.3) { [] } else { skipping },
   })
 
   expect trial.checker.order().last() == 5 and trial.baseline_error() < 0.03
