@@ -2,7 +2,8 @@
 
 import checkorder { Check, Lookup }
 import random
-import ./model { Rates, Setup }
+import ./model
+import ./setups { Rates, Setup }
 
 fn Setup.cost(self, order: [Int], passed: List<Int> = [], fetched: List<Int> = []) -> F64 {
   name = order.first() else return 0.0
@@ -25,7 +26,7 @@ fn Setup.cost(self, order: [Int], passed: List<Int> = [], fetched: List<Int> = [
 
 // Tries every valid order that begins with these checks.
 fn Setup.lowest_cost(self, first: List<Int> = []) -> F64 {
-  if not @honors_marks(first) { return F64.infinity() }
+  if not model.honors_marks(self, first) { return F64.infinity() }
   if first.size == @declared.checks.size { return @cost(first) }
   var lowest = F64.infinity()
   for name, check in @declared.checks {
@@ -98,7 +99,7 @@ test "no valid order that honors the marks is cheaper" {
   var setup = model.random_setup(edit rng, 7, is_shuffled: true)
   setup.mark(0.25, edit rng)
   order = setup.learned_order(edit rng)
-  expect setup.honors_marks(order) and setup.cost(order) <= 1.01 * setup.lowest_cost()
+  expect model.honors_marks(setup, order) and setup.cost(order) <= 1.01 * setup.lowest_cost()
 }
 
 test "a long order has the rival in a good place" {

@@ -6,14 +6,15 @@ import ../src/envelope
 import ../src/history { History }
 import ../src/saves { Learned, Save }
 import ../src/savings
-import ./model { Setup }
+import ./model
+import ./setups { Setup }
 import ./shop { feed, first, ten_records }
 
 // The model holds each task and verdict to the rules.
 fn judge_some(setup: Setup, edit checker: Checker<Int, Int>, edit rng: random.Rng) {
   var ran = List.filled(setup.declared.checks.size, List<Outcome>())
   for _ in 0..8 {
-    _ = setup.judge_strictly(edit checker, setup.random_record(edit rng), edit ran)
+    _ = model.judge_strictly(setup, edit checker, setup.random_record(edit rng), edit ran)
   }
 }
 

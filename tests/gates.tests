@@ -4,7 +4,7 @@
 import checkorder { Check, Lookup, Outcome }
 import random
 import ./declarations { Declarations }
-import ./model { Rates, Record, Setup, Trial }
+import ./setups { Rates, Record, Setup, Trial }
 
 const records = 20_000
 const gate = 0

@@ -2,7 +2,8 @@
 
 import checkorder { Lookup, Options }
 import random
-import ./model { Rates, Setup }
+import ./model
+import ./setups { Rates, Setup }
 
 // What the package spends, as a multiple of what the declared order would have.
 fn Setup.spent_ratio(self, edit rng: random.Rng) -> F64 {
@@ -78,14 +79,7 @@ test "a long order costs no more than the declared one" {
 // slow/long_list.sh runs this for millions of records, and with the default options.
 test "202 checks behind a gate that's often skipped cost about what the declared order does" {
   set_time_limit(120s)
-  var setup = Setup.new([1_000], Options { half_life: 10_000_000, reorder_every: 5_000 })
-  setup.add(1, Rates { skipped: 0.9 })
-  for pair in 0..100 {
-    setup.add(1, Rates { skipped: 0.8 }, prerequisites: [0])
-    setup.add(1, Rates { failed: 0.2 }, prerequisites: [2 * pair + 1], lookups: [0])
-  }
-
-  setup.add(2_000, Rates { failed: 0.9 }, prerequisites: [0])
+  setup = setups.pairs_behind_gate(Options { half_life: 10_000_000, reorder_every: 5_000 })
   var rng = random.new(1)
   trial = setup.trial(100_000, _ => setup.random_record(edit rng))
   expect trial.checker.savings.spent <= 1.05 * F64(trial.declared_cost)

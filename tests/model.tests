@@ -3,24 +3,8 @@
 import checkorder { Check, Checker, Lookup, Options, Outcome, Tally }
 import random
 import ./declarations { Declarations }
-import ./judging { do_tasks, judge }
-
-// Declarations, and how their checks behave. Each name is its own position.
-pub data Setup { declared: Declarations<Int>, rates: List<Rates> }
-
-// It has no checks until they're added.
-pub fn Setup.new(lookup_costs: [Int] = [], options: Options = Options {}) -> Setup {
-  lookups =
-    List.filled_by(lookup_costs.size, name => Lookup<Int> { name, cost: lookup_costs[name] })
-  Setup { declared: Declarations { lookups, options }, rates: [] }
-}
-
-// How often the caller leaves a check out, how often it's otherwise skipped, and how often it
-// otherwise fails.
-pub data Rates { in_skipping: F64 = 0.0, skipped: F64 = 0.0, failed: F64 = 0.0 }
-
-// What each check would report, were it run.
-pub data Record { outcomes: List<Outcome>, skipping: List<Int> = [] }
+import ./judging { do_tasks }
+import ./setups { Rates, Record, Setup }
 
 pub fn random_setup(edit rng: random.Rng, size: Size, is_shuffled: Bool) -> Setup {
   var names = List.filled_by(size, i => i)
@@ -39,23 +23,6 @@ pub fn random_setup(edit rng: random.Rng, size: Size, is_shuffled: Bool) -> Setu
   rates =
     checks.map(_ => Rates { in_skipping: 0.05, skipped: 0.1, failed: 0.5 * rng.float().powi(3) })
   Setup { declared: Declarations { checks, lookups }, rates }
-}
-
-// Makes each check urgent with this chance.
-pub fn Setup.mark(edit self, chance: F64, edit rng: random.Rng) {
-  for edit check in @declared.checks { check.is_urgent = rng.chance(chance) }
-}
-
-// Declares the next check.
-pub fn Setup.add(
-  edit self,
-  cost: Int,
-  rates: Rates,
-  prerequisites: [Int] = [],
-  lookups: [Int] = [],
-) {
-  @declared.checks.push(Check { name: @declared.checks.size, cost, prerequisites, lookups })
-  @rates.push(rates)
 }
 
 // Checks mostly follow a few cheap ones that often don't apply, and share costly lookups.
@@ -80,52 +47,20 @@ pub fn often_skipped(edit rng: random.Rng, size: Size) -> Setup {
   Setup { declared: Declarations { checks, lookups }, rates }
 }
 
-pub fn Setup.random_record(self, edit rng: random.Rng) -> Record {
-  outcomes = @rates.map(rates => {
-    if rng.chance(rates.skipped) { return Outcome.skipped }
-    if rng.chance(rates.failed) { :failed } else { :passed }
-  })
-
-  names = @declared.checks.map(check => check.name)
-  Record { outcomes, skipping: names.filter(name => rng.chance(@rates[name].in_skipping)) }
-}
-
-fn Setup.applies(self, record: Record, name: Int) -> Bool {
-  not record.skipping.has(name)
-    and record.outcomes[name] != :skipped
-    and @declared.checks[name].prerequisites.all(each => @applies(record, each))
-}
-
 fn Setup.accepts(self, record: Record) -> Bool {
   @declared.checks.all(
     check => not @applies(record, check.name) or record.outcomes[check.name] == :passed
   )
 }
 
-// Runs the checks from first to last, which needs them not to be shuffled.
-pub fn Setup.declared_cost(self, record: Record) -> Int {
-  var cost = 0, fetched = Set<Int>()
-  for name, check in @declared.checks {
-    if record.skipping.has(name) or not check.prerequisites.all(each => @applies(record, each)) {
-      continue
-    }
-
-    cost += check.cost
-    fetched.extend(check.lookups)
-    if record.outcomes[name] == :failed { break }
-  }
-
-  cost + fetched.keys().sum(name => @declared.lookups[name].cost)
-}
-
 // Only what an urgent check needs comes between it and the last one that's declared before it, or
 // else the start of the order.
-pub fn Setup.honors_marks(self, order: [Int]) -> Bool {
+pub fn honors_marks(setup: Setup, order: [Int]) -> Bool {
   for place, name in order {
-    if not @declared.checks[name].is_urgent { continue }
+    if not setup.declared.checks[name].is_urgent { continue }
     for other in reverse order[..place] {
-      if @declared.checks[other].is_urgent and other < name { break }
-      if not @needs(name, other) { return false }
+      if setup.declared.checks[other].is_urgent and other < name { break }
+      if not setup.needs(name, other) { return false }
     }
   }
 
@@ -133,22 +68,22 @@ pub fn Setup.honors_marks(self, order: [Int]) -> Bool {
 }
 
 // Takes a record through the package, holds each task to the rules, and returns the cost.
-pub fn Setup.judge_strictly(
-  self,
+pub fn judge_strictly(
+  setup: Setup,
   edit checker: Checker<Int, Int>,
   record: Record,
   edit ran: [List<Outcome>],
 ) -> Int {
   var run = checker.start(record.skipping), done = List<Int>(), fetched = List<Int>(), cost = 0
   do_tasks(edit run, task => {
-    check = @declared.checks[task.check]
+    check = setup.declared.checks[task.check]
     expect not done.has(check.name) and not record.skipping.has(check.name)
     expect done.all(name => record.outcomes[name] != :failed)
     expect check.prerequisites.all(name => done.has(name) and record.outcomes[name] == :passed)
     for lookup in task.lookups {
       expect check.lookups.has(lookup) and not fetched.has(lookup)
       fetched.push(lookup)
-      cost += @declared.lookups[lookup].cost
+      cost += setup.declared.lookups[lookup].cost
     }
 
     expect check.lookups.all(lookup => fetched.has(lookup))
@@ -158,37 +93,18 @@ pub fn Setup.judge_strictly(
     record.outcomes[check.name]
   })
 
-  expect done == checker.order().filter(name => done.has(name)) and @honors_marks(checker.order())
+  expect done == checker.order().filter(name => done.has(name))
+    and honors_marks(setup, checker.order())
   match checker.finish(run) {
-    :accepted => expect @accepts(record)
-      and @declared.checks.all(check => done.has(check.name) or not @applies(record, check.name))
+    :accepted => expect setup.accepts(record)
+      and setup.declared.checks.all(
+        check => done.has(check.name) or not setup.applies(record, check.name)
+      )
     :rejected(name) =>
-      expect not @accepts(record) and done.last() == name and record.outcomes[name] == :failed
+      expect not setup.accepts(record) and done.last() == name and record.outcomes[name] == :failed
   }
 
   cost
-}
-
-pub fn feed(edit checker: Checker<Int, Int>, record: Record) {
-  _ = judge(edit checker, record.skipping, task => record.outcomes[task.check])
-}
-
-// A checker that has seen some records, and what the declared order really costs on them.
-pub data Trial { checker: Checker<Int, Int>, declared_cost: Int }
-
-pub fn Setup.trial(self, records: Size, record_at: fn(Int) -> Record) -> Trial {
-  var checker = @declared.fresh(), declared_cost = 0
-  for number in 0..records {
-    record = record_at(number)
-    feed(edit checker, record)
-    declared_cost += @declared_cost(record)
-  }
-
-  Trial { checker, declared_cost }
-}
-
-pub fn Trial.baseline_error(self) -> F64 {
-  (@checker.savings.baseline / F64(@declared_cost) - 1.0).abs()
 }
 
 // Gives each check up to seven prerequisites and lookups, some of them listed twice.
@@ -226,7 +142,7 @@ test "every record gets the model's verdict, by the rules, as the order changes"
   if each(false, true) { setup.mark(rng.float(), edit rng) }
   var checker = setup.declared.fresh()
   for _ in 0..25 {
-    spent += setup.judge_strictly(edit checker, setup.random_record(edit rng), edit ran)
+    spent += judge_strictly(setup, edit checker, setup.random_record(edit rng), edit ran)
   }
 
   expect checker.savings.spent == F64(spent)
@@ -248,7 +164,7 @@ test "the estimate of the declared order's cost is within 3% of what it would re
   var checker = setup.declared.fresh()
   for _ in 0..3_000 {
     record = setup.random_record(edit rng)
-    _ = setup.judge_strictly(edit checker, record, edit ran)
+    _ = judge_strictly(setup, edit checker, record, edit ran)
     baseline += setup.declared_cost(record)
   }
 

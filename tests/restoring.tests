@@ -4,7 +4,8 @@ import checkorder { BadDeclaration, BadSave, Check, Checker, Lookup, Options, Ta
 import random
 import ./declarations { Declarations }
 import ./judging { judge }
-import ./model { Record }
+import ./model
+import ./setups { Record }
 import ./shop { counts, feed, first, second, ten_records, twins }
 
 test "a restored checker has what was saved, and saves the same text" {

@@ -3,7 +3,8 @@
 import checkorder { Check, Lookup, Options }
 import random
 import ./declarations { Declarations }
-import ./model { Rates, Setup }
+import ./model
+import ./setups { Rates, Setup }
 
 // The declared order ends with a free check that fails half of the time. The package moves it to
 // the front, and so has to estimate all of the others on the records that it rejects.

@@ -3,7 +3,7 @@
 import checkorder { Checker, Lookup, Options, Outcome }
 import random
 import ./declarations { Declarations }
-import ./model { Rates, Record, Setup, Trial }
+import ./setups { Rates, Record, Setup, Trial }
 
 const business = 0
 
@@ -68,7 +68,7 @@ test "one of the businesses' checks that begins to fail is moved up" {
   var declared_cost = 0
   for number in 0..1_000_000 {
     record = if number % 500 == 0 { setup.random_record(edit rng) } else { private }
-    model.feed(edit checker, record)
+    setups.feed(edit checker, record)
     declared_cost += setup.declared_cost(record)
   }
 
@@ -111,9 +111,9 @@ fn Setup.cost_of_businesses(self, barrier: Barrier, customers: Int, rounds: Int)
     for number in 0..500 / rounds {
       edit worker = workers[number % workers.size]
       before = worker.savings.spent
-      model.feed(edit worker, @random_record(edit rng))
+      setups.feed(edit worker, @random_record(edit rng))
       cost += worker.savings.spent - before
-      for _ in 0..customers { model.feed(edit worker, private) }
+      for _ in 0..customers { setups.feed(edit worker, private) }
     }
 
     saves = workers.map(worker => worker.save())
@@ -146,7 +146,7 @@ test "a check that none of those records reaches is tried again within a half-li
   for number in 0..700 * gap {
     if number == 300 * gap { setup.rates[2].failed = 0.9 }
     record = if number % gap == 0 { setup.random_record(edit rng) } else { private }
-    model.feed(edit checker, record)
+    setups.feed(edit checker, record)
   }
 
   expect checker.order() == [business, 2, 1] and checker.tally(2).failed > 100
@@ -163,7 +163,7 @@ test "where the records are common, the faded results don't hold back a check th
   for number in 0..55_000 + limit {
     if number == 55_000 { setup.rates[2].failed = 0.9 }
     record = if number % gap == 0 { setup.random_record(edit rng) } else { private }
-    model.feed(edit checker, record)
+    setups.feed(edit checker, record)
   }
 
   expect checker.order() == [business, 2, 1]

@@ -3,7 +3,8 @@
 import checkorder { Check, Checker, Options, Outcome, Tally }
 import random
 import ./declarations { Declarations }
-import ./model { Rates, Setup }
+import ./model
+import ./setups { Rates, Setup }
 import ./shop { Shop, counts, feed }
 
 fn lone_check(half_life: Int) -> Declarations<Text> {
@@ -130,7 +131,12 @@ test "a pool counts each record once, on any releases, and its workers' order do
       release = setup.drawn_release(edit rng)
       var worker = release.declared.restore(start)
       for _ in 0..rng.below(12) {
-        spent += release.judge_strictly(edit worker, release.random_record(edit rng), edit ran)
+        spent += model.judge_strictly(
+          release,
+          edit worker,
+          release.random_record(edit rng),
+          edit ran,
+        )
         records += 1
       }
 
@@ -172,8 +178,8 @@ test "rounds of pooling cost about what one checker does, and keep the baseline 
     var workers = List.filled(4, pooled)
     for at in 0..400 {
       record = setup.random_record(edit rng)
-      model.feed(edit workers[at % 4], record)
-      model.feed(edit alone, record)
+      setups.feed(edit workers[at % 4], record)
+      setups.feed(edit alone, record)
       declared_cost += setup.declared_cost(record)
     }
 

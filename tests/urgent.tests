@@ -4,7 +4,8 @@ import checkorder { Check, Checker, Lookup, Outcome, Tally, Task, Verdict }
 import random
 import ./declarations { Declarations }
 import ./judging { do_tasks, judge }
-import ./model { Rates, Setup }
+import ./model
+import ./setups { Rates, Setup }
 import ./shop { Shop, counts, feed }
 
 fn screening(is_urgent: Bool = true) -> Declarations<Text> {
@@ -108,7 +109,7 @@ test "an urgent check begins a long order, however dear it is" {
   var checker = setup.declared.fresh(), ran = List.filled(40, List<Outcome>())
   for _ in 0..2_000 {
     expect checker.order()[0] == 39
-    _ = setup.judge_strictly(edit checker, setup.random_record(edit rng), edit ran)
+    _ = model.judge_strictly(setup, edit checker, setup.random_record(edit rng), edit ran)
   }
 
   expect checker.order()[0] == 39 and checker.tally(39) == Tally { passed: 2_000 }
