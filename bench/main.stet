@@ -2,6 +2,7 @@
 
 import checkorder { Check, Checker, Lookup, Outcome }
 import random
+import ../tests/judging { judge }
 
 const records = 5_000
 
@@ -20,13 +21,10 @@ fn measure(size: Size, skip_rate: F64) {
   start = Clock.monotonic()
   var checker = Checker.new(checks, lookups)
   for _ in 0..records {
-    var run = checker.start()
-    while run.next() is some(task) {
+    _ = judge(edit checker, [], task => {
       outcome: Outcome = if rng.chance(rates[task.check]) { :failed } else { :passed }
-      run.report(task.check, if rng.chance(skip_rate) { :skipped } else { outcome })
-    }
-
-    _ = checker.finish(run)
+      if rng.chance(skip_rate) { :skipped } else { outcome }
+    })
   }
 
   micros = F64((Clock.monotonic() - start).micros()) / F64(records)

@@ -3,19 +3,18 @@
 
 import checkorder { Check, Checker, Lookup, Options, Outcome }
 import random
+import ../tests/judging { judge }
 
 const size = 1_000
 const limit = 10s
 
 fn feed(edit checker: Checker<Int, Int>, records: Int, edit rng: random.Rng) {
   for _ in 0..records {
-    var run = checker.start(List.filled_by(3, _ => rng.below(size)))
-    while run.next() is some(task) {
+    skipping = List.filled_by(3, _ => rng.below(size))
+    _ = judge(edit checker, skipping, _ => {
       outcome: Outcome = if rng.chance(0.001) { :failed } else { :passed }
-      run.report(task.check, if rng.chance(0.01) { :skipped } else { outcome })
-    }
-
-    _ = checker.finish(run)
+      if rng.chance(0.01) { :skipped } else { outcome }
+    })
   }
 }
 

@@ -2,9 +2,4 @@
 # No call stalls with a thousand checks that each read several lookups.
 set -eu
 
-work=$(mktemp -d)
-trap 'rm -rf "$work"' EXIT
-
-stet build bench/lookups.stet -o "$work/lookups"
-"$work/lookups"
-"$work/lookups" 6
+sh bench/run.sh shapes lookups 6

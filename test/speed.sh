@@ -1,12 +1,6 @@
 #!/bin/sh
-# No call stalls with a thousand checks. Only an optimized build shows that.
+# No call stalls with a thousand checks.
 set -eu
 
-work=$(mktemp -d)
-trap 'rm -rf "$work"' EXIT
-
-stet build bench/shapes.stet -o "$work/shapes"
-"$work/shapes"
-
-stet build bench/saves.stet -o "$work/saves"
-"$work/saves"
+sh bench/run.sh shapes ties
+sh bench/run.sh saves
