@@ -1,8 +1,10 @@
 # checkorder
-A Stet package that orders a record's checks to reach a verdict at a low expected cost. You declare the checks, their prerequisites, the lookups that they share and the costs. It hands you one check at a time, stops at the first failure, and learns from your results which order is cheapest. You run the checks and lookups yourself, so it never sees a record and uses no ports.
+This Stet package is for programs that put each record through several checks, where one failure is enough to reject it. It learns from your results which order of the checks is cheapest, so that a bad record is rejected before the costly work is done. The order never changes which records are accepted.
 
-## Using it
-Add it to your project with `stet add PATH/TO/THIS/FOLDER local/checkorder`.
+You declare the checks, their costs, their prerequisites and the lookups that they share. The package hands you one check at a time, and you run it and report the outcome. It never sees a record, and uses no ports.
+
+## Checking records
+Add the package to your project with `stet add PATH/TO/THIS/FOLDER local/checkorder`. Then put this in src/main.stet, and `stet run` prints the lines below it.
 
 ```stet
 import local/checkorder { Check, Checker, Lookup }
@@ -56,29 +58,29 @@ Spent 107, saved about 51
 ```
 demo/main.stet is a longer program, with checks that don't always apply.
 
+- **Tell the package when a check doesn't apply.** If you know beforehand, leave it out by naming it in `skipping`. If you find out as you run it, report it as `:skipped`.
+- **A check whose prerequisite is skipped or left out doesn't apply either,** even if it's urgent, and the record can be accepted without it. If it should still run, report the prerequisite as passed.
+- **Fetch all of a task's lookups, even if you then skip its check,** since they won't be requested again.
+- **If a lookup or a check breaks, retry it or drop the run.** Don't report it as skipped, which could let the record through. Nothing is learned from a dropped run.
+
 | Call | What it does |
 |-|-|
-| `Checker.new(checks, lookups, options)` | Fails with a `BadDeclaration` for a repeated or unknown name, a negative cost or a cycle. Costs are whole numbers, in any one unit. |
-| `checker.start(skipping: […])` | Begins a record, leaving out any checks that you know don't apply. Several runs can be open at once. |
+| `Checker.new(checks, lookups, options)` | Makes a checker. Costs are whole numbers, in any one unit. |
+| `checker.start(skipping: […])` | Begins a record. Several runs can be open at once. |
 | `run.next()` | Returns a check and the lookups to fetch before it, or none when the run can be finished. |
-| `run.report(check, outcome)` | Takes `:passed`, `:failed`, or `:skipped` if the check turned out not to apply. |
+| `run.report(check, outcome)` | Takes `:passed`, `:failed` or `:skipped`. |
 | `checker.finish(run)` | Learns from the run, and returns `:accepted` or `:rejected(check)`. |
-| `checker.order()` | The current order. |
-| `checker.failure_rate(check)` | The check's recent failures as a share of its passes and failures, or none if it has never had either. |
-| `checker.tally(check)` | How often it has passed, failed, been skipped, been left out and not been reached. |
-| `checker.savings` | What was `spent`, an estimated `baseline` for the declared order, and their difference, `saved()`. |
-| `checker.save()` | All that's been learned, as one line of ASCII text for you to store. |
-| `Checker.restore(saved, checks, lookups, options)` | A checker that carries on from a save. |
-| `Checker.pool(start, workers, checks, lookups, options)` | A checker with what several workers have learned since `start`, from one save of each. |
+| `checker.order()` | Returns the current order. |
+| `checker.failure_rate(check)` | Returns the check's recent failures as a share of its passes and failures, or none if it has had neither. |
+| `checker.tally(check)` | Counts how often it has passed, failed, been skipped, been left out and not been reached. It's also left out if a prerequisite doesn't apply. |
+| `checker.savings` | Has what was `spent`, an estimated `baseline` for the order that you declared, and their difference, `saved()`. |
 
-A call that's out of turn, or that names an unknown check, fails with a `Misuse`.
+A repeated or unknown name, a negative cost or a cycle in the declarations is a `BadDeclaration`. A call that's out of turn, or that names an unknown check, fails with a `Misuse`.
 
-- **A check whose prerequisite is skipped or left out doesn't apply either,** and the record can be accepted without it. If it should still run, report the prerequisite as passed.
-- **Fetch all of a task's lookups, even if you then skip its check,** since they won't be requested again.
-- **If a lookup or a check breaks,** retry it yourself or drop the run. Don't report it as skipped, which could let the record through. Nothing is learned from a dropped run.
+The order goes by estimates. A check is taken to fail as often as its results leave plausible, so one that few records have reached is moved up and tried if it could be worth it. There are two `Options`. Old results fade by half every `half_life` records (10,000), and the order is worked out again at least every `reorder_every` records (100).
 
 ## Urgent checks
-A dear check that seldom fails goes to the back, where a record that fails a cheap one never meets it. If you have to know its result, declare it with `is_urgent: true`.
+A dear check that seldom fails goes to the back, where a record that fails a cheap one never meets it. If you have to know its result, mark it with `is_urgent: true`.
 
 ```stet
 import local/checkorder { Check, Checker }
@@ -103,11 +105,7 @@ fn main() {
 sanctions, then form
 Spent 41, saved -40
 ```
-An urgent check comes as early as it can, from the first record, whatever it costs and however seldom it fails. Urgent checks keep their declared order, and the rest are ordered for a low cost, allowing for the lookups that those will have fetched. An urgent check can be left out or skipped, and has a tally and a rate, like any other. Marks don't change which records are accepted, or the baseline, so the savings show what they cost you.
-
-- **Prerequisites still come first.** They're moved up with the urgent check, and ordered for a low cost among themselves. One that's urgent too is moved up even if it's declared later.
-- **A record still stops at its first failure.** So an urgent check isn't reached if one of its prerequisites fails, or an earlier urgent check, or one of that check's prerequisites.
-- **A mark is part of the declarations.** If you restore or pool with one added or removed, that's in force at once, and the check keeps what was learned of it.
+An urgent check comes as early as it can, whatever it costs. Urgent checks keep their declared order, except that each one's prerequisites are moved up ahead of it. So if `a`, `b` and `c` are urgent and `a` needs `c`, the order is `c`, `a`, `b`. The other checks are ordered for a low cost. Marks don't change the baseline, so the savings show what they cost you.
 
 ## Restarts, releases and workers
 ```stet
@@ -149,70 +147,71 @@ fn main() {
 Restarted with 2 records
 Pooled 5 records, 2 too long
 ```
-**Saving** changes nothing, and leaves out open runs. A save takes about 800 bytes for each check, and hardly grows with the records. Later versions of the package will read it. Earlier versions can't, so update whatever restores or pools before what saves.
+**`checker.save()`** returns all that's been learned, apart from open runs, as one line of ASCII text with about 800 bytes for each check.
 
-**Restoring** with the same declarations and options carries on exactly as the saved checker would have. Otherwise the ones that you give are in force, and the order is worked out again at once. Checks are matched by their names as text. One that's still declared keeps its tally, rate and results, a new one counts the earlier records as not reached, and one that's gone is forgotten. The count of records and the savings carry on, and aren't repriced.
+**`Checker.restore(saved, checks, lookups, options)`** carries on exactly as the saved checker would have. If you've changed the declarations, the marks or the options, the new ones are in force at once. Checks are matched by their names as text, so one that's still declared keeps its results, a new one starts with none, and one that's gone is forgotten.
 
-**Pooling** gives the start's records, tallies and savings once, plus what each worker added, and works out the order again. Pass `none` as the start if the workers began from nothing. They may be on different releases, and a worker's records count as not reached for a check that it didn't declare. The order that you list them in makes no difference, and with no workers it's the same as restoring the start.
-- **It's your job to give just one save from each worker, and only from workers that began from that start.** A save with fewer records than the start, or a lower count in a tally, is refused. But not every stranger or repeated worker can be told apart, and the pool would count its records.
-- **A failure rate is exact in two cases.** Until a half-life falls due on the pooled count, it's that of all the results together. And if just one worker added records, and its save has the pool's half-life, each check that it declared has that worker's own rate.
-- **Otherwise it's an estimate, which can be out by anything up to 100 points** if the check's results changed during the round. It aims at the rate of one checker that finished the same records. But a save doesn't say when each result came, so the pool has to guess in two ways.
-  - A save counts each kind of result at ten fixed half-lives, and the pool reads between the nearest two. Where a rate jumped from 100% to 0%, that was 1.5 points out on average, and 11 at worst. It's far rougher if many old results are followed by few new ones. Four workers gave 36% for 18% after a check came to apply to one record in 100, and the worst that a search found at the default half-life was 81% for 24%. It's also rougher if the half-life, divided by the number of workers, is under four or over a million.
-  - The workers are taken to have run side by side, each at a steady pace. Where 99 had only failures, and then one had only passes, the pool gave 99% for 0%.
+**`Checker.pool(start, workers, checks, lookups, options)`** adds up what several workers have learned since `start`, which is `none` if they began from nothing. The workers can be on different releases, and you can list them in any order.
 
-  Shorter rounds leave less to guess.
+These calls fail with a `BadSave` if two checks' names have the same text, if a text is damaged or isn't a save, or if a worker has a lower count than the start. The error says which save was at fault.
 
-These three calls fail with a `BadSave` if two checks' names have the same text, or for a text that isn't a save, is cut short, has a character changed or brings the records to more than 2^62. It says which save was at fault: `:start`, which is also the one that you restore, or `:worker(index)`. White space around a text is ignored, and bad declarations fail as they do for `Checker.new`. A save's checksum shows damage, and not forgery. A forged one can give wrong figures and a dear order, but can't change which records are accepted, or move an urgent check back.
+## Limits
+None of these limits changes which records are accepted.
 
-## How the order is chosen
-A check that few records reach is judged only on those records, and is taken to fail as often as they leave plausible. So it gets moved forward and tried if it could be worth it. Old results fade, by half every `half_life` records (10,000), and the order is worked out again at least every `reorder_every` records (100). Both are `Options`. A short half-life means more trying out. With eight checks that never failed behind one that always did, that cost 0.4% at the default, 4% at 1,000 and 27% at 100.
+### The order
+- **Checks that you leave out together can be ordered badly,** since the package takes them to be left out independently. Where they shared a lookup, that cost 127% more than the declared order. Give them a prerequisite in common, which can cost 0, and leave out that.
+- **With more than ten checks, the order may not be the cheapest.** Random lists of up to 20 came within about 4%, but there's no bound. Sixty pairs of checks on one lookup, with a dear rival declared first, cost 123% more than running it last would. Declare a long list in the best order that you know, since the package falls back on yours if it's clearly cheaper.
+- **Checks that tend to fail together, or to be skipped together, mislead the order and the baseline.** With two that always failed together, the baseline was ten times the real cost. Make them one check, or give those that are skipped together a common prerequisite.
+- **Raising `reorder_every` can be dear.** With 201 checks, 1,000 cost 58% more than the declared order, against 8% at the default. Keep the default, unless you've compared `savings.spent` on your own records.
+- **A short `half_life` means more trying out.** In one setup that cost 0.4% at the default, and 27% at 100. Shorten it only if your records change that quickly.
+- **Checks that few records reach cost a little more than they would alone.** Nine that applied to one record in 500 cost 1.3% more than the cheapest order. If the other records are rejected by a dearer check that these needn't wait for, they go on being tried out, which added 0.5%. If that check always applies, make it their prerequisite.
+- **A record stops at its first failure, even if an urgent check is still to come.** The failure can be that of an urgent check's prerequisite, which goes early even on a record that leaves that urgent check out. Declare first the urgent check that matters most, and give it no prerequisites if it must always run.
 
-Checks that few records reach are ordered about as cheaply as if those were the only records. For the order, a check's results last for about a half-life of the records that it's handed, or that were rejected before its turn at a cost that it might have cut. If its recent results rule out the older ones, only the recent ones count, so one that begins to fail is soon moved up. With nine checks that applied to one record in 500, a million records cost 1.3% more than the cheapest order. But if the other records are rejected by a dearer check that these needn't wait for, these might do better than it, so they go on being tried out. That added about 0.5% to what was spent.
+### The baseline
+- **It's an estimate from a sample.** It's normally within 3% once each check has been reached about a thousand times, and was up to 11% out after a few dozen. Wait for the tallies to show that many, or more if much of the cost comes from something rare.
+- **It runs high where seldom-reached checks of just the same worth come before a costly one.** With eight of those, it was over 3% out in 16 of 24 runs, and about 7% at worst. That shrinks as they're reached more, so until then take the savings to be a little lower.
+- **It lags when the rates change.** Allow a few half-lives before you trust it again, or tens of thousands of results for a small change in a check that few records reach.
 
-With up to ten checks, the order is the cheapest one that honors the marks, for those estimates, however often a prerequisite is skipped. With more it's a heuristic's, which in 2,600 random trials of 12 to 20 checks averaged within 0.1% of the cheapest, and was about 4% dearer at worst. That isn't a bound. A search for bad cases found orders of 11 checks that were 75% dearer than the cheapest, and about as much can be lost where dozens of checks share a lookup and each has a prerequisite of its own. So declare a long list in the best order that you know. Each time, the heuristic's order is compared with yours on drawn records, however seldom a prerequisite passes. If yours is clearly cheaper for what's been learned, as far as the marks allow, the package uses it, or a cheaper one that it makes from it. Clearly means by 1%, and by three times the sample's error.
-
-The savings are measured against the declared order, which would also have stopped at the first failure and shared its lookups. An accepted record costs the same in any order. A rejected one is replayed in the declared order, with outcomes drawn from their history for the checks that it never reached. For that, a check's results don't fade below a weight of 2,000, or more if the order goes by older ones, unless its later ones show that the records have changed. The draws are seeded, so the same calls always give the same figures.
-
-### What the order and the savings assume
-Both know that the checks behind a prerequisite apply to the same records. They assume the following, and no verdict depends on any of it.
-- **Each check's own outcome (passed, failed or skipped) is independent of the others',** and of which checks you leave out. If your checks tend to fail together, or to be reported as skipped together, the order may not be the best and the baseline may be far too high or too low. With two checks that always failed together, it was ten times the real cost.
-- **The order takes the checks that you leave out with `skipping` to be left out independently of each other,** except that those behind a prerequisite go with it. So if several checks apply to the same records, give them a prerequisite in common, which can cost 0, and leave out that. Without one, an order of nine checks was 9% dearer than the declared one. The baseline doesn't assume this, since it uses what you left out of each record.
-- **Each check has been reached often,** which means about a thousand times. The baseline is then normally within 3% of what the declared order would have cost, for any number of checks and any prerequisites. It's still an estimate from a sample, and needs more records if much of the cost comes from something rare. With checks that had been reached only a few dozen times, it was up to 11% out. It also runs high where several checks of just the same worth come before a costly one, since one that's been lucky stays at the back, where little corrects its rate. With eight of those, that was 5.5% on average when each had been reached 4,000 times, and 2% at 20,000.
-- **The rates are steady.** After they change, the baseline is out until each check has enough new results to show it. That takes a few half-lives, or for a small change or a very short half-life, a few thousand results. For a check that few records reach, a small change can take tens of thousands.
+### Saves and pools
+- **A pool can't tell if you give it too early a start, or one worker's save twice,** and then counts records twice. Two workers that each added 10 records to a start of 1,000 gave 2,020 when pooled with the empty save before it. Store each round's start with its saves, and give one save for each worker.
+- **A worker that drops a check and declares it again within a round upsets the pool,** as can happen in a rollback. The pool is refused for a lower count, or if the worker has caught up, silently loses the start's results for that check. Pool and begin a new round before you declare it again, or leave that worker's save out.
+- **A pool's failure rates can be out by up to 100 points if a check's results changed during the round,** since a save doesn't say when each result came. Four workers gave 36% for 18%, and five gave 81% for 24%, where few results followed many old ones. Workers are also taken to have run side by side, so 99 with only failures and then one with only passes gave 99% for 0%. Pool often. The rates are exact until a half-life falls due, and for a lone worker whose save has the pool's half-life.
+- **Earlier versions of the package may not read a later one's saves.** Update whatever restores or pools before what saves.
+- **A save's checksum shows damage, and not forgery.** A forged save can give wrong figures and a dear order, so store saves where only you can write.
 
 ### Speed
-The package's own work for a record, as bench/main.stet measures it, is about 2 µs with 10 checks, 60 µs with 100 and 3 ms with 1,000, whether or not checks are skipped. Most of that is reordering, which happens inside a `finish`, so with hundreds of checks raise `reorder_every`. With 1,000 that each read up to twenty lookups, one reordering takes up to about a second in most setups, and took 2.3 s in the worst that was found. That's because the search has a fixed allowance of work, and tries fewer orders once it's used up. Of the orders that were compared with an unlimited search's, most were within 1%, and the worst was 3% dearer.
-
-With 1,000 checks, bench/saves.stet saves or restores in about a millisecond, and pools 100 workers in about 0.7 s. A pool, or a restore after a release, takes one reordering as well.
+- **Reordering happens inside `finish`, `new`, `pool` and a `restore` after a change, and is slow for a long list.** The package takes about 2 µs a record with 10 checks, 60 µs with 100 and 3 ms with 1,000. With 1,000, one reordering can take a second or two, and with 3,000 it took 10 s. Act on a failure as you report it, and call `finish` where nobody is waiting for it.
+- **The search stops early on the hardest long lists,** such as 1,000 checks that each read many lookups. That made their orders 3% dearer at worst, and a good declared order helps here too.
 
 ## What's proved
-These are proved of a record, from `start` to `finish` (proved.stet). They hold for any checks and outcomes, and whatever the checker has learned, even from forged saves. A check *applies* unless it's left out or skipped, or one of its prerequisites doesn't apply.
-- A record is accepted exactly when every check that applies to it passes, and only after each was handed out. So neither the order nor a mark ever changes acceptance. A rejection names a check that was handed out and failed.
+A check *applies* unless it's left out or skipped, or one of its prerequisites doesn't apply. These are proved of a record, for any checks and outcomes, and whatever the checker has learned, even from forged saves:
+- A record is accepted exactly when every check that applies to it passes, and only after each was handed out. A rejection names a check that was handed out and failed.
 - A record isn't rejected until each urgent check that applies to it has been handed out, unless the check that failed is urgent too, or is an urgent check's prerequisite at some depth.
 - No check is handed out if you left it out, or before its prerequisites have passed, or twice, or after a failure.
 - No lookup is requested twice for a record. A check's lookups have all been requested by the time it's handed out, and a task asks for no others.
 - If you report on each task in turn, no call is refused, and `next` returns none in the end.
-- Each check's tally gains just the pass, failure or skip that you reported for it, and otherwise counts it as left out or not reached. One that's skipped, left out or not reached keeps its failure rate.
+- Each check's tally gains just the outcome that you reported for it, and otherwise counts it as left out or not reached. Only a pass or a failure changes its failure rate.
 
-These are proved of the calls themselves (checkorder.stet, src/, and `restart` and `shown_order` in proved.stet):
-- No cost, result or saved text moves an urgent check back in `order()`. Only its own prerequisites, at any depth, come between it and the start, or the nearest urgent check that you declared before it. That a run follows `order()` is only tested.
+These are proved of the calls:
+- The search for an order always ends, with each check once and after its prerequisites.
+- In `order()`, only an urgent check's own prerequisites, at any depth, come between it and the start, or the nearest urgent check that you declared before it.
 - A `next`, `report` or `finish` that's out of turn is refused, and so is a `start` that names an unknown check. A refused call changes nothing, except that `finish` uses up its run.
-- No call panics, except a `finish` of a checker's 2^63rd record. But both `Options` have to be at least 1, and your own code panics if it builds them with less.
-- A checker of up to 2^62 records that's saved, and restored with the declarations and options that it was made from, is the same in every part, so it gives the same answers. That restore is never refused, and saving is refused only if two checks' names have the same text.
+- No call panics, except a `finish` of a checker's 2^63rd record. But your own code panics if it builds `Options` with a value below 1.
+- A checker of up to 2^62 records that's saved, and restored with the declarations and options that it was made from, is the same in every part. That restore is never refused, and saving is refused only if two checks' names have the same text.
 - If a restore succeeds, the count of records and the savings are the save's. A check that was saved keeps all that was learned of it, and a new one counts the earlier records as not reached.
-- If a pool succeeds, its count of records and its tallies are the start's plus what each worker added. Reading the start's figures from its save is only tested.
-- If a pool succeeds, just one worker added records, and its save has the pool's half-life, each check that both declare has that worker's failure rate. That the start's count of records is read rightly is only tested.
-- The search for an order always ends, with each check once and after its prerequisites. That's also checked at run time, by a test that's proved never to fail.
+- If a pool succeeds, its count of records and its tallies are the start's plus what each worker added. If just one worker added records, and its save has the pool's half-life, each check that both declare has that worker's failure rate.
 
-The proofs assume that memory doesn't run out, and that Stet's libraries do what they say. They're checked with Texts as names. Those outside proved.stet are also checked with Ints, and with the demo's variants for the calls that it makes. If your own claims rely on the package, your build proves the package's for your types.
+The proofs assume that memory doesn't run out, and that Stet's libraries do what they say. They're checked with Texts as names, and those outside proved.stet also with Ints. If your own claims rely on the package, your build proves the package's for your types.
 
-**Only tested:**
-- How cheap the order is. Up to ten checks, it's compared with the cheapest of all that honor the marks, at the learned estimates. On drawn checks, longer orders are held to limits and to the declared order's cost, behind gates that pass as few as one record in a million, but no limit holds for all of them. Checks that few records reach are compared with the same checks alone.
-- The failure rates' values, their fading, and how often the order is worked out again.
-- The savings, which are compared with what the declared order really costs on simulated records, with prerequisites that are often skipped, and with short and long half-lives.
-- A pool's other rates, and its fading and savings, which are compared with one checker's, and that the order of its workers doesn't matter.
-- That a damaged text is refused, that a good save is accepted after a release, that a pool refuses just the workers that it should, and that the first version's saves still read.
-- That the order is worked out again after a release or a pool, even if only a mark was removed, and that a new check has no rate.
-- That no call takes more than a few seconds with 1,000 checks, in the setups of bench/shapes.stet, bench/lookups.stet and bench/saves.stet. The scripts in slow/ try more shapes and longer runs, and aren't part of the gate.
-- That `Checker.new` accepts every valid declaration, which error a refusal gives, and whether a check that wasn't handed out counts as left out or as not reached.
-- That `Checker.new`, `finish`, `save`, `restore` and `pool` return, and that the same calls give the same figures. None of them can use a clock or any other port.
+## What's only tested
+- The order's cost is compared with the cheapest order's for up to ten checks, and with the declared order's for longer lists. Checks that few records reach are compared with the same checks alone.
+- The savings are compared with what the declared order really costs on simulated records.
+- A pool's other rates, its fading and its savings are compared with one checker's. That it reads the start's figures rightly, and that the order of its workers doesn't matter, are only tested too.
+- Tests cover the failure rates' values and their fading, when the order is worked out again, that a run follows `order()`, and whether a check counts as left out or as not reached.
+- Tests cover which declarations and saves are accepted, which error a refusal gives, and that earlier versions' saves still read.
+- Tests show that the same calls give the same figures, and that `new`, `finish`, `save`, `restore` and `pool` return, within seconds for 1,000 checks.
+
+## Working on the package
+The calls are in checkorder.stet, the claims about a whole record are in proved.stet, and each file in src/ begins by saying what it's for. NOTES.md has the rules, including the finer ones that this page leaves out.
+
+A change has to pass `stet prove --thorough` and `stet test --thorough --scripts`, which also runs the examples above. The scripts in slow/ try more shapes and longer runs, and `sh bench/run.sh main` measures the time for each record.
