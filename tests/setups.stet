@@ -50,6 +50,7 @@ pub fn Setup.random_record(self, edit rng: random.Rng) -> Record {
   Record { outcomes, skipping: names.filter(name => rng.chance(@rates[name].in_skipping)) }
 }
 
+// allow(may-not-terminate): a checker refuses declarations that have a cycle.
 pub fn Setup.applies(self, record: Record, name: Int) -> Bool {
   not record.skipping.has(name)
     and record.outcomes[name] != :skipped
